@@ -1,0 +1,30 @@
+# Notes
+
+## Open questions
+1. **What if an incident's allowed losses exceed the values that share them?** SPEC.md says that
+   contributions equal the allowed losses, so they're shared in full, and an owner can be asked for
+   more than the property is worth. Maritime practice would cap that. The statement warns of it,
+   and the adjuster can allow less. If no value at all is left to contribute, the voyage is refused.
+2. **When is property valued?** SPEC.md doesn't say. We follow the York-Antwerp Rules (G and XVII):
+   at the end of its journey, plus what's made good for sacrifice. So a later accident lowers its
+   owner's share of an earlier incident, and the others' shares rise, though nobody pays for the
+   damage itself.
+3. **How do several incidents affect each other?** Each is shared separately. Goods sacrificed in
+   one contribute to it and to earlier ones, but not to later ones. Some adjusters also deduct a
+   later contribution from the value for an earlier incident. We don't.
+4. **Should freight contribute, or interest and commission accrue?** SPEC.md names only the vessel
+   and the cargo, so none of them is worked out. An adjuster can enter interest as an expense.
+
+## Rules that must always hold
+1. The contributions to each incident add up to its allowed losses, to the cent.
+2. I pay in proportion to my contributing value, to within a cent for each incident.
+3. If my goods are sacrificed, I'm credited with what the adjuster allowed, and I bear my share of
+   it like everyone else.
+4. Nobody pays for my accidental damage, or for anything that the adjuster didn't allow.
+5. My cargo pays nothing toward an incident that happened while it wasn't aboard.
+6. My deposits count in full against what I owe, and I get back what's left over.
+7. No money appears or vanishes: the payments and the deposits held are exactly what's paid out.
+
+## Other rules
+- Cents are rounded once for each party and incident, however many consignments the party has. The
+  odd cents go to the shares that rounding cut most, and in a tie to the party that's listed first.
