@@ -1,0 +1,34 @@
+// The command, which reads a voyage and passes it to the library.
+import cli
+import io
+import system
+import ./voyage { Voyage }
+
+// Reads a voyage in JSON from FILE, or from standard input.
+data Options { file: cli.FileOrDash? }
+
+Options is cli.Cli { file as "FILE" }
+
+table Failure | exit_code: u8 {
+  refused     | 1
+  unreadable  | 2
+  output_lost | 3
+}
+
+fn report(failure: Failure, message: Str) -> u8 {
+  io.report(failure.exit_code, "general-average: {system.unquoted_line(message)}")
+}
+
+fn main() -> u8 {
+  options = cli.read<Options>("general-average") catch e { return cli.report(e) }
+  source = io.reader_or_stdin(options.file?.path()).read_all() catch e {
+    return report(:unreadable, "{e}")
+  }
+
+  voyage = Voyage.from_json(source) catch e { return report(:refused, "{e}") }
+  io.write_stdout("{voyage.name}\n") catch e {
+    return report(:output_lost, "the output is incomplete: {e}")
+  }
+
+  0
+}

@@ -1,0 +1,28 @@
+// These tests run the real main on a simulated machine.
+import server/scenarios { CommandResult, run_command, write_file }
+import ./samples { storm_json }
+
+fn with_tool(scene: fn()) {
+  scenarios.run(main, autostart: false, () => {
+    write_file("storm.json", storm_json)
+    scene()
+  })
+}
+
+test "a voyage comes from a file or from standard input" with scenarios {
+  with_tool(() => {
+    expected = CommandResult { stdout: "Petrel, voyage 12\n" }
+    expect run_command("storm.json") == expected
+    expect run_command("", input: storm_json) == expected
+    expect run_command("-", input: storm_json) == expected
+  })
+}
+
+test "malformed input exits with 1, and a missing file with 2" with scenarios {
+  with_tool(() => {
+    expect run_command("", input: `{}`)
+      == CommandResult { exit_code: 1, stderr: "general-average: \"name\": is needed\n" }
+    expect run_command("x")
+      == CommandResult { exit_code: 2, stderr: "general-average: \"x\": no such file or folder\n" }
+  })
+}

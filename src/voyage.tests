@@ -1,0 +1,40 @@
+import ./samples { storm, storm_json }
+
+// Reads the sample with one piece of its text replaced, and returns why that's refused.
+fn refusal(piece: Str, replacement: Str) -> Text {
+  _ = Voyage.from_json(storm_json.replace(piece, replacement)) catch e { return "{e}" }
+  "accepted"
+}
+
+test "a voyage is read from JSON" {
+  voyage = storm()
+  expect voyage.cargo[2]
+    == Cargo { name: "sugar", owner: "Costa Sugar", value: 80_000, unloaded_at: "Lisbon" }
+  expect voyage.incidents[0].expenses[0].allowed == 30_000
+}
+
+test "an amount is a whole number of cents, and isn't negative" {
+  expect refusal("600000", "600000.01") == "accepted"
+  expect refusal("600000", "600000.001")
+    == `"vessel.value": must have at most 2 digits after the point`
+  expect refusal("600000", "-0.01") == `"vessel.value": can't be negative`
+  expect refusal("600000", "1e30") == `"vessel.value": is out of range`
+}
+
+test "a ruling is required, and can't exceed the loss" {
+  expect refusal(`, "allowed": 70000`, "") == `"incidents[0].sacrifices[0].allowed": is needed`
+  expect refusal(`"allowed": 70000`, `"allowed": 70000.01`)
+    == `"incidents[0].sacrifices[0]": more is allowed than was lost`
+  expect refusal(`"allowed": 30000`, `"allowed": 36000.01`)
+    == `"incidents[0].expenses[0]": more is allowed than was spent`
+}
+
+test "an accident can't be allowed" {
+  expect refusal(`"amount": 50000`, `"amount": 50000, "allowed": 50000`)
+    == `"incidents[0].accidents[0]": line 17: the name at column 62 isn't allowed here`
+}
+
+test "a misspelled field is refused" {
+  expect refusal(`"deposits"`, `"deposit"`)
+    == `line 21: deposit isn't allowed here. Did you mean deposits?`
+}

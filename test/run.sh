@@ -1,0 +1,19 @@
+#!/bin/sh
+# Checks the exit codes of the built program, $PROGRAM.
+set -eu
+
+expect_exit() {
+  expected=$1
+  shift
+  code=0
+  "$@" 2> err || code=$?
+  [ "$code" = "$expected" ] || { echo "$*: exited with $code, not $expected: $(cat err)"; exit 1; }
+}
+
+example=$(dirname "$0")/../examples/storm.json
+expect_exit 0 "$PROGRAM" "$example" > out
+grep -q 'Petrel, voyage 12' out
+
+expect_exit 1 "$PROGRAM" < /dev/null
+expect_exit 2 "$PROGRAM" missing.json
+if [ -w /dev/full ]; then expect_exit 3 "$PROGRAM" "$example" > /dev/full; fi
