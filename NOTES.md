@@ -28,3 +28,5 @@
 ## Other rules
 - Cents are rounded once for each party and incident, however many consignments the party has. The
   odd cents go to the shares that rounding cut most, and in a tie to the party that's listed first.
+- Names match exactly, including their case.
+- A voyage is refused if all of its amounts add up to more than 92,233,720,368,547,758.07.

@@ -2,6 +2,7 @@
 import cli
 import io
 import system
+import ./validation { validate }
 import ./voyage { Voyage }
 
 // Reads a voyage in JSON from FILE, or from standard input.
@@ -26,6 +27,7 @@ fn main() -> u8 {
   }
 
   voyage = Voyage.from_json(source) catch e { return report(:refused, "{e}") }
+  validate(voyage) catch e { return report(:refused, e.text()) }
   io.write_stdout("{voyage.name}\n") catch e {
     return report(:output_lost, "the output is incomplete: {e}")
   }

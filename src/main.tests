@@ -26,3 +26,13 @@ test "malformed input exits with 1, and a missing file with 2" with scenarios {
       == CommandResult { exit_code: 2, stderr: "general-average: \"x\": no such file or folder\n" }
   })
 }
+
+test "a voyage that contradicts itself exits with 1, and prints nothing" with scenarios {
+  with_tool(() => {
+    input = storm_json.replace(`"after": "Lisbon"`, `"after": "Oslo"`)
+    expect run_command("", input: input) == CommandResult {
+      exit_code: 1,
+      stderr: "general-average: \"Oslo\" isn't one of the ports\n",
+    }
+  })
+}

@@ -1,0 +1,128 @@
+// Checks that a voyage's entries agree with each other, before anything is worked out from them.
+pub module
+
+import ./money { Money }
+import ./voyage { Incident, Voyage }
+
+pub type Invalid =
+  | repeated_port(Text)
+  | repeated_party(Text)
+  | repeated_property(Text)
+  | unknown_port(Text)
+  | unknown_party(Text)
+  | unloaded_too_soon(cargo: Text)
+  | out_of_order(incident: Text)
+  | not_aboard(property: Text, incident: Text)
+  | damage_exceeds_value(property: Text)
+  | too_large
+
+pub Invalid is Shown {
+  fn text(self) -> Text {
+    match self {
+      :repeated_port(port) => "the port \"{port}\" is listed twice, so give each call its own name"
+      :repeated_party(party) => "the party \"{party}\" is listed twice"
+      :repeated_property(property) => "two properties are named \"{property}\""
+      :unknown_port(port) => "\"{port}\" isn't one of the ports"
+      :unknown_party(party) => "\"{party}\" isn't one of the parties"
+      :unloaded_too_soon(cargo) => "\"{cargo}\" has to be unloaded at a later port than it's loaded"
+      :out_of_order(incident) => "\"{incident}\" is listed after an incident that happened later"
+      :not_aboard(property, incident) =>
+        "nothing named \"{property}\" was aboard for \"{incident}\""
+      :damage_exceeds_value(property) => "the damage to \"{property}\" is more than its value"
+      :too_large =>
+        "the amounts add up to more than {Money.units(Int.max_value()).text().with_commas()}"
+    }
+  }
+}
+
+// Fails with the first mistake that it finds.
+pub fn validate(voyage: Voyage) fails Invalid {
+  if first_repeat(voyage.parties) is some(party) { fail :repeated_party(party) }
+  if first_repeat(voyage.properties().map(property => property.name)) is some(name) {
+    fail :repeated_property(name)
+  }
+
+  check_route(voyage)
+  check_parties(voyage)
+  for incident in voyage.incidents { check_aboard(voyage, incident) }
+  check_amounts(voyage)
+}
+
+fn first_repeat(names: [Text]) -> Text? {
+  var seen = Set<Text>()
+  for name in names {
+    if not seen.add(name) { return name }
+  }
+
+  none
+}
+
+fn check_route(voyage: Voyage) fails Invalid {
+  if first_repeat(voyage.ports) is some(port) { fail :repeated_port(port) }
+
+  for cargo in voyage.cargo {
+    if cargo.loaded_at is some(port) { check_port(voyage, port) }
+    check_port(voyage, cargo.unloaded_at)
+    if voyage.position(cargo.unloaded_at) <= voyage.loading_position(cargo) {
+      fail :unloaded_too_soon(cargo.name)
+    }
+  }
+
+  // The order of incidents decides what a sacrifice contributes to, so it isn't guessed.
+  var reached = 0
+  for incident in voyage.incidents {
+    check_port(voyage, incident.after)
+    position = voyage.position(incident.after)
+    if position < reached { fail :out_of_order(incident.name) }
+    reached = position
+  }
+}
+
+fn check_port(voyage: Voyage, port: Text) fails Invalid {
+  if not voyage.ports.has(port) { fail :unknown_port(port) }
+}
+
+fn check_parties(voyage: Voyage) fails Invalid {
+  parties = Set.of(voyage.parties)
+  for property in voyage.properties() { check_party(parties, property.owner) }
+  for deposit in voyage.deposits { check_party(parties, deposit.party) }
+  for incident in voyage.incidents {
+    for expense in incident.expenses { check_party(parties, expense.paid_by) }
+  }
+}
+
+fn check_party(parties: Set<Text>, party: Text) fails Invalid {
+  if not parties.has(party) { fail :unknown_party(party) }
+}
+
+fn check_aboard(voyage: Voyage, incident: Incident) fails Invalid {
+  aboard = Set.of(voyage.at_risk(incident).map(property => property.name))
+  for sacrifice in incident.sacrifices {
+    if not aboard.has(sacrifice.property) { fail :not_aboard(sacrifice.property, incident.name) }
+  }
+
+  for accident in incident.accidents {
+    if not aboard.has(accident.property) { fail :not_aboard(accident.property, incident.name) }
+  }
+}
+
+fn check_amounts(voyage: Voyage) fails Invalid {
+  // No figure in a statement is larger than this sum, so if it fits, nothing can overflow.
+  if entered_cents(voyage) > Int.max_value() { fail :too_large }
+
+  damage = voyage.damage()
+  for property in voyage.properties() {
+    if damage.total(property.name) > property.value { fail :damage_exceeds_value(property.name) }
+  }
+}
+
+// The sum of every value, loss and deposit.
+fn entered_cents(voyage: Voyage) -> i128 {
+  voyage.properties().sum(property => i128(property.value.units))
+    + voyage.deposits.sum(deposit => i128(deposit.amount.units))
+    + voyage.incidents.sum(incident => {
+      incident.sacrifices.sum(sacrifice => i128(sacrifice.amount.units))
+        + incident.accidents.sum(accident => i128(accident.amount.units))
+        + incident.expenses.sum(expense => i128(expense.amount.units))
+    })
+}

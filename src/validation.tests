@@ -1,0 +1,81 @@
+import ./samples { storm }
+import ./voyage { Accident }
+
+// Changes the sample voyage, and returns why it's then refused.
+fn refusal(change: fn(edit Voyage)) -> Text {
+  var voyage = storm()
+  change(edit voyage)
+  validate(voyage) catch e { return e.text() }
+  "accepted"
+}
+
+test "the sample is accepted" { validate(storm()) }
+
+test "a name is used only once" {
+  expect refusal(v => v.ports.push("Santos"))
+    == `the port "Santos" is listed twice, so give each call its own name`
+  expect refusal(v => v.parties.push("Blue Line")) == `the party "Blue Line" is listed twice`
+  expect refusal(v => v.cargo[2].name = "coffee") == `two properties are named "coffee"`
+  expect refusal(v => v.cargo[2].name = "Petrel") == `two properties are named "Petrel"`
+}
+
+test "every port is on the route" {
+  unknown = `"Oslo" isn't one of the ports`
+  expect refusal(v => v.cargo[0].loaded_at = "Oslo") == unknown
+  expect refusal(v => v.cargo[0].unloaded_at = "Oslo") == unknown
+  expect refusal(v => v.incidents[0].after = "Oslo") == unknown
+  expect refusal(v => v.ports.clear()) == `"Rotterdam" isn't one of the ports`
+}
+
+test "every party is listed" {
+  unknown = `"blue line" isn't one of the parties`
+  expect refusal(v => v.vessel.owner = "blue line") == unknown
+  expect refusal(v => v.cargo[2].owner = "blue line") == unknown
+  expect refusal(v => v.deposits[1].party = "blue line") == unknown
+  expect refusal(v => v.incidents[0].expenses[0].paid_by = "blue line") == unknown
+}
+
+test "cargo is unloaded after it's loaded" {
+  too_soon = `"sugar" has to be unloaded at a later port than it's loaded`
+  expect refusal(v => v.cargo[2].loaded_at = each("Lisbon", "Rotterdam")) == too_soon
+  expect refusal(v => v.cargo[2].unloaded_at = "Santos") == too_soon
+}
+
+test "incidents follow the route" {
+  expect refusal(v => v.incidents.push(Incident { name: "Fire", after: "Lisbon" })) == "accepted"
+  expect refusal(v => v.incidents.push(Incident { name: "Fire", after: "Santos" }))
+    == `"Fire" is listed after an incident that happened later`
+}
+
+test "only what's aboard can be damaged" {
+  name = each("sugar", "gold")
+  absent = "nothing named \"{name}\" was aboard for \"Storm in Biscay\""
+  expect refusal(v => v.incidents[0].sacrifices[0].property = name) == absent
+  expect refusal(v => v.incidents[0].accidents[0].property = name) == absent
+}
+
+test "cargo can't be damaged before it's loaded" {
+  expect refusal(v => {
+    v.cargo[1].loaded_at = "Lisbon"
+    v.incidents[0].after = "Santos"
+  }) == `nothing named "timber" was aboard for "Storm in Biscay"`
+}
+
+fn fire_in_timber(cents: Size) -> Incident {
+  accident = Accident { property: "timber", amount: Money.units(cents) }
+  Incident { name: "Fire", after: "Lisbon", accidents: [accident] }
+}
+
+test "the damage from all incidents together can't exceed the value" {
+  expect refusal(v => v.incidents.push(fire_in_timber(130_000_00))) == "accepted"
+  expect refusal(v => v.incidents.push(fire_in_timber(130_000_01)))
+    == `the damage to "timber" is more than its value`
+}
+
+test "amounts that can't be added up are refused" {
+  most = Money.units(Int.max_value())
+  too_large = "the amounts add up to more than 92,233,720,368,547,758.07"
+  expect refusal(v => v.vessel.value = most - 705_000) == "accepted"
+  expect refusal(v => v.vessel.value = most - 704_999.99) == too_large
+  expect refusal(v => v.incidents[0].accidents[0].amount = most) == too_large
+}
