@@ -1,0 +1,41 @@
+// Works out the value on which each property contributes to an incident.
+import ./money { Money, Totals }
+import ./voyage { Voyage }
+
+pub data Valuation {
+  property: Text,
+  owner: Text,
+  sound_value: Money,
+  damage: Money,     // From the whole voyage, whatever its cause.
+  made_good: Money,  // Sacrifices that were allowed in this incident or a later one.
+  contributing_value: Money,
+}
+
+// Values everything that was aboard for the incident at index `at` of a valid voyage.
+//
+// Property contributes on what arrives. What's made good is added back, or the owner of sacrificed
+// goods would be paid in full and be the only one to lose nothing.
+pub fn valuations(voyage: Voyage, at: Size) -> List<Valuation> {
+  damage = voyage.damage()
+  made_good = made_good_since(voyage, at)
+  voyage.at_risk(voyage.incidents[at]).map(property => Valuation {
+    property: property.name,
+    owner: property.owner,
+    sound_value: property.value,
+    damage: damage.total(property.name),
+    made_good: made_good.total(property.name),
+    contributing_value: property.value
+      - damage.total(property.name)
+      + made_good.total(property.name),
+  })
+}
+
+// Earlier sacrifices are left out, since those goods were already gone and weren't at risk.
+fn made_good_since(voyage: Voyage, at: Size) -> Totals {
+  var made_good = Totals()
+  for incident in voyage.incidents[at..] {
+    for sacrifice in incident.sacrifices { made_good.add(sacrifice.property, sacrifice.allowed) }
+  }
+
+  made_good
+}
