@@ -1,0 +1,79 @@
+// Shares one incident's allowed losses among the parties.
+import ./money { Money, Totals }
+import ./valuation { Valuation, valuations }
+import ./voyage { Incident, Voyage }
+
+pub data Apportionment {
+  incident: Text,
+  allowed: Money,
+  contributing_value: Money,
+  valuations: List<Valuation>,  // One for each property that was aboard.
+  shares: List<Share>,          // One for each of the voyage's parties, in their order.
+}
+
+pub data Share {
+  party: Text,
+  contributing_value: Money,
+  contribution: Money,
+  allowed: Money,  // The party's own allowed sacrifices and expenses.
+}
+
+// Losses were allowed, but everything that could have contributed to them is worthless.
+pub data NothingSaved { incident: Text }
+
+pub NothingSaved is Shown {
+  fn text(self) -> Text {
+    "no value is left to contribute to the losses allowed for \"{@incident}\""
+  }
+}
+
+// Apportions the incident at index `at` of a valid voyage.
+pub fn apportion(voyage: Voyage, at: Size) -> Apportionment fails NothingSaved {
+  incident = voyage.incidents[at]
+  aboard = valuations(voyage, at)
+  values = values_by_owner(aboard)
+  credits = allowed_by_party(incident, aboard)
+  allowed = incident.sacrifices.sum(sacrifice => sacrifice.allowed)
+    + incident.expenses.sum(expense => expense.allowed)
+
+  party_values = voyage.parties.map(party => values.total(party))
+  contributions = split(allowed, party_values) else fail NothingSaved { incident: incident.name }
+  shares = List.filled_by(voyage.parties.size, i => Share {
+    party: voyage.parties[i],
+    contributing_value: party_values[i],
+    contribution: contributions[i],
+    allowed: credits.total(voyage.parties[i]),
+  })
+
+  Apportionment {
+    incident: incident.name,
+    allowed,
+    contributing_value: party_values.sum(),
+    valuations: aboard,
+    shares,
+  }
+}
+
+// Splits a loss in proportion to the values. Returns none if there's a loss and they're all 0.
+fn split(loss: Money, values: [Money]) -> List<Money>? {
+  if loss == 0 { return List.filled(values.size, Money(0)) }
+  loss.split_by_weights(values.map(value => value.units))
+}
+
+fn values_by_owner(aboard: [Valuation]) -> Totals {
+  var values = Totals()
+  for valuation in aboard { values.add(valuation.owner, valuation.contributing_value) }
+  values
+}
+
+// A sacrifice is credited to the property's owner, and an expense to whoever paid it.
+fn allowed_by_party(incident: Incident, aboard: [Valuation]) -> Totals {
+  var by_property = Totals(), by_party = Totals()
+  for sacrifice in incident.sacrifices { by_property.add(sacrifice.property, sacrifice.allowed) }
+  for valuation in aboard {
+    by_party.add(valuation.owner, by_property.total(valuation.property))
+  }
+
+  for expense in incident.expenses { by_party.add(expense.paid_by, expense.allowed) }
+  by_party
+}

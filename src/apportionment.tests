@@ -1,0 +1,57 @@
+import ./samples { storm }
+import ./money { Amount }
+import ./voyage { Cargo, Expense, Property }
+
+fn contributions(voyage: Voyage) -> List<Money> {
+  apportion(voyage, 0).shares.map(share => share.contribution)
+}
+
+// A voyage on which an agent who owns nothing pays for a tug. A owns the vessel, and each piece of
+// cargo is given as its owner and its value.
+fn towed(cost: Amount, vessel_value: Amount, cargo: [(Text, Amount)]) -> Voyage {
+  tug = Expense { name: "tug", paid_by: "agent", amount: cost, allowed: cost }
+  Voyage {
+    name: "towed",
+    currency: "EUR",
+    ports: ["Oslo", "Riga"],
+    parties: ["agent", "A", "B", "C"],
+    vessel: Property { name: "ship", owner: "A", value: vessel_value },
+    cargo: List.filled_by(cargo.size, i => {
+      Cargo { name: "box {i}", owner: cargo[i].0, value: cargo[i].1, unloaded_at: "Riga" }
+    }),
+    incidents: [Incident { name: "Breakdown", after: "Oslo", expenses: [tug] }],
+  }
+}
+
+test "the allowed losses are shared by value, and credited to those who suffered them" {
+  shared = apportion(storm(), 0)
+  expect shared.allowed == 100_000 and shared.contributing_value == 1_000_000
+  expect shared.shares.map(share => share.contributing_value) == [600_000, 200_000, 200_000, 0]
+  expect shared.shares.map(share => share.contribution) == [60_000, 20_000, 20_000, 0]
+  expect shared.shares.map(share => share.allowed) == [30_000, 0, 70_000, 0]
+}
+
+test "odd cents go to the shares that rounding cut most, and in a tie to the first party" {
+  expect contributions(towed(1, 4, [("B", 2), ("C", 1)])) == [0, 0.57, 0.29, 0.14]
+  expect contributions(towed(1, 5, [("C", 5), ("B", 5)])) == [0, 0.34, 0.33, 0.33]
+}
+
+test "splitting cargo into consignments doesn't change a share" {
+  expect contributions(towed(0.03, 3, [("B", 6)])) == [0, 0.01, 0.02, 0]
+  expect contributions(towed(0.03, 3, List.filled(6, ("B", 1)))) == [0, 0.01, 0.02, 0]
+}
+
+test "huge amounts are shared exactly" {
+  huge: Amount = 20_000_000_000_000_000
+  expect contributions(towed(huge, huge, [("B", huge), ("C", huge)]))
+    == [0, 6_666_666_666_666_666.67, 6_666_666_666_666_666.67, 6_666_666_666_666_666.66]
+}
+
+test "losses above the values are still shared in full" {
+  expect contributions(towed(30, 10, [("B", 5)])) == [0, 20, 10, 0]
+}
+
+test "with no value left, only an incident with no allowed loss can be apportioned" {
+  expect contributions(towed(0, 0, [("B", 0)])) == [0, 0, 0, 0]
+  expect contributions(towed(0.01, 0, [("B", 0)])) fails NothingSaved { incident: "Breakdown" }
+}
