@@ -2,10 +2,10 @@
 import cli
 import io
 import system
-import ./validation { validate }
+import ./statement { adjust }
 import ./voyage { Voyage }
 
-// Reads a voyage in JSON from FILE, or from standard input.
+// Reads a voyage in JSON from FILE or standard input, and prints who pays and who receives.
 data Options { file: cli.FileOrDash? }
 
 Options is cli.Cli { file as "FILE" }
@@ -27,8 +27,8 @@ fn main() -> u8 {
   }
 
   voyage = Voyage.from_json(source) catch e { return report(:refused, "{e}") }
-  validate(voyage) catch e { return report(:refused, e.text()) }
-  io.write_stdout("{voyage.name}\n") catch e {
+  statement = adjust(voyage) catch e { return report(:refused, "{e}") }
+  io.write_stdout(statement.json()) catch e {
     return report(:output_lost, "the output is incomplete: {e}")
   }
 

@@ -1,6 +1,8 @@
 // These tests run the real main on a simulated machine.
+import json
 import server/scenarios { CommandResult, run_command, write_file }
-import ./samples { storm_json }
+import ./samples { storm, storm_json }
+import ./statement { Statement }
 
 fn with_tool(scene: fn()) {
   scenarios.run(main, autostart: false, () => {
@@ -11,7 +13,7 @@ fn with_tool(scene: fn()) {
 
 test "a voyage comes from a file or from standard input" with scenarios {
   with_tool(() => {
-    expected = CommandResult { stdout: "Petrel, voyage 12\n" }
+    expected = CommandResult { stdout: adjust(storm()).json() }
     expect run_command("storm.json") == expected
     expect run_command("", input: storm_json) == expected
     expect run_command("-", input: storm_json) == expected
@@ -34,5 +36,13 @@ test "a voyage that contradicts itself exits with 1, and prints nothing" with sc
       exit_code: 1,
       stderr: "general-average: \"Oslo\" isn't one of the ports\n",
     }
+  })
+}
+
+test "the JSON holds the whole statement" with scenarios {
+  with_tool(() => {
+    output = run_command("storm.json").stdout
+    expect json.decode_strict<Statement>(output) == adjust(storm())
+    expect output.contains(`"receives": 50000.00`)
   })
 }

@@ -7,10 +7,12 @@ pub type Money = Decimal(2)
 pub type Amount = Money where it >= 0, "can't be negative"
 
 // Running totals by name. A name that nothing was added to has a total of 0.
-pub type Totals { by_name: Map<Text, Money> }
+internal type Totals { by_name: Map<Text, Money> }
 
-pub fn Totals.new() -> Totals { Totals { by_name: Map() } }
+internal fn Totals.new() -> Totals { Totals { by_name: Map() } }
 
-pub fn Totals.add(edit self, name: Str, amount: Money) { @by_name[name] = @total(name) + amount }
+internal fn Totals.add(edit self, name: Str, amount: Money) {
+  @by_name[name] = @total(name) + amount
+}
 
-pub fn Totals.total(self, name: Str) -> Money { @by_name.get(name) else 0 }
+internal fn Totals.total(self, name: Str) -> Money { @by_name.get(name) else 0 }

@@ -57,11 +57,11 @@ pub fn Voyage.from_json(source: [u8]) -> Voyage fails json.Error {
 }
 
 // A port's position on the route, from 0.
-pub fn Voyage.position(self, port: Str) -> Int {
+internal fn Voyage.position(self, port: Str) -> Int {
   @ports.find_where(each => each == port) else panic("ports are validated before they're used")
 }
 
-pub fn Voyage.loading_position(self, cargo: Cargo) -> Int {
+internal fn Voyage.loading_position(self, cargo: Cargo) -> Int {
   if cargo.loaded_at is some(port) { @position(port) } else { 0 }
 }
 
@@ -72,17 +72,17 @@ fn Voyage.is_aboard(self, cargo: Cargo, incident: Incident) -> Bool {
 fn Cargo.property(self) -> Property { Property { name: @name, owner: @owner, value: @value } }
 
 // The vessel, and then all of the cargo.
-pub fn Voyage.properties(self) -> List<Property> {
+internal fn Voyage.properties(self) -> List<Property> {
   [@vessel] + @cargo.map(cargo => cargo.property())
 }
 
 // The vessel, and then the cargo that was aboard during the incident.
-pub fn Voyage.at_risk(self, incident: Incident) -> List<Property> {
+internal fn Voyage.at_risk(self, incident: Incident) -> List<Property> {
   [@vessel] + @cargo.filter(cargo => @is_aboard(cargo, incident)).map(cargo => cargo.property())
 }
 
 // All the damage to each property over the whole voyage, whatever its cause or its ruling.
-pub fn Voyage.damage(self) -> Totals {
+internal fn Voyage.damage(self) -> Totals {
   var damage = Totals()
   for incident in @incidents {
     for sacrifice in incident.sacrifices { damage.add(sacrifice.property, sacrifice.amount) }

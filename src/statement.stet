@@ -1,0 +1,73 @@
+// The library's entry point: `adjust` turns a voyage into a statement of who pays and who receives.
+pub module
+
+import json { Json }
+import ./apportionment { apportion }
+import ./money { Money, Totals }
+import ./validation { Invalid, validate }
+import ./voyage { Voyage }
+import ./valuation
+
+pub type NothingSaved = apportionment.NothingSaved
+
+pub type Share = apportionment.Share
+
+pub type Valuation = valuation.Valuation
+
+pub type Apportionment = apportionment.Apportionment
+
+pub data Statement {
+  voyage: Text,
+  currency: Text,
+  incidents: List<Apportionment>,  // One for each of the voyage's incidents, in their order.
+  accounts: List<Account>,         // One for each of the voyage's parties, in their order.
+}
+
+// A party's position over the whole voyage. Everyone settles with one fund, which starts out
+// holding the deposits.
+pub data Account {
+  party: Text,
+  contribution: Money,
+  allowed: Money,  // The party's own allowed sacrifices and expenses.
+  deposit: Money,
+  pays: Money,
+  receives: Money,
+}
+
+pub Statement is Json
+
+pub fn adjust(voyage: Voyage) -> Statement fails Invalid | NothingSaved {
+  validate(voyage)
+
+  var incidents = List<Apportionment>()
+  for at in 0..voyage.incidents.size { incidents.push(apportion(voyage, at)) }
+
+  Statement {
+    voyage: voyage.name,
+    currency: voyage.currency,
+    accounts: settle(voyage, incidents),
+    incidents,
+  }
+}
+
+fn settle(voyage: Voyage, incidents: [Apportionment]) -> List<Account> {
+  var deposits = Totals()
+  for deposit in voyage.deposits { deposits.add(deposit.party, deposit.amount) }
+
+  List.filled_by(
+    voyage.parties.size,
+    i => Account(
+      voyage.parties[i],
+      incidents.sum(incident => incident.shares[i].contribution),
+      incidents.sum(incident => incident.shares[i].allowed),
+      deposits.total(voyage.parties[i]),
+    ),
+  )
+}
+
+fn Account.new(party: Str, contribution: Money, allowed: Money, deposit: Money) -> Account {
+  owed = contribution - allowed - deposit
+  Account { party, contribution, allowed, deposit, pays: max(owed, 0), receives: max(-owed, 0) }
+}
+
+pub fn Statement.json(self) -> Text { json.pretty(json.encode(self)) + "\n" }

@@ -1,0 +1,40 @@
+import ./samples { storm }
+import ./voyage { Deposit, Expense, Incident }
+
+// What each party pays, with what it receives as a negative number.
+fn balances(voyage: Voyage) -> List<Money> {
+  adjust(voyage).accounts.map(account => account.pays - account.receives)
+}
+
+test "allowed losses and deposits are set against each contribution" {
+  expect balances(storm()) == [30_000, 5_000, -50_000, -4_000]
+  expect adjust(storm()).accounts[2] == Account {
+    party: "Baltic Timber",
+    contribution: 20_000,
+    allowed: 70_000,
+    deposit: 0,
+    pays: 0,
+    receives: 50_000,
+  }
+}
+
+test "a party's deposits add up, and the excess comes back" {
+  var voyage = storm()
+  voyage.deposits.push(Deposit { party: "Acme Coffee", amount: 5_000.01 })
+  expect balances(voyage) == [30_000, -0.01, -50_000, -4_000]
+}
+
+test "each incident is shared by what was aboard for it" {
+  var voyage = storm()
+  pumps = Expense { name: "pumps", paid_by: "Blue Line", amount: 10_800, allowed: 10_800 }
+  voyage.incidents.insert(0, Incident { name: "Leak", after: "Santos", expenses: [pumps] })
+  expect balances(voyage) == [25_200, 7_000, -48_000, -3_200]
+}
+
+test "with no incident, the deposits are returned" {
+  expect balances(Voyage { ..storm(), incidents: [] }) == [0, -15_000, 0, -4_000]
+}
+
+test "an invalid voyage gets no statement" {
+  expect adjust(Voyage { ..storm(), parties: [] }) fails Invalid.unknown_party("Blue Line")
+}
