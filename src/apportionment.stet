@@ -7,9 +7,15 @@ pub data Apportionment {
   incident: Text,
   allowed: Money,
   contributing_value: Money,
+  losses: List<Loss>,
   valuations: List<Valuation>,  // One for each property that was aboard.
   shares: List<Share>,          // One for each of the voyage's parties, in their order.
 }
+
+pub type LossKind = sacrifice | expense | accident
+
+// `name` is that of the damaged property, or of the expense.
+pub data Loss { kind: LossKind, name: Text, amount: Money, allowed: Money }
 
 pub data Share {
   party: Text,
@@ -49,6 +55,7 @@ pub fn apportion(voyage: Voyage, at: Size) -> Apportionment fails NothingSaved {
     incident: incident.name,
     allowed,
     contributing_value: party_values.sum(),
+    losses: losses(incident),
     valuations: aboard,
     shares,
   }
@@ -76,4 +83,20 @@ fn allowed_by_party(incident: Incident, aboard: [Valuation]) -> Totals {
 
   for expense in incident.expenses { by_party.add(expense.paid_by, expense.allowed) }
   by_party
+}
+
+fn losses(incident: Incident) -> List<Loss> {
+  sacrifices = incident.sacrifices.map(loss => {
+    Loss { kind: :sacrifice, name: loss.property, amount: loss.amount, allowed: loss.allowed }
+  })
+
+  expenses = incident.expenses.map(loss => {
+    Loss { kind: :expense, name: loss.name, amount: loss.amount, allowed: loss.allowed }
+  })
+
+  accidents = incident.accidents.map(loss => {
+    Loss { kind: :accident, name: loss.property, amount: loss.amount, allowed: 0 }
+  })
+
+  sacrifices + expenses + accidents
 }

@@ -2,11 +2,15 @@
 import cli
 import io
 import system
+import ./layout
 import ./statement { adjust }
 import ./voyage { Voyage }
 
 // Reads a voyage in JSON from FILE or standard input, and prints who pays and who receives.
-data Options { file: cli.FileOrDash? }
+data Options {
+  file: cli.FileOrDash?,
+  json: Bool,  // print the statement as JSON
+}
 
 Options is cli.Cli { file as "FILE" }
 
@@ -28,9 +32,8 @@ fn main() -> u8 {
 
   voyage = Voyage.from_json(source) catch e { return report(:refused, "{e}") }
   statement = adjust(voyage) catch e { return report(:refused, "{e}") }
-  io.write_stdout(statement.json()) catch e {
-    return report(:output_lost, "the output is incomplete: {e}")
-  }
+  output = if options.json { statement.json() } else { layout.statement_text(statement) }
+  io.write_stdout(output) catch e { return report(:output_lost, "the output is incomplete: {e}") }
 
   0
 }

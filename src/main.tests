@@ -4,6 +4,8 @@ import server/scenarios { CommandResult, run_command, write_file }
 import ./samples { storm, storm_json }
 import ./statement { Statement }
 
+const storm_statement: Str = embed "../examples/storm.txt"
+
 fn with_tool(scene: fn()) {
   scenarios.run(main, autostart: false, () => {
     write_file("storm.json", storm_json)
@@ -13,7 +15,7 @@ fn with_tool(scene: fn()) {
 
 test "a voyage comes from a file or from standard input" with scenarios {
   with_tool(() => {
-    expected = CommandResult { stdout: adjust(storm()).json() }
+    expected = CommandResult { stdout: storm_statement }
     expect run_command("storm.json") == expected
     expect run_command("", input: storm_json) == expected
     expect run_command("-", input: storm_json) == expected
@@ -41,7 +43,7 @@ test "a voyage that contradicts itself exits with 1, and prints nothing" with sc
 
 test "the JSON holds the whole statement" with scenarios {
   with_tool(() => {
-    output = run_command("storm.json").stdout
+    output = run_command("--json storm.json").stdout
     expect json.decode_strict<Statement>(output) == adjust(storm())
     expect output.contains(`"receives": 50000.00`)
   })

@@ -5,16 +5,15 @@ import json { Json }
 import ./apportionment { apportion }
 import ./money { Money, Totals }
 import ./validation { Invalid, validate }
-import ./voyage { Voyage }
 import ./valuation
-
-pub type NothingSaved = apportionment.NothingSaved
-
-pub type Share = apportionment.Share
-
-pub type Valuation = valuation.Valuation
+import ./voyage { Voyage }
 
 pub type Apportionment = apportionment.Apportionment
+pub type Loss = apportionment.Loss
+pub type LossKind = apportionment.LossKind
+pub type NothingSaved = apportionment.NothingSaved
+pub type Share = apportionment.Share
+pub type Valuation = valuation.Valuation
 
 pub data Statement {
   voyage: Text,

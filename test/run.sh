@@ -1,5 +1,5 @@
 #!/bin/sh
-# Checks the exit codes of the built program, $PROGRAM.
+# Checks the output and the exit codes of the built program, $PROGRAM.
 set -eu
 
 expect_exit() {
@@ -12,7 +12,7 @@ expect_exit() {
 
 example=$(dirname "$0")/../examples/storm.json
 expect_exit 0 "$PROGRAM" "$example" > out
-grep -q 'Petrel, voyage 12' out
+diff "${example%.json}.txt" out
 
 expect_exit 1 "$PROGRAM" < /dev/null
 expect_exit 2 "$PROGRAM" missing.json

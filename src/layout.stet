@@ -1,0 +1,84 @@
+// Lays a statement out as plain text, for people to read.
+pub module
+
+import printf
+import unicode { Align }
+import ./money { Money }
+import ./statement { Account, Apportionment, Statement }
+
+pub fn statement_text(statement: Statement) -> Text {
+  var blocks = List<Text>()
+  blocks.push(line("General average statement: {statement.voyage} ({statement.currency})"))
+  for at, incident in statement.incidents {
+    blocks.push(line("Incident {at + 1}: {incident.incident}"))
+    blocks.push(losses_table(incident))
+    blocks.push(values_table(incident))
+    blocks.push(shares_table(incident))
+  }
+
+  blocks.push(line("Settlement"))
+  blocks.push(accounts_table(statement.accounts))
+  blocks.join("\n")
+}
+
+fn losses_table(incident: Apportionment) -> Text {
+  money_table(["Loss"], ["Amount", "Allowed", "Not shared"], incident.losses.map(loss => Row {
+    labels: ["{loss.name} ({loss.kind.name})"],
+    amounts: [loss.amount, loss.allowed, loss.amount - loss.allowed],
+  }))
+}
+
+fn values_table(incident: Apportionment) -> Text {
+  rows = incident.valuations.map(value => Row {
+    labels: [value.property, value.owner],
+    amounts: [value.sound_value, value.damage, value.made_good, value.contributing_value],
+  })
+
+  money_table(["Property", "Owner"], ["Sound value", "Damage", "Made good", "Contributes on"], rows)
+}
+
+fn shares_table(incident: Apportionment) -> Text {
+  involved = incident.shares.filter(share => share.contributing_value > 0 or share.allowed > 0)
+  rows = involved.map(share => Row {
+    labels: [share.party],
+    amounts: [share.contributing_value, share.contribution, share.allowed],
+  })
+
+  money_table(["Party"], ["Contributes on", "Contribution", "Allowed"], rows)
+}
+
+fn accounts_table(accounts: [Account]) -> Text {
+  rows = accounts.map(account => Row {
+    labels: [account.party],
+    amounts: [
+      account.contribution,
+      account.allowed,
+      account.deposit,
+      account.pays,
+      account.receives,
+    ],
+  })
+
+  money_table(["Party"], ["Contribution", "Allowed", "Deposit", "Pays", "Receives"], rows)
+}
+
+data Row { labels: List<Text>, amounts: List<Money> }
+
+// Puts the labels on the left and the amounts on the right, and ends with each column's total.
+fn money_table(label_titles: [Text], amount_titles: [Text], rows: [Row]) -> Text {
+  total = Row {
+    labels: List.filled_by(label_titles.size, i => if i == 0 { "Total" } else { "" }),
+    amounts: List.filled_by(amount_titles.size, i => rows.sum(row => row.amounts[i])),
+  }
+
+  cells = [label_titles + amount_titles] + rows.map(row => row.cells()) + [total.cells()]
+  alignments = label_titles.map(_ => Align.left) + amount_titles.map(_ => Align.right)
+  unicode.format_table(cells, alignments)
+}
+
+fn Row.cells(self) -> List<Text> {
+  @labels + @amounts.map(amount => if amount == 0 { "-" } else { amount.text().with_commas() })
+}
+
+// A name mustn't be able to add lines to the statement. Tables see to that themselves.
+fn line(text: Str) -> Text { printf.replace_control_chars(text) + "\n" }

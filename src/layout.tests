@@ -1,0 +1,23 @@
+import ./samples { storm }
+import ./statement { adjust }
+import ./voyage { Incident }
+
+test "a name can't forge a line or control the terminal" {
+  var voyage = storm()
+  plain = statement_text(adjust(voyage))
+  forgery = "\nBlue Line  1,000,000.00\u{1b}[2J"
+  voyage.name += forgery
+  voyage.currency += forgery
+  voyage.incidents[0].name += forgery
+  voyage.incidents[0].expenses[0].name += forgery
+
+  forged = statement_text(adjust(voyage))
+  expect forged.lines().size == plain.lines().size
+  expect not forged.contains("\u{1b}")
+}
+
+test "an incident with no losses has empty totals" {
+  var voyage = storm()
+  voyage.incidents = [Incident { name: "Near miss", after: "Santos" }]
+  expect statement_text(adjust(voyage)).contains("Not shared\nTotal       -        -           -\n")
+}
