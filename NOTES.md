@@ -1,10 +1,11 @@
 # Notes
 
 ## Open questions
-1. **What if an incident's allowed losses exceed the values that share them?** SPEC.md says that
+1. **What if the allowed losses exceed the values that share them?** SPEC.md says that
    contributions equal the allowed losses, so they're shared in full, and an owner can be asked for
-   more than the property is worth. Maritime practice would cap that. The statement warns of it,
-   and the adjuster can allow less. If no value at all is left to contribute, the voyage is refused.
+   more than the property is worth. Maritime practice would cap that. The statement names each
+   such party, and the adjuster can allow less. If an incident has allowed losses and no value at
+   all to contribute, the voyage is refused.
 2. **When is property valued?** SPEC.md doesn't say. We follow the York-Antwerp Rules (G and XVII):
    at the end of its journey, plus what's made good for sacrifice. So a later accident lowers its
    owner's share of an earlier incident, and the others' shares rise, though nobody pays for the

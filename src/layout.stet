@@ -18,6 +18,10 @@ pub fn statement_text(statement: Statement) -> Text {
 
   blocks.push(line("Settlement"))
   blocks.push(accounts_table(statement.accounts))
+  for party in statement.charged_above_value {
+    blocks.push(line("Warning: {party} contributes more than its property is worth."))
+  }
+
   blocks.join("\n")
 }
 

@@ -21,3 +21,9 @@ test "an incident with no losses has empty totals" {
   voyage.incidents = [Incident { name: "Near miss", after: "Santos" }]
   expect statement_text(adjust(voyage)).contains("Not shared\nTotal       -        -           -\n")
 }
+
+test "a warning follows the settlement" {
+  statement = Statement { ..adjust(storm()), charged_above_value: ["Acme Coffee"] }
+  expect statement_text(statement)
+    .ends_with("\n\nWarning: Acme Coffee contributes more than its property is worth.\n")
+}

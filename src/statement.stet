@@ -20,6 +20,9 @@ pub data Statement {
   currency: Text,
   incidents: List<Apportionment>,  // One for each of the voyage's incidents, in their order.
   accounts: List<Account>,         // One for each of the voyage's parties, in their order.
+
+  // The parties who contribute more than their property is worth. The adjuster should look again.
+  charged_above_value: List<Text>,
 }
 
 // A party's position over the whole voyage. Everyone settles with one fund, which starts out
@@ -41,11 +44,13 @@ pub fn adjust(voyage: Voyage) -> Statement fails Invalid | NothingSaved {
   var incidents = List<Apportionment>()
   for at in 0..voyage.incidents.size { incidents.push(apportion(voyage, at)) }
 
+  accounts = settle(voyage, incidents)
   Statement {
     voyage: voyage.name,
     currency: voyage.currency,
-    accounts: settle(voyage, incidents),
+    charged_above_value: charged_above_value(incidents, accounts),
     incidents,
+    accounts,
   }
 }
 
@@ -67,6 +72,20 @@ fn settle(voyage: Voyage, incidents: [Apportionment]) -> List<Account> {
 fn Account.new(party: Str, contribution: Money, allowed: Money, deposit: Money) -> Account {
   owed = contribution - allowed - deposit
   Account { party, contribution, allowed, deposit, pays: max(owed, 0), receives: max(-owed, 0) }
+}
+
+// Each property is counted once, at its value in its first incident, which is its highest.
+fn charged_above_value(incidents: [Apportionment], accounts: [Account]) -> List<Text> {
+  var counted = Set<Text>(), worth = Totals()
+  for incident in incidents {
+    for value in incident.valuations {
+      if counted.add(value.property) { worth.add(value.owner, value.contributing_value) }
+    }
+  }
+
+  accounts
+    .filter(account => account.contribution > worth.total(account.party))
+    .map(account => account.party)
 }
 
 pub fn Statement.json(self) -> Text { json.pretty(json.encode(self)) + "\n" }

@@ -1,3 +1,4 @@
+import ./money { Amount }
 import ./samples { storm }
 import ./voyage { Deposit, Expense, Incident }
 
@@ -37,4 +38,17 @@ test "with no incident, the deposits are returned" {
 
 test "an invalid voyage gets no statement" {
   expect adjust(Voyage { ..storm(), parties: [] }) fails Invalid.unknown_party("Blue Line")
+}
+
+fn storm_then_salvage(award: Amount) -> Voyage {
+  var voyage = storm()
+  salvage = Expense { name: "salvage", paid_by: "Blue Line", amount: award, allowed: award }
+  voyage.incidents.push(Incident { name: "Grounding", after: "Lisbon", expenses: [salvage] })
+  voyage
+}
+
+// The storm takes 10% of each value, and 837,000 is 90% of the 930,000 that's left after it.
+test "a party is named if its contributions together exceed its property's worth" {
+  expect adjust(storm_then_salvage(837_000)).charged_above_value.is_empty()
+  expect adjust(storm_then_salvage(837_001)).charged_above_value == ["Blue Line", "Acme Coffee"]
 }
