@@ -1,6 +1,6 @@
 import ./money { Amount }
 import ./samples { storm }
-import ./voyage { Deposit, Expense, Incident }
+import ./voyage { Deposit, Expense, Incident, Sacrifice }
 
 // What each party pays, with what it receives as a negative number.
 fn balances(voyage: Voyage) -> List<Money> {
@@ -51,4 +51,18 @@ fn storm_then_salvage(award: Amount) -> Voyage {
 test "a party is named if its contributions together exceed its property's worth" {
   expect adjust(storm_then_salvage(837_000)).charged_above_value.is_empty()
   expect adjust(storm_then_salvage(837_001)).charged_above_value == ["Blue Line", "Acme Coffee"]
+}
+
+test "whoever's goods are thrown overboard, everyone ends up the same" (cents: u16) {
+  var voyage = storm()
+  amount = Money.units(cents)
+  var outcomes = List<List<Money>>()
+  for (property, owner) in [("Petrel", 0), ("coffee", 1), ("timber", 2)] {
+    voyage.incidents[0].sacrifices = [Sacrifice { property, amount, allowed: amount }]
+    var costs = balances(voyage)
+    costs[owner] += amount
+    outcomes.push(costs)
+  }
+
+  expect outcomes.all(costs => costs == outcomes[0])
 }

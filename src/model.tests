@@ -1,0 +1,174 @@
+// Compares the library with a slow model on generated voyages. The model works on numbers, follows
+// the ship from port to port, and calls nothing of the library's.
+import ./apportionment { NothingSaved }
+import ./layout { statement_text }
+import ./money { Money }
+import ./statement { adjust }
+import ./voyage { Accident, Cargo, Deposit, Expense, Incident, Property, Sacrifice, Voyage }
+
+const party_count = 4
+const leg_count = 3
+
+type Party = Int where 0 <= it < party_count
+type Leg = Int where 0 <= it < leg_count
+type Cents = Int where 0 <= it <= 1_000_000_000_000_000
+type Quarters = Int where 0 <= it <= 4
+
+// Cargo is aboard for two legs, which may be the same one, and for all those between them.
+data Goods { owner: Party, cents: Cents, legs: (Leg, Leg) }
+
+// `pick` chooses among what's aboard. Damage takes a part of the value that's still intact.
+type Event =
+  | sacrifice(pick: u8, lost: Quarters, allowed: Quarters)
+  | accident(pick: u8, lost: Quarters)
+  | expense(payer: Party, cents: Cents, allowed: Quarters)
+
+data Peril { leg: Leg, events: List<Event> }
+
+data Story {
+  shipowner: Party,
+  ship_cents: Cents,
+  cargo: List<Goods>,
+  perils: List<Peril>,
+  deposits: List<(Party, Cents)>,
+}
+
+// One incident in the model. `values` is by property, and `credits` by party.
+data Round { aboard: List<Int>, values: List<Int>, credits: List<Int> }
+
+fn Goods.first_leg(self) -> Int { min(@legs.0, @legs.1) }
+fn Goods.last_leg(self) -> Int { max(@legs.0, @legs.1) }
+
+// The vessel is property 0.
+fn Story.goods(self) -> List<Goods> {
+  [Goods { owner: @shipowner, cents: @ship_cents, legs: (0, leg_count - 1) }] + @cargo
+}
+
+fn Story.voyage_before_incidents(self) -> Voyage {
+  Voyage {
+    name: "story",
+    currency: "EUR",
+    ports: List.filled_by(leg_count + 1, i => "port {i}"),
+    parties: List.filled_by(party_count, i => "party {i}"),
+    vessel: Property {
+      name: "goods 0",
+      owner: "party {@shipowner}",
+      value: Money.units(@ship_cents),
+    },
+    cargo: List.filled_by(@cargo.size, i => Cargo {
+      name: "goods {i + 1}",
+      owner: "party {@cargo[i].owner}",
+      value: Money.units(@cargo[i].cents),
+      loaded_at: "port {@cargo[i].first_leg()}",
+      unloaded_at: "port {@cargo[i].last_leg() + 1}",
+    }),
+    deposits: @deposits.map(((party, cents)) => {
+      Deposit { party: "party {party}", amount: Money.units(cents) }
+    }),
+  }
+}
+
+// Plays the story, and returns the voyage as it would be entered, and the model's incidents.
+// A round starts with what's intact, and then loses whatever won't be made good.
+fn Story.play(self) -> (Voyage, List<Round>) {
+  goods = @goods()
+  var voyage = @voyage_before_incidents(), rounds = List<Round>()
+  var intact: List<Int> = goods.map(each => Int(each.cents))
+  for peril in @perils.sorted_by(peril => peril.leg) {
+    aboard = List
+      .filled_by(goods.size, i => Int(i))
+      .filter(i => goods[i].first_leg() <= peril.leg <= goods[i].last_leg())
+    rounds.push(Round { aboard, values: intact, credits: List.filled(party_count, 0) })
+    var incident = Incident { name: "incident {rounds.size}", after: "port {peril.leg}" }
+
+    for event in peril.events {
+      match event {
+        :sacrifice(pick, lost, ruling) => {
+          i = aboard[Int(pick) % aboard.size]
+          cents = intact[i] * lost / 4
+          allowed = cents * ruling / 4
+          intact[i] -= cents
+          for edit round in rounds { round.values[i] -= cents - allowed }
+          rounds[rounds.size - 1].credits[goods[i].owner] += allowed
+          incident.sacrifices.push(Sacrifice {
+            property: "goods {i}",
+            amount: Money.units(cents),
+            allowed: Money.units(allowed),
+          })
+        }
+        :accident(pick, lost) => {
+          i = aboard[Int(pick) % aboard.size]
+          cents = intact[i] * lost / 4
+          intact[i] -= cents
+          for edit round in rounds { round.values[i] -= cents }
+          incident.accidents.push(Accident { property: "goods {i}", amount: Money.units(cents) })
+        }
+        :expense(payer, cents, ruling) => {
+          allowed = cents * ruling / 4
+          rounds[rounds.size - 1].credits[payer] += allowed
+          incident.expenses.push(Expense {
+            name: "tug",
+            paid_by: "party {payer}",
+            amount: Money.units(cents),
+            allowed: Money.units(allowed),
+          })
+        }
+      }
+    }
+
+    voyage.incidents.push(incident)
+  }
+
+  (voyage, rounds)
+}
+
+fn Round.party_values(self, goods: [Goods]) -> List<Int> {
+  List.filled_by(party_count, party => {
+    @aboard.filter(i => goods[i].owner == party).sum(i => @values[i])
+  })
+}
+
+// Rounds each share down, and then hands out the odd cents one by one.
+fn fair_shares(loss: Int, values: [Int]) -> List<Int> {
+  if loss == 0 { return values.map(_ => 0) }
+  whole = i128(values.sum())
+  var shares = values.map(value => Int(i128(loss) * value / whole))
+  while shares.sum() < loss {
+    shortfalls = List.filled_by(values.size, i => i128(loss) * values[i] - whole * shares[i])
+    shares[
+      shortfalls.find_where(a => shortfalls.all(b => a >= b)) else panic("one is largest")
+    ] += 1
+  }
+
+  shares
+}
+
+test "the statement matches the model's" (story: Story) {
+  (voyage, rounds) = story.play()
+  goods = story.goods()
+  if rounds.any(round => round.credits.sum() > 0 and round.party_values(goods).sum() == 0) {
+    expect adjust(voyage) fails NothingSaved { .. }
+    return
+  }
+
+  statement = adjust(voyage)
+  var owed = List.filled(party_count, 0)
+  for at, round in rounds {
+    values = round.party_values(goods)
+    contributions = fair_shares(round.credits.sum(), values)
+    incident = statement.incidents[at]
+    expect incident.valuations.map(each => (each.property, each.contributing_value.units))
+      == round.aboard.map(i => ("goods {i}", round.values[i]))
+    expect incident.shares.map(share => share.contributing_value.units) == values
+    expect incident.shares.map(share => share.contribution.units) == contributions
+    expect incident.shares.map(share => share.allowed.units) == round.credits
+    expect incident.losses.sum(loss => loss.allowed.units) == round.credits.sum()
+    for party in 0..party_count { owed[party] += contributions[party] - round.credits[party] }
+  }
+
+  for (party, cents) in story.deposits { owed[party] -= cents }
+  expect statement.accounts.map(account => account.pays.units) == owed.map(cents => max(cents, 0))
+  expect statement.accounts.map(account => account.receives.units)
+    == owed.map(cents => max(-cents, 0))
+  expect statement_text(statement).contains("Settlement")
+}
