@@ -1,5 +1,6 @@
 // Shares one incident's allowed losses among the parties.
 import ./money { Money, Totals }
+import ./rules { allowed_losses, is_proportional }
 import ./valuation { Valuation, valuations }
 import ./voyage { Incident, Voyage }
 
@@ -33,8 +34,25 @@ pub NothingSaved is Shown {
   }
 }
 
+// The contributions add up to the incident's allowed losses, and each is in proportion to its
+// value.
+pub spec fn Apportionment.shares_out(self, incident: Incident) -> Bool {
+  @allowed.units == allowed_losses(incident)
+    and @shares.sum(share => share.contribution.units) == @allowed.units
+    and @shares.sum(share => share.contributing_value.units) == @contributing_value.units
+    and every share in @shares {
+      is_proportional(
+        share.contribution.units, @allowed.units, share.contributing_value.units,
+        @contributing_value.units,
+      )
+    }
+}
+
 // Apportions the incident at index `at` of a valid voyage.
 pub fn apportion(voyage: Voyage, at: Size) -> Apportionment fails NothingSaved {
+  require at < voyage.incidents.size
+  claim if succeeds { result.shares_out(voyage.incidents[at]) }
+
   incident = voyage.incidents[at]
   aboard = valuations(voyage, at)
   values = values_by_owner(aboard)
@@ -63,6 +81,16 @@ pub fn apportion(voyage: Voyage, at: Size) -> Apportionment fails NothingSaved {
 
 // Splits a loss in proportion to the values. Returns none if there's a loss and they're all 0.
 fn split(loss: Money, values: [Money]) -> List<Money>? {
+  claim if result is some(shares) {
+    shares.size == values.size and shares.sum(share => share.units) == loss.units
+  }
+
+  claim if result is some(shares) {
+    every i, share in shares {
+      is_proportional(share.units, loss.units, values[i].units, values.sum(value => value.units))
+    }
+  }
+
   if loss == 0 { return List.filled(values.size, Money(0)) }
   loss.split_by_weights(values.map(value => value.units))
 }

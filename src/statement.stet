@@ -39,6 +39,12 @@ pub data Account {
 pub Statement is Json
 
 pub fn adjust(voyage: Voyage) -> Statement fails Invalid | NothingSaved {
+  // Each incident's allowed losses are shared to the cent, and in proportion.
+  claim if succeeds {
+    result.incidents.size == voyage.incidents.size
+      and every at, incident in result.incidents { incident.shares_out(voyage.incidents[at]) }
+  }
+
   validate(voyage)
 
   var incidents = List<Apportionment>()
