@@ -1,6 +1,6 @@
 // Shares one incident's allowed losses among the parties.
 import ./money { Money, Totals }
-import ./rules { allowed_losses, is_proportional }
+import ./rules { allowed_losses, is_proportional, stake }
 import ./valuation { Valuation, valuations }
 import ./voyage { Incident, Voyage }
 
@@ -48,10 +48,19 @@ pub spec fn Apportionment.shares_out(self, incident: Incident) -> Bool {
     }
 }
 
+// Each party has a share, with the contributing value that the voyage gives it.
+pub spec fn Apportionment.values_stakes(self, voyage: Voyage, at: Int) -> Bool {
+  @shares.size == voyage.parties.size and every i, share in @shares {
+    share.party == voyage.parties[i]
+      and share.contributing_value.units == stake(voyage, at, share.party)
+  }
+}
+
 // Apportions the incident at index `at` of a valid voyage.
 pub fn apportion(voyage: Voyage, at: Size) -> Apportionment fails NothingSaved {
   require at < voyage.incidents.size
   claim if succeeds { result.shares_out(voyage.incidents[at]) }
+  claim if succeeds { result.values_stakes(voyage, at) }
 
   incident = voyage.incidents[at]
   aboard = valuations(voyage, at)
@@ -96,6 +105,11 @@ fn split(loss: Money, values: [Money]) -> List<Money>? {
 }
 
 fn values_by_owner(aboard: [Valuation]) -> Totals {
+  claim every party: Text {
+    result.total(party).units
+      == aboard.sum(each => if each.owner == party { each.contributing_value.units } else { 0 })
+  }
+
   var values = Totals()
   for valuation in aboard { values.add(valuation.owner, valuation.contributing_value) }
   values

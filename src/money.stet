@@ -9,9 +9,18 @@ pub type Amount = Money where it >= 0, "can't be negative"
 // Running totals by name. A name that nothing was added to has a total of 0.
 internal type Totals { by_name: Map<Text, Money> }
 
-internal fn Totals.new() -> Totals { Totals { by_name: Map() } }
+internal fn Totals.new() -> Totals {
+  claim every name: Text { result.total(name) == 0 }
+
+  Totals { by_name: Map() }
+}
 
 internal fn Totals.add(edit self, name: Str, amount: Money) {
+  claim every other: Text {
+    @total(other).units
+      == (old self).total(other).units + if other == name { amount.units } else { 0 }
+  }
+
   @by_name[name] = @total(name) + amount
 }
 

@@ -1,6 +1,6 @@
 // The terms that the claims are stated in. They're written from the voyage as it's entered, and
 // call none of the code that they judge. Amounts are in cents.
-import ./voyage { Incident }
+import ./voyage { Cargo, Incident, Voyage }
 
 // What the adjuster allowed. Accidents are no part of it.
 pub spec fn allowed_losses(incident: Incident) -> Int {
@@ -15,4 +15,48 @@ pub spec fn is_proportional(share: Int, loss: Int, value: Int, whole: Int) -> Bo
   } else {
     (share - 1) * whole < loss * value < (share + 1) * whole
   }
+}
+
+// The ship had called at the cargo's loading port, and not yet at its unloading port.
+pub spec fn was_aboard(voyage: Voyage, cargo: Cargo, incident: Incident) -> Bool {
+  last_call = voyage.ports.find(incident.after) else return false
+  called_at = voyage.ports[..last_call + 1]
+  is_loaded = if cargo.loaded_at is some(port) { called_at.has(port) } else { true }
+  is_loaded and not called_at.has(cargo.unloaded_at)
+}
+
+pub spec fn damage_to(name: Text, incident: Incident) -> Int {
+  incident.sacrifices.sum(loss => if loss.property == name { loss.amount.units } else { 0 })
+    + incident.accidents.sum(loss => if loss.property == name { loss.amount.units } else { 0 })
+}
+
+pub spec fn made_good_to(name: Text, incident: Incident) -> Int {
+  incident.sacrifices.sum(loss => if loss.property == name { loss.allowed.units } else { 0 })
+}
+
+// What arrives of a property, plus what's made good in the incident at `at` or a later one.
+pub spec fn saved_value(voyage: Voyage, at: Int, name: Text, sound_value: Int) -> Int {
+  if not 0 <= at < voyage.incidents.size { return 0 }
+  sound_value
+    - voyage.incidents.sum(incident => damage_to(name, incident))
+    + voyage.incidents[at..].sum(incident => made_good_to(name, incident))
+}
+
+// A party's contributing value: that of the vessel if it's theirs, and of their cargo aboard.
+pub spec fn stake(voyage: Voyage, at: Int, party: Text) -> Int {
+  incident = voyage.incidents.get(at) else return 0
+  vessel = voyage.vessel
+  in_vessel = if vessel.owner == party {
+    saved_value(voyage, at, vessel.name, vessel.value.units)
+  } else {
+    0
+  }
+
+  in_vessel + voyage.cargo.sum(cargo => {
+    if cargo.owner == party and was_aboard(voyage, cargo, incident) {
+      saved_value(voyage, at, cargo.name, cargo.value.units)
+    } else {
+      0
+    }
+  })
 }

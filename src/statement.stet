@@ -4,6 +4,7 @@ pub module
 import json { Json }
 import ./apportionment { apportion }
 import ./money { Money, Totals }
+import ./rules { was_aboard }
 import ./validation { Invalid, validate }
 import ./valuation
 import ./voyage { Voyage }
@@ -43,6 +44,22 @@ pub fn adjust(voyage: Voyage) -> Statement fails Invalid | NothingSaved {
   claim if succeeds {
     result.incidents.size == voyage.incidents.size
       and every at, incident in result.incidents { incident.shares_out(voyage.incidents[at]) }
+  }
+
+  // Each party contributes on the value that was saved for it.
+  claim if succeeds {
+    every at, incident in result.incidents { incident.values_stakes(voyage, at) }
+  }
+
+  // Nobody is charged for an incident in which they had nothing aboard.
+  claim if succeeds {
+    every at, incident in result.incidents {
+      every share in incident.shares {
+        share.contribution == 0 or share.party == voyage.vessel.owner or any cargo in voyage.cargo {
+          cargo.owner == share.party and was_aboard(voyage, cargo, voyage.incidents[at])
+        }
+      }
+    }
   }
 
   validate(voyage)

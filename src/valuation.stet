@@ -1,5 +1,6 @@
 // Works out the value on which each property contributes to an incident.
 import ./money { Money, Totals }
+import ./rules { made_good_to, saved_value, stake, was_aboard }
 import ./voyage { Voyage }
 
 pub data Valuation {
@@ -16,9 +17,24 @@ pub data Valuation {
 // Property contributes on what arrives. What's made good is added back, or the owner of sacrificed
 // goods would be paid in full and be the only one to lose nothing.
 pub fn valuations(voyage: Voyage, at: Size) -> List<Valuation> {
+  require at < voyage.incidents.size
+  claim every party: Text {
+    result.sum(each => if each.owner == party { each.contributing_value.units } else { 0 })
+      == stake(voyage, at, party)
+  }
+
   damage = voyage.damage()
   made_good = made_good_since(voyage, at)
-  voyage.at_risk(voyage.incidents[at]).map(property => Valuation {
+  properties = voyage.at_risk(voyage.incidents[at])
+  prove every party: Text {
+    properties.sum(each => if each.owner == party {
+      saved_value(voyage, at, each.name, each.value.units)
+    } else {
+      0
+    }) == stake(voyage, at, party)
+  }
+
+  valued = properties.map(property => Valuation {
     property: property.name,
     owner: property.owner,
     sound_value: property.value,
@@ -28,10 +44,23 @@ pub fn valuations(voyage: Voyage, at: Size) -> List<Valuation> {
       - damage.total(property.name)
       + made_good.total(property.name),
   })
+
+  prove every i, each in valued {
+    each.owner == properties[i].owner
+      and each.contributing_value.units
+        == saved_value(voyage, at, properties[i].name, properties[i].value.units)
+  }
+
+  valued
 }
 
 // Earlier sacrifices are left out, since those goods were already gone and weren't at risk.
 fn made_good_since(voyage: Voyage, at: Size) -> Totals {
+  require at < voyage.incidents.size
+  claim every name: Text {
+    result.total(name).units == voyage.incidents[at..].sum(incident => made_good_to(name, incident))
+  }
+
   var made_good = Totals()
   for incident in voyage.incidents[at..] {
     for sacrifice in incident.sacrifices { made_good.add(sacrifice.property, sacrifice.allowed) }

@@ -3,6 +3,7 @@ pub module
 
 import json { Json }
 import ./money { Amount, Totals }
+import ./rules { damage_to, was_aboard }
 
 pub data Voyage {
   name: Text,
@@ -66,6 +67,8 @@ internal fn Voyage.loading_position(self, cargo: Cargo) -> Int {
 }
 
 fn Voyage.is_aboard(self, cargo: Cargo, incident: Incident) -> Bool {
+  claim result == was_aboard(self, cargo, incident)
+
   @loading_position(cargo) <= @position(incident.after) < @position(cargo.unloaded_at)
 }
 
@@ -83,6 +86,10 @@ internal fn Voyage.at_risk(self, incident: Incident) -> List<Property> {
 
 // All the damage to each property over the whole voyage, whatever its cause or its ruling.
 internal fn Voyage.damage(self) -> Totals {
+  claim every name: Text {
+    result.total(name).units == @incidents.sum(incident => damage_to(name, incident))
+  }
+
   var damage = Totals()
   for incident in @incidents {
     for sacrifice in incident.sacrifices { damage.add(sacrifice.property, sacrifice.amount) }
