@@ -1,8 +1,11 @@
 // Shares one incident's allowed losses among the parties.
 import ./money { Money, Totals }
-import ./rules { allowed_losses, is_proportional, stake }
+import ./rules {
+  allowed_losses, credit, expense_credit, is_proportional, made_good_to, sacrifice_credit, stake,
+  was_aboard,
+}
 import ./valuation { Valuation, valuations }
-import ./voyage { Incident, Voyage }
+import ./voyage { Incident, Property, Voyage }
 
 pub data Apportionment {
   incident: Text,
@@ -48,24 +51,27 @@ pub spec fn Apportionment.shares_out(self, incident: Incident) -> Bool {
     }
 }
 
-// Each party has a share, with the contributing value that the voyage gives it.
-pub spec fn Apportionment.values_stakes(self, voyage: Voyage, at: Int) -> Bool {
-  @shares.size == voyage.parties.size and every i, share in @shares {
-    share.party == voyage.parties[i]
-      and share.contributing_value.units == stake(voyage, at, share.party)
-  }
+// Each party has a share, with the contributing value and the credit that the voyage gives it.
+pub spec fn Apportionment.follows(self, voyage: Voyage, at: Int) -> Bool {
+  0 <= at < voyage.incidents.size
+    and @shares.size == voyage.parties.size
+    and every i, share in @shares {
+      share.party == voyage.parties[i]
+        and share.contributing_value.units == stake(voyage, at, share.party)
+        and share.allowed.units == credit(voyage, voyage.incidents[at], share.party)
+    }
 }
 
 // Apportions the incident at index `at` of a valid voyage.
 pub fn apportion(voyage: Voyage, at: Size) -> Apportionment fails NothingSaved {
   require at < voyage.incidents.size
   claim if succeeds { result.shares_out(voyage.incidents[at]) }
-  claim if succeeds { result.values_stakes(voyage, at) }
+  claim if succeeds { result.follows(voyage, at) }
 
   incident = voyage.incidents[at]
   aboard = valuations(voyage, at)
   values = values_by_owner(aboard)
-  credits = allowed_by_party(incident, aboard)
+  credits = allowed_by_party(voyage, incident)
   allowed = incident.sacrifices.sum(sacrifice => sacrifice.allowed)
     + incident.expenses.sum(expense => expense.allowed)
 
@@ -116,15 +122,56 @@ fn values_by_owner(aboard: [Valuation]) -> Totals {
 }
 
 // A sacrifice is credited to the property's owner, and an expense to whoever paid it.
-fn allowed_by_party(incident: Incident, aboard: [Valuation]) -> Totals {
-  var by_property = Totals(), by_party = Totals()
-  for sacrifice in incident.sacrifices { by_property.add(sacrifice.property, sacrifice.allowed) }
-  for valuation in aboard {
-    by_party.add(valuation.owner, by_property.total(valuation.property))
+fn allowed_by_party(voyage: Voyage, incident: Incident) -> Totals {
+  claim every party: Text { result.total(party).units == credit(voyage, incident, party) }
+
+  aboard = voyage.at_risk(incident)
+  prove every party: Text {
+    aboard.sum(each => if each.owner == party { made_good_to(each.name, incident) } else { 0 })
+      == sacrifice_credit(voyage, incident, party)
+  } by {
+    filter_sum(
+      voyage.cargo,
+      cargo => was_aboard(voyage, cargo, incident),
+      cargo => if cargo.owner == party { made_good_to(cargo.name, incident) } else { 0 },
+    )
   }
 
-  for expense in incident.expenses { by_party.add(expense.paid_by, expense.allowed) }
-  by_party
+  var allowed = made_good_by_owner(aboard, incident)
+  prove every party: Text {
+    allowed.total(party).units == sacrifice_credit(voyage, incident, party)
+  }
+
+  for at, expense in incident.expenses {
+    invariant every party: Text {
+      allowed.total(party).units
+        == sacrifice_credit(voyage, incident, party)
+          + expense_credit(incident.expenses[..at], party)
+    }
+
+    allowed.add(expense.paid_by, expense.allowed)
+  }
+
+  allowed
+}
+
+fn made_good_by_owner(aboard: [Property], incident: Incident) -> Totals {
+  claim every party: Text {
+    result.total(party).units
+      == aboard.sum(each => if each.owner == party { made_good_to(each.name, incident) } else { 0 })
+  }
+
+  var by_property = Totals(), by_owner = Totals()
+  for sacrifice in incident.sacrifices { by_property.add(sacrifice.property, sacrifice.allowed) }
+  prove every name: Text {
+    by_property.total(name).units == made_good_to(name, incident)
+  }
+
+  for property in aboard {
+    by_owner.add(property.owner, by_property.total(property.name))
+  }
+
+  by_owner
 }
 
 fn losses(incident: Incident) -> List<Loss> {

@@ -1,6 +1,6 @@
 // The terms that the claims are stated in. They're written from the voyage as it's entered, and
 // call none of the code that they judge. Amounts are in cents.
-import ./voyage { Cargo, Incident, Voyage }
+import ./voyage { Cargo, Expense, Incident, Voyage }
 
 // What the adjuster allowed. Accidents are no part of it.
 pub spec fn allowed_losses(incident: Incident) -> Int {
@@ -59,4 +59,30 @@ pub spec fn stake(voyage: Voyage, at: Int, party: Text) -> Int {
       0
     }
   })
+}
+
+// The allowed sacrifices of a party's own property.
+pub spec fn sacrifice_credit(voyage: Voyage, incident: Incident, party: Text) -> Int {
+  vessel = voyage.vessel
+  for_vessel = if vessel.owner == party { made_good_to(vessel.name, incident) } else { 0 }
+  for_vessel + voyage.cargo.sum(cargo => {
+    if cargo.owner == party and was_aboard(voyage, cargo, incident) {
+      made_good_to(cargo.name, incident)
+    } else {
+      0
+    }
+  })
+}
+
+// The allowed expenses that a party paid.
+pub spec fn expense_credit(expenses: [Expense], party: Text) -> Int {
+  expenses.sum(expense => if expense.paid_by == party { expense.allowed.units } else { 0 })
+}
+
+pub spec fn credit(voyage: Voyage, incident: Incident, party: Text) -> Int {
+  sacrifice_credit(voyage, incident, party) + expense_credit(incident.expenses, party)
+}
+
+pub spec fn deposited(voyage: Voyage, party: Text) -> Int {
+  voyage.deposits.sum(deposit => if deposit.party == party { deposit.amount.units } else { 0 })
 }

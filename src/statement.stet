@@ -4,7 +4,7 @@ pub module
 import json { Json }
 import ./apportionment { apportion }
 import ./money { Money, Totals }
-import ./rules { was_aboard }
+import ./rules { deposited, was_aboard }
 import ./validation { Invalid, validate }
 import ./valuation
 import ./voyage { Voyage }
@@ -39,6 +39,19 @@ pub data Account {
 
 pub Statement is Json
 
+// The account adds up the party's shares and deposits, and the party pays or receives the
+// difference.
+spec fn Account.settles(self, voyage: Voyage, incidents: [Apportionment], i: Int) -> Bool {
+  0 <= i < voyage.parties.size
+    and @party == voyage.parties[i]
+    and @contribution.units
+      == incidents.sum(incident => incident.shares.get(i)?.contribution.units else 0)
+    and @allowed.units == incidents.sum(incident => incident.shares.get(i)?.allowed.units else 0)
+    and @deposit.units == deposited(voyage, @party)
+    and @pays.units - @receives.units == @contribution.units - @allowed.units - @deposit.units
+    and min(@pays, @receives) == 0
+}
+
 pub fn adjust(voyage: Voyage) -> Statement fails Invalid | NothingSaved {
   // Each incident's allowed losses are shared to the cent, and in proportion.
   claim if succeeds {
@@ -46,9 +59,9 @@ pub fn adjust(voyage: Voyage) -> Statement fails Invalid | NothingSaved {
       and every at, incident in result.incidents { incident.shares_out(voyage.incidents[at]) }
   }
 
-  // Each party contributes on the value that was saved for it.
+  // Each party contributes on the value that was saved for it, and is credited with its own losses.
   claim if succeeds {
-    every at, incident in result.incidents { incident.values_stakes(voyage, at) }
+    every at, incident in result.incidents { incident.follows(voyage, at) }
   }
 
   // Nobody is charged for an incident in which they had nothing aboard.
@@ -60,6 +73,12 @@ pub fn adjust(voyage: Voyage) -> Statement fails Invalid | NothingSaved {
         }
       }
     }
+  }
+
+  // Each party's allowed losses and deposits are offset in full.
+  claim if succeeds {
+    result.accounts.size == voyage.parties.size
+      and every i, account in result.accounts { account.settles(voyage, result.incidents, i) }
   }
 
   validate(voyage)
@@ -78,9 +97,10 @@ pub fn adjust(voyage: Voyage) -> Statement fails Invalid | NothingSaved {
 }
 
 fn settle(voyage: Voyage, incidents: [Apportionment]) -> List<Account> {
-  var deposits = Totals()
-  for deposit in voyage.deposits { deposits.add(deposit.party, deposit.amount) }
+  claim result.size == voyage.parties.size
+  claim every i, account in result { account.settles(voyage, incidents, i) }
 
+  deposits = deposits_by_party(voyage)
   List.filled_by(
     voyage.parties.size,
     i => Account(
@@ -90,6 +110,14 @@ fn settle(voyage: Voyage, incidents: [Apportionment]) -> List<Account> {
       deposits.total(voyage.parties[i]),
     ),
   )
+}
+
+fn deposits_by_party(voyage: Voyage) -> Totals {
+  claim every party: Text { result.total(party).units == deposited(voyage, party) }
+
+  var deposits = Totals()
+  for deposit in voyage.deposits { deposits.add(deposit.party, deposit.amount) }
+  deposits
 }
 
 fn Account.new(party: Str, contribution: Money, allowed: Money, deposit: Money) -> Account {

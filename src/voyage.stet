@@ -81,6 +81,9 @@ internal fn Voyage.properties(self) -> List<Property> {
 
 // The vessel, and then the cargo that was aboard during the incident.
 internal fn Voyage.at_risk(self, incident: Incident) -> List<Property> {
+  spec carried = @cargo.filter(cargo => was_aboard(self, cargo, incident))
+  claim result == [@vessel] + carried.map(cargo => cargo.property())
+
   [@vessel] + @cargo.filter(cargo => @is_aboard(cargo, incident)).map(cargo => cargo.property())
 }
 
