@@ -86,3 +86,33 @@ pub spec fn credit(voyage: Voyage, incident: Incident, party: Text) -> Int {
 pub spec fn deposited(voyage: Voyage, party: Text) -> Int {
   voyage.deposits.sum(deposit => if deposit.party == party { deposit.amount.units } else { 0 })
 }
+
+// Each loss and each deposit belongs to exactly one of the listed parties.
+pub spec fn is_accounted_for(voyage: Voyage) -> Bool {
+  has_unique_names(voyage)
+    and lists_its_parties(voyage)
+    and every incident in voyage.incidents { sacrifices_what_was_aboard(voyage, incident) }
+}
+
+pub spec fn has_unique_names(voyage: Voyage) -> Bool {
+  voyage.parties.all_distinct(party => party)
+    and voyage.cargo.all_distinct(cargo => cargo.name)
+    and every cargo in voyage.cargo { cargo.name != voyage.vessel.name }
+}
+
+pub spec fn lists_its_parties(voyage: Voyage) -> Bool {
+  voyage.parties.has(voyage.vessel.owner)
+    and (every cargo in voyage.cargo { voyage.parties.has(cargo.owner) })
+    and (every deposit in voyage.deposits { voyage.parties.has(deposit.party) })
+    and every incident in voyage.incidents {
+      every expense in incident.expenses { voyage.parties.has(expense.paid_by) }
+    }
+}
+
+pub spec fn sacrifices_what_was_aboard(voyage: Voyage, incident: Incident) -> Bool {
+  every sacrifice in incident.sacrifices {
+    sacrifice.property == voyage.vessel.name or any cargo in voyage.cargo {
+      cargo.name == sacrifice.property and was_aboard(voyage, cargo, incident)
+    }
+  }
+}

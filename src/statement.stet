@@ -3,6 +3,7 @@ pub module
 
 import json { Json }
 import ./apportionment { apportion }
+import ./lemmas { books_balance }
 import ./money { Money, Totals }
 import ./rules { deposited, was_aboard }
 import ./validation { Invalid, validate }
@@ -41,7 +42,7 @@ pub Statement is Json
 
 // The account adds up the party's shares and deposits, and the party pays or receives the
 // difference.
-spec fn Account.settles(self, voyage: Voyage, incidents: [Apportionment], i: Int) -> Bool {
+internal spec fn Account.settles(self, voyage: Voyage, incidents: [Apportionment], i: Int) -> Bool {
   0 <= i < voyage.parties.size
     and @party == voyage.parties[i]
     and @contribution.units
@@ -81,12 +82,20 @@ pub fn adjust(voyage: Voyage) -> Statement fails Invalid | NothingSaved {
       and every i, account in result.accounts { account.settles(voyage, result.incidents, i) }
   }
 
+  // No money appears or vanishes.
+  claim if succeeds {
+    result.accounts.sum(account => account.pays.units)
+        + voyage.deposits.sum(deposit => deposit.amount.units)
+      == result.accounts.sum(account => account.receives.units)
+  }
+
   validate(voyage)
 
   var incidents = List<Apportionment>()
   for at in 0..voyage.incidents.size { incidents.push(apportion(voyage, at)) }
 
   accounts = settle(voyage, incidents)
+  proof books_balance(voyage, incidents, accounts)
   Statement {
     voyage: voyage.name,
     currency: voyage.currency,

@@ -2,6 +2,7 @@
 pub module
 
 import ./money { Money }
+import ./rules { has_unique_names, is_accounted_for, lists_its_parties, sacrifices_what_was_aboard }
 import ./voyage { Incident, Voyage }
 
 pub type Invalid =
@@ -37,18 +38,28 @@ pub Invalid is Shown {
 
 // Fails with the first mistake that it finds.
 pub fn validate(voyage: Voyage) fails Invalid {
-  if first_repeat(voyage.parties) is some(party) { fail :repeated_party(party) }
-  if first_repeat(voyage.properties().map(property => property.name)) is some(name) {
-    fail :repeated_property(name)
-  }
+  claim if succeeds { is_accounted_for(voyage) }
 
+  check_names(voyage)
   check_route(voyage)
   check_parties(voyage)
   for incident in voyage.incidents { check_aboard(voyage, incident) }
   check_amounts(voyage)
 }
 
+fn check_names(voyage: Voyage) fails Invalid {
+  claim if succeeds { has_unique_names(voyage) }
+
+  if first_repeat(voyage.parties) is some(party) { fail :repeated_party(party) }
+  names = voyage.properties().map(property => property.name)
+  prove names[0] == voyage.vessel.name
+    and every i, cargo in voyage.cargo { names[i + 1] == cargo.name }
+  if first_repeat(names) is some(name) { fail :repeated_property(name) }
+}
+
 fn first_repeat(names: [Text]) -> Text? {
+  claim (result is none) == names.all_distinct(name => name)
+
   var seen = Set<Text>()
   for name in names {
     if not seen.add(name) { return name }
@@ -83,6 +94,8 @@ fn check_port(voyage: Voyage, port: Text) fails Invalid {
 }
 
 fn check_parties(voyage: Voyage) fails Invalid {
+  claim if succeeds { lists_its_parties(voyage) }
+
   parties = Set.of(voyage.parties)
   for property in voyage.properties() { check_party(parties, property.owner) }
   for deposit in voyage.deposits { check_party(parties, deposit.party) }
@@ -96,6 +109,8 @@ fn check_party(parties: Set<Text>, party: Text) fails Invalid {
 }
 
 fn check_aboard(voyage: Voyage, incident: Incident) fails Invalid {
+  claim if succeeds { sacrifices_what_was_aboard(voyage, incident) }
+
   aboard = Set.of(voyage.at_risk(incident).map(property => property.name))
   for sacrifice in incident.sacrifices {
     if not aboard.has(sacrifice.property) { fail :not_aboard(sacrifice.property, incident.name) }

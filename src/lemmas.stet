@@ -1,0 +1,194 @@
+// Why the books balance: adding up by party counts each loss and each deposit exactly once.
+import ./rules {
+  allowed_losses, credit, deposited, expense_credit, is_accounted_for, made_good_to,
+  sacrifice_credit, was_aboard,
+}
+import ./statement { Account, Apportionment }
+import ./voyage { Incident, Voyage }
+
+// Among items with different keys, at most one matches.
+proof fn one_match<T: Exact>(items: [T], key: fn(T) -> Text, name: Text, amount: Int) {
+  require items.all_distinct(key)
+  claim items.sum(item => if key(item) == name { amount } else { 0 })
+    == if items.any(item => key(item) == name) { amount } else { 0 }
+
+  if items.size > 0 { one_match(items[..items.size - 1], key, name, amount) }
+}
+
+// Totals by name add up to the grand total, if each item has exactly one of the names.
+proof fn sum_by_name<T: Exact>(
+  names: [Text],
+  items: [T],
+  key: fn(T) -> Text,
+  amount: fn(T) -> Int,
+  total: fn(Text) -> Int,
+) {
+  require names.all_distinct(name => name)
+  require every item in items { names.has(key(item)) }
+  require every name in names {
+    total(name) == items.sum(item => if key(item) == name { amount(item) } else { 0 })
+  }
+
+  claim names.sum(total) == items.sum(amount)
+
+  prove every item in items {
+    amount(item) == names.sum(name => if key(item) == name { amount(item) } else { 0 })
+  } by {
+    one_match(names, name => name, key(item), amount(item))
+  }
+
+  sum_by_rows_or_columns(
+    names,
+    items,
+    (name, item) => if key(item) == name { amount(item) } else { 0 },
+    total,
+    amount,
+  )
+}
+
+proof fn deposits_add_up(voyage: Voyage) {
+  require is_accounted_for(voyage)
+  claim voyage.parties.sum(party => deposited(voyage, party))
+    == voyage.deposits.sum(deposit => deposit.amount.units)
+
+  sum_by_name(
+    voyage.parties,
+    voyage.deposits,
+    deposit => deposit.party,
+    deposit => deposit.amount.units,
+    party => deposited(voyage, party),
+  )
+}
+
+// Each sacrifice is made good to exactly one property that was aboard.
+proof fn sacrifices_add_up(voyage: Voyage, incident: Incident) {
+  require is_accounted_for(voyage), voyage.incidents.has(incident)
+  claim made_good_to(voyage.vessel.name, incident)
+      + voyage.cargo.sum(cargo => if was_aboard(voyage, cargo, incident) {
+        made_good_to(cargo.name, incident)
+      } else {
+        0
+      })
+    == incident.sacrifices.sum(loss => loss.allowed.units)
+
+  carried = voyage.cargo.filter(cargo => was_aboard(voyage, cargo, incident))
+  names = [voyage.vessel.name] + carried.map(cargo => cargo.name)
+  prove carried.all_distinct(cargo => cargo.name)
+  prove names.all_distinct(name => name)
+  prove every cargo in carried { names.has(cargo.name) }
+  prove every loss in incident.sacrifices { names.has(loss.property) }
+  sum_by_name(
+    names,
+    incident.sacrifices,
+    loss => loss.property,
+    loss => loss.allowed.units,
+    name => made_good_to(name, incident),
+  )
+  filter_sum(
+    voyage.cargo,
+    cargo => was_aboard(voyage, cargo, incident),
+    cargo => made_good_to(cargo.name, incident),
+  )
+}
+
+proof fn credits_add_up(voyage: Voyage, incident: Incident) {
+  require is_accounted_for(voyage), voyage.incidents.has(incident)
+  claim voyage.parties.sum(party => credit(voyage, incident, party)) == allowed_losses(incident)
+
+  sacrifices_add_up(voyage, incident)
+  one_match(
+    voyage.parties,
+    party => party,
+    voyage.vessel.owner,
+    made_good_to(voyage.vessel.name, incident),
+  )
+  sum_by_name(
+    voyage.parties,
+    voyage.cargo,
+    cargo => cargo.owner,
+    cargo => if was_aboard(voyage, cargo, incident) {
+      made_good_to(cargo.name, incident)
+    } else {
+      0
+    },
+    party => voyage.cargo.sum(
+      cargo => if cargo.owner == party and was_aboard(voyage, cargo, incident) {
+        made_good_to(cargo.name, incident)
+      } else {
+        0
+      }
+    ),
+  )
+  prove voyage.parties.sum(party => sacrifice_credit(voyage, incident, party))
+    == incident.sacrifices.sum(loss => loss.allowed.units)
+  sum_by_name(
+    voyage.parties,
+    incident.expenses,
+    expense => expense.paid_by,
+    expense => expense.allowed.units,
+    party => expense_credit(incident.expenses, party),
+  )
+}
+
+pub proof fn books_balance(voyage: Voyage, incidents: [Apportionment], accounts: [Account]) {
+  require is_accounted_for(voyage)
+  require incidents.size == voyage.incidents.size, accounts.size == voyage.parties.size
+  require every at, incident in incidents {
+    incident.shares_out(voyage.incidents[at]) and incident.follows(voyage, at)
+  }
+
+  require every i, account in accounts { account.settles(voyage, incidents, i) }
+  claim accounts.sum(account => account.pays.units)
+      + voyage.deposits.sum(deposit => deposit.amount.units)
+    == accounts.sum(account => account.receives.units)
+
+  rows = range_list(0, accounts.size)
+  prove every at, incident in incidents {
+    incident.shares.sum(share => share.allowed.units) == incident.allowed.units
+  } by {
+    credits_add_up(voyage, voyage.incidents[at])
+    prove incident.shares.sum(share => share.allowed.units)
+      == voyage.parties.sum(party => credit(voyage, voyage.incidents[at], party))
+  }
+
+  prove every incident in incidents {
+    rows.sum(i => incident.shares.get(i)?.contribution.units else 0) == incident.allowed.units
+  }
+
+  prove every incident in incidents {
+    rows.sum(i => incident.shares.get(i)?.allowed.units else 0) == incident.allowed.units
+  }
+
+  sum_by_rows_or_columns(
+    rows,
+    incidents,
+    (i, incident) => incident.shares.get(i)?.contribution.units else 0,
+    i => accounts.get(i)?.contribution.units else 0,
+    incident => incident.allowed.units,
+  )
+  sum_by_rows_or_columns(
+    rows,
+    incidents,
+    (i, incident) => incident.shares.get(i)?.allowed.units else 0,
+    i => accounts.get(i)?.allowed.units else 0,
+    incident => incident.allowed.units,
+  )
+  prove accounts.sum(account => account.contribution.units)
+    == incidents.sum(incident => incident.allowed.units)
+  prove accounts.sum(account => account.allowed.units)
+    == incidents.sum(incident => incident.allowed.units)
+  deposits_add_up(voyage)
+  prove accounts.sum(account => account.deposit.units)
+    == voyage.parties.sum(party => deposited(voyage, party))
+  prove accounts.sum(account => account.pays.units - account.receives.units) == accounts.sum(
+    account => account.contribution.units - account.allowed.units - account.deposit.units
+  )
+  prove accounts.sum(account => account.pays.units - account.receives.units)
+    == accounts.sum(account => account.pays.units) - accounts.sum(account => account.receives.units)
+  prove accounts.sum(
+    account => account.contribution.units - account.allowed.units - account.deposit.units
+  )
+    == accounts.sum(account => account.contribution.units)
+      - accounts.sum(account => account.allowed.units)
+      - accounts.sum(account => account.deposit.units)
+}
