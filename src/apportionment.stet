@@ -2,7 +2,6 @@
 import ./money { Money, Totals }
 import ./rules {
   allowed_losses, credit, expense_credit, is_proportional, made_good_to, sacrifice_credit, stake,
-  was_aboard,
 }
 import ./valuation { Valuation, valuations }
 import ./voyage { Incident, Property, Voyage }
@@ -125,23 +124,7 @@ fn values_by_owner(aboard: [Valuation]) -> Totals {
 fn allowed_by_party(voyage: Voyage, incident: Incident) -> Totals {
   claim every party: Text { result.total(party).units == credit(voyage, incident, party) }
 
-  aboard = voyage.at_risk(incident)
-  prove every party: Text {
-    aboard.sum(each => if each.owner == party { made_good_to(each.name, incident) } else { 0 })
-      == sacrifice_credit(voyage, incident, party)
-  } by {
-    filter_sum(
-      voyage.cargo,
-      cargo => was_aboard(voyage, cargo, incident),
-      cargo => if cargo.owner == party { made_good_to(cargo.name, incident) } else { 0 },
-    )
-  }
-
-  var allowed = made_good_by_owner(aboard, incident)
-  prove every party: Text {
-    allowed.total(party).units == sacrifice_credit(voyage, incident, party)
-  }
-
+  var allowed = made_good_by_owner(voyage.at_risk(incident), incident)
   for at, expense in incident.expenses {
     invariant every party: Text {
       allowed.total(party).units

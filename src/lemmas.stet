@@ -31,6 +31,7 @@ proof fn sum_by_name<T: Exact>(
 
   claim names.sum(total) == items.sum(amount)
 
+  // In a table of names by items, each item's amount appears in just one cell.
   prove every item in items {
     amount(item) == names.sum(name => if key(item) == name { amount(item) } else { 0 })
   } by {
@@ -73,21 +74,13 @@ proof fn sacrifices_add_up(voyage: Voyage, incident: Incident) {
 
   carried = voyage.cargo.filter(cargo => was_aboard(voyage, cargo, incident))
   names = [voyage.vessel.name] + carried.map(cargo => cargo.name)
-  prove carried.all_distinct(cargo => cargo.name)
-  prove names.all_distinct(name => name)
   prove every cargo in carried { names.has(cargo.name) }
-  prove every loss in incident.sacrifices { names.has(loss.property) }
   sum_by_name(
     names,
     incident.sacrifices,
     loss => loss.property,
     loss => loss.allowed.units,
     name => made_good_to(name, incident),
-  )
-  filter_sum(
-    voyage.cargo,
-    cargo => was_aboard(voyage, cargo, incident),
-    cargo => made_good_to(cargo.name, incident),
   )
 }
 
@@ -142,7 +135,7 @@ pub proof fn books_balance(voyage: Voyage, incidents: [Apportionment], accounts:
       + voyage.deposits.sum(deposit => deposit.amount.units)
     == accounts.sum(account => account.receives.units)
 
-  rows = range_list(0, accounts.size)
+  // Each incident credits the parties with just as much as it charges them.
   prove every at, incident in incidents {
     incident.shares.sum(share => share.allowed.units) == incident.allowed.units
   } by {
@@ -151,6 +144,8 @@ pub proof fn books_balance(voyage: Voyage, incidents: [Apportionment], accounts:
       == voyage.parties.sum(party => credit(voyage, voyage.incidents[at], party))
   }
 
+  // So the same holds when the shares are added up by party.
+  rows = range_list(0, accounts.size)
   prove every incident in incidents {
     rows.sum(i => incident.shares.get(i)?.contribution.units else 0) == incident.allowed.units
   }
@@ -177,6 +172,8 @@ pub proof fn books_balance(voyage: Voyage, incidents: [Apportionment], accounts:
     == incidents.sum(incident => incident.allowed.units)
   prove accounts.sum(account => account.allowed.units)
     == incidents.sum(incident => incident.allowed.units)
+
+  // Those two totals cancel out, which leaves the deposits.
   deposits_add_up(voyage)
   prove accounts.sum(account => account.deposit.units)
     == voyage.parties.sum(party => deposited(voyage, party))

@@ -53,6 +53,7 @@ internal spec fn Account.settles(self, voyage: Voyage, incidents: [Apportionment
     and min(@pays, @receives) == 0
 }
 
+// Checks the voyage, shares each incident's losses, and settles the parties' accounts.
 pub fn adjust(voyage: Voyage) -> Statement fails Invalid | NothingSaved {
   // Each incident's allowed losses are shared to the cent, and in proportion.
   claim if succeeds {

@@ -52,8 +52,6 @@ fn check_names(voyage: Voyage) fails Invalid {
 
   if first_repeat(voyage.parties) is some(party) { fail :repeated_party(party) }
   names = voyage.properties().map(property => property.name)
-  prove names[0] == voyage.vessel.name
-    and every i, cargo in voyage.cargo { names[i + 1] == cargo.name }
   if first_repeat(names) is some(name) { fail :repeated_property(name) }
 }
 
