@@ -1,10 +1,9 @@
 // Lays a statement out as plain text, for people to read.
-pub module
-
 import printf
 import unicode { Align }
+import ./apportionment { Apportionment }
 import ./money { Money }
-import ./statement { Account, Apportionment, Statement }
+import ./statement { Account, Statement }
 
 pub fn statement_text(statement: Statement) -> Text {
   var blocks = List<Text>()

@@ -1,9 +1,10 @@
 // Why the books balance: adding up by party counts each loss and each deposit exactly once.
+import ./apportionment { Apportionment }
 import ./rules {
   allowed_losses, credit, deposited, expense_credit, is_accounted_for, made_good_to,
   sacrifice_credit, was_aboard,
 }
-import ./statement { Account, Apportionment }
+import ./statement { Account }
 import ./voyage { Incident, Voyage }
 
 // Among items with different keys, at most one matches.

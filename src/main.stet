@@ -2,9 +2,7 @@
 import cli
 import io
 import system
-import ./layout
-import ./statement { adjust }
-import ./voyage { Voyage }
+import ../general_average { Voyage, adjust, statement_text }
 
 // Reads a voyage in JSON from FILE or standard input, and prints who pays and who receives.
 data Options {
@@ -32,7 +30,7 @@ fn main() -> u8 {
 
   voyage = Voyage.from_json(source) catch e { return report(:refused, "{e}") }
   statement = adjust(voyage) catch e { return report(:refused, "{e}") }
-  output = if options.json { statement.json() } else { layout.statement_text(statement) }
+  output = if options.json { statement.json() } else { statement_text(statement) }
   io.write_stdout(output) catch e { return report(:output_lost, "the output is incomplete: {e}") }
 
   0

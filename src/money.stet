@@ -1,5 +1,3 @@
-pub module
-
 // An exact sum in the voyage's currency, in whole cents.
 pub type Money = Decimal(2)
 
@@ -7,15 +5,15 @@ pub type Money = Decimal(2)
 pub type Amount = Money where it >= 0, "can't be negative"
 
 // Running totals by name. A name that nothing was added to has a total of 0.
-internal type Totals { by_name: Map<Text, Money> }
+pub type Totals { by_name: Map<Text, Money> }
 
-internal fn Totals.new() -> Totals {
+pub fn Totals.new() -> Totals {
   claim every name: Text { result.total(name) == 0 }
 
   Totals { by_name: Map() }
 }
 
-internal fn Totals.add(edit self, name: Str, amount: Money) {
+pub fn Totals.add(edit self, name: Str, amount: Money) {
   claim every other: Text {
     @total(other).units
       == (old self).total(other).units + if other == name { amount.units } else { 0 }
@@ -24,4 +22,4 @@ internal fn Totals.add(edit self, name: Str, amount: Money) {
   @by_name[name] = @total(name) + amount
 }
 
-internal fn Totals.total(self, name: Str) -> Money { @by_name.get(name) else 0 }
+pub fn Totals.total(self, name: Str) -> Money { @by_name.get(name) else 0 }

@@ -1,21 +1,11 @@
-// The library's entry point: `adjust` turns a voyage into a statement of who pays and who receives.
-pub module
-
+// Turns a voyage into a statement of who pays and who receives.
 import json { Json }
-import ./apportionment { apportion }
+import ./apportionment { Apportionment, NothingSaved, apportion }
 import ./lemmas { books_balance }
 import ./money { Money, Totals }
 import ./rules { deposited, was_aboard }
 import ./validation { Invalid, validate }
-import ./valuation
 import ./voyage { Voyage }
-
-pub type Apportionment = apportionment.Apportionment
-pub type Loss = apportionment.Loss
-pub type LossKind = apportionment.LossKind
-pub type NothingSaved = apportionment.NothingSaved
-pub type Share = apportionment.Share
-pub type Valuation = valuation.Valuation
 
 pub data Statement {
   voyage: Text,

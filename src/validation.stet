@@ -1,6 +1,4 @@
 // Checks that a voyage's entries agree with each other, before anything is worked out from them.
-pub module
-
 import ./money { Money }
 import ./rules { has_unique_names, is_accounted_for, lists_its_parties, sacrifices_what_was_aboard }
 import ./voyage { Incident, Voyage }

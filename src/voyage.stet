@@ -1,6 +1,4 @@
 // What the shipping line enters about one voyage. Its parts refer to each other by name.
-pub module
-
 import json { Json }
 import ./money { Amount, Totals }
 import ./rules { damage_to, was_aboard }

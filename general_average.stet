@@ -1,0 +1,45 @@
+// Shares the cost of saving a ship among the vessel and its cargo owners. This is all that a caller
+// needs: build a Voyage or read one with `Voyage.from_json`, and pass it to `adjust`.
+pub module
+
+import ./src/apportionment
+import ./src/layout
+import ./src/money
+import ./src/statement
+import ./src/validation
+import ./src/valuation
+import ./src/voyage
+
+pub type Money = money.Money
+pub type Amount = money.Amount
+
+// What's entered.
+pub type Voyage = voyage.Voyage
+pub type Property = voyage.Property
+pub type Cargo = voyage.Cargo
+pub type Incident = voyage.Incident
+pub type Sacrifice = voyage.Sacrifice
+pub type Accident = voyage.Accident
+pub type Expense = voyage.Expense
+pub type Deposit = voyage.Deposit
+
+// What comes back.
+pub type Statement = statement.Statement
+pub type Account = statement.Account
+pub type Apportionment = apportionment.Apportionment
+pub type Loss = apportionment.Loss
+pub type LossKind = apportionment.LossKind
+pub type Share = apportionment.Share
+pub type Valuation = valuation.Valuation
+
+// Why a voyage is refused.
+pub type Invalid = validation.Invalid
+pub type NothingSaved = apportionment.NothingSaved
+
+// Works out who pays and who receives. Its claims are in src/statement.stet.
+pub fn adjust(entered: Voyage) -> Statement fails Invalid | NothingSaved {
+  statement.adjust(entered)
+}
+
+// Lays a statement out as tables. `Statement.json` gives the same figures for programs to read.
+pub fn statement_text(adjusted: Statement) -> Text { layout.statement_text(adjusted) }
