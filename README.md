@@ -1,4 +1,87 @@
 # Shared Losses at Sea
 
-A library, with a small command, that works out a general average: how the cost of saving a ship is
-shared among the vessel and its cargo. examples/storm.json shows how a voyage is entered.
+A library, with a small command, that works out a *general average*: how the cost of saving a ship
+is shared among the vessel and its cargo. Given a voyage and the adjuster's rulings, it values each
+party's property, shares the allowed losses, offsets deposits, and states who pays and who receives.
+
+## The command
+
+    stet build
+    tmp/main examples/storm.json          # prints examples/storm.txt
+    tmp/main --json examples/storm.json   # the same figures as JSON
+
+With no file, it reads standard input. It exits with 1 if the voyage is refused, with 2 for a wrong
+option or an unreadable file, and with 3 if output was lost. The example's statement ends:
+
+    Party          Contribution     Allowed    Deposit       Pays   Receives
+    Blue Line         60,000.00   30,000.00          -  30,000.00          -
+    Acme Coffee       20,000.00           -  15,000.00   5,000.00          -
+    Baltic Timber     20,000.00   70,000.00          -          -  50,000.00
+    Costa Sugar               -           -   4,000.00          -   4,000.00
+    Total            100,000.00  100,000.00  19,000.00  35,000.00  54,000.00
+
+Everyone settles with one fund, which already holds the deposits: 35,000 and 19,000 pay the 54,000.
+
+## Entering a voyage
+
+Start from [examples/storm.json](examples/storm.json). Amounts have at most two decimal places, and
+aren't negative. A list marked * may be left out.
+
+| Field | What it holds |
+|-|-|
+| `name`, `currency` | Labels for the statement. All amounts are in that one currency. |
+| `ports` | The calls in order, from departure. Give a second call at a port its own name. |
+| `parties` | Everyone who owns property, paid an expense or left a deposit. |
+| `vessel` | Its `name`, its `owner`, and its `value` undamaged at the end of its journey. |
+| `cargo`* | The same for each consignment, with `unloaded_at`, and `loaded_at` if that isn't the first port. |
+| `incidents`* | In the order they happened. Each has a `name`, and `after`: the last port at which loading and unloading had finished. |
+| an incident's `sacrifices`* | Deliberate damage: the `property`, the `amount`, and how much is `allowed`. |
+| an incident's `expenses`* | A `name`, who it was `paid_by`, the `amount`, and how much is `allowed`. |
+| an incident's `accidents`* | Accidental damage: the `property` and the `amount`. It's never shared. |
+| `deposits`* | The `party` and the `amount` that was collected. |
+
+`allowed` is the adjuster's ruling, from 0 up to the amount, and is required. Damage on an otherwise
+quiet passage is an incident that has only accidents. A voyage that contradicts itself is refused,
+as when cargo is damaged while it's ashore, or for more than its value.
+
+Each incident is shared by the vessel and the cargo that was aboard. A property's contributing value
+is its value, less all its damage on the voyage, plus what's allowed for its sacrifice in that
+incident or a later one. [NOTES.md](NOTES.md) has the choices behind that.
+
+## The library
+
+Add it to your project with `stet add PATH_TO_THIS_FOLDER sea/general_average`.
+[general_average.stet](general_average.stet) lists what it offers, and
+[its tests](general_average.tests) build a voyage in code.
+
+```stet
+import sea/general_average { Voyage, adjust }
+
+fn print_payers(source: [u8]) {
+  statement = adjust(Voyage.from_json(source))
+  for account in statement.accounts {
+    if account.pays > 0 { Console.print("{account.party} pays {account.pays}") }
+  }
+}
+```
+
+## What's proved, and what's tested
+
+These are proved of every statement that `adjust` returns, against the voyage that it was given. The
+claims are in src/statement.stet, and their terms in src/apportionment.stet and src/rules.stet.
+
+- Each incident's contributions add up to its allowed losses, to the cent.
+- Each contribution is less than a cent from the party's exact proportional share.
+- Each party's contributing value is as described above, so sacrificed goods bear their share.
+- Cargo that wasn't aboard adds nothing to its owner's contributing value, and a party that had
+  nothing aboard contributes nothing to that incident.
+- A party is credited with exactly its own allowed sacrifices and expenses, and so never with an
+  accident or with what was disallowed.
+- A party pays or receives its contributions less its credits and its deposits, and never does both.
+- The payments and the deposits add up to exactly what's received.
+
+These are only tested: reading and writing JSON, the printed tables, which voyages are refused, who
+gets an odd cent, a statement's lines for single losses and properties, and the warning that a party
+contributes more than its property is worth. The tests compare statements with an independent model
+on generated voyages, and run a voyage of 50,000 consignments through the command. Amounts too large
+to add up are refused, and the arithmetic is also checked for overflow at run time.
