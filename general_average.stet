@@ -36,8 +36,14 @@ pub type Valuation = valuation.Valuation
 pub type Invalid = validation.Invalid
 pub type NothingSaved = apportionment.NothingSaved
 
-// Works out who pays and who receives. Its claims are in src/statement.stet.
+// Works out who pays and who receives. The claims' terms are explained in src/statement.stet.
 pub fn adjust(entered: Voyage) -> Statement fails Invalid | NothingSaved {
+  claim if succeeds { result.shares_out(entered) }
+  claim if succeeds { result.follows(entered) }
+  claim if succeeds { result.spares_the_absent(entered) }
+  claim if succeeds { result.settles(entered) }
+  claim if succeeds { result.balances(entered) }
+
   statement.adjust(entered)
 }
 

@@ -1,10 +1,9 @@
 // Compares the library with a slow model on generated voyages. The model works on numbers, follows
 // the ship from port to port, and calls nothing of the library's.
-import ./apportionment { NothingSaved }
-import ./layout { statement_text }
-import ./money { Money }
-import ./statement { adjust }
-import ./voyage { Accident, Cargo, Deposit, Expense, Incident, Property, Sacrifice, Voyage }
+import ../general_average {
+  Accident, Cargo, Deposit, Expense, Incident, Money, NothingSaved, Property, Sacrifice, Voyage,
+  adjust, statement_text,
+}
 
 const party_count = 4
 const leg_count = 3

@@ -43,42 +43,48 @@ internal spec fn Account.settles(self, voyage: Voyage, incidents: [Apportionment
     and min(@pays, @receives) == 0
 }
 
-// Checks the voyage, shares each incident's losses, and settles the parties' accounts.
-pub fn adjust(voyage: Voyage) -> Statement fails Invalid | NothingSaved {
-  // Each incident's allowed losses are shared to the cent, and in proportion.
-  claim if succeeds {
-    result.incidents.size == voyage.incidents.size
-      and every at, incident in result.incidents { incident.shares_out(voyage.incidents[at]) }
-  }
+// Each incident's allowed losses are shared to the cent, and in proportion.
+pub spec fn Statement.shares_out(self, voyage: Voyage) -> Bool {
+  @incidents.size == voyage.incidents.size
+    and every at, incident in @incidents { incident.shares_out(voyage.incidents[at]) }
+}
 
-  // Each party contributes on the value that was saved for it, and is credited with its own losses.
-  claim if succeeds {
-    every at, incident in result.incidents { incident.follows(voyage, at) }
-  }
+// Each party contributes on the value that was saved for it, and is credited with its own losses.
+pub spec fn Statement.follows(self, voyage: Voyage) -> Bool {
+  every at, incident in @incidents { incident.follows(voyage, at) }
+}
 
-  // Nobody is charged for an incident in which they had nothing aboard.
-  claim if succeeds {
-    every at, incident in result.incidents {
-      every share in incident.shares {
-        share.contribution == 0 or share.party == voyage.vessel.owner or any cargo in voyage.cargo {
-          cargo.owner == share.party and was_aboard(voyage, cargo, voyage.incidents[at])
-        }
+// Nobody is charged for an incident in which they had nothing aboard.
+pub spec fn Statement.spares_the_absent(self, voyage: Voyage) -> Bool {
+  @incidents.size == voyage.incidents.size and every at, incident in @incidents {
+    every share in incident.shares {
+      share.contribution == 0 or share.party == voyage.vessel.owner or any cargo in voyage.cargo {
+        cargo.owner == share.party and was_aboard(voyage, cargo, voyage.incidents[at])
       }
     }
   }
+}
 
-  // Each party's allowed losses and deposits are offset in full.
-  claim if succeeds {
-    result.accounts.size == voyage.parties.size
-      and every i, account in result.accounts { account.settles(voyage, result.incidents, i) }
-  }
+// Each party's allowed losses and deposits are offset in full.
+pub spec fn Statement.settles(self, voyage: Voyage) -> Bool {
+  @accounts.size == voyage.parties.size
+    and every i, account in @accounts { account.settles(voyage, @incidents, i) }
+}
 
-  // No money appears or vanishes.
-  claim if succeeds {
-    result.accounts.sum(account => account.pays.units)
-        + voyage.deposits.sum(deposit => deposit.amount.units)
-      == result.accounts.sum(account => account.receives.units)
-  }
+// No money appears or vanishes.
+pub spec fn Statement.balances(self, voyage: Voyage) -> Bool {
+  @accounts.sum(account => account.pays.units)
+      + voyage.deposits.sum(deposit => deposit.amount.units)
+    == @accounts.sum(account => account.receives.units)
+}
+
+// Checks the voyage, shares each incident's losses, and settles the parties' accounts.
+pub fn adjust(voyage: Voyage) -> Statement fails Invalid | NothingSaved {
+  claim if succeeds { result.shares_out(voyage) }
+  claim if succeeds { result.follows(voyage) }
+  claim if succeeds { result.spares_the_absent(voyage) }
+  claim if succeeds { result.settles(voyage) }
+  claim if succeeds { result.balances(voyage) }
 
   validate(voyage)
 
