@@ -5,6 +5,7 @@ pub module
 import ./src/apportionment
 import ./src/layout
 import ./src/money
+import ./src/rules { is_valid }
 import ./src/statement
 import ./src/validation
 import ./src/valuation
@@ -38,6 +39,7 @@ pub type NothingSaved = apportionment.NothingSaved
 
 // Works out who pays and who receives. The claims' terms are explained in src/statement.stet.
 pub fn adjust(entered: Voyage) -> Statement fails Invalid | NothingSaved {
+  claim (fails Invalid) == not is_valid(entered)
   claim if succeeds { result.shares_out(entered) }
   claim if succeeds { result.follows(entered) }
   claim if succeeds { result.spares_the_absent(entered) }

@@ -34,11 +34,15 @@ pub spec fn made_good_to(name: Text, incident: Incident) -> Int {
   incident.sacrifices.sum(loss => if loss.property == name { loss.allowed.units } else { 0 })
 }
 
+pub spec fn total_damage(voyage: Voyage, name: Text) -> Int {
+  voyage.incidents.sum(incident => damage_to(name, incident))
+}
+
 // What arrives of a property, plus what's made good in the incident at `at` or a later one.
 pub spec fn saved_value(voyage: Voyage, at: Int, name: Text, sound_value: Int) -> Int {
   if not 0 <= at < voyage.incidents.size { return 0 }
   sound_value
-    - voyage.incidents.sum(incident => damage_to(name, incident))
+    - total_damage(voyage, name)
     + voyage.incidents[at..].sum(incident => made_good_to(name, incident))
 }
 
@@ -87,6 +91,15 @@ pub spec fn deposited(voyage: Voyage, party: Text) -> Int {
   voyage.deposits.sum(deposit => if deposit.party == party { deposit.amount.units } else { 0 })
 }
 
+// The voyage's entries agree with each other, and its amounts can be added up.
+pub spec fn is_valid(voyage: Voyage) -> Bool {
+  is_accounted_for(voyage)
+    and keeps_to_its_route(voyage)
+    and (every incident in voyage.incidents { has_accidents_only_aboard(voyage, incident) })
+    and has_no_damage_above_value(voyage)
+    and sum_of_amounts(voyage) <= Int.max_value()
+}
+
 // Each loss and each deposit belongs to exactly one of the listed parties.
 pub spec fn is_accounted_for(voyage: Voyage) -> Bool {
   has_unique_names(voyage)
@@ -110,9 +123,50 @@ pub spec fn lists_its_parties(voyage: Voyage) -> Bool {
 }
 
 pub spec fn sacrifices_what_was_aboard(voyage: Voyage, incident: Incident) -> Bool {
-  every sacrifice in incident.sacrifices {
-    sacrifice.property == voyage.vessel.name or any cargo in voyage.cargo {
-      cargo.name == sacrifice.property and was_aboard(voyage, cargo, incident)
-    }
-  }
+  every sacrifice in incident.sacrifices { was_at_risk(voyage, sacrifice.property, incident) }
+}
+
+pub spec fn has_accidents_only_aboard(voyage: Voyage, incident: Incident) -> Bool {
+  every accident in incident.accidents { was_at_risk(voyage, accident.property, incident) }
+}
+
+// The name is that of the vessel, or of cargo that was aboard.
+spec fn was_at_risk(voyage: Voyage, name: Text, incident: Incident) -> Bool {
+  name == voyage.vessel.name
+    or any cargo in voyage.cargo { cargo.name == name and was_aboard(voyage, cargo, incident) }
+}
+
+// Every port is on the route, cargo travels forward along it, and so do the incidents.
+pub spec fn keeps_to_its_route(voyage: Voyage) -> Bool {
+  voyage.ports.all_distinct(port => port)
+    and (every cargo in voyage.cargo { travels_forward(voyage, cargo) })
+    and every at in 0..voyage.incidents.size { is_in_order(voyage, at) }
+}
+
+pub spec fn travels_forward(voyage: Voyage, cargo: Cargo) -> Bool {
+  unloading = voyage.ports.find(cargo.unloaded_at) else return false
+  if cargo.loaded_at is some(port) { voyage.ports[..unloading].has(port) } else { unloading > 0 }
+}
+
+// The incident at `at` follows a call on the route, which isn't before that of the one before it.
+pub spec fn is_in_order(voyage: Voyage, at: Int) -> Bool {
+  incident = voyage.incidents.get(at) else return false
+  last_call = voyage.ports.find(incident.after) else return false
+  at == 0 or voyage.ports[..last_call + 1].has(voyage.incidents[at - 1].after)
+}
+
+pub spec fn has_no_damage_above_value(voyage: Voyage) -> Bool {
+  total_damage(voyage, voyage.vessel.name) <= voyage.vessel.value.units
+    and every cargo in voyage.cargo { total_damage(voyage, cargo.name) <= cargo.value.units }
+}
+
+pub spec fn sum_of_amounts(voyage: Voyage) -> Int {
+  voyage.vessel.value.units
+    + voyage.cargo.sum(cargo => cargo.value.units)
+    + voyage.deposits.sum(deposit => deposit.amount.units)
+    + voyage.incidents.sum(incident => {
+      incident.sacrifices.sum(sacrifice => sacrifice.amount.units)
+        + incident.accidents.sum(accident => accident.amount.units)
+        + incident.expenses.sum(expense => expense.amount.units)
+    })
 }

@@ -3,7 +3,7 @@ import json { Json }
 import ./apportionment { Apportionment, NothingSaved, apportion }
 import ./lemmas { books_balance }
 import ./money { Money, Totals }
-import ./rules { deposited, was_aboard }
+import ./rules { deposited, is_valid, was_aboard }
 import ./validation { Invalid, validate }
 import ./voyage { Voyage }
 
@@ -80,6 +80,7 @@ pub spec fn Statement.balances(self, voyage: Voyage) -> Bool {
 
 // Checks the voyage, shares each incident's losses, and settles the parties' accounts.
 pub fn adjust(voyage: Voyage) -> Statement fails Invalid | NothingSaved {
+  claim (fails Invalid) == not is_valid(voyage)
   claim if succeeds { result.shares_out(voyage) }
   claim if succeeds { result.follows(voyage) }
   claim if succeeds { result.spares_the_absent(voyage) }

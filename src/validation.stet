@@ -1,6 +1,10 @@
 // Checks that a voyage's entries agree with each other, before anything is worked out from them.
 import ./money { Money }
-import ./rules { has_unique_names, is_accounted_for, lists_its_parties, sacrifices_what_was_aboard }
+import ./rules {
+  has_accidents_only_aboard, has_no_damage_above_value, has_unique_names, is_in_order, is_valid,
+  keeps_to_its_route, lists_its_parties, sacrifices_what_was_aboard, sum_of_amounts,
+  travels_forward,
+}
 import ./voyage { Incident, Voyage }
 
 pub type Invalid =
@@ -36,7 +40,7 @@ pub Invalid is Shown {
 
 // Fails with the first mistake that it finds.
 pub fn validate(voyage: Voyage) fails Invalid {
-  claim if succeeds { is_accounted_for(voyage) }
+  claim succeeds == is_valid(voyage)
 
   check_names(voyage)
   check_route(voyage)
@@ -46,7 +50,7 @@ pub fn validate(voyage: Voyage) fails Invalid {
 }
 
 fn check_names(voyage: Voyage) fails Invalid {
-  claim if succeeds { has_unique_names(voyage) }
+  claim succeeds == has_unique_names(voyage)
 
   if first_repeat(voyage.parties) is some(party) { fail :repeated_party(party) }
   names = voyage.properties().map(property => property.name)
@@ -65,6 +69,8 @@ fn first_repeat(names: [Text]) -> Text? {
 }
 
 fn check_route(voyage: Voyage) fails Invalid {
+  claim succeeds == keeps_to_its_route(voyage)
+
   if first_repeat(voyage.ports) is some(port) { fail :repeated_port(port) }
 
   for cargo in voyage.cargo {
@@ -77,7 +83,12 @@ fn check_route(voyage: Voyage) fails Invalid {
 
   // The order of incidents decides what a sacrifice contributes to, so it isn't guessed.
   var reached = 0
-  for incident in voyage.incidents {
+  for at, incident in voyage.incidents {
+    invariant reached
+      == if at == 0 { 0 } else { voyage.ports.find(voyage.incidents[at - 1].after) else -1 }
+    invariant reached >= 0
+    invariant every earlier in 0..at { is_in_order(voyage, earlier) }
+
     check_port(voyage, incident.after)
     position = voyage.position(incident.after)
     if position < reached { fail :out_of_order(incident.name) }
@@ -90,7 +101,7 @@ fn check_port(voyage: Voyage, port: Text) fails Invalid {
 }
 
 fn check_parties(voyage: Voyage) fails Invalid {
-  claim if succeeds { lists_its_parties(voyage) }
+  claim succeeds == lists_its_parties(voyage)
 
   parties = Set.of(voyage.parties)
   for property in voyage.properties() { check_party(parties, property.owner) }
@@ -105,7 +116,9 @@ fn check_party(parties: Set<Text>, party: Text) fails Invalid {
 }
 
 fn check_aboard(voyage: Voyage, incident: Incident) fails Invalid {
-  claim if succeeds { sacrifices_what_was_aboard(voyage, incident) }
+  claim succeeds
+    == (sacrifices_what_was_aboard(voyage, incident)
+      and has_accidents_only_aboard(voyage, incident))
 
   aboard = Set.of(voyage.at_risk(incident).map(property => property.name))
   for sacrifice in incident.sacrifices {
@@ -118,6 +131,9 @@ fn check_aboard(voyage: Voyage, incident: Incident) fails Invalid {
 }
 
 fn check_amounts(voyage: Voyage) fails Invalid {
+  claim succeeds
+    == (sum_of_amounts(voyage) <= Int.max_value() and has_no_damage_above_value(voyage))
+
   // No figure in a statement is larger than this sum, so if it fits, nothing can overflow.
   if entered_cents(voyage) > Int.max_value() { fail :too_large }
 
@@ -129,6 +145,8 @@ fn check_amounts(voyage: Voyage) fails Invalid {
 
 // The sum of every value, loss and deposit.
 fn entered_cents(voyage: Voyage) -> i128 {
+  claim result == sum_of_amounts(voyage)
+
   voyage.properties().sum(property => i128(property.value.units))
     + voyage.deposits.sum(deposit => i128(deposit.amount.units))
     + voyage.incidents.sum(incident => {

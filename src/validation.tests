@@ -72,6 +72,13 @@ test "the damage from all incidents together can't exceed the value" {
     == `the damage to "timber" is more than its value`
 }
 
+test "the vessel can't be damaged for more than its value either" {
+  wreck = Accident { property: "Petrel", amount: 600_000 }
+  expect refusal(v => v.incidents[0].accidents.push(wreck)) == "accepted"
+  expect refusal(v => v.incidents[0].accidents.push(Accident { ..wreck, amount: 600_000.01 }))
+    == `the damage to "Petrel" is more than its value`
+}
+
 test "amounts that can't be added up are refused" {
   most = Money.units(Int.max_value())
   too_large = "the amounts add up to more than 92,233,720,368,547,758.07"
