@@ -5,7 +5,7 @@ pub module
 import ./src/apportionment
 import ./src/layout
 import ./src/money
-import ./src/rules { is_valid }
+import ./src/rules { can_be_adjusted, is_valid }
 import ./src/statement
 import ./src/validation
 import ./src/valuation
@@ -39,12 +39,14 @@ pub type NothingSaved = apportionment.NothingSaved
 
 // Works out who pays and who receives. The claims' terms are explained in src/statement.stet.
 pub fn adjust(entered: Voyage) -> Statement fails Invalid | NothingSaved {
+  claim succeeds == can_be_adjusted(entered)
   claim (fails Invalid) == not is_valid(entered)
   claim if succeeds { result.shares_out(entered) }
   claim if succeeds { result.follows(entered) }
   claim if succeeds { result.spares_the_absent(entered) }
   claim if succeeds { result.settles(entered) }
   claim if succeeds { result.balances(entered) }
+  claim if succeeds { result.has_nothing_negative() }
 
   statement.adjust(entered)
 }

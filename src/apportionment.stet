@@ -1,7 +1,9 @@
 // Shares one incident's allowed losses among the parties.
+import ./lemmas { no_credit_is_negative, no_stake_is_negative }
 import ./money { Money, Totals }
 import ./rules {
-  allowed_losses, credit, expense_credit, is_proportional, made_good_to, sacrifice_credit, stake,
+  allowed_losses, credit, expense_credit, is_proportional, is_valid, made_good_to, sacrifice_credit,
+  saved_nothing, stake,
 }
 import ./valuation { Valuation, valuations }
 import ./voyage { Incident, Property, Voyage }
@@ -61,9 +63,18 @@ pub spec fn Apportionment.follows(self, voyage: Voyage, at: Int) -> Bool {
     }
 }
 
+pub spec fn Apportionment.has_no_negative_share(self) -> Bool {
+  every share in @shares {
+    share.contributing_value >= 0 and share.contribution >= 0 and share.allowed >= 0
+  }
+}
+
 // Apportions the incident at index `at` of a valid voyage.
 pub fn apportion(voyage: Voyage, at: Size) -> Apportionment fails NothingSaved {
   require at < voyage.incidents.size
+  proved require is_valid(voyage)
+  claim fails == saved_nothing(voyage, at)
+  claim if succeeds { result.has_no_negative_share() }
   claim if succeeds { result.shares_out(voyage.incidents[at]) }
   claim if succeeds { result.follows(voyage, at) }
 
@@ -75,6 +86,14 @@ pub fn apportion(voyage: Voyage, at: Size) -> Apportionment fails NothingSaved {
     + incident.expenses.sum(expense => expense.allowed)
 
   party_values = voyage.parties.map(party => values.total(party))
+  prove every party in voyage.parties { stake(voyage, at, party) >= 0 } by {
+    no_stake_is_negative(voyage, at, party)
+  }
+
+  prove every party in voyage.parties { credit(voyage, incident, party) >= 0 } by {
+    no_credit_is_negative(voyage, incident, party)
+  }
+
   contributions = split(allowed, party_values) else fail NothingSaved { incident: incident.name }
   shares = List.filled_by(voyage.parties.size, i => Share {
     party: voyage.parties[i],
@@ -95,6 +114,12 @@ pub fn apportion(voyage: Voyage, at: Size) -> Apportionment fails NothingSaved {
 
 // Splits a loss in proportion to the values. Returns none if there's a loss and they're all 0.
 fn split(loss: Money, values: [Money]) -> List<Money>? {
+  proved require loss >= 0, every value in values { value >= 0 }
+  claim (result is none) == (loss > 0 and every value in values { value == 0 })
+  claim if result is some(shares) {
+    every share in shares { share >= 0 }
+  }
+
   claim if result is some(shares) {
     shares.size == values.size and shares.sum(share => share.units) == loss.units
   }

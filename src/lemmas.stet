@@ -1,11 +1,21 @@
-// Why the books balance: adding up by party counts each loss and each deposit exactly once.
+// Why no value is negative, and why the books balance: adding up by party counts each loss and each
+// deposit exactly once.
 import ./apportionment { Apportionment }
 import ./rules {
-  allowed_losses, credit, deposited, expense_credit, is_accounted_for, made_good_to,
-  sacrifice_credit, was_aboard,
+  allowed_losses, credit, deposited, expense_credit, is_accounted_for, is_valid, made_good_to,
+  stake, sacrifice_credit, was_aboard,
 }
 import ./statement { Account }
 import ./voyage { Incident, Voyage }
+
+pub proof fn no_stake_is_negative(voyage: Voyage, at: Int, party: Text) {
+  require is_valid(voyage)
+  claim stake(voyage, at, party) >= 0
+}
+
+pub proof fn no_credit_is_negative(voyage: Voyage, incident: Incident, party: Text) {
+  claim credit(voyage, incident, party) >= 0
+}
 
 // Among items with different keys, at most one matches.
 proof fn one_match<T: Exact>(items: [T], key: fn(T) -> Text, name: Text, amount: Int) {

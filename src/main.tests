@@ -3,6 +3,7 @@ import json
 import server/scenarios { CommandResult, run_command, write_file }
 import ./samples { storm, storm_json }
 import ./statement { Statement }
+import ./voyage { Accident }
 
 const storm_statement: Str = embed "../examples/storm.txt"
 
@@ -37,6 +38,20 @@ test "a voyage that contradicts itself exits with 1, and prints nothing" with sc
     expect run_command("", input: input) == CommandResult {
       exit_code: 1,
       stderr: "general-average: \"Oslo\" isn't one of the ports\n",
+    }
+  })
+}
+
+test "a voyage with no value left exits with 1, and prints nothing" with scenarios {
+  with_tool(() => {
+    var voyage = storm()
+    voyage.incidents[0].after = "Rotterdam"
+    voyage.incidents[0].sacrifices.clear()
+    voyage.incidents[0].accidents = [Accident { property: "Petrel", amount: 600_000 }]
+    expect run_command("", input: json.encode(voyage)) == CommandResult {
+      exit_code: 1,
+      stderr: "general-average: no value is left to contribute to the losses allowed for "
+        + "\"Storm in Biscay\"\n",
     }
   })
 }

@@ -65,6 +65,12 @@ pub spec fn stake(voyage: Voyage, at: Int, party: Text) -> Int {
   })
 }
 
+// Losses were allowed in the incident at `at`, and no party has any value to contribute on.
+pub spec fn saved_nothing(voyage: Voyage, at: Int) -> Bool {
+  incident = voyage.incidents.get(at) else return false
+  allowed_losses(incident) > 0 and every party in voyage.parties { stake(voyage, at, party) == 0 }
+}
+
 // The allowed sacrifices of a party's own property.
 pub spec fn sacrifice_credit(voyage: Voyage, incident: Incident, party: Text) -> Int {
   vessel = voyage.vessel
@@ -89,6 +95,11 @@ pub spec fn credit(voyage: Voyage, incident: Incident, party: Text) -> Int {
 
 pub spec fn deposited(voyage: Voyage, party: Text) -> Int {
   voyage.deposits.sum(deposit => if deposit.party == party { deposit.amount.units } else { 0 })
+}
+
+// Only such a voyage gets a statement, and every such voyage does.
+pub spec fn can_be_adjusted(voyage: Voyage) -> Bool {
+  is_valid(voyage) and every at in 0..voyage.incidents.size { not saved_nothing(voyage, at) }
 }
 
 // The voyage's entries agree with each other, and its amounts can be added up.

@@ -3,7 +3,7 @@ import json { Json }
 import ./apportionment { Apportionment, NothingSaved, apportion }
 import ./lemmas { books_balance }
 import ./money { Money, Totals }
-import ./rules { deposited, is_valid, was_aboard }
+import ./rules { can_be_adjusted, deposited, is_valid, was_aboard }
 import ./validation { Invalid, validate }
 import ./voyage { Voyage }
 
@@ -78,14 +78,28 @@ pub spec fn Statement.balances(self, voyage: Voyage) -> Bool {
     == @accounts.sum(account => account.receives.units)
 }
 
+// Nobody profits from a share of a loss, or owes anything for a credit or a deposit.
+pub spec fn Statement.has_nothing_negative(self) -> Bool {
+  (every incident in @incidents { incident.has_no_negative_share() })
+    and every account in @accounts {
+      account.contribution >= 0
+        and account.allowed >= 0
+        and account.deposit >= 0
+        and account.pays >= 0
+        and account.receives >= 0
+    }
+}
+
 // Checks the voyage, shares each incident's losses, and settles the parties' accounts.
 pub fn adjust(voyage: Voyage) -> Statement fails Invalid | NothingSaved {
+  claim succeeds == can_be_adjusted(voyage)
   claim (fails Invalid) == not is_valid(voyage)
   claim if succeeds { result.shares_out(voyage) }
   claim if succeeds { result.follows(voyage) }
   claim if succeeds { result.spares_the_absent(voyage) }
   claim if succeeds { result.settles(voyage) }
   claim if succeeds { result.balances(voyage) }
+  claim if succeeds { result.has_nothing_negative() }
 
   validate(voyage)
 
