@@ -1,11 +1,11 @@
 // Shares one incident's allowed losses among the parties.
-import ./lemmas { no_credit_is_negative, no_stake_is_negative }
+import ./lemmas { no_credit_is_negative, no_stake_is_negative, values_are_in_range }
 import ./money { Money, Totals }
 import ./rules {
   allowed_losses, credit, expense_credit, is_proportional, is_valid, made_good_to, sacrifice_credit,
   saved_nothing, stake,
 }
-import ./valuation { Valuation, valuations }
+import ./valuation { Valuation, lists_what_was_aboard, valuations }
 import ./voyage { Incident, Property, Voyage }
 
 pub data Apportionment {
@@ -63,10 +63,39 @@ pub spec fn Apportionment.follows(self, voyage: Voyage, at: Int) -> Bool {
     }
 }
 
-pub spec fn Apportionment.has_no_negative_share(self) -> Bool {
-  every share in @shares {
-    share.contributing_value >= 0 and share.contribution >= 0 and share.allowed >= 0
-  }
+// Each loss and each property aboard has its line.
+pub spec fn Apportionment.itemizes(self, voyage: Voyage, at: Int) -> Bool {
+  incident = voyage.incidents.get(at) else return false
+  @incident == incident.name
+    and lists_every_loss(@losses, incident)
+    and lists_what_was_aboard(@valuations, voyage, at)
+}
+
+// The sacrifices, the expenses and then the accidents are each shown in full, with their rulings.
+spec fn lists_every_loss(lines: [Loss], incident: Incident) -> Bool {
+  first_expense = incident.sacrifices.size
+  first_accident = first_expense + incident.expenses.size
+  lines.size == first_accident + incident.accidents.size
+    and (every i, loss in incident.sacrifices {
+      lines[i].shows(:sacrifice, loss.property, loss.amount, loss.allowed)
+    })
+    and (every i, loss in incident.expenses {
+      lines[first_expense + i].shows(:expense, loss.name, loss.amount, loss.allowed)
+    })
+    and every i, loss in incident.accidents {
+      lines[first_accident + i].shows(:accident, loss.property, loss.amount, 0)
+    }
+}
+
+spec fn Loss.shows(self, kind: LossKind, name: Text, amount: Money, allowed: Money) -> Bool {
+  @kind == kind and @name == name and @amount == amount and @allowed == allowed
+}
+
+pub spec fn Apportionment.has_nothing_negative(self) -> Bool {
+  (every line in @valuations { 0 <= line.contributing_value <= line.sound_value })
+    and every share in @shares {
+      share.contributing_value >= 0 and share.contribution >= 0 and share.allowed >= 0
+    }
 }
 
 // Apportions the incident at index `at` of a valid voyage.
@@ -74,12 +103,14 @@ pub fn apportion(voyage: Voyage, at: Size) -> Apportionment fails NothingSaved {
   require at < voyage.incidents.size
   proved require is_valid(voyage)
   claim fails == saved_nothing(voyage, at)
-  claim if succeeds { result.has_no_negative_share() }
   claim if succeeds { result.shares_out(voyage.incidents[at]) }
   claim if succeeds { result.follows(voyage, at) }
+  claim if succeeds { result.itemizes(voyage, at) }
+  claim if succeeds { result.has_nothing_negative() }
 
   incident = voyage.incidents[at]
   aboard = valuations(voyage, at)
+  proof values_are_in_range(aboard, voyage, at)
   values = values_by_owner(aboard)
   credits = allowed_by_party(voyage, incident)
   allowed = incident.sacrifices.sum(sacrifice => sacrifice.allowed)
@@ -183,6 +214,8 @@ fn made_good_by_owner(aboard: [Property], incident: Incident) -> Totals {
 }
 
 fn losses(incident: Incident) -> List<Loss> {
+  claim lists_every_loss(result, incident)
+
   sacrifices = incident.sacrifices.map(loss => {
     Loss { kind: :sacrifice, name: loss.property, amount: loss.amount, allowed: loss.allowed }
   })

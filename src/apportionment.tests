@@ -31,6 +31,16 @@ test "the allowed losses are shared by value, and credited to those who suffered
   expect shared.shares.map(share => share.allowed) == [30_000, 0, 70_000, 0]
 }
 
+test "each loss is listed in full, beside what's allowed of it" {
+  var voyage = storm()
+  voyage.incidents[0].sacrifices[0].allowed = 45_000
+  expect apportion(voyage, 0).losses == [
+    Loss { kind: :sacrifice, name: "timber", amount: 70_000, allowed: 45_000 },
+    Loss { kind: :expense, name: "tug", amount: 36_000, allowed: 30_000 },
+    Loss { kind: :accident, name: "coffee", amount: 50_000, allowed: 0 },
+  ]
+}
+
 test "odd cents go to the shares that rounding cut most, and in a tie to the first party" {
   expect contributions(towed(1, 4, [("B", 2), ("C", 1)])) == [0, 0.57, 0.29, 0.14]
   expect contributions(towed(1, 5, [("C", 5), ("B", 5)])) == [0, 0.34, 0.33, 0.33]

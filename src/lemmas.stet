@@ -2,10 +2,11 @@
 // deposit exactly once.
 import ./apportionment { Apportionment }
 import ./rules {
-  allowed_losses, credit, deposited, expense_credit, is_accounted_for, is_valid, made_good_to,
-  stake, sacrifice_credit, was_aboard,
+  allowed_losses, credit, deposited, expense_credit, is_accounted_for, is_valid, made_good_from,
+  total_damage, damage_to, made_good_to, stake, sacrifice_credit, was_aboard,
 }
 import ./statement { Account }
+import ./valuation { Valuation, lists_what_was_aboard }
 import ./voyage { Incident, Voyage }
 
 pub proof fn no_stake_is_negative(voyage: Voyage, at: Int, party: Text) {
@@ -15,6 +16,35 @@ pub proof fn no_stake_is_negative(voyage: Voyage, at: Int, party: Text) {
 
 pub proof fn no_credit_is_negative(voyage: Voyage, incident: Incident, party: Text) {
   claim credit(voyage, incident, party) >= 0
+}
+
+// No more is made good than was lost, and no more is lost than there was.
+pub proof fn values_are_in_range(lines: [Valuation], voyage: Voyage, at: Int) {
+  require is_valid(voyage), lists_what_was_aboard(lines, voyage, at)
+  claim every line in lines { 0 <= line.contributing_value <= line.sound_value }
+
+  prove every name: Text {
+    0 <= made_good_from(voyage, at, name) <= total_damage(voyage, name)
+  } by {
+    made_good_is_within_damage(voyage, at, name)
+  }
+
+  carried = voyage.cargo.filter(cargo => was_aboard(voyage, cargo, voyage.incidents[at]))
+  prove every i in 1..lines.size {
+    lines[i].property == carried[i - 1].name and lines[i].sound_value == carried[i - 1].value
+  }
+}
+
+proof fn made_good_is_within_damage(voyage: Voyage, at: Int, name: Text) {
+  require 0 <= at < voyage.incidents.size
+  claim 0 <= made_good_from(voyage, at, name) <= total_damage(voyage, name)
+
+  prove every incident in voyage.incidents {
+    0 <= made_good_to(name, incident) <= damage_to(name, incident)
+  }
+
+  prove made_good_from(voyage, at, name)
+    <= voyage.incidents[at..].sum(incident => damage_to(name, incident))
 }
 
 // Among items with different keys, at most one matches.

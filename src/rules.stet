@@ -38,12 +38,16 @@ pub spec fn total_damage(voyage: Voyage, name: Text) -> Int {
   voyage.incidents.sum(incident => damage_to(name, incident))
 }
 
+// What's made good in the incident at `at` or a later one.
+pub spec fn made_good_from(voyage: Voyage, at: Int, name: Text) -> Int {
+  if not 0 <= at < voyage.incidents.size { return 0 }
+  voyage.incidents[at..].sum(incident => made_good_to(name, incident))
+}
+
 // What arrives of a property, plus what's made good in the incident at `at` or a later one.
 pub spec fn saved_value(voyage: Voyage, at: Int, name: Text, sound_value: Int) -> Int {
   if not 0 <= at < voyage.incidents.size { return 0 }
-  sound_value
-    - total_damage(voyage, name)
-    + voyage.incidents[at..].sum(incident => made_good_to(name, incident))
+  sound_value - total_damage(voyage, name) + made_good_from(voyage, at, name)
 }
 
 // A party's contributing value: that of the vessel if it's theirs, and of their cargo aboard.

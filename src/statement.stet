@@ -78,9 +78,16 @@ pub spec fn Statement.balances(self, voyage: Voyage) -> Bool {
     == @accounts.sum(account => account.receives.units)
 }
 
+// The labels, and the lines for single losses and properties, are those of the voyage.
+pub spec fn Statement.itemizes(self, voyage: Voyage) -> Bool {
+  @voyage == voyage.name
+    and @currency == voyage.currency
+    and every at, incident in @incidents { incident.itemizes(voyage, at) }
+}
+
 // Nobody profits from a share of a loss, or owes anything for a credit or a deposit.
 pub spec fn Statement.has_nothing_negative(self) -> Bool {
-  (every incident in @incidents { incident.has_no_negative_share() })
+  (every incident in @incidents { incident.has_nothing_negative() })
     and every account in @accounts {
       account.contribution >= 0
         and account.allowed >= 0
@@ -99,6 +106,7 @@ pub fn adjust(voyage: Voyage) -> Statement fails Invalid | NothingSaved {
   claim if succeeds { result.spares_the_absent(voyage) }
   claim if succeeds { result.settles(voyage) }
   claim if succeeds { result.balances(voyage) }
+  claim if succeeds { result.itemizes(voyage) }
   claim if succeeds { result.has_nothing_negative() }
 
   validate(voyage)

@@ -1,6 +1,6 @@
 // Works out the value on which each property contributes to an incident.
 import ./money { Money, Totals }
-import ./rules { made_good_to, saved_value, stake, was_aboard }
+import ./rules { made_good_from, made_good_to, saved_value, stake, total_damage, was_aboard }
 import ./voyage { Voyage }
 
 pub data Valuation {
@@ -12,12 +12,42 @@ pub data Valuation {
   contributing_value: Money,
 }
 
+// The line is that of the given property in the incident at `at`, and its figures add up.
+spec fn Valuation.describes(
+  self,
+  voyage: Voyage,
+  at: Int,
+  name: Text,
+  owner: Text,
+  value: Money,
+) -> Bool {
+  @property == name
+    and @owner == owner
+    and @sound_value == value
+    and @damage.units == total_damage(voyage, name)
+    and @made_good.units == made_good_from(voyage, at, name)
+    and @contributing_value.units == @sound_value.units - @damage.units + @made_good.units
+}
+
+// There's a line for the vessel, then one for each consignment that was aboard, and no other.
+pub spec fn lists_what_was_aboard(lines: [Valuation], voyage: Voyage, at: Int) -> Bool {
+  incident = voyage.incidents.get(at) else return false
+  vessel = voyage.vessel
+  carried = voyage.cargo.filter(cargo => was_aboard(voyage, cargo, incident))
+  lines.size == 1 + carried.size
+    and lines[0].describes(voyage, at, vessel.name, vessel.owner, vessel.value)
+    and every i, cargo in carried {
+      lines[1 + i].describes(voyage, at, cargo.name, cargo.owner, cargo.value)
+    }
+}
+
 // Values everything that was aboard for the incident at index `at` of a valid voyage.
 //
 // Property contributes on what arrives. What's made good is added back, or the owner of sacrificed
 // goods would be paid in full and be the only one to lose nothing.
 pub fn valuations(voyage: Voyage, at: Size) -> List<Valuation> {
   require at < voyage.incidents.size
+  claim lists_what_was_aboard(result, voyage, at)
   claim every party: Text {
     result.sum(each => if each.owner == party { each.contributing_value.units } else { 0 })
       == stake(voyage, at, party)

@@ -43,6 +43,8 @@ test "sacrificed goods contribute to their own incident and earlier ones, but no
 
   expect values(voyage, 0) == "Petrel 600000.00, coffee 200000.00, timber 200000.00"
   expect values(voyage, 1) == "Petrel 600000.00, coffee 200000.00, timber 130000.00"
+  expect valuations(voyage, 0).map(each => each.made_good) == [0, 200_000, 70_000]
+  expect valuations(voyage, 1).map(each => each.made_good) == [0, 200_000, 0]
 }
 
 test "a later accident lowers the value for an earlier incident" {
