@@ -69,6 +69,32 @@ pub spec fn stake(voyage: Voyage, at: Int, party: Text) -> Int {
   })
 }
 
+// The worth of a party's property that was aboard for any of the first `count` incidents. Each
+// piece is counted once, at its contributing value in the first incident that it was aboard for.
+pub spec fn worth_at_risk(voyage: Voyage, count: Int, party: Text) -> Int {
+  vessel = voyage.vessel
+  of_vessel = if vessel.owner == party and count > 0 {
+    saved_value(voyage, 0, vessel.name, vessel.value.units)
+  } else {
+    0
+  }
+
+  of_vessel + voyage.cargo.sum(cargo => {
+    first = first_incident(voyage, cargo)
+    if cargo.owner == party and first < count {
+      saved_value(voyage, first, cargo.name, cargo.value.units)
+    } else {
+      0
+    }
+  })
+}
+
+// The index of the first incident that the cargo was aboard for, or else the number of incidents.
+pub spec fn first_incident(voyage: Voyage, cargo: Cargo) -> Int {
+  voyage.incidents.find_where(incident => was_aboard(voyage, cargo, incident))
+    else voyage.incidents.size
+}
+
 // Losses were allowed in the incident at `at`, and no party has any value to contribute on.
 pub spec fn saved_nothing(voyage: Voyage, at: Int) -> Bool {
   incident = voyage.incidents.get(at) else return false

@@ -3,9 +3,10 @@ import json { Json }
 import ./apportionment { Apportionment, NothingSaved, apportion }
 import ./lemmas { books_balance }
 import ./money { Money, Totals }
-import ./rules { can_be_adjusted, deposited, is_valid, was_aboard }
+import ./rules { can_be_adjusted, deposited, is_valid, was_aboard, worth_at_risk }
 import ./validation { Invalid, validate }
 import ./voyage { Voyage }
+import ./worth { worth_by_owner }
 
 pub data Statement {
   voyage: Text,
@@ -85,6 +86,17 @@ pub spec fn Statement.itemizes(self, voyage: Voyage) -> Bool {
     and every at, incident in @incidents { incident.itemizes(voyage, at) }
 }
 
+// The warning names just the parties who contribute more than their property is worth.
+pub spec fn Statement.warns_the_overcharged(self, voyage: Voyage) -> Bool {
+  @charged_above_value
+    == @accounts
+      .filter(
+        account => account.contribution.units
+          > worth_at_risk(voyage, voyage.incidents.size, account.party)
+      )
+      .map(account => account.party)
+}
+
 // Nobody profits from a share of a loss, or owes anything for a credit or a deposit.
 pub spec fn Statement.has_nothing_negative(self) -> Bool {
   (every incident in @incidents { incident.has_nothing_negative() })
@@ -107,6 +119,7 @@ pub fn adjust(voyage: Voyage) -> Statement fails Invalid | NothingSaved {
   claim if succeeds { result.settles(voyage) }
   claim if succeeds { result.balances(voyage) }
   claim if succeeds { result.itemizes(voyage) }
+  claim if succeeds { result.warns_the_overcharged(voyage) }
   claim if succeeds { result.has_nothing_negative() }
 
   validate(voyage)
@@ -119,7 +132,7 @@ pub fn adjust(voyage: Voyage) -> Statement fails Invalid | NothingSaved {
   Statement {
     voyage: voyage.name,
     currency: voyage.currency,
-    charged_above_value: charged_above_value(incidents, accounts),
+    charged_above_value: charged_above_value(worth_by_owner(voyage, incidents), accounts),
     incidents,
     accounts,
   }
@@ -154,15 +167,7 @@ fn Account.new(party: Str, contribution: Money, allowed: Money, deposit: Money) 
   Account { party, contribution, allowed, deposit, pays: max(owed, 0), receives: max(-owed, 0) }
 }
 
-// Each property is counted once, at its value in its first incident, which is its highest.
-fn charged_above_value(incidents: [Apportionment], accounts: [Account]) -> List<Text> {
-  var counted = Set<Text>(), worth = Totals()
-  for incident in incidents {
-    for value in incident.valuations {
-      if counted.add(value.property) { worth.add(value.owner, value.contributing_value) }
-    }
-  }
-
+fn charged_above_value(worth: Totals, accounts: [Account]) -> List<Text> {
   accounts
     .filter(account => account.contribution > worth.total(account.party))
     .map(account => account.party)

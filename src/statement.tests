@@ -53,6 +53,20 @@ test "a party is named if its contributions together exceed its property's worth
   expect adjust(storm_then_salvage(837_001)).charged_above_value == ["Blue Line", "Acme Coffee"]
 }
 
+test "all of a party's property counts toward its worth" {
+  var voyage = storm_then_salvage(837_001)
+  voyage.cargo[1].owner = "Acme Coffee"
+  expect adjust(voyage).charged_above_value == ["Blue Line"]
+}
+
+test "property adds to its owner's worth only if it was aboard for some incident" {
+  var voyage = storm_then_salvage(837_001)
+  voyage.cargo[2].owner = "Acme Coffee"
+  expect adjust(voyage).charged_above_value == ["Blue Line", "Acme Coffee"]
+  voyage.incidents.insert(0, Incident { name: "Near miss", after: "Santos" })
+  expect adjust(voyage).charged_above_value == ["Blue Line"]
+}
+
 test "whoever's goods are thrown overboard, everyone ends up the same" (cents: u16) {
   var voyage = storm()
   amount = Money.units(cents)

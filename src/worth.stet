@@ -1,0 +1,149 @@
+// Works out what each party's property is worth over the whole voyage, for the warning that it
+// contributes more than that.
+import ./apportionment { Apportionment }
+import ./money { Totals }
+import ./rules { first_incident, is_valid, saved_value, was_aboard, worth_at_risk }
+import ./valuation { Valuation, lists_what_was_aboard }
+import ./voyage { Voyage }
+
+// Each property is counted once, at its value in its first incident, which is its highest. The
+// voyage is only there for the proof.
+pub fn worth_by_owner(_voyage: Voyage, incidents: [Apportionment]) -> Totals {
+  proved require is_valid(_voyage), incidents.size == _voyage.incidents.size
+  proved require every at, incident in incidents {
+    lists_what_was_aboard(incident.valuations, _voyage, at)
+  }
+
+  claim every party: Text {
+    result.total(party).units == worth_at_risk(_voyage, incidents.size, party)
+  }
+
+  var counted = Set<Text>(), worth = Totals()
+  for at, incident in incidents {
+    invariant holds_those_at_risk(counted, _voyage, at)
+    invariant every party: Text {
+      worth.total(party).units == worth_at_risk(_voyage, at, party)
+    }
+
+    spec before = counted
+    proof names_differ(incident.valuations, _voyage, at)
+    prove every party: Text {
+      worth_at_risk(_voyage, at + 1, party)
+        == worth_at_risk(_voyage, at, party) + uncounted_worth(incident.valuations, counted, party)
+    } by {
+      worth_grows(incident.valuations, counted, _voyage, at, party)
+    }
+
+    count_once(incident.valuations, edit counted, edit worth)
+    proof counted_after(incident.valuations, before, counted, _voyage, at)
+  }
+
+  worth
+}
+
+// Adds each property to its owner's worth, unless it has been counted already.
+fn count_once(lines: [Valuation], edit counted: Set<Text>, edit worth: Totals) {
+  proved require lines.all_distinct(line => line.property)
+  claim every name: Text {
+    counted.has(name) == ((old counted).has(name) or lines.any(line => line.property == name))
+  }
+
+  claim every party: Text {
+    worth.total(party).units
+      == (old worth).total(party).units + uncounted_worth(lines, old counted, party)
+  }
+
+  for at, line in lines {
+    invariant every name: Text {
+      counted.has(name)
+        == ((old counted).has(name) or lines[..at].any(each => each.property == name))
+    }
+
+    invariant every party: Text {
+      worth.total(party).units
+        == (old worth).total(party).units + uncounted_worth(lines[..at], old counted, party)
+    }
+
+    if counted.add(line.property) { worth.add(line.owner, line.contributing_value) }
+  }
+}
+
+spec fn uncounted_worth(lines: [Valuation], counted: Set<Text>, party: Text) -> Int {
+  lines.sum(line => if line.owner == party and not counted.has(line.property) {
+    line.contributing_value.units
+  } else {
+    0
+  })
+}
+
+// A property's name is in the set if it was aboard for one of the first `count` incidents.
+spec fn holds_those_at_risk(names: Set<Text>, voyage: Voyage, count: Int) -> Bool {
+  names.has(voyage.vessel.name) == (count > 0) and every cargo in voyage.cargo {
+    names.has(cargo.name) == (first_incident(voyage, cargo) < count)
+  }
+}
+
+proof fn names_differ(lines: [Valuation], voyage: Voyage, at: Int) {
+  require is_valid(voyage), lists_what_was_aboard(lines, voyage, at)
+  claim lines.all_distinct(line => line.property)
+
+  carried = voyage.cargo.filter(cargo => was_aboard(voyage, cargo, voyage.incidents[at]))
+  prove carried.all_distinct(cargo => cargo.name)
+  prove every i in 1..lines.size { lines[i].property == carried[i - 1].name }
+}
+
+proof fn worth_grows(lines: [Valuation], counted: Set<Text>, voyage: Voyage, at: Int, party: Text) {
+  require lists_what_was_aboard(lines, voyage, at), holds_those_at_risk(counted, voyage, at)
+  claim worth_at_risk(voyage, at + 1, party)
+    == worth_at_risk(voyage, at, party) + uncounted_worth(lines, counted, party)
+
+  carried = voyage.cargo.filter(cargo => was_aboard(voyage, cargo, voyage.incidents[at]))
+  prove uncounted_worth(lines[1..], counted, party) == carried.sum(cargo => {
+    if cargo.owner == party and not counted.has(cargo.name) {
+      saved_value(voyage, at, cargo.name, cargo.value.units)
+    } else {
+      0
+    }
+  })
+
+  prove every cargo in voyage.cargo {
+    (first_incident(voyage, cargo) == at)
+      == (was_aboard(voyage, cargo, voyage.incidents[at]) and not counted.has(cargo.name))
+  }
+
+  prove uncounted_worth(lines[1..], counted, party) == voyage.cargo.sum(cargo => {
+    if cargo.owner == party and first_incident(voyage, cargo) == at {
+      saved_value(voyage, at, cargo.name, cargo.value.units)
+    } else {
+      0
+    }
+  })
+
+  prove uncounted_worth(lines, counted, party)
+    == uncounted_worth(lines[..1], counted, party) + uncounted_worth(lines[1..], counted, party)
+}
+
+proof fn counted_after(
+  lines: [Valuation],
+  before: Set<Text>,
+  after: Set<Text>,
+  voyage: Voyage,
+  at: Int,
+) {
+  require is_valid(voyage),
+    lists_what_was_aboard(lines, voyage, at),
+    holds_those_at_risk(before, voyage, at)
+  require every name: Text {
+    after.has(name) == (before.has(name) or lines.any(line => line.property == name))
+  }
+
+  claim holds_those_at_risk(after, voyage, at + 1)
+
+  carried = voyage.cargo.filter(cargo => was_aboard(voyage, cargo, voyage.incidents[at]))
+  prove every i in 1..lines.size { lines[i].property == carried[i - 1].name }
+  prove every cargo in carried { lines.any(line => line.property == cargo.name) }
+  prove every cargo in voyage.cargo {
+    lines.any(line => line.property == cargo.name)
+      == was_aboard(voyage, cargo, voyage.incidents[at])
+  }
+}
