@@ -22,6 +22,20 @@ test "an incident with no losses has empty totals" {
   expect statement_text(adjust(voyage)).contains("Not shared\nTotal       -        -           -\n")
 }
 
+test "a salvor with nothing aboard is listed among the shares, so that the totals agree" {
+  var voyage = storm()
+  voyage.parties.push("Salvor")
+  voyage.incidents[0].expenses[0].paid_by = "Salvor"
+  expect shares_table(adjust(voyage).incidents[0]).lines() == [
+    "Party          Contributes on  Contribution     Allowed",
+    "Blue Line          600,000.00     60,000.00           -",
+    "Acme Coffee        200,000.00     20,000.00           -",
+    "Baltic Timber      200,000.00     20,000.00   70,000.00",
+    "Salvor                      -             -   30,000.00",
+    "Total            1,000,000.00    100,000.00  100,000.00",
+  ]
+}
+
 test "a warning follows the settlement" {
   statement = Statement { ..adjust(storm()), charged_above_value: ["Acme Coffee"] }
   expect statement_text(statement)

@@ -1,8 +1,8 @@
 // Compares the library with a slow model on generated voyages. The model works on numbers, follows
 // the ship from port to port, and calls nothing of the library's.
 import ../general_average {
-  Accident, Cargo, Deposit, Expense, Incident, Money, NothingSaved, Property, Sacrifice, Voyage,
-  adjust, statement_text,
+  Accident, Cargo, Deposit, Expense, Incident, Money, NothingSaved, Property, Sacrifice, Statement,
+  Voyage, adjust, statement_text,
 }
 
 const party_count = 4
@@ -170,4 +170,91 @@ test "the statement matches the model's" (story: Story) {
   expect statement.accounts.map(account => account.receives.units)
     == owed.map(cents => max(-cents, 0))
   expect statement_text(statement).contains("Settlement")
+}
+
+// The rest reads the printed tables against the statement's own figures, whatever their spacing.
+
+fn figure(cents: Int) -> Text {
+  if cents == 0 { "-" } else { "{(cents / 100).with_commas()}.{(cents % 100).zero_pad(2)}" }
+}
+
+fn printed_row(label: Str, amounts: [Money]) -> Text {
+  "{label} " + amounts.map(amount => figure(amount.units)).join(" ")
+}
+
+fn printed_table(titles: Str, columns: Size, rows: [(Text, List<Money>)]) -> List<Text> {
+  totals = List.filled_by(columns, i => rows.sum(((_, amounts)) => amounts[i]))
+  var lines: List<Text> = [titles]
+  for (label, amounts) in rows { lines.push(printed_row(label, amounts)) }
+  lines.push(printed_row("Total", totals))
+  lines
+}
+
+fn printed_lines(statement: Statement) -> List<Text> {
+  var lines: List<Text> = ["General average statement: story (EUR)"]
+  for at, incident in statement.incidents {
+    lines.push("Incident {at + 1}: {incident.incident}")
+    lines += printed_table(
+      "Loss Amount Allowed Not shared",
+      3,
+      incident.losses.map(
+        loss => (
+          "{loss.name} ({loss.kind.name})",
+          [loss.amount, loss.allowed, loss.amount - loss.allowed],
+        )
+      ),
+    )
+
+    titles = "Property Owner Sound value Damage Made good Contributes on"
+    lines += printed_table(
+      titles,
+      4,
+      incident.valuations.map(
+        line => (
+          "{line.property} {line.owner}",
+          [line.sound_value, line.damage, line.made_good, line.contributing_value],
+        )
+      ),
+    )
+
+    // A party is left out only if its row would be blank.
+    lines.push("Party Contributes on Contribution Allowed")
+    for share in incident.shares {
+      amounts = [share.contributing_value, share.contribution, share.allowed]
+      if amounts.any(amount => amount != 0) { lines.push(printed_row(share.party, amounts)) }
+    }
+
+    lines.push(printed_row("Total", [
+      incident.contributing_value,
+      incident.allowed,
+      incident.allowed,
+    ]))
+  }
+
+  lines.push("Settlement")
+  titles = "Party Contribution Allowed Deposit Pays Receives"
+  lines += printed_table(
+    titles,
+    5,
+    statement.accounts.map(
+      account => (
+        account.party,
+        [account.contribution, account.allowed, account.deposit, account.pays, account.receives],
+      )
+    ),
+  )
+
+  for party in statement.charged_above_value {
+    lines.push("Warning: {party} contributes more than its property is worth.")
+  }
+
+  lines
+}
+
+test "the tables show every figure of the statement, and their totals agree" (story: Story) {
+  (voyage, _) = story.play()
+  statement = adjust(voyage) catch NothingSaved(_) { return }
+  text = statement_text(statement)
+  lines = text.lines().filter(line => not line.is_empty())
+  expect lines.map(line => line.words().list().join(" ")) == printed_lines(statement)
 }
