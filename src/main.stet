@@ -2,7 +2,7 @@
 import cli
 import io
 import system
-import ../general_average { Voyage, adjust, statement_text }
+import ../general_average { Statement, Voyage, adjust, statement_text }
 
 // Reads a voyage in JSON from FILE or standard input, and prints who pays and who receives.
 data Options {
@@ -23,6 +23,24 @@ fn report(failure: Failure, message: Str) -> u8 {
 }
 
 fn main() -> u8 {
+  // The voyage is adjusted just as it was read, and its statement is printed just as it was made.
+  claim before adjust(entered) {
+    any Voyage.from_json(_) returned parsed { parsed == entered }
+  }
+
+  claim before statement_text(shown) {
+    any adjust(_) returned made { made == shown }
+  }
+
+  claim before Statement.json(shown) {
+    any adjust(_) returned made { made == shown }
+  }
+
+  claim before io.write_stdout(bytes) {
+    (any statement_text(_) returned text { text.bytes == bytes })
+      or any Statement.json(_) returned text { text.bytes == bytes }
+  }
+
   options = cli.read<Options>("general-average") catch e { return cli.report(e) }
   source = io.reader_or_stdin(options.file?.path()).read_all() catch e {
     return report(:unreadable, "{e}")

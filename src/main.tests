@@ -2,10 +2,14 @@
 import json
 import server/scenarios { CommandResult, run_command, write_file }
 import ./samples { storm, storm_json }
-import ./statement { Statement }
 import ./voyage { Accident }
 
 const storm_statement: Str = embed "../examples/storm.txt"
+
+// Its figures were also worked out by hand.
+const salvage_json: [u8] = embed "../examples/salvage.json"
+const salvage_statement: Str = embed "../examples/salvage.txt"
+const salvage_statement_json: Str = embed "../examples/salvage.statement.json"
 
 fn with_tool(scene: fn()) {
   scenarios.run(main, autostart: false, () => {
@@ -20,6 +24,14 @@ test "a voyage comes from a file or from standard input" with scenarios {
     expect run_command("storm.json") == expected
     expect run_command("", input: storm_json) == expected
     expect run_command("-", input: storm_json) == expected
+  })
+}
+
+test "a voyage with two incidents, a salvor and a warning is printed in both forms" with scenarios {
+  with_tool(() => {
+    expect run_command("", input: salvage_json) == CommandResult { stdout: salvage_statement }
+    expect run_command("--json", input: salvage_json)
+      == CommandResult { stdout: salvage_statement_json }
   })
 }
 

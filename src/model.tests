@@ -1,5 +1,6 @@
 // Compares the library with a slow model on generated voyages. The model works on numbers, follows
 // the ship from port to port, and calls nothing of the library's.
+import json
 import ../general_average {
   Accident, Cargo, Deposit, Expense, Incident, Money, NothingSaved, Property, Sacrifice, Statement,
   Voyage, adjust, statement_text,
@@ -170,6 +171,13 @@ test "the statement matches the model's" (story: Story) {
   expect statement.accounts.map(account => account.receives.units)
     == owed.map(cents => max(-cents, 0))
   expect statement_text(statement).contains("Settlement")
+}
+
+test "nothing is lost in reading a voyage or in writing its statement as JSON" (story: Story) {
+  (voyage, _) = story.play()
+  expect Voyage.from_json(json.encode(voyage)) == voyage
+  statement = adjust(voyage) catch NothingSaved(_) { return }
+  expect json.decode_strict<Statement>(statement.json()) == statement
 }
 
 // The rest reads the printed tables against the statement's own figures, whatever their spacing.

@@ -38,3 +38,21 @@ test "a misspelled field is refused" {
   expect refusal(`"deposits"`, `"deposit"`)
     == `line 21: deposit isn't allowed here. Did you mean deposits?`
 }
+
+test "a field that's given twice is refused, since one of them would be dropped" {
+  expect refusal(`"deposits"`, `"deposits": [], "deposits"`) == `"deposits": appears twice`
+}
+
+test "no amount or ruling can be negative" {
+  for field in [
+    `"value": 250000`,
+    `"amount": 70000`,
+    `"allowed": 70000`,
+    `"amount": 50000`,
+    `"amount": 36000`,
+    `"allowed": 30000`,
+    `"amount": 15000`,
+  ] {
+    expect refusal(field, field.replace(": ", ": -")).ends_with("can't be negative")
+  }
+}

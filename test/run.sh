@@ -16,4 +16,5 @@ diff "${example%.json}.txt" out
 
 expect_exit 1 "$PROGRAM" < /dev/null
 expect_exit 2 "$PROGRAM" missing.json
+expect_exit 2 "$PROGRAM" --no-such-option "$example"
 if [ -w /dev/full ]; then expect_exit 3 "$PROGRAM" "$example" > /dev/full; fi
