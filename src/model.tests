@@ -2,8 +2,8 @@
 // the ship from port to port, and calls nothing of the library's.
 import json
 import ../general_average {
-  Accident, Cargo, Deposit, Expense, Incident, Money, NothingSaved, Property, Sacrifice, Statement,
-  Voyage, adjust, statement_text,
+  Accident, Cargo, Deposit, Expense, Incident, Invalid, Money, NothingSaved, Property, Sacrifice,
+  Statement, Voyage, adjust, statement_text,
 }
 
 const party_count = 4
@@ -180,7 +180,58 @@ test "nothing is lost in reading a voyage or in writing its statement as JSON" (
   expect json.decode_strict<Statement>(statement.json()) == statement
 }
 
+fn cents_entered(voyage: Voyage) -> Int {
+  var amounts: List<Money> = [voyage.vessel.value]
+  for cargo in voyage.cargo { amounts.push(cargo.value) }
+  for deposit in voyage.deposits { amounts.push(deposit.amount) }
+  for incident in voyage.incidents {
+    for loss in incident.sacrifices { amounts.push(loss.amount) }
+    for loss in incident.accidents { amounts.push(loss.amount) }
+    for loss in incident.expenses { amounts.push(loss.amount) }
+  }
+
+  amounts.sum().units
+}
+
+type Padding = value | deposit | expense | sacrifice
+
+// Adds `cents` to the amounts that were entered, in a last incident if it takes one.
+fn padded(take voyage: Voyage, padding: Padding, cents: Int) -> Voyage {
+  amount = Money.units(cents)
+  var last = Incident { name: "last", after: "port {leg_count - 1}" }
+  match padding {
+    :value => voyage.vessel.value += amount
+    :deposit => voyage.deposits.push(Deposit { party: "party 0", amount })
+    :expense =>
+      last.expenses.push(Expense { name: "tug", paid_by: "party 0", amount, allowed: amount })
+    :sacrifice => {
+      half = Money.units(cents / 2)
+      voyage.vessel.value += amount - half
+      last.sacrifices.push(Sacrifice { property: "goods 0", amount: half, allowed: half })
+    }
+  }
+
+  voyage.incidents.push(last)
+  voyage
+}
+
+test "nothing overflows at the largest sum that's accepted" (story: Story, padding: Padding) {
+  // A cent of the vessel always arrives, so that there's a value to share the losses.
+  var voyage = story.play().0
+  voyage.vessel.value += 0.01
+  largest = padded(voyage, padding, Int.max_value() - cents_entered(voyage))
+
+  statement = adjust(largest)
+  expect unspaced_lines(statement_text(statement)) == printed_lines(statement)
+  expect json.decode_strict<Statement>(statement.json()) == statement
+  expect adjust(padded(largest, :deposit, 1)) fails Invalid.too_large
+}
+
 // The rest reads the printed tables against the statement's own figures, whatever their spacing.
+
+fn unspaced_lines(text: Str) -> List<Text> {
+  text.lines().filter(line => not line.is_empty()).map(line => line.words().list().join(" "))
+}
 
 fn figure(cents: Int) -> Text {
   if cents == 0 { "-" } else { "{(cents / 100).with_commas()}.{(cents % 100).zero_pad(2)}" }
@@ -262,7 +313,5 @@ fn printed_lines(statement: Statement) -> List<Text> {
 test "the tables show every figure of the statement, and their totals agree" (story: Story) {
   (voyage, _) = story.play()
   statement = adjust(voyage) catch NothingSaved(_) { return }
-  text = statement_text(statement)
-  lines = text.lines().filter(line => not line.is_empty())
-  expect lines.map(line => line.words().list().join(" ")) == printed_lines(statement)
+  expect unspaced_lines(statement_text(statement)) == printed_lines(statement)
 }
