@@ -117,7 +117,10 @@ pub fn apportion(voyage: Voyage, at: Size) -> Apportionment fails NothingSaved {
     + incident.expenses.sum(expense => expense.allowed)
 
   party_values = voyage.parties.map(party => values.total(party))
+
+  // No value is negative, so the split fails only if they're all 0.
   prove every party in voyage.parties { stake(voyage, at, party) >= 0 } by {
+    // Validation keeps each property's damage within its value.
     no_stake_is_negative(voyage, at, party)
   }
 

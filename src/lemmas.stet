@@ -28,23 +28,11 @@ pub proof fn values_are_in_range(lines: [Valuation], voyage: Voyage, at: Int) {
   } by {
     made_good_is_within_damage(voyage, at, name)
   }
-
-  carried = voyage.cargo.filter(cargo => was_aboard(voyage, cargo, voyage.incidents[at]))
-  prove every i in 1..lines.size {
-    lines[i].property == carried[i - 1].name and lines[i].sound_value == carried[i - 1].value
-  }
 }
 
 proof fn made_good_is_within_damage(voyage: Voyage, at: Int, name: Text) {
   require 0 <= at < voyage.incidents.size
   claim 0 <= made_good_from(voyage, at, name) <= total_damage(voyage, name)
-
-  prove every incident in voyage.incidents {
-    0 <= made_good_to(name, incident) <= damage_to(name, incident)
-  }
-
-  prove made_good_from(voyage, at, name)
-    <= voyage.incidents[at..].sum(incident => damage_to(name, incident))
 }
 
 // Among items with different keys, at most one matches.
@@ -76,6 +64,7 @@ proof fn sum_by_name<T: Exact>(
   prove every item in items {
     amount(item) == names.sum(name => if key(item) == name { amount(item) } else { 0 })
   } by {
+    // The names differ, so only the item's own matches.
     one_match(names, name => name, key(item), amount(item))
   }
 

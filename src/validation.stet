@@ -86,8 +86,6 @@ fn check_route(voyage: Voyage) fails Invalid {
   for at, incident in voyage.incidents {
     invariant reached
       == if at == 0 { 0 } else { voyage.ports.find(voyage.incidents[at - 1].after) else -1 }
-    invariant reached >= 0
-    invariant every earlier in 0..at { is_in_order(voyage, earlier) }
 
     check_port(voyage, incident.after)
     position = voyage.position(incident.after)

@@ -20,7 +20,10 @@ pub fn worth_by_owner(_voyage: Voyage, incidents: [Apportionment]) -> Totals {
 
   var counted = Set<Text>(), worth = Totals()
   for at, incident in incidents {
+    // So far, just the property that was aboard for an earlier incident has been counted.
     invariant holds_those_at_risk(counted, _voyage, at)
+
+    // And each owner's total is the worth of that property.
     invariant every party: Text {
       worth.total(party).units == worth_at_risk(_voyage, at, party)
     }
@@ -89,9 +92,9 @@ proof fn names_differ(lines: [Valuation], voyage: Voyage, at: Int) {
 
   carried = voyage.cargo.filter(cargo => was_aboard(voyage, cargo, voyage.incidents[at]))
   prove carried.all_distinct(cargo => cargo.name)
-  prove every i in 1..lines.size { lines[i].property == carried[i - 1].name }
 }
 
+// An incident adds the worth of just the property for which it's the first.
 proof fn worth_grows(lines: [Valuation], counted: Set<Text>, voyage: Voyage, at: Int, party: Text) {
   require lists_what_was_aboard(lines, voyage, at), holds_those_at_risk(counted, voyage, at)
   claim worth_at_risk(voyage, at + 1, party)
@@ -123,6 +126,7 @@ proof fn worth_grows(lines: [Valuation], counted: Set<Text>, voyage: Voyage, at:
     == uncounted_worth(lines[..1], counted, party) + uncounted_worth(lines[1..], counted, party)
 }
 
+// No two properties share a name, so counting one never hides another.
 proof fn counted_after(
   lines: [Valuation],
   before: Set<Text>,
@@ -140,7 +144,6 @@ proof fn counted_after(
   claim holds_those_at_risk(after, voyage, at + 1)
 
   carried = voyage.cargo.filter(cargo => was_aboard(voyage, cargo, voyage.incidents[at]))
-  prove every i in 1..lines.size { lines[i].property == carried[i - 1].name }
   prove every cargo in carried { lines.any(line => line.property == cargo.name) }
   prove every cargo in voyage.cargo {
     lines.any(line => line.property == cargo.name)
