@@ -31,5 +31,15 @@ awk 'BEGIN {
 # what's paid is what's received.
 tail -n 1 out | awk '{ exit !($2 == "20,000,200.00" && $3 == $2 && $4 == "-" && $5 == $6) }'
 
+# No table is cut short. Each sacrifice has a row, and so does each box for each incident before its
+# unloading port, and the shares of each incident add up on both sides.
+[ "$(grep -c '^box [0-9]* (sacrifice)' out)" = 20000 ]
+aboard=$(awk 'BEGIN {
+  for (k = 0; k < 10; k++) for (i = 0; i < 50000; i++) count += (k < 19 - int(i / 2700))
+  print count
+}')
+[ "$(grep -c '^box [0-9]*  *owner' out)" = "$aboard" ]
+[ "$(grep -c '^Total .* 2,000,020.00  *2,000,020.00$' out)" = 10 ]
+
 "$PROGRAM" --json large.json > out
 [ "$(grep -c '"pays"' out)" = 10001 ]
