@@ -15,6 +15,10 @@
    later contribution from the value for an earlier incident. We don't.
 4. **Should freight contribute, or interest and commission accrue?** SPEC.md names only the vessel
    and the cargo, so none of them is worked out. An adjuster can enter interest as an expense.
+5. **Should the warning look at each incident, or at the whole voyage?** It compares all of a
+   party's contributions with all of its property that was aboard for any incident, each piece
+   counted once, at its contributing value in its first incident. So an owner who is charged above
+   one consignment's worth isn't named if its cargo in another incident covers the difference.
 
 ## Rules that must always hold
 1. The contributions to each incident add up to its allowed losses, to the cent.
@@ -25,6 +29,11 @@
 5. My cargo pays nothing toward an incident that happened while it wasn't aboard.
 6. My deposits count in full against what I owe, and I get back what's left over.
 7. No money appears or vanishes: the payments and the deposits held are exactly what's paid out.
+8. No contributing value or contribution is negative, so nobody gains from a share of a loss.
+9. The statement shows each of my losses in full, with what wasn't allowed, and its lines and totals
+   add up.
+10. A voyage that doesn't contradict itself gets a statement, unless it's too large to add up, or
+    has allowed losses and no value to share them.
 
 ## Other rules
 - Cents are rounded once for each party and incident, however many consignments the party has. The

@@ -21,6 +21,8 @@ option or an unreadable file, and with 3 if output was lost. The example's state
     Total            100,000.00  100,000.00  19,000.00  35,000.00  54,000.00
 
 Everyone settles with one fund, which already holds the deposits: 35,000 and 19,000 pay the 54,000.
+[examples/salvage.json](examples/salvage.json) has two incidents and a salvor, and beside it is its
+statement in both forms.
 
 ## Entering a voyage
 
@@ -67,8 +69,9 @@ fn print_payers(source: [u8]) {
 
 ## What's proved, and what's tested
 
-These are proved of every statement that `adjust` returns, against the voyage that it was given. The
-claims are in src/statement.stet, and their terms in src/apportionment.stet and src/rules.stet.
+These are proved of the `adjust` that you import, against the voyage that it was given. The claims
+are in [general_average.stet](general_average.stet). Their terms are in src/statement.stet,
+src/apportionment.stet, src/valuation.stet and src/rules.stet.
 
 - Each incident's contributions add up to its allowed losses, to the cent.
 - Each contribution is less than a cent from the party's exact proportional share.
@@ -79,9 +82,33 @@ claims are in src/statement.stet, and their terms in src/apportionment.stet and 
   accident or with what was disallowed.
 - A party pays or receives its contributions less its credits and its deposits, and never does both.
 - The payments and the deposits add up to exactly what's received.
+- No contributing value, contribution, credit or payment is negative, and no property contributes on
+  more than its undamaged value.
+- Each loss has a line with its full amount and its ruling. Each property that was aboard has a line
+  with its value, damage and what's made good, which add up to its contributing value.
+- The warning names exactly the parties who contribute more than their property is worth, as
+  [NOTES.md](NOTES.md) counts that.
+- A voyage is refused as `Invalid` exactly if it repeats the name of a port, a party or a property,
+  names one that isn't listed, unloads cargo no later than it's loaded, lists incidents out of the
+  route's order, damages what isn't aboard, damages anything for more than its value, or has amounts
+  too large to add up. Any other voyage gets a statement, unless an incident has allowed losses and
+  no value to share them, which is refused as `NothingSaved`.
 
-These are only tested: reading and writing JSON, the printed tables, which voyages are refused, who
-gets an odd cent, a statement's lines for single losses and properties, and the warning that a party
-contributes more than its property is worth. The tests compare statements with an independent model
-on generated voyages, and run a voyage of 50,000 consignments through the command. Amounts too large
-to add up are refused, and the arithmetic is also checked for overflow at run time.
+The command is proved to change nothing between its steps: the voyage goes from `Voyage.from_json`
+to `adjust`, the statement to `statement_text` or `Statement.json`, and their text to the output.
+Those claims are in src/main.stet. That it takes those steps at all is only tested.
+
+The proofs start at a `Voyage` and stop at a `Statement`, and they cover the calls that don't panic.
+They rely on the standard library's own claims, such as those for splitting an amount.
+
+These are checked at run time: that no amount is negative or allowed for more than itself, whenever
+one is read or built, and that no arithmetic overflows.
+
+These are only tested:
+
+- Reading and writing JSON, and the printed tables. On generated voyages, JSON is read back, and
+  every printed row and total is compared with the statement. Two examples pin the exact output.
+- Who gets an odd cent. Statements are compared with an independent model on generated voyages.
+- Which mistake a refusal names, its wording, and the command's exit codes.
+- That no voyage causes a panic. Generated voyages are adjusted and printed at the largest sum
+  that's accepted, and a voyage of 50,000 consignments is run through the command.
