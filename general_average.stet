@@ -49,6 +49,7 @@ pub fn adjust(entered: Voyage) -> Statement fails Invalid | NothingSaved {
   claim if succeeds { result.balances(entered) }
   claim if succeeds { result.itemizes(entered) }
   claim if succeeds { result.warns_the_overcharged(entered) }
+  claim if succeeds { result.hides_no_overcharge(entered) }
   claim if succeeds { result.has_nothing_negative() }
 
   statement.adjust(entered)

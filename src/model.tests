@@ -173,6 +173,14 @@ test "the statement matches the model's" (story: Story) {
   expect statement_text(statement).contains("Settlement")
 }
 
+test "an incident with no losses changes no account or warning" (story: Story, leg: Leg) {
+  statement = adjust(story.play().0) catch NothingSaved(_) { return }
+  eventful = Story { ..story, perils: story.perils + [Peril { leg, events: [] }] }
+  other = adjust(eventful.play().0)
+  expect other.accounts == statement.accounts
+  expect other.charged_above_value == statement.charged_above_value
+}
+
 test "nothing is lost in reading a voyage or in writing its statement as JSON" (story: Story) {
   (voyage, _) = story.play()
   expect Voyage.from_json(json.encode(voyage)) == voyage

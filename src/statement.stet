@@ -3,7 +3,7 @@ import json { Json }
 import ./apportionment { Apportionment, NothingSaved, apportion }
 import ./lemmas { books_balance }
 import ./money { Money, Totals }
-import ./rules { can_be_adjusted, deposited, is_valid, was_aboard, worth_at_risk }
+import ./rules { can_be_adjusted, deposited, is_valid, stake, was_aboard, worth_at_risk }
 import ./validation { Invalid, validate }
 import ./voyage { Voyage }
 import ./worth { worth_by_owner }
@@ -97,6 +97,17 @@ pub spec fn Statement.warns_the_overcharged(self, voyage: Voyage) -> Bool {
       .map(account => account.party)
 }
 
+// No incident charges a party more than what was saved for it without a warning, whatever else
+// happens on the voyage.
+pub spec fn Statement.hides_no_overcharge(self, voyage: Voyage) -> Bool {
+  every at, incident in @incidents {
+    every share in incident.shares {
+      share.contribution.units <= stake(voyage, at, share.party)
+        or @charged_above_value.has(share.party)
+    }
+  }
+}
+
 // Nobody profits from a share of a loss, or owes anything for a credit or a deposit.
 pub spec fn Statement.has_nothing_negative(self) -> Bool {
   (every incident in @incidents { incident.has_nothing_negative() })
@@ -120,6 +131,7 @@ pub fn adjust(voyage: Voyage) -> Statement fails Invalid | NothingSaved {
   claim if succeeds { result.balances(voyage) }
   claim if succeeds { result.itemizes(voyage) }
   claim if succeeds { result.warns_the_overcharged(voyage) }
+  claim if succeeds { result.hides_no_overcharge(voyage) }
   claim if succeeds { result.has_nothing_negative() }
 
   validate(voyage)
