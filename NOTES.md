@@ -3,8 +3,8 @@
 ## Open questions
 1. **What if the allowed losses exceed the values that share them?** SPEC.md says that
    contributions equal the allowed losses, so they're shared in full, and an owner can be asked for
-   more than the property is worth. Maritime practice would cap that. The statement names each
-   such party, and the adjuster can allow less. If an incident has allowed losses and no value at
+   more than the property is worth. Maritime practice would cap that. The statement warns of
+   it (rule 11), and the adjuster can allow less. If an incident has allowed losses and no value at
    all to contribute, the voyage is refused.
 2. **When is property valued?** SPEC.md doesn't say. We follow the York-Antwerp Rules (G and XVII):
    at the end of its journey, plus what's made good for sacrifice. So a later accident lowers its
@@ -15,10 +15,9 @@
    later contribution from the value for an earlier incident. We don't.
 4. **Should freight contribute, or interest and commission accrue?** SPEC.md names only the vessel
    and the cargo, so none of them is worked out. An adjuster can enter interest as an expense.
-5. **Should the warning look at each incident, or at the whole voyage?** It compares all of a
-   party's contributions with all of its property that was aboard for any incident, each piece
-   counted once, at its contributing value in its first incident. So an owner who is charged above
-   one consignment's worth isn't named if its cargo in another incident covers the difference.
+5. **Should the warning look at each consignment?** It looks at each party. So if two incidents each
+   take 60% of one consignment, its owner isn't named as long as its other cargo, which shared some
+   allowed loss, covers the difference.
 
 ## Rules that must always hold
 1. The contributions to each incident add up to its allowed losses, to the cent.
@@ -34,8 +33,13 @@
    add up.
 10. A voyage that doesn't contradict itself gets a statement, unless it's too large to add up, or
     has allowed losses and no value to share them.
+11. If an incident charges me more than my contributing value in it, the statement warns of that,
+    whatever else I shipped.
 
 ## Other rules
+- The warning also names a party whose contributions over the whole voyage exceed the worth of its
+  property that was aboard for any allowed loss. Each piece is counted once, at its contributing
+  value for the first such loss.
 - Cents are rounded once for each party and incident, however many consignments the party has. The
   odd cents go to the shares that rounding cut most, and in a tie to the party that's listed first.
 - Names match exactly, including their case.

@@ -86,8 +86,8 @@ src/apportionment.stet, src/valuation.stet and src/rules.stet.
   more than its undamaged value.
 - Each loss has a line with its full amount and its ruling. Each property that was aboard has a line
   with its value, damage and what's made good, which add up to its contributing value.
-- The warning names exactly the parties who contribute more than their property is worth, as
-  [NOTES.md](NOTES.md) counts that.
+- The warning names exactly the parties who contribute more than their property is worth, either in
+  one incident or over the whole voyage. [NOTES.md](NOTES.md) says how that's counted.
 - A voyage is refused as `Invalid` exactly if it repeats the name of a port, a party or a property,
   names one that isn't listed, unloads cargo no later than it's loaded, lists incidents out of the
   route's order, damages what isn't aboard, damages anything for more than its value, or has amounts

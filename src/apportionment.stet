@@ -91,6 +91,11 @@ spec fn Loss.shows(self, kind: LossKind, name: Text, amount: Money, allowed: Mon
   @kind == kind and @name == name and @amount == amount and @allowed == allowed
 }
 
+// The party contributes more than the value that it contributes on.
+pub spec fn Apportionment.overcharges(self, party: Text) -> Bool {
+  @shares.any(share => share.party == party and share.contribution > share.contributing_value)
+}
+
 pub spec fn Apportionment.has_nothing_negative(self) -> Bool {
   (every line in @valuations { 0 <= line.contributing_value <= line.sound_value })
     and every share in @shares {

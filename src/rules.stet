@@ -69,18 +69,18 @@ pub spec fn stake(voyage: Voyage, at: Int, party: Text) -> Int {
   })
 }
 
-// The worth of a party's property that was aboard for any of the first `count` incidents. Each
-// piece is counted once, at its contributing value in the first incident that it was aboard for.
+// The worth of a party's property that was aboard for an allowed loss in the first `count`
+// incidents. Each piece is counted once, at its contributing value for the first such loss.
 pub spec fn worth_at_risk(voyage: Voyage, count: Int, party: Text) -> Int {
   vessel = voyage.vessel
-  of_vessel = if vessel.owner == party and count > 0 {
-    saved_value(voyage, 0, vessel.name, vessel.value.units)
+  of_vessel = if vessel.owner == party and first_loss(voyage) < count {
+    saved_value(voyage, first_loss(voyage), vessel.name, vessel.value.units)
   } else {
     0
   }
 
   of_vessel + voyage.cargo.sum(cargo => {
-    first = first_incident(voyage, cargo)
+    first = first_loss_aboard(voyage, cargo)
     if cargo.owner == party and first < count {
       saved_value(voyage, first, cargo.name, cargo.value.units)
     } else {
@@ -89,10 +89,16 @@ pub spec fn worth_at_risk(voyage: Voyage, count: Int, party: Text) -> Int {
   })
 }
 
-// The index of the first incident that the cargo was aboard for, or else the number of incidents.
-pub spec fn first_incident(voyage: Voyage, cargo: Cargo) -> Int {
-  voyage.incidents.find_where(incident => was_aboard(voyage, cargo, incident))
-    else voyage.incidents.size
+// The index of the first incident with an allowed loss, or else the number of incidents.
+pub spec fn first_loss(voyage: Voyage) -> Int {
+  voyage.incidents.find_where(incident => allowed_losses(incident) > 0) else voyage.incidents.size
+}
+
+// The same, among the incidents that the cargo was aboard for.
+pub spec fn first_loss_aboard(voyage: Voyage, cargo: Cargo) -> Int {
+  voyage.incidents.find_where(
+    incident => allowed_losses(incident) > 0 and was_aboard(voyage, cargo, incident)
+  ) else voyage.incidents.size
 }
 
 // Losses were allowed in the incident at `at`, and no party has any value to contribute on.

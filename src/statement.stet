@@ -14,7 +14,8 @@ pub data Statement {
   incidents: List<Apportionment>,  // One for each of the voyage's incidents, in their order.
   accounts: List<Account>,         // One for each of the voyage's parties, in their order.
 
-  // The parties who contribute more than their property is worth. The adjuster should look again.
+  // The parties who contribute more than their property is worth, in one incident or over the
+  // whole voyage. The adjuster should look again.
   charged_above_value: List<Text>,
 }
 
@@ -86,13 +87,15 @@ pub spec fn Statement.itemizes(self, voyage: Voyage) -> Bool {
     and every at, incident in @incidents { incident.itemizes(voyage, at) }
 }
 
-// The warning names just the parties who contribute more than their property is worth.
+// The warning names just the parties who contribute more than their property is worth, over the
+// whole voyage or in one incident.
 pub spec fn Statement.warns_the_overcharged(self, voyage: Voyage) -> Bool {
   @charged_above_value
     == @accounts
       .filter(
         account => account.contribution.units
-          > worth_at_risk(voyage, voyage.incidents.size, account.party)
+            > worth_at_risk(voyage, voyage.incidents.size, account.party)
+          or @incidents.any(incident => incident.overcharges(account.party))
       )
       .map(account => account.party)
 }
@@ -144,7 +147,11 @@ pub fn adjust(voyage: Voyage) -> Statement fails Invalid | NothingSaved {
   Statement {
     voyage: voyage.name,
     currency: voyage.currency,
-    charged_above_value: charged_above_value(worth_by_owner(voyage, incidents), accounts),
+    charged_above_value: charged_above_value(
+      worth_by_owner(voyage, incidents),
+      incidents,
+      accounts,
+    ),
     incidents,
     accounts,
   }
@@ -179,10 +186,37 @@ fn Account.new(party: Str, contribution: Money, allowed: Money, deposit: Money) 
   Account { party, contribution, allowed, deposit, pays: max(owed, 0), receives: max(-owed, 0) }
 }
 
-fn charged_above_value(worth: Totals, accounts: [Account]) -> List<Text> {
+fn charged_above_value(
+  worth: Totals,
+  incidents: [Apportionment],
+  accounts: [Account],
+) -> List<Text> {
+  claim every account in accounts {
+    if incidents.any(incident => incident.overcharges(account.party)) { result.has(account.party) }
+  }
+
+  overcharged = overcharged_in_one(incidents)
   accounts
-    .filter(account => account.contribution > worth.total(account.party))
+    .filter(
+      account => account.contribution > worth.total(account.party) or overcharged.has(account.party)
+    )
     .map(account => account.party)
+}
+
+// A party's total worth can hide these, since it includes cargo that was ashore at the time.
+fn overcharged_in_one(incidents: [Apportionment]) -> Set<Text> {
+  claim every party: Text {
+    result.has(party) == incidents.any(incident => incident.overcharges(party))
+  }
+
+  var parties = Set<Text>()
+  for incident in incidents {
+    for share in incident.shares {
+      if share.contribution > share.contributing_value { parties.add(share.party) }
+    }
+  }
+
+  parties
 }
 
 pub fn Statement.json(self) -> Text { json.pretty(json.encode(self)) + "\n" }

@@ -2,16 +2,19 @@
 // contributes more than that.
 import ./apportionment { Apportionment }
 import ./money { Totals }
-import ./rules { first_incident, is_valid, saved_value, was_aboard, worth_at_risk }
+import ./rules {
+  allowed_losses, first_loss_aboard, first_loss, is_valid, saved_value, was_aboard, worth_at_risk,
+}
 import ./valuation { Valuation, lists_what_was_aboard }
 import ./voyage { Voyage }
 
-// Each property is counted once, at its value in its first incident, which is its highest. The
-// voyage is only there for the proof.
+// Only property that had a loss to share is counted, and just once, at its first value, which is
+// its highest. The voyage is only there for the proof.
 pub fn worth_by_owner(_voyage: Voyage, incidents: [Apportionment]) -> Totals {
   proved require is_valid(_voyage), incidents.size == _voyage.incidents.size
   proved require every at, incident in incidents {
     lists_what_was_aboard(incident.valuations, _voyage, at)
+      and incident.allowed.units == allowed_losses(_voyage.incidents[at])
   }
 
   claim every party: Text {
@@ -20,13 +23,15 @@ pub fn worth_by_owner(_voyage: Voyage, incidents: [Apportionment]) -> Totals {
 
   var counted = Set<Text>(), worth = Totals()
   for at, incident in incidents {
-    // So far, just the property that was aboard for an earlier incident has been counted.
+    // So far, just the property that was aboard for an earlier allowed loss has been counted.
     invariant holds_those_at_risk(counted, _voyage, at)
 
     // And each owner's total is the worth of that property.
     invariant every party: Text {
       worth.total(party).units == worth_at_risk(_voyage, at, party)
     }
+
+    if incident.allowed == 0 { continue }
 
     spec before = counted
     proof names_differ(incident.valuations, _voyage, at)
@@ -79,10 +84,11 @@ spec fn uncounted_worth(lines: [Valuation], counted: Set<Text>, party: Text) -> 
   })
 }
 
-// A property's name is in the set if it was aboard for one of the first `count` incidents.
+// A property's name is in the set if it was aboard for an allowed loss in the first `count`
+// incidents.
 spec fn holds_those_at_risk(names: Set<Text>, voyage: Voyage, count: Int) -> Bool {
-  names.has(voyage.vessel.name) == (count > 0) and every cargo in voyage.cargo {
-    names.has(cargo.name) == (first_incident(voyage, cargo) < count)
+  names.has(voyage.vessel.name) == (first_loss(voyage) < count) and every cargo in voyage.cargo {
+    names.has(cargo.name) == (first_loss_aboard(voyage, cargo) < count)
   }
 }
 
@@ -97,6 +103,7 @@ proof fn names_differ(lines: [Valuation], voyage: Voyage, at: Int) {
 // An incident adds the worth of just the property for which it's the first.
 proof fn worth_grows(lines: [Valuation], counted: Set<Text>, voyage: Voyage, at: Int, party: Text) {
   require lists_what_was_aboard(lines, voyage, at), holds_those_at_risk(counted, voyage, at)
+  require allowed_losses(voyage.incidents[at]) > 0
   claim worth_at_risk(voyage, at + 1, party)
     == worth_at_risk(voyage, at, party) + uncounted_worth(lines, counted, party)
 
@@ -110,12 +117,12 @@ proof fn worth_grows(lines: [Valuation], counted: Set<Text>, voyage: Voyage, at:
   })
 
   prove every cargo in voyage.cargo {
-    (first_incident(voyage, cargo) == at)
+    (first_loss_aboard(voyage, cargo) == at)
       == (was_aboard(voyage, cargo, voyage.incidents[at]) and not counted.has(cargo.name))
   }
 
   prove uncounted_worth(lines[1..], counted, party) == voyage.cargo.sum(cargo => {
-    if cargo.owner == party and first_incident(voyage, cargo) == at {
+    if cargo.owner == party and first_loss_aboard(voyage, cargo) == at {
       saved_value(voyage, at, cargo.name, cargo.value.units)
     } else {
       0
@@ -136,7 +143,8 @@ proof fn counted_after(
 ) {
   require is_valid(voyage),
     lists_what_was_aboard(lines, voyage, at),
-    holds_those_at_risk(before, voyage, at)
+    holds_those_at_risk(before, voyage, at),
+    allowed_losses(voyage.incidents[at]) > 0
   require every name: Text {
     after.has(name) == (before.has(name) or lines.any(line => line.property == name))
   }
