@@ -41,3 +41,18 @@ test "a warning follows the settlement" {
   expect statement_text(statement)
     .ends_with("\n\nWarning: Acme Coffee contributes more than its property is worth.\n")
 }
+
+test "a Hebrew or Arabic name with a direction mark is printed as if it had none" {
+  mark = each("\u{200e}", "\u{200f}", "\u{61c}")
+  expect text_with_name("צים{mark} 12") == text_with_name("צים 12")
+}
+
+// The name is in each heading, in a table and in a warning.
+fn text_with_name(name: Str) -> Text {
+  var statement = adjust(storm())
+  statement.voyage = name
+  statement.incidents[0].incident = name
+  statement.accounts[1].party = name
+  statement.charged_above_value = [name]
+  statement_text(statement)
+}
