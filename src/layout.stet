@@ -1,5 +1,4 @@
 // Lays a statement out as plain text, for people to read.
-import printf
 import unicode { Align }
 import ./apportionment { Apportionment }
 import ./money { Money }
@@ -83,5 +82,5 @@ fn Row.cells(self) -> List<Text> {
   @labels + @amounts.map(amount => if amount == 0 { "-" } else { amount.text().with_commas() })
 }
 
-// A name mustn't be able to add lines to the statement. Tables see to that themselves.
-fn line(text: Str) -> Text { printf.replace_control_chars(text) + "\n" }
+// It's a table of one cell, so that a name looks the same everywhere and can't add lines.
+fn line(text: Str) -> Text { unicode.format_table([[text]], []) }
