@@ -43,12 +43,15 @@ aren't negative. A list marked * may be left out.
 | `deposits`* | The `party` and the `amount` that was collected. |
 
 `allowed` is the adjuster's ruling, from 0 up to the amount, and is required. Damage on an otherwise
-quiet passage is an incident that has only accidents. A voyage that contradicts itself is refused,
-as when cargo is damaged while it's ashore, or for more than its value.
+quiet passage is an incident that has only accidents. Put all of a passage's accidents in one, since
+each incident lists everything that was aboard. A voyage that contradicts itself is refused, as when
+cargo is damaged while it's ashore, or for more than its value.
 
 Each incident is shared by the vessel and the cargo that was aboard. A property's contributing value
 is its value, less all its damage on the voyage, plus what's allowed for its sacrifice in that
-incident or a later one. [NOTES.md](NOTES.md) has the choices behind that.
+incident or a later one. So later damage to one property raises the others' shares of an earlier
+incident, even if they're ashore by then. Shares aren't capped at the property's value, but the
+statement warns of a party that contributes more. [NOTES.md](NOTES.md) has the choices behind that.
 
 ## The library
 
@@ -109,6 +112,7 @@ These are only tested:
 - Reading and writing JSON, and the printed tables. On generated voyages, JSON is read back, and
   every printed row and total is compared with the statement. Two examples pin the exact output.
 - Who gets an odd cent. Statements are compared with an independent model on generated voyages.
+- That adding an incident with no losses changes no account and no warning.
 - Which mistake a refusal names, its wording, and the command's exit codes.
 - That no voyage causes a panic. Generated voyages are adjusted and printed at the largest sum
   that's accepted, and a voyage of 50,000 consignments is run through the command.
