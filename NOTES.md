@@ -3,12 +3,6 @@
 ## Open questions
 The figures below are for a vessel worth 1,000, two consignments of 500 each, and a tug of 600.
 
-1. **What if the allowed losses exceed the values that share them?** SPEC.md says that contributions
-   equal the allowed losses, so they're shared in full, and an owner can be asked for more than the
-   property is worth. If 50 is jettisoned and everything else later sinks, its owner owes the whole
-   tug. Maritime practice would cap that. The statement warns of it (rule 11), and the adjuster can
-   allow less. If an incident has allowed losses and no value at all to contribute, the whole voyage
-   is refused, so nothing states that its deposits are to be returned.
 2. **When is property valued, and may a later accident raise my bill?** SPEC.md doesn't say when,
    but does say that accidental damage stays with its owner. We take the value after all of the
    voyage's damage, plus what's made good for sacrifice. So a later accident lowers its owner's
@@ -17,17 +11,6 @@ The figures below are for a vessel worth 1,000, two consignments of 500 each, an
    the line pays nothing. The York-Antwerp Rules (G and XVII) take values where the common adventure
    ends, which would leave that wreck out. Valuing at each incident would leave out all later
    damage.
-3. **How do several incidents affect each other?** Each is shared separately. Goods sacrificed in
-   one contribute to it and to earlier ones, but not to later ones. So an owner whose consignment is
-   jettisoned bears 275 if the tug is in the same incident, as the other owner does, but 125 against
-   the other's 325 if it's entered as the next one. What's made good could contribute to later
-   incidents too. Some adjusters also deduct a later contribution from the value for an earlier
-   incident. We do neither.
-4. **Should freight contribute, or interest and commission accrue?** SPEC.md names only the vessel
-   and the cargo, so none of them is worked out. An adjuster can enter interest as an expense.
-5. **Should the warning look at each consignment?** It looks at each party. So if two incidents each
-   take 60% of one consignment, its owner isn't named as long as its other cargo, which shared some
-   allowed loss, covers the difference.
 6. **Should an incident with no allowed loss list everything aboard?** It does, like any other. So
    200 damage reports on a ship with 20,000 consignments, each entered as an incident, make 345 MB
    of text and take 1.3 GB of memory. Listing just their losses would avoid that.
@@ -50,6 +33,15 @@ The figures below are for a vessel worth 1,000, two consignments of 500 each, an
     whatever else I shipped.
 
 ## Other rules
+- Shares have no cap. Allowed losses are shared in full even if they exceed the values that share
+  them, and the statement warns of it (rule 11). If an incident has allowed losses and no value at
+  all to contribute, the whole voyage is refused.
+- Each incident is shared separately. Goods sacrificed in one contribute to it and to earlier ones,
+  but not to later ones. A contribution to one incident isn't deducted from a value in another.
+- Freight, interest and commission aren't worked out. An adjuster can enter interest as an expense.
+- The warning is by party, and not by consignment. So if two incidents each take 60% of one
+  consignment, its owner isn't named as long as its other cargo, which shared some allowed loss,
+  covers the difference.
 - The warning also names a party whose contributions over the whole voyage exceed the worth of its
   property that was aboard for any allowed loss. Each piece is counted once, at its contributing
   value for the first such loss.

@@ -47,11 +47,19 @@ quiet passage is an incident that has only accidents. Put all of a passage's acc
 each incident lists everything that was aboard. A voyage that contradicts itself is refused, as when
 cargo is damaged while it's ashore, or for more than its value.
 
-Each incident is shared by the vessel and the cargo that was aboard. A property's contributing value
+Each incident is shared separately, so all of the acts that meet one peril belong in one incident.
+If a jettison and the tug that followed it are entered as two, the jettisoned goods bear none of the
+tug.
+
+An incident is shared by the vessel and the cargo that was aboard. A property's contributing value
 is its value, less all its damage on the voyage, plus what's allowed for its sacrifice in that
 incident or a later one. So later damage to one property raises the others' shares of an earlier
-incident, even if they're ashore by then. Shares aren't capped at the property's value, but the
-statement warns of a party that contributes more. [NOTES.md](NOTES.md) has the choices behind that.
+incident, even if they're ashore by then.
+
+Shares aren't capped at the property's value, but the statement warns of a party that contributes
+more. If an incident has allowed losses and no value is left to share them, the voyage is refused.
+Allowing nothing for that incident then gives a statement that returns the deposits, less whatever
+is owed for other incidents. [NOTES.md](NOTES.md) has the finer rules.
 
 ## The library
 

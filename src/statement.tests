@@ -1,6 +1,6 @@
 import ./money { Amount }
 import ./samples { storm }
-import ./voyage { Deposit, Expense, Incident, Sacrifice }
+import ./voyage { Accident, Deposit, Expense, Incident, Sacrifice }
 
 // What each party pays, with what it receives as a negative number.
 fn balances(voyage: Voyage) -> List<Money> {
@@ -34,6 +34,20 @@ test "each incident is shared by what was aboard for it" {
 
 test "with no incident, the deposits are returned" {
   expect balances(Voyage { ..storm(), incidents: [] }) == [0, -15_000, 0, -4_000]
+}
+
+test "with no value left, allowing nothing gives a statement that returns the deposits" {
+  var voyage = storm()
+  voyage.incidents[0].sacrifices.clear()
+  voyage.incidents[0].accidents = [
+    Accident { property: "Petrel", amount: 600_000 },
+    Accident { property: "coffee", amount: 250_000 },
+    Accident { property: "timber", amount: 200_000 },
+  ]
+
+  expect adjust(voyage) fails NothingSaved { incident: "Storm in Biscay" }
+  voyage.incidents[0].expenses[0].allowed = 0
+  expect balances(voyage) == [0, -15_000, 0, -4_000]
 }
 
 test "an invalid voyage gets no statement" {
