@@ -1,6 +1,24 @@
 // Voyages for the tests to start from.
-import ./voyage { Voyage }
+import ./voyage { Cargo, Expense, Incident, Property, Voyage }
 
 pub const storm_json: [u8] = embed "../examples/storm.json"
 
 pub fn storm() -> Voyage { Voyage.from_json(storm_json) }
+
+// Line's vessel is worth 1,000. Acme's coffee and Baltic's timber are worth 500 each, and go from A
+// to B. After A, Line pays a tug 600.
+pub fn tow() -> Voyage {
+  tug = Expense { name: "tug", paid_by: "Line", amount: 600, allowed: 600 }
+  Voyage {
+    name: "tow",
+    currency: "EUR",
+    ports: ["A", "B", "C"],
+    parties: ["Line", "Acme", "Baltic"],
+    vessel: Property { name: "vessel", owner: "Line", value: 1_000 },
+    cargo: [
+      Cargo { name: "coffee", owner: "Acme", value: 500, unloaded_at: "B" },
+      Cargo { name: "timber", owner: "Baltic", value: 500, unloaded_at: "B" },
+    ],
+    incidents: [Incident { name: "Tow", after: "A", expenses: [tug] }],
+  }
+}
