@@ -5,7 +5,7 @@ pub module
 import ./src/apportionment
 import ./src/layout
 import ./src/money
-import ./src/rules { can_be_adjusted, is_valid }
+import ./src/rules { can_be_adjusted, differ_only_after_delivery, is_valid }
 import ./src/statement
 import ./src/validation
 import ./src/valuation
@@ -53,6 +53,14 @@ pub fn adjust(entered: Voyage) -> Statement fails Invalid | NothingSaved {
   claim if succeeds { result.has_nothing_negative() }
 
   statement.adjust(entered)
+}
+
+// Nothing that happens after all of an incident's cargo is ashore changes anyone's share of it.
+pub proof fn shares_are_final_on_delivery(one: Voyage, other: Voyage, at: Int, count: Int) {
+  require differ_only_after_delivery(one, other, at, count)
+  claim if adjust(one) returns first {
+    if adjust(other) returns second { first.incidents[at].shares == second.incidents[at].shares }
+  }
 }
 
 // Lays a statement out as tables. `Statement.json` gives the same figures for programs to read.

@@ -181,6 +181,20 @@ test "an incident with no losses changes no account or warning" (story: Story, l
   expect other.charged_above_value == statement.charged_above_value
 }
 
+test "what happens after its cargo is ashore changes nothing in an incident" (story: Story) {
+  statement = adjust(story.play().0) catch NothingSaved(_) { return }
+  perils = story.perils.sorted_by(peril => peril.leg)
+  for at, peril in perils {
+    carried = story.cargo.filter(goods => goods.first_leg() <= peril.leg <= goods.last_leg())
+    before_delivery = perils.filter(
+      other => other.leg <= peril.leg or carried.any(goods => other.leg <= goods.last_leg())
+    )
+
+    quieter = adjust(Story { ..story, perils: before_delivery }.play().0)
+    expect quieter.incidents[at] == statement.incidents[at]
+  }
+}
+
 test "nothing is lost in reading a voyage or in writing its statement as JSON" (story: Story) {
   (voyage, _) = story.play()
   expect Voyage.from_json(json.encode(voyage)) == voyage

@@ -133,6 +133,26 @@ pub spec fn deposited(voyage: Voyage, party: Text) -> Int {
   voyage.deposits.sum(deposit => if deposit.party == party { deposit.amount.units } else { 0 })
 }
 
+// The voyages have the same route, parties and property, and the same first `count` incidents. Any
+// others happened once the cargo of the incident at `at` was ashore.
+pub spec fn differ_only_after_delivery(one: Voyage, other: Voyage, at: Int, count: Int) -> Bool {
+  0 <= at < count <= min(one.incidents.size, other.incidents.size)
+    and one.ports == other.ports
+    and one.parties == other.parties
+    and one.vessel == other.vessel
+    and one.cargo == other.cargo
+    and one.incidents[..count] == other.incidents[..count]
+    and (every later in one.incidents[count..] { has_delivered(one, one.incidents[at], later) })
+    and every later in other.incidents[count..] { has_delivered(other, other.incidents[at], later) }
+}
+
+// The later incident was on another passage, with none of the first one's cargo aboard.
+pub spec fn has_delivered(voyage: Voyage, first: Incident, later: Incident) -> Bool {
+  later.after != first.after and every cargo in voyage.cargo {
+    not (was_aboard(voyage, cargo, first) and was_aboard(voyage, cargo, later))
+  }
+}
+
 // Only such a voyage gets a statement, and every such voyage does.
 pub spec fn can_be_adjusted(voyage: Voyage) -> Bool {
   is_valid(voyage) and every at in 0..voyage.incidents.size { not saved_nothing(voyage, at) }
