@@ -1,16 +1,6 @@
 # Notes
 
 ## Open questions
-The figures below are for a vessel worth 1,000, two consignments of 500 each, and a tug of 600.
-
-2. **When is property valued, and may a later accident raise my bill?** SPEC.md doesn't say when,
-   but does say that accidental damage stays with its owner. We take the value after all of the
-   voyage's damage, plus what's made good for sacrifice. So a later accident lowers its owner's
-   share of an earlier incident, and the others' shares rise. That holds even once all of the cargo
-   is ashore: if the empty vessel is then wrecked, each cargo owner pays 300 in place of 150, and
-   the line pays nothing. The York-Antwerp Rules (G and XVII) take values where the common adventure
-   ends, which would leave that wreck out. Valuing at each incident would leave out all later
-   damage.
 6. **Should an incident with no allowed loss list everything aboard?** It does, like any other. So
    200 damage reports on a ship with 20,000 consignments, each entered as an incident, make 345 MB
    of text and take 1.3 GB of memory. Listing just their losses would avoid that.
@@ -31,13 +21,16 @@ The figures below are for a vessel worth 1,000, two consignments of 500 each, an
     has allowed losses and no value to share them.
 11. If an incident charges me more than my contributing value in it, the statement warns of that,
     whatever else I shipped.
+12. Nothing that happens after all of an incident's cargo is ashore changes my share of that
+    incident.
 
 ## Other rules
 - Shares have no cap. Allowed losses are shared in full even if they exceed the values that share
   them, and the statement warns of it (rule 11). If an incident has allowed losses and no value at
   all to contribute, the whole voyage is refused.
-- Each incident is shared separately. Goods sacrificed in one contribute to it and to earlier ones,
-  but not to later ones. A contribution to one incident isn't deducted from a value in another.
+- Each incident is shared separately. Goods sacrificed in one contribute to it and to earlier ones
+  that they were aboard for, but not to later ones. A contribution to one incident isn't deducted
+  from a value in another.
 - Freight, interest and commission aren't worked out. An adjuster can enter interest as an expense.
 - The warning is by party, and not by consignment. So if two incidents each take 60% of one
   consignment, its owner isn't named as long as its other cargo, which shared some allowed loss,

@@ -45,16 +45,21 @@ aren't negative. A list marked * may be left out.
 `allowed` is the adjuster's ruling, from 0 up to the amount, and is required. Damage on an otherwise
 quiet passage is an incident that has only accidents. Put all of a passage's accidents in one, since
 each incident lists everything that was aboard. A voyage that contradicts itself is refused, as when
-cargo is damaged while it's ashore, or for more than its value.
+cargo is damaged while it's ashore, or for more than its value over the whole voyage.
 
 Each incident is shared separately, so all of the acts that meet one peril belong in one incident.
 If a jettison and the tug that followed it are entered as two, the jettisoned goods bear none of the
 tug.
 
-An incident is shared by the vessel and the cargo that was aboard. A property's contributing value
-is its value, less all its damage on the voyage, plus what's allowed for its sacrifice in that
-incident or a later one. So later damage to one property raises the others' shares of an earlier
-incident, even if they're ashore by then.
+An incident is shared by the vessel and the cargo that was aboard, and they're valued where its
+*common adventure* ends. That's on arrival at the last port at which any of that cargo is unloaded,
+whatever it's worth by then. With no cargo aboard, it ends with the incident's own passage, and
+everything after the last port is one passage.
+
+A property's contributing value is its value, less all its damage up to that end, plus what's
+allowed for its sacrifice from that incident to that end. So later damage raises the others' shares
+only while some of the incident's cargo is still aboard. What happens to the vessel after that is
+neither deducted nor made good in that incident.
 
 Shares aren't capped at the property's value, but the statement warns of a party that contributes
 more. If an incident has allowed losses and no value is left to share them, the voyage is refused.

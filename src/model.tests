@@ -11,6 +11,7 @@ const leg_count = 3
 
 type Party = Int where 0 <= it < party_count
 type Leg = Int where 0 <= it < leg_count
+type Call = Int where 0 <= it <= leg_count
 type Cents = Int where 0 <= it <= 1_000_000_000_000_000
 type Quarters = Int where 0 <= it <= 4
 
@@ -23,7 +24,8 @@ type Event =
   | accident(pick: u8, lost: Quarters)
   | expense(payer: Party, cents: Cents, allowed: Quarters)
 
-data Peril { leg: Leg, events: List<Event> }
+// A peril may also come after the last port, on a leg that no cargo travels.
+data Peril { leg: Call, events: List<Event> }
 
 data Story {
   shipowner: Party,
@@ -33,8 +35,14 @@ data Story {
   deposits: List<(Party, Cents)>,
 }
 
-// One incident in the model. `values` is by property, and `credits` by party.
-data Round { aboard: List<Int>, values: List<Int>, credits: List<Int> }
+// One incident in the model. `values` is by property, and `credits` by party. `last_leg` is the
+// last of its common adventure.
+data Round { aboard: List<Int>, last_leg: Int, values: List<Int>, credits: List<Int> }
+
+// What happens to the vessel beyond the adventure's end doesn't count.
+fn Round.deduct(edit self, property: Int, cents: Int, leg: Int) {
+  if property != 0 or leg <= @last_leg { @values[property] -= cents }
+}
 
 fn Goods.first_leg(self) -> Int { min(@legs.0, @legs.1) }
 fn Goods.last_leg(self) -> Int { max(@legs.0, @legs.1) }
@@ -77,8 +85,9 @@ fn Story.play(self) -> (Voyage, List<Round>) {
   for peril in @perils.sorted_by(peril => peril.leg) {
     aboard = List
       .filled_by(goods.size, i => Int(i))
-      .filter(i => goods[i].first_leg() <= peril.leg <= goods[i].last_leg())
-    rounds.push(Round { aboard, values: intact, credits: List.filled(party_count, 0) })
+      .filter(i => i == 0 or goods[i].first_leg() <= peril.leg <= goods[i].last_leg())
+    last_leg = aboard[1..].map(i => goods[i].last_leg()).max() else peril.leg
+    rounds.push(Round { aboard, last_leg, values: intact, credits: List.filled(party_count, 0) })
     var incident = Incident { name: "incident {rounds.size}", after: "port {peril.leg}" }
 
     for event in peril.events {
@@ -88,7 +97,7 @@ fn Story.play(self) -> (Voyage, List<Round>) {
           cents = intact[i] * lost / 4
           allowed = cents * ruling / 4
           intact[i] -= cents
-          for edit round in rounds { round.values[i] -= cents - allowed }
+          for edit round in rounds { round.deduct(i, cents - allowed, peril.leg) }
           rounds[rounds.size - 1].credits[goods[i].owner] += allowed
           incident.sacrifices.push(Sacrifice {
             property: "goods {i}",
@@ -100,7 +109,7 @@ fn Story.play(self) -> (Voyage, List<Round>) {
           i = aboard[Int(pick) % aboard.size]
           cents = intact[i] * lost / 4
           intact[i] -= cents
-          for edit round in rounds { round.values[i] -= cents }
+          for edit round in rounds { round.deduct(i, cents, peril.leg) }
           incident.accidents.push(Accident { property: "goods {i}", amount: Money.units(cents) })
         }
         :expense(payer, cents, ruling) => {
@@ -173,7 +182,7 @@ test "the statement matches the model's" (story: Story) {
   expect statement_text(statement).contains("Settlement")
 }
 
-test "an incident with no losses changes no account or warning" (story: Story, leg: Leg) {
+test "an incident with no losses changes no account or warning" (story: Story, leg: Call) {
   statement = adjust(story.play().0) catch NothingSaved(_) { return }
   eventful = Story { ..story, perils: story.perils + [Peril { leg, events: [] }] }
   other = adjust(eventful.play().0)
@@ -217,7 +226,8 @@ fn cents_entered(voyage: Voyage) -> Int {
 
 type Padding = value | deposit | expense | sacrifice
 
-// Adds `cents` to the amounts that were entered, in a last incident if it takes one.
+// Adds `cents` to the amounts that were entered, in a last incident before the last port if it
+// takes one.
 fn padded(take voyage: Voyage, padding: Padding, cents: Int) -> Voyage {
   amount = Money.units(cents)
   var last = Incident { name: "last", after: "port {leg_count - 1}" }
@@ -233,7 +243,7 @@ fn padded(take voyage: Voyage, padding: Padding, cents: Int) -> Voyage {
     }
   }
 
-  voyage.incidents.push(last)
+  voyage.incidents.insert(voyage.incidents.count(each => each.after != "port {leg_count}"), last)
   voyage
 }
 

@@ -38,16 +38,41 @@ pub spec fn total_damage(voyage: Voyage, name: Text) -> Int {
   voyage.incidents.sum(incident => damage_to(name, incident))
 }
 
-// What's made good in the incident at `at` or a later one.
-pub spec fn made_good_from(voyage: Voyage, at: Int, name: Text) -> Int {
-  if not 0 <= at < voyage.incidents.size { return 0 }
-  voyage.incidents[at..].sum(incident => made_good_to(name, incident))
+// By the time of `later`, the ship had finished the incident's passage, and had called at the
+// unloading port of all the cargo that was aboard for it.
+pub spec fn is_past_adventure(voyage: Voyage, incident: Incident, later: Incident) -> Bool {
+  last_call = voyage.ports.find(later.after) else return false
+  voyage.ports[..last_call].has(incident.after) and every cargo in voyage.cargo {
+    if was_aboard(voyage, cargo, incident) { voyage.ports[..last_call + 1].has(cargo.unloaded_at) }
+  }
 }
 
-// What arrives of a property, plus what's made good in the incident at `at` or a later one.
+// How many incidents count toward the values for the one at `at`. They're those up to the end of
+// its common adventure.
+pub spec fn counted_incidents(voyage: Voyage, at: Int) -> Int {
+  claim 0 <= result <= voyage.incidents.size
+  claim if 0 <= at < voyage.incidents.size { at < result }
+
+  incident = voyage.incidents.get(at) else return 0
+  rest = voyage.incidents[at..]
+  at + (rest.find_where(later => is_past_adventure(voyage, incident, later)) else rest.size)
+}
+
+// The damage from the start of the voyage to the end of the adventure of the incident at `at`.
+pub spec fn counted_damage(voyage: Voyage, at: Int, name: Text) -> Int {
+  voyage.incidents[..counted_incidents(voyage, at)].sum(incident => damage_to(name, incident))
+}
+
+// What's made good from the incident at `at` to the end of its adventure.
+pub spec fn made_good_from(voyage: Voyage, at: Int, name: Text) -> Int {
+  if not 0 <= at < voyage.incidents.size { return 0 }
+  voyage.incidents[at..counted_incidents(voyage, at)].sum(incident => made_good_to(name, incident))
+}
+
+// What's left of a property when the adventure of the incident at `at` ends, plus what's made good.
 pub spec fn saved_value(voyage: Voyage, at: Int, name: Text, sound_value: Int) -> Int {
   if not 0 <= at < voyage.incidents.size { return 0 }
-  sound_value - total_damage(voyage, name) + made_good_from(voyage, at, name)
+  sound_value - counted_damage(voyage, at, name) + made_good_from(voyage, at, name)
 }
 
 // A party's contributing value: that of the vessel if it's theirs, and of their cargo aboard.

@@ -5,7 +5,7 @@ import ./rules {
   keeps_to_its_route, lists_its_parties, sacrifices_what_was_aboard, sum_of_amounts,
   travels_forward,
 }
-import ./voyage { Incident, Voyage }
+import ./voyage { Incident, Voyage, damage_in }
 
 pub type Invalid =
   | repeated_port(Text)
@@ -135,7 +135,7 @@ fn check_amounts(voyage: Voyage) fails Invalid {
   // No figure in a statement is larger than this sum, so if it fits, nothing can overflow.
   if entered_cents(voyage) > Int.max_value() { fail :too_large }
 
-  damage = voyage.damage()
+  damage = damage_in(voyage.incidents)
   for property in voyage.properties() {
     if damage.total(property.name) > property.value { fail :damage_exceeds_value(property.name) }
   }

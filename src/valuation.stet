@@ -1,13 +1,14 @@
 // Works out the value on which each property contributes to an incident.
 import ./money { Money, Totals }
-import ./rules { made_good_from, made_good_to, saved_value, stake, total_damage, was_aboard }
-import ./voyage { Voyage }
+import ./rules { counted_damage, made_good_from, made_good_to, saved_value, stake, was_aboard }
+import ./voyage { Incident, Voyage, damage_in }
 
+// The figures are taken where the incident's common adventure ends, and leave out anything later.
 pub data Valuation {
   property: Text,
   owner: Text,
   sound_value: Money,
-  damage: Money,     // From the whole voyage, whatever its cause.
+  damage: Money,     // Since the voyage began, whatever its cause.
   made_good: Money,  // Sacrifices that were allowed in this incident or a later one.
   contributing_value: Money,
 }
@@ -24,7 +25,7 @@ spec fn Valuation.describes(
   @property == name
     and @owner == owner
     and @sound_value == value
-    and @damage.units == total_damage(voyage, name)
+    and @damage.units == counted_damage(voyage, at, name)
     and @made_good.units == made_good_from(voyage, at, name)
     and @contributing_value.units == @sound_value.units - @damage.units + @made_good.units
 }
@@ -43,8 +44,9 @@ pub spec fn lists_what_was_aboard(lines: [Valuation], voyage: Voyage, at: Int) -
 
 // Values everything that was aboard for the incident at index `at` of a valid voyage.
 //
-// Property contributes on what arrives. What's made good is added back, or the owner of sacrificed
-// goods would be paid in full and be the only one to lose nothing.
+// Property contributes on what arrives at the end of the common adventure. What's made good is
+// added back, or the owner of sacrificed goods would be paid in full and be the only one to lose
+// nothing.
 pub fn valuations(voyage: Voyage, at: Size) -> List<Valuation> {
   require at < voyage.incidents.size
   claim lists_what_was_aboard(result, voyage, at)
@@ -53,8 +55,12 @@ pub fn valuations(voyage: Voyage, at: Size) -> List<Valuation> {
       == stake(voyage, at, party)
   }
 
-  damage = voyage.damage()
-  made_good = made_good_since(voyage, at)
+  // The cargo is all ashore by then, so this leaves out only what happens to the vessel.
+  end = voyage.incidents_by_adventure_end(at)
+  damage = damage_in(voyage.incidents[..end])
+
+  // Earlier sacrifices are left out, since those goods were already gone and weren't at risk.
+  made_good = made_good_in(voyage.incidents[at..end])
   properties = voyage.at_risk(voyage.incidents[at])
   prove every party: Text {
     properties.sum(each => if each.owner == party {
@@ -84,15 +90,13 @@ pub fn valuations(voyage: Voyage, at: Size) -> List<Valuation> {
   valued
 }
 
-// Earlier sacrifices are left out, since those goods were already gone and weren't at risk.
-fn made_good_since(voyage: Voyage, at: Size) -> Totals {
-  require at < voyage.incidents.size
+fn made_good_in(incidents: [Incident]) -> Totals {
   claim every name: Text {
-    result.total(name).units == voyage.incidents[at..].sum(incident => made_good_to(name, incident))
+    result.total(name).units == incidents.sum(incident => made_good_to(name, incident))
   }
 
   var made_good = Totals()
-  for incident in voyage.incidents[at..] {
+  for incident in incidents {
     for sacrifice in incident.sacrifices { made_good.add(sacrifice.property, sacrifice.allowed) }
   }
 

@@ -1,7 +1,7 @@
 // What the shipping line enters about one voyage. Its parts refer to each other by name.
 import json { Json }
 import ./money { Amount, Totals }
-import ./rules { damage_to, was_aboard }
+import ./rules { counted_incidents, damage_to, was_aboard }
 
 pub data Voyage {
   name: Text,
@@ -85,14 +85,35 @@ internal fn Voyage.at_risk(self, incident: Incident) -> List<Property> {
   [@vessel] + @cargo.filter(cargo => @is_aboard(cargo, incident)).map(cargo => cargo.property())
 }
 
-// All the damage to each property over the whole voyage, whatever its cause or its ruling.
-internal fn Voyage.damage(self) -> Totals {
+// The position of the port at which the incident's common adventure ends. That's where the last of
+// its cargo is unloaded, or the next port if it had none, which may be one past the route's end.
+fn Voyage.adventure_end(self, incident: Incident) -> Int {
+  var end = @position(incident.after) + 1
+  for cargo in @cargo {
+    if @is_aboard(cargo, incident) { end = max(end, @position(cargo.unloaded_at)) }
+  }
+
+  end
+}
+
+// How many of the voyage's incidents had happened when the adventure of the one at `at` ended.
+internal fn Voyage.incidents_by_adventure_end(self, at: Size) -> Size {
+  require at < @incidents.size
+  claim result == counted_incidents(self, at)
+
+  end = @adventure_end(@incidents[at])
+  rest = @incidents[at..]
+  at + (rest.find_where(later => @position(later.after) >= end) else rest.size)
+}
+
+// All the damage to each property in the incidents, whatever its cause or its ruling.
+internal fn damage_in(incidents: [Incident]) -> Totals {
   claim every name: Text {
-    result.total(name).units == @incidents.sum(incident => damage_to(name, incident))
+    result.total(name).units == incidents.sum(incident => damage_to(name, incident))
   }
 
   var damage = Totals()
-  for incident in @incidents {
+  for incident in incidents {
     for sacrifice in incident.sacrifices { damage.add(sacrifice.property, sacrifice.amount) }
     for accident in incident.accidents { damage.add(accident.property, accident.amount) }
   }
