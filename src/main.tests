@@ -1,7 +1,7 @@
 // These tests run the real main on a simulated machine.
 import json
 import server/scenarios { CommandResult, run_command, write_file }
-import ./samples { storm, storm_json }
+import ./samples { storm, storm_json, tow }
 import ./voyage { Accident }
 
 const storm_statement: Str = embed "../examples/storm.txt"
@@ -50,6 +50,17 @@ test "a voyage that contradicts itself exits with 1, and prints nothing" with sc
     expect run_command("", input: input) == CommandResult {
       exit_code: 1,
       stderr: "general-average: \"Oslo\" isn't one of the ports\n",
+    }
+  })
+}
+
+test "an incident that's entered twice exits with 1, and is named" with scenarios {
+  with_tool(() => {
+    var voyage = tow()
+    voyage.incidents.push(voyage.incidents[0])
+    expect run_command("", input: json.encode(voyage)) == CommandResult {
+      exit_code: 1,
+      stderr: "general-average: the incident \"Tow\" is listed twice after \"A\"\n",
     }
   })
 }

@@ -1,5 +1,5 @@
 import ./money { Amount }
-import ./samples { storm }
+import ./samples { storm, tow }
 import ./voyage { Accident, Deposit, Expense, Incident, Sacrifice }
 
 // What each party pays, with what it receives as a negative number.
@@ -30,6 +30,12 @@ test "each incident is shared by what was aboard for it" {
   pumps = Expense { name: "pumps", paid_by: "Blue Line", amount: 10_800, allowed: 10_800 }
   voyage.incidents.insert(0, Incident { name: "Leak", after: "Santos", expenses: [pumps] })
   expect balances(voyage) == [25_200, 7_000, -48_000, -3_200]
+}
+
+test "incidents after different ports may have the same name" {
+  var voyage = tow()
+  voyage.incidents.push(Incident { ..voyage.incidents[0], after: "B" })
+  expect adjust(voyage).accounts.map(account => account.contribution) == [900, 150, 150]
 }
 
 test "with no incident, the deposits are returned" {
