@@ -204,6 +204,14 @@ test "what happens after its cargo is ashore changes nothing in an incident" (st
   }
 }
 
+test "an incident is refused wherever it's pasted in again" (story: Story, pick: u8, place: u8) {
+  var voyage = story.play().0
+  if voyage.incidents.is_empty() { return }
+  pasted = voyage.incidents[Int(pick) % voyage.incidents.size]
+  voyage.incidents.insert(Int(place) % (voyage.incidents.size + 1), pasted)
+  expect adjust(voyage) fails Invalid
+}
+
 test "nothing is lost in reading a voyage or in writing its statement as JSON" (story: Story) {
   (voyage, _) = story.play()
   expect Voyage.from_json(json.encode(voyage)) == voyage

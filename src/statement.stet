@@ -67,6 +67,16 @@ pub spec fn Statement.spares_the_absent(self, voyage: Voyage) -> Bool {
   }
 }
 
+// Nobody is charged twice for an incident of one name on one passage.
+pub spec fn Statement.charges_each_incident_once(self, voyage: Voyage) -> Bool {
+  @incidents.size == voyage.incidents.size and every at, incident in @incidents {
+    every earlier in 0..at {
+      @incidents[earlier].incident != incident.incident
+        or voyage.incidents[earlier].after != voyage.incidents[at].after
+    }
+  }
+}
+
 // Each party's allowed losses and deposits are offset in full.
 pub spec fn Statement.settles(self, voyage: Voyage) -> Bool {
   @accounts.size == voyage.parties.size
@@ -130,6 +140,7 @@ pub fn adjust(voyage: Voyage) -> Statement fails Invalid | NothingSaved {
   claim if succeeds { result.shares_out(voyage) }
   claim if succeeds { result.follows(voyage) }
   claim if succeeds { result.spares_the_absent(voyage) }
+  claim if succeeds { result.charges_each_incident_once(voyage) }
   claim if succeeds { result.settles(voyage) }
   claim if succeeds { result.balances(voyage) }
   claim if succeeds { result.itemizes(voyage) }
