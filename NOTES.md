@@ -23,6 +23,8 @@
     whatever else I shipped.
 12. Nothing that happens after all of an incident's cargo is ashore changes my share of that
     incident.
+13. I'm never charged twice for an incident that was entered twice. A voyage is refused if two
+    incidents have the same name and the same `after`.
 
 ## Other rules
 - Shares have no cap. Allowed losses are shared in full even if they exceed the values that share

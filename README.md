@@ -36,7 +36,7 @@ aren't negative. A list marked * may be left out.
 | `parties` | Everyone who owns property, paid an expense or left a deposit. |
 | `vessel` | Its `name`, its `owner`, and its `value` undamaged at the end of its journey. |
 | `cargo`* | The same for each consignment, with `unloaded_at`, and `loaded_at` if that isn't the first port. |
-| `incidents`* | In the order they happened. Each has a `name`, and `after`: the last port at which loading and unloading had finished. |
+| `incidents`* | In the order they happened. Each has a `name`, and `after`: the last port at which loading and unloading had finished. Two incidents after the same port need different names. |
 | an incident's `sacrifices`* | Deliberate damage: the `property`, the `amount`, and how much is `allowed`. |
 | an incident's `expenses`* | A `name`, who it was `paid_by`, the `amount`, and how much is `allowed`. |
 | an incident's `accidents`* | Accidental damage: the `property` and the `amount`. It's never shared. |
@@ -105,10 +105,11 @@ src/apportionment.stet, src/valuation.stet and src/rules.stet.
 - The warning names exactly the parties who contribute more than their property is worth, either in
   one incident or over the whole voyage. [NOTES.md](NOTES.md) says how that's counted.
 - A voyage is refused as `Invalid` exactly if it repeats the name of a port, a party or a property,
-  names one that isn't listed, unloads cargo no later than it's loaded, lists incidents out of the
-  route's order, damages what isn't aboard, damages anything for more than its value, or has amounts
-  too large to add up. Any other voyage gets a statement, unless an incident has allowed losses and
-  no value to share them, which is refused as `NothingSaved`.
+  names one that isn't listed, has two incidents of one name after the same port, unloads cargo no
+  later than it's loaded, lists incidents out of the route's order, damages what isn't aboard,
+  damages anything for more than its value, or has amounts too large to add up. Any other voyage
+  gets a statement, unless an incident has allowed losses and no value to share them, which is
+  refused as `NothingSaved`.
 
 The command is proved to change nothing between its steps: the voyage goes from `Voyage.from_json`
 to `adjust`, the statement to `statement_text` or `Statement.json`, and their text to the output.

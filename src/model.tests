@@ -209,7 +209,7 @@ test "an incident is refused wherever it's pasted in again" (story: Story, pick:
   if voyage.incidents.is_empty() { return }
   pasted = voyage.incidents[Int(pick) % voyage.incidents.size]
   voyage.incidents.insert(Int(place) % (voyage.incidents.size + 1), pasted)
-  expect adjust(voyage) fails Invalid
+  expect adjust(voyage) fails Invalid.repeated_incident(pasted.name, pasted.after)
 }
 
 test "nothing is lost in reading a voyage or in writing its statement as JSON" (story: Story) {
@@ -238,7 +238,7 @@ type Padding = value | deposit | expense | sacrifice
 // takes one.
 fn padded(take voyage: Voyage, padding: Padding, cents: Int) -> Voyage {
   amount = Money.units(cents)
-  var last = Incident { name: "last", after: "port {leg_count - 1}" }
+  var last = Incident { name: "padding {voyage.incidents.size}", after: "port {leg_count - 1}" }
   match padding {
     :value => voyage.vessel.value += amount
     :deposit => voyage.deposits.push(Deposit { party: "party 0", amount })

@@ -202,6 +202,7 @@ pub spec fn is_accounted_for(voyage: Voyage) -> Bool {
 pub spec fn has_unique_names(voyage: Voyage) -> Bool {
   voyage.parties.all_distinct(party => party)
     and voyage.cargo.all_distinct(cargo => cargo.name)
+    and voyage.incidents.all_distinct(incident => (incident.name, incident.after))
     and every cargo in voyage.cargo { cargo.name != voyage.vessel.name }
 }
 

@@ -11,6 +11,7 @@ pub type Invalid =
   | repeated_port(Text)
   | repeated_party(Text)
   | repeated_property(Text)
+  | repeated_incident(incident: Text, after: Text)
   | unknown_port(Text)
   | unknown_party(Text)
   | unloaded_too_soon(cargo: Text)
@@ -25,6 +26,8 @@ pub Invalid is Shown {
       :repeated_port(port) => "the port \"{port}\" is listed twice, so give each call its own name"
       :repeated_party(party) => "the party \"{party}\" is listed twice"
       :repeated_property(property) => "two properties are named \"{property}\""
+      :repeated_incident(incident, after) =>
+        "the incident \"{incident}\" is listed twice after \"{after}\""
       :unknown_port(port) => "\"{port}\" isn't one of the ports"
       :unknown_party(party) => "\"{party}\" isn't one of the parties"
       :unloaded_too_soon(cargo) => "\"{cargo}\" has to be unloaded at a later port than it's loaded"
@@ -55,12 +58,14 @@ fn check_names(voyage: Voyage) fails Invalid {
   if first_repeat(voyage.parties) is some(party) { fail :repeated_party(party) }
   names = voyage.properties().map(property => property.name)
   if first_repeat(names) is some(name) { fail :repeated_property(name) }
+  incidents = voyage.incidents.map(incident => (incident.name, incident.after))
+  if first_repeat(incidents) is some((name, after)) { fail :repeated_incident(name, after) }
 }
 
-fn first_repeat(names: [Text]) -> Text? {
+fn first_repeat<T: Key + Copy + Owned>(names: [T]) -> T? {
   claim (result is none) == names.all_distinct(name => name)
 
-  var seen = Set<Text>()
+  var seen = Set<T>()
   for name in names {
     if not seen.add(name) { return name }
   }
