@@ -41,6 +41,10 @@ fn main() -> u8 {
       or any Statement.json(_) returned text { text.bytes == bytes }
   }
 
+  // Nothing is printed by a route that can't report lost output.
+  claim never uses Stdout except [io.write_stdout, cli.read]
+  claim before cli.read<Options>(_, _, _, _, prints_help) { not prints_help }
+
   options = cli.read<Options>("general-average") catch e { return cli.report(e) }
   source = io.reader_or_stdin(options.file?.path()).read_all() catch e {
     return report(:unreadable, "{e}")
