@@ -113,7 +113,8 @@ src/apportionment.stet, src/valuation.stet and src/rules.stet.
 
 The command is proved to change nothing between its steps: the voyage goes from `Voyage.from_json`
 to `adjust`, the statement to `statement_text` or `Statement.json`, and their text to the output.
-Those claims are in src/main.stet. That it takes those steps at all is only tested.
+It prints nothing but that and its help, and only by a write that reports lost output. Those claims
+are in src/main.stet. That it takes those steps at all is only tested.
 
 The proofs start at a `Voyage` and stop at a `Statement`, and they cover the calls that don't panic.
 They rely on the standard library's own claims, such as those for splitting an amount.

@@ -44,6 +44,15 @@ test "malformed input exits with 1, and a missing file with 2" with scenarios {
   })
 }
 
+test "a wrong option exits with 2, and points to the help" with scenarios {
+  with_tool(() => {
+    expect run_command("--jason") == CommandResult {
+      exit_code: 2,
+      stderr: "general-average: unknown option --jason. Did you mean --json? (see --help)\n",
+    }
+  })
+}
+
 test "a voyage that contradicts itself exits with 1, and prints nothing" with scenarios {
   with_tool(() => {
     input = storm_json.replace(`"after": "Lisbon"`, `"after": "Oslo"`)
