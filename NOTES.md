@@ -1,9 +1,7 @@
 # Notes
 
 ## Open questions
-6. **Should an incident with no allowed loss list everything aboard?** It does, like any other. So
-   200 damage reports on a ship with 20,000 consignments, each entered as an incident, make 345 MB
-   of text and take 1.3 GB of memory. Listing just their losses would avoid that.
+None.
 
 ## Rules that must always hold
 1. The contributions to each incident add up to its allowed losses, to the cent.

@@ -43,9 +43,12 @@ aren't negative. A list marked * may be left out.
 | `deposits`* | The `party` and the `amount` that was collected. |
 
 `allowed` is the adjuster's ruling, from 0 up to the amount, and is required. Damage on an otherwise
-quiet passage is an incident that has only accidents. Put all of a passage's accidents in one, since
-each incident lists everything that was aboard. A voyage that contradicts itself is refused, as when
-cargo is damaged while it's ashore, or for more than its value over the whole voyage.
+quiet passage is an incident that has only accidents. A voyage that contradicts itself is refused,
+as when cargo is damaged while it's ashore, or for more than its value over the whole voyage.
+
+An incident whose allowed losses total zero shares nothing, so the statement shows only its heading
+and its losses. For a caller and in JSON, its `valuations` and `shares` are empty, and its
+`contributing_value` is 0. Its damage still counts in the other incidents.
 
 Each incident is shared separately, so all of the acts that meet one peril belong in one incident.
 If a jettison and the tug that followed it are entered as two, the jettisoned goods bear none of the
@@ -100,8 +103,9 @@ src/apportionment.stet, src/valuation.stet and src/rules.stet.
 - The payments and the deposits add up to exactly what's received.
 - No contributing value, contribution, credit or payment is negative, and no property contributes on
   more than its undamaged value.
-- Each loss has a line with its full amount and its ruling. Each property that was aboard has a line
-  with its value, damage and what's made good, which add up to its contributing value.
+- Each loss has a line with its full amount and its ruling. If an incident has an allowed loss, each
+  property that was aboard has a line with its value, damage and what's made good, which add up to
+  its contributing value. Any other incident has no valuations and no shares.
 - The warning names exactly the parties who contribute more than their property is worth, either in
   one incident or over the whole voyage. [NOTES.md](NOTES.md) says how that's counted.
 - A voyage is refused as `Invalid` exactly if it repeats the name of a port, a party or a property,

@@ -1,5 +1,5 @@
 // An incident's values are taken where its common adventure ends.
-import ./apportionment { Apportionment, NothingSaved }
+import ./apportionment { Apportionment, Loss, NothingSaved }
 import ./money { Amount, Money }
 import ./samples { tow }
 import ./statement { adjust }
@@ -31,6 +31,14 @@ test "a wreck after delivery stays with the vessel's owner" {
   expect contributions(statement.incidents[0]) == [300, 150, 150]
   expect vessel_line(statement.incidents[0]) == [0, 0, 1_000]
   expect statement.accounts[0].receives == 300
+  expect statement.incidents[1] == Apportionment {
+    incident: "Wreck",
+    allowed: 0,
+    contributing_value: 0,
+    losses: [Loss { kind: :accident, name: "vessel", amount: 1_000, allowed: 0 }],
+    valuations: [],
+    shares: [],
+  }
 }
 
 test "a wreck counts while any of the incident's cargo is still aboard" {

@@ -8,6 +8,8 @@ import ./rules {
 import ./valuation { Valuation, lists_what_was_aboard, valuations }
 import ./voyage { Incident, Property, Voyage }
 
+// An incident with no allowed loss shares nothing. It has its losses, but no valuations or shares,
+// and its contributing value is 0.
 pub data Apportionment {
   incident: Text,
   allowed: Money,
@@ -52,10 +54,12 @@ pub spec fn Apportionment.shares_out(self, incident: Incident) -> Bool {
     }
 }
 
-// Each party has a share, with the contributing value and the credit that the voyage gives it.
+// If any loss was allowed, each party has a share, with the contributing value and the credit that
+// the voyage gives it. Otherwise nobody has one.
 pub spec fn Apportionment.follows(self, voyage: Voyage, at: Int) -> Bool {
   0 <= at < voyage.incidents.size
-    and @shares.size == voyage.parties.size
+    and @shares.size
+      == (if allowed_losses(voyage.incidents[at]) > 0 { voyage.parties.size } else { 0 })
     and every i, share in @shares {
       share.party == voyage.parties[i]
         and share.contributing_value.units == stake(voyage, at, share.party)
@@ -63,12 +67,16 @@ pub spec fn Apportionment.follows(self, voyage: Voyage, at: Int) -> Bool {
     }
 }
 
-// Each loss and each property aboard has its line.
+// Each loss has its line. So does each property aboard, but only if any loss was allowed.
 pub spec fn Apportionment.itemizes(self, voyage: Voyage, at: Int) -> Bool {
   incident = voyage.incidents.get(at) else return false
   @incident == incident.name
     and lists_every_loss(@losses, incident)
-    and lists_what_was_aboard(@valuations, voyage, at)
+    and if allowed_losses(incident) > 0 {
+      lists_what_was_aboard(@valuations, voyage, at)
+    } else {
+      @valuations.is_empty()
+    }
 }
 
 // The sacrifices, the expenses and then the accidents are each shown in full, with their rulings.
@@ -114,13 +122,23 @@ pub fn apportion(voyage: Voyage, at: Size) -> Apportionment fails NothingSaved {
   claim if succeeds { result.has_nothing_negative() }
 
   incident = voyage.incidents[at]
+  allowed = incident.sacrifices.sum(sacrifice => sacrifice.allowed)
+    + incident.expenses.sum(expense => expense.allowed)
+  if allowed == 0 {
+    return Apportionment {
+      incident: incident.name,
+      allowed,
+      contributing_value: 0,
+      losses: losses(incident),
+      valuations: [],
+      shares: [],
+    }
+  }
+
   aboard = valuations(voyage, at)
   proof values_are_in_range(aboard, voyage, at)
   values = values_by_owner(aboard)
   credits = allowed_by_party(voyage, incident)
-  allowed = incident.sacrifices.sum(sacrifice => sacrifice.allowed)
-    + incident.expenses.sum(expense => expense.allowed)
-
   party_values = voyage.parties.map(party => values.total(party))
 
   // No value is negative, so the split fails only if they're all 0.
@@ -151,10 +169,10 @@ pub fn apportion(voyage: Voyage, at: Size) -> Apportionment fails NothingSaved {
   }
 }
 
-// Splits a loss in proportion to the values. Returns none if there's a loss and they're all 0.
+// Splits a loss in proportion to the values. Returns none if they're all 0.
 fn split(loss: Money, values: [Money]) -> List<Money>? {
-  proved require loss >= 0, every value in values { value >= 0 }
-  claim (result is none) == (loss > 0 and every value in values { value == 0 })
+  proved require loss > 0, every value in values { value >= 0 }
+  claim (result is none) == every value in values { value == 0 }
   claim if result is some(shares) {
     every share in shares { share >= 0 }
   }
@@ -169,7 +187,6 @@ fn split(loss: Money, values: [Money]) -> List<Money>? {
     }
   }
 
-  if loss == 0 { return List.filled(values.size, Money(0)) }
   loss.split_by_weights(values.map(value => value.units))
 }
 

@@ -62,6 +62,6 @@ test "losses above the values are still shared in full" {
 }
 
 test "with no value left, only an incident with no allowed loss can be apportioned" {
-  expect contributions(towed(0, 0, [("B", 0)])) == [0, 0, 0, 0]
+  expect contributions(towed(0, 0, [("B", 0)])).is_empty()
   expect contributions(towed(0.01, 0, [("B", 0)])) fails NothingSaved { incident: "Breakdown" }
 }

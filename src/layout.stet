@@ -10,8 +10,10 @@ pub fn statement_text(statement: Statement) -> Text {
   for at, incident in statement.incidents {
     blocks.push(line("Incident {at + 1}: {incident.incident}"))
     blocks.push(losses_table(incident))
-    blocks.push(values_table(incident))
-    blocks.push(shares_table(incident))
+    if incident.allowed > 0 {
+      blocks.push(values_table(incident))
+      blocks.push(shares_table(incident))
+    }
   }
 
   blocks.push(line("Settlement"))

@@ -2,7 +2,7 @@
 import json
 import server/scenarios { CommandResult, run_command, write_file }
 import ./samples { storm, storm_json, tow }
-import ./voyage { Accident }
+import ./voyage { Accident, Deposit }
 
 const storm_statement: Str = embed "../examples/storm.txt"
 
@@ -84,6 +84,36 @@ test "a voyage with no value left exits with 1, and prints nothing" with scenari
       exit_code: 1,
       stderr: "general-average: no value is left to contribute to the losses allowed for "
         + "\"Storm in Biscay\"\n",
+    }
+  })
+}
+
+test "an incident with nothing allowed shows only its losses" with scenarios {
+  with_tool(() => {
+    var voyage = tow()
+    voyage.incidents[0].expenses[0].allowed = 0
+    voyage.deposits.push(Deposit { party: "Acme", amount: 100 })
+    expect run_command("", input: json.encode(voyage)).stdout.lines() == [
+      "General average statement: tow (EUR)",
+      "",
+      "Incident 1: Tow",
+      "",
+      "Loss           Amount  Allowed  Not shared",
+      "tug (expense)  600.00        -      600.00",
+      "Total          600.00        -      600.00",
+      "",
+      "Settlement",
+      "",
+      "Party   Contribution  Allowed  Deposit  Pays  Receives",
+      "Line               -        -        -     -         -",
+      "Acme               -        -   100.00     -    100.00",
+      "Baltic             -        -        -     -         -",
+      "Total              -        -   100.00     -    100.00",
+    ]
+
+    output = run_command("--json", input: json.encode(voyage)).stdout
+    for field in [`"contributing_value": 0.00`, `"valuations": []`, `"shares": []`] {
+      expect output.contains(field)
     }
   })
 }

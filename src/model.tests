@@ -139,7 +139,6 @@ fn Round.party_values(self, goods: [Goods]) -> List<Int> {
 
 // Rounds each share down, and then hands out the odd cents one by one.
 fn fair_shares(loss: Int, values: [Int]) -> List<Int> {
-  if loss == 0 { return values.map(_ => 0) }
   whole = i128(values.sum())
   var shares = values.map(value => Int(i128(loss) * value / whole))
   while shares.sum() < loss {
@@ -163,15 +162,21 @@ test "the statement matches the model's" (story: Story) {
   statement = adjust(voyage)
   var owed = List.filled(party_count, 0)
   for at, round in rounds {
+    incident = statement.incidents[at]
+    expect incident.losses.sum(loss => loss.allowed.units) == round.credits.sum()
+    if round.credits.sum() == 0 {
+      expect incident.valuations.is_empty() and incident.shares.is_empty()
+      expect incident.contributing_value == 0
+      continue
+    }
+
     values = round.party_values(goods)
     contributions = fair_shares(round.credits.sum(), values)
-    incident = statement.incidents[at]
     expect incident.valuations.map(each => (each.property, each.contributing_value.units))
       == round.aboard.map(i => ("goods {i}", round.values[i]))
     expect incident.shares.map(share => share.contributing_value.units) == values
     expect incident.shares.map(share => share.contribution.units) == contributions
     expect incident.shares.map(share => share.allowed.units) == round.credits
-    expect incident.losses.sum(loss => loss.allowed.units) == round.credits.sum()
     for party in 0..party_count { owed[party] += contributions[party] - round.credits[party] }
   }
 
@@ -303,6 +308,8 @@ fn printed_lines(statement: Statement) -> List<Text> {
         )
       ),
     )
+
+    if incident.losses.all(loss => loss.allowed == 0) { continue }
 
     titles = "Property Owner Sound value Damage Made good Contributes on"
     lines += printed_table(

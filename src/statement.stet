@@ -1,6 +1,6 @@
 // Turns a voyage into a statement of who pays and who receives.
 import json { Json }
-import ./apportionment { Apportionment, NothingSaved, apportion }
+import ./apportionment { Apportionment, NothingSaved, Share, apportion }
 import ./lemmas { books_balance }
 import ./money { Money, Totals }
 import ./rules { can_be_adjusted, deposited, is_valid, stake, was_aboard, worth_at_risk }
@@ -172,16 +172,32 @@ fn settle(voyage: Voyage, incidents: [Apportionment]) -> List<Account> {
   claim result.size == voyage.parties.size
   claim every i, account in result { account.settles(voyage, incidents, i) }
 
+  contributions = add_up_shares(incidents, voyage.parties.size, share => share.contribution)
+  allowed = add_up_shares(incidents, voyage.parties.size, share => share.allowed)
   deposits = deposits_by_party(voyage)
   List.filled_by(
     voyage.parties.size,
     i => Account(
       voyage.parties[i],
-      incidents.sum(incident => incident.shares[i].contribution),
-      incidents.sum(incident => incident.shares[i].allowed),
+      contributions[i],
+      allowed[i],
       deposits.total(voyage.parties[i]),
     ),
   )
+}
+
+// Each party's total of one figure. It goes by incident, so one with no shares takes no time.
+fn add_up_shares(
+  incidents: [Apportionment],
+  party_count: Size,
+  figure: pure fn(Share) -> Money,
+) -> List<Money> {
+  var totals = List.filled(party_count, Money(0))
+  for incident in incidents {
+    for i, share in incident.shares { totals[i] += figure(share) }
+  }
+
+  totals
 }
 
 fn deposits_by_party(voyage: Voyage) -> Totals {

@@ -13,8 +13,8 @@ import ./voyage { Voyage }
 pub fn worth_by_owner(_voyage: Voyage, incidents: [Apportionment]) -> Totals {
   proved require is_valid(_voyage), incidents.size == _voyage.incidents.size
   proved require every at, incident in incidents {
-    lists_what_was_aboard(incident.valuations, _voyage, at)
-      and incident.allowed.units == allowed_losses(_voyage.incidents[at])
+    incident.allowed.units == allowed_losses(_voyage.incidents[at])
+      and (incident.allowed == 0 or lists_what_was_aboard(incident.valuations, _voyage, at))
   }
 
   claim every party: Text {
