@@ -135,3 +135,4 @@ These are only tested:
 - Which mistake a refusal names, its wording, and the command's exit codes.
 - That no voyage causes a panic. Generated voyages are adjusted and printed at the largest sum
   that's accepted, and a voyage of 50,000 consignments is run through the command.
+- That a damage report costs only its own lines. 50,000 of them are run through the command.

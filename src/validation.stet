@@ -3,9 +3,9 @@ import ./money { Money }
 import ./rules {
   has_accidents_only_aboard, has_no_damage_above_value, has_unique_names, is_in_order, is_valid,
   keeps_to_its_route, lists_its_parties, sacrifices_what_was_aboard, sum_of_amounts,
-  travels_forward,
+  travels_forward, was_at_risk,
 }
-import ./voyage { Incident, Voyage, damage_in }
+import ./voyage { Cargo, Incident, Voyage, damage_in }
 
 pub type Invalid =
   | repeated_port(Text)
@@ -48,7 +48,7 @@ pub fn validate(voyage: Voyage) fails Invalid {
   check_names(voyage)
   check_route(voyage)
   check_parties(voyage)
-  for incident in voyage.incidents { check_aboard(voyage, incident) }
+  check_aboard(voyage)
   check_amounts(voyage)
 }
 
@@ -118,19 +118,29 @@ fn check_party(parties: Set<Text>, party: Text) fails Invalid {
   if not parties.has(party) { fail :unknown_party(party) }
 }
 
-fn check_aboard(voyage: Voyage, incident: Incident) fails Invalid {
-  claim succeeds
-    == (sacrifices_what_was_aboard(voyage, incident)
-      and has_accidents_only_aboard(voyage, incident))
-
-  aboard = Set.of(voyage.at_risk(incident).map(property => property.name))
-  for sacrifice in incident.sacrifices {
-    if not aboard.has(sacrifice.property) { fail :not_aboard(sacrifice.property, incident.name) }
+// Each loss is looked up by name, so that an incident doesn't cost a pass over all of the cargo.
+fn check_aboard(voyage: Voyage) fails Invalid {
+  proved require has_unique_names(voyage)
+  claim succeeds == every incident in voyage.incidents {
+    sacrifices_what_was_aboard(voyage, incident) and has_accidents_only_aboard(voyage, incident)
   }
 
-  for accident in incident.accidents {
-    if not aboard.has(accident.property) { fail :not_aboard(accident.property, incident.name) }
+  cargo = cargo_by_name(voyage)
+  for incident in voyage.incidents {
+    for loss in incident.sacrifices { check_at_risk(voyage, cargo, loss.property, incident) }
+    for loss in incident.accidents { check_at_risk(voyage, cargo, loss.property, incident) }
   }
+}
+
+fn cargo_by_name(voyage: Voyage) -> Map<Text, Cargo> {
+  Map.of(voyage.cargo, cargo => (cargo.name, cargo))
+}
+
+fn check_at_risk(voyage: Voyage, cargo: Map<Text, Cargo>, name: Text, incident: Incident)
+    fails Invalid {
+  if name == voyage.vessel.name { return }
+  if cargo.get(name) is some(found) and voyage.is_aboard(found, incident) { return }
+  fail :not_aboard(name, incident.name)
 }
 
 fn check_amounts(voyage: Voyage) fails Invalid {

@@ -64,7 +64,7 @@ internal fn Voyage.loading_position(self, cargo: Cargo) -> Int {
   if cargo.loaded_at is some(port) { @position(port) } else { 0 }
 }
 
-fn Voyage.is_aboard(self, cargo: Cargo, incident: Incident) -> Bool {
+internal fn Voyage.is_aboard(self, cargo: Cargo, incident: Incident) -> Bool {
   claim result == was_aboard(self, cargo, incident)
 
   @loading_position(cargo) <= @position(incident.after) < @position(cargo.unloaded_at)
