@@ -97,6 +97,8 @@ src/apportionment.stet, src/valuation.stet and src/rules.stet.
 - Each party's contributing value is as described above, so sacrificed goods bear their share.
 - Cargo that wasn't aboard adds nothing to its owner's contributing value, and a party that had
   nothing aboard contributes nothing to that incident.
+- Nothing that happens after all of an incident's cargo is ashore changes anyone's share of it, even
+  by a cent, so long as the voyage still gets a statement.
 - A party is credited with exactly its own allowed sacrifices and expenses, and so never with an
   accident or with what was disallowed.
 - A party pays or receives its contributions less its credits and its deposits, and never does both.
@@ -130,7 +132,8 @@ These are only tested:
 
 - Reading and writing JSON, and the printed tables. On generated voyages, JSON is read back, and
   every printed row and total is compared with the statement. Two examples pin the exact output.
-- Who gets an odd cent. Statements are compared with an independent model on generated voyages.
+- Who gets an odd cent, which is left to the standard library. Statements are compared with an
+  independent model on generated voyages.
 - That adding an incident with no losses changes no account and no warning.
 - Which mistake a refusal names, its wording, and the command's exit codes.
 - That no voyage causes a panic. Generated voyages are adjusted and printed at the largest sum

@@ -3,6 +3,7 @@
 pub module
 
 import ./src/apportionment
+import ./src/delivery { same_shares }
 import ./src/layout
 import ./src/money
 import ./src/rules { can_be_adjusted, differ_only_after_delivery, is_valid }
@@ -43,6 +44,7 @@ pub fn adjust(entered: Voyage) -> Statement fails Invalid | NothingSaved {
   claim succeeds == can_be_adjusted(entered)
   claim (fails Invalid) == not is_valid(entered)
   claim if succeeds { result.shares_out(entered) }
+  claim if succeeds { result.splits_by_value() }
   claim if succeeds { result.follows(entered) }
   claim if succeeds { result.spares_the_absent(entered) }
   claim if succeeds { result.charges_each_incident_once(entered) }
@@ -61,6 +63,12 @@ pub proof fn shares_are_final_on_delivery(one: Voyage, other: Voyage, at: Int, c
   require differ_only_after_delivery(one, other, at, count)
   claim if adjust(one) returns first {
     if adjust(other) returns second { first.incidents[at].shares == second.incidents[at].shares }
+  }
+
+  if adjust(one) returns first {
+    if adjust(other) returns second {
+      same_shares(one, other, first.incidents[at], second.incidents[at], at, count)
+    }
   }
 }
 

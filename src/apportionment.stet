@@ -54,6 +54,14 @@ pub spec fn Apportionment.shares_out(self, incident: Incident) -> Bool {
     }
 }
 
+// The contributions are the standard library's split of the allowed losses by the parties' values.
+pub spec fn Apportionment.splits_by_value(self) -> Bool {
+  weights = @shares.map(share => share.contributing_value.units)
+  @shares.is_empty()
+    or (@allowed.split_by_weights(weights) is some(parts)
+      and parts == @shares.map(share => share.contribution))
+}
+
 // If any loss was allowed, each party has a share, with the contributing value and the credit that
 // the voyage gives it. Otherwise nobody has one.
 pub spec fn Apportionment.follows(self, voyage: Voyage, at: Int) -> Bool {
@@ -117,6 +125,7 @@ pub fn apportion(voyage: Voyage, at: Size) -> Apportionment fails NothingSaved {
   proved require is_valid(voyage)
   claim fails == saved_nothing(voyage, at)
   claim if succeeds { result.shares_out(voyage.incidents[at]) }
+  claim if succeeds { result.splits_by_value() }
   claim if succeeds { result.follows(voyage, at) }
   claim if succeeds { result.itemizes(voyage, at) }
   claim if succeeds { result.has_nothing_negative() }
@@ -159,6 +168,9 @@ pub fn apportion(voyage: Voyage, at: Size) -> Apportionment fails NothingSaved {
     allowed: credits.total(voyage.parties[i]),
   })
 
+  prove shares.map(share => share.contributing_value.units)
+    == party_values.map(value => value.units)
+  prove shares.map(share => share.contribution) == contributions
   Apportionment {
     incident: incident.name,
     allowed,
@@ -172,6 +184,7 @@ pub fn apportion(voyage: Voyage, at: Size) -> Apportionment fails NothingSaved {
 // Splits a loss in proportion to the values. Returns none if they're all 0.
 fn split(loss: Money, values: [Money]) -> List<Money>? {
   proved require loss > 0, every value in values { value >= 0 }
+  claim result == loss.split_by_weights(values.map(value => value.units))
   claim (result is none) == every value in values { value == 0 }
   claim if result is some(shares) {
     every share in shares { share >= 0 }

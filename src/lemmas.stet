@@ -2,8 +2,8 @@
 // deposit exactly once.
 import ./apportionment { Apportionment }
 import ./rules {
-  allowed_losses, credit, deposited, expense_credit, is_accounted_for, is_valid, made_good_from,
-  total_damage, damage_to, made_good_to, stake, sacrifice_credit, was_aboard,
+  allowed_losses, counted_damage, credit, deposited, expense_credit, is_accounted_for, is_valid,
+  made_good_from, total_damage, damage_to, made_good_to, stake, sacrifice_credit, was_aboard,
 }
 import ./statement { Account }
 import ./valuation { Valuation, lists_what_was_aboard }
@@ -12,6 +12,17 @@ import ./voyage { Incident, Voyage }
 pub proof fn no_stake_is_negative(voyage: Voyage, at: Int, party: Text) {
   require is_valid(voyage)
   claim stake(voyage, at, party) >= 0
+
+  if 0 <= at < voyage.incidents.size {
+    prove every name: Text {
+      0
+        <= made_good_from(voyage, at, name)
+        <= counted_damage(voyage, at, name)
+        <= total_damage(voyage, name)
+    } by {
+      made_good_is_within_damage(voyage, at, name)
+    }
+  }
 }
 
 pub proof fn no_credit_is_negative(voyage: Voyage, incident: Incident, party: Text) {
@@ -24,7 +35,10 @@ pub proof fn values_are_in_range(lines: [Valuation], voyage: Voyage, at: Int) {
   claim every line in lines { 0 <= line.contributing_value <= line.sound_value }
 
   prove every name: Text {
-    0 <= made_good_from(voyage, at, name) <= total_damage(voyage, name)
+    0
+      <= made_good_from(voyage, at, name)
+      <= counted_damage(voyage, at, name)
+      <= total_damage(voyage, name)
   } by {
     made_good_is_within_damage(voyage, at, name)
   }
@@ -32,7 +46,10 @@ pub proof fn values_are_in_range(lines: [Valuation], voyage: Voyage, at: Int) {
 
 proof fn made_good_is_within_damage(voyage: Voyage, at: Int, name: Text) {
   require 0 <= at < voyage.incidents.size
-  claim 0 <= made_good_from(voyage, at, name) <= total_damage(voyage, name)
+  claim 0
+    <= made_good_from(voyage, at, name)
+    <= counted_damage(voyage, at, name)
+    <= total_damage(voyage, name)
 }
 
 // Among items with different keys, at most one matches.

@@ -224,7 +224,7 @@ pub spec fn has_accidents_only_aboard(voyage: Voyage, incident: Incident) -> Boo
 }
 
 // The name is that of the vessel, or of cargo that was aboard.
-pub spec fn was_at_risk(voyage: Voyage, name: Text, incident: Incident) -> Bool {
+spec fn was_at_risk(voyage: Voyage, name: Text, incident: Incident) -> Bool {
   name == voyage.vessel.name
     or any cargo in voyage.cargo { cargo.name == name and was_aboard(voyage, cargo, incident) }
 }

@@ -56,6 +56,11 @@ pub spec fn Statement.follows(self, voyage: Voyage) -> Bool {
   every at, incident in @incidents { incident.follows(voyage, at) }
 }
 
+// The odd cents depend on nothing but the allowed losses and the contributing values.
+pub spec fn Statement.splits_by_value(self) -> Bool {
+  every incident in @incidents { incident.splits_by_value() }
+}
+
 // Nobody is charged for an incident in which they had nothing aboard.
 pub spec fn Statement.spares_the_absent(self, voyage: Voyage) -> Bool {
   @incidents.size == voyage.incidents.size and every at, incident in @incidents {
@@ -138,6 +143,7 @@ pub fn adjust(voyage: Voyage) -> Statement fails Invalid | NothingSaved {
   claim succeeds == can_be_adjusted(voyage)
   claim (fails Invalid) == not is_valid(voyage)
   claim if succeeds { result.shares_out(voyage) }
+  claim if succeeds { result.splits_by_value() }
   claim if succeeds { result.follows(voyage) }
   claim if succeeds { result.spares_the_absent(voyage) }
   claim if succeeds { result.charges_each_incident_once(voyage) }
@@ -155,6 +161,12 @@ pub fn adjust(voyage: Voyage) -> Statement fails Invalid | NothingSaved {
 
   accounts = settle(voyage, incidents)
   proof books_balance(voyage, incidents, accounts)
+
+  // Whoever has a share has an account, and so can be named in the warning.
+  prove every incident in incidents {
+    every i, share in incident.shares { i < accounts.size and share.party == accounts[i].party }
+  }
+
   Statement {
     voyage: voyage.name,
     currency: voyage.currency,
@@ -192,12 +204,33 @@ fn add_up_shares(
   party_count: Size,
   figure: pure fn(Share) -> Money,
 ) -> List<Money> {
+  claim result.size == party_count
+  claim every i, total in result { total.units == total_of(incidents, i, figure) }
+
   var totals = List.filled(party_count, Money(0))
-  for incident in incidents {
-    for i, share in incident.shares { totals[i] += figure(share) }
+  for at, incident in incidents {
+    invariant totals.size == party_count
+    invariant every i, total in totals { total.units == total_of(incidents[..at], i, figure) }
+
+    for done, share in incident.shares {
+      invariant totals.size == party_count
+      invariant every i, total in totals {
+        total.units == total_of(incidents[..if i < done { at + 1 } else { at }], i, figure)
+      }
+
+      totals[done] += figure(share)
+    }
   }
 
   totals
+}
+
+spec fn total_of(incidents: [Apportionment], i: Int, figure: fn(Share) -> Money) -> Int {
+  incidents.sum(incident => if incident.shares.get(i) is some(share) {
+    figure(share).units
+  } else {
+    0
+  })
 }
 
 fn deposits_by_party(voyage: Voyage) -> Totals {

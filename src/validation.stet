@@ -3,7 +3,7 @@ import ./money { Money }
 import ./rules {
   has_accidents_only_aboard, has_no_damage_above_value, has_unique_names, is_in_order, is_valid,
   keeps_to_its_route, lists_its_parties, sacrifices_what_was_aboard, sum_of_amounts,
-  travels_forward, was_at_risk,
+  travels_forward,
 }
 import ./voyage { Cargo, Incident, Voyage, damage_in }
 
@@ -125,15 +125,11 @@ fn check_aboard(voyage: Voyage) fails Invalid {
     sacrifices_what_was_aboard(voyage, incident) and has_accidents_only_aboard(voyage, incident)
   }
 
-  cargo = cargo_by_name(voyage)
+  cargo = Map.of(voyage.cargo, each => (each.name, each))
   for incident in voyage.incidents {
     for loss in incident.sacrifices { check_at_risk(voyage, cargo, loss.property, incident) }
     for loss in incident.accidents { check_at_risk(voyage, cargo, loss.property, incident) }
   }
-}
-
-fn cargo_by_name(voyage: Voyage) -> Map<Text, Cargo> {
-  Map.of(voyage.cargo, cargo => (cargo.name, cargo))
 }
 
 fn check_at_risk(voyage: Voyage, cargo: Map<Text, Cargo>, name: Text, incident: Incident)

@@ -88,6 +88,13 @@ internal fn Voyage.at_risk(self, incident: Incident) -> List<Property> {
 // The position of the port at which the incident's common adventure ends. That's where the last of
 // its cargo is unloaded, or the next port if it had none, which may be one past the route's end.
 fn Voyage.adventure_end(self, incident: Incident) -> Int {
+  claim every call in 0..@ports.size {
+    (result <= call)
+      == (@ports[..call].has(incident.after) and every cargo in @cargo {
+        if was_aboard(self, cargo, incident) { @ports[..call + 1].has(cargo.unloaded_at) }
+      })
+  }
+
   var end = @position(incident.after) + 1
   for cargo in @cargo {
     if @is_aboard(cargo, incident) { end = max(end, @position(cargo.unloaded_at)) }
