@@ -94,7 +94,8 @@ src/apportionment.stet, src/valuation.stet and src/rules.stet.
 
 - Each incident's contributions add up to its allowed losses, to the cent.
 - Each contribution is less than a cent from the party's exact proportional share.
-- Each party's contributing value is as described above, so sacrificed goods bear their share.
+- Each party's contributing value is as described above, so sacrificed goods bear their share. None
+  of a consignment's damage, or of what's made good to it from that incident on, is left out.
 - Cargo that wasn't aboard adds nothing to its owner's contributing value, and a party that had
   nothing aboard contributes nothing to that incident.
 - Nothing that happens after all of an incident's cargo is ashore changes anyone's share of it, even

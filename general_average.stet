@@ -51,6 +51,7 @@ pub fn adjust(entered: Voyage) -> Statement fails Invalid | NothingSaved {
   claim if succeeds { result.settles(entered) }
   claim if succeeds { result.balances(entered) }
   claim if succeeds { result.itemizes(entered) }
+  claim if succeeds { result.counts_all_cargo_damage(entered) }
   claim if succeeds { result.warns_the_overcharged(entered) }
   claim if succeeds { result.hides_no_overcharge(entered) }
   claim if succeeds { result.has_nothing_negative() }

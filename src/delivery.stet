@@ -1,10 +1,13 @@
-// Why nothing that happens after an incident's cargo is ashore changes a share of it.
+// Why nothing that happens after an incident's cargo is ashore changes a share of it, and why
+// leaving that out hides no damage to the cargo.
 import ./apportionment { Apportionment }
 import ./rules {
-  counted_incidents, credit, differ_only_after_delivery, has_delivered, is_in_order,
-  is_past_adventure, is_valid, keeps_to_its_route, saved_value, stake, was_aboard,
+  counted_damage, damage_to, made_good_from, made_good_to, total_damage, counted_incidents, credit,
+  differ_only_after_delivery, has_delivered, is_in_order, is_past_adventure, is_valid,
+  keeps_to_its_route, saved_value, stake, was_aboard,
 }
-import ./voyage { Voyage }
+import ./valuation { Valuation, lists_what_was_aboard, values_cargo_on_arrival }
+import ./voyage { Cargo, Incident, Voyage }
 
 // Each incident follows a call that's no earlier than those of the incidents before it.
 proof fn calls_are_in_order(voyage: Voyage, first: Int, later: Int) {
@@ -89,4 +92,48 @@ pub proof fn same_shares(
   prove first.shares.map(share => share.contribution)
     == second.shares.map(share => share.contribution)
   prove every i, share in first.shares { share == second.shares[i] }
+}
+
+proof fn is_unharmed_ashore(voyage: Voyage, cargo: Cargo, incident: Incident) {
+  require is_valid(voyage), voyage.cargo.has(cargo), voyage.incidents.has(incident)
+  require not was_aboard(voyage, cargo, incident)
+  claim damage_to(cargo.name, incident) == 0 and made_good_to(cargo.name, incident) == 0
+
+  prove every loss in incident.sacrifices { loss.property != cargo.name }
+  prove every loss in incident.accidents { loss.property != cargo.name }
+}
+
+proof fn is_unharmed_after_adventure(voyage: Voyage, cargo: Cargo, at: Int) {
+  require is_valid(voyage), voyage.cargo.has(cargo), 0 <= at < voyage.incidents.size
+  require was_aboard(voyage, cargo, voyage.incidents[at])
+  claim counted_damage(voyage, at, cargo.name) == total_damage(voyage, cargo.name)
+  claim made_good_from(voyage, at, cargo.name)
+    == voyage.incidents[at..].sum(later => made_good_to(cargo.name, later))
+
+  end = counted_incidents(voyage, at)
+  prove every i in end..voyage.incidents.size {
+    damage_to(cargo.name, voyage.incidents[i]) == 0
+      and made_good_to(cargo.name, voyage.incidents[i]) == 0
+  } by {
+    prove is_past_adventure(voyage, voyage.incidents[at], voyage.incidents[end])
+    calls_are_in_order(voyage, end, i)
+    is_unharmed_ashore(voyage, cargo, voyage.incidents[i])
+  }
+
+  prove voyage.incidents[end..].sum(later => damage_to(cargo.name, later)) == 0
+  prove voyage.incidents[end..].sum(later => made_good_to(cargo.name, later)) == 0
+}
+
+pub proof fn no_cargo_damage_is_left_out(lines: [Valuation], voyage: Voyage, at: Int) {
+  require is_valid(voyage), lists_what_was_aboard(lines, voyage, at)
+  claim values_cargo_on_arrival(lines, voyage, at)
+
+  carried = voyage.cargo.filter(cargo => was_aboard(voyage, cargo, voyage.incidents[at]))
+  prove every i in 1..lines.size {
+    lines[i].damage.units == total_damage(voyage, lines[i].property)
+      and lines[i].made_good.units
+        == voyage.incidents[at..].sum(later => made_good_to(lines[i].property, later))
+  } by {
+    is_unharmed_after_adventure(voyage, carried[i - 1], at)
+  }
 }

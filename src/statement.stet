@@ -1,10 +1,12 @@
 // Turns a voyage into a statement of who pays and who receives.
 import json { Json }
 import ./apportionment { Apportionment, NothingSaved, Share, apportion }
+import ./delivery { no_cargo_damage_is_left_out }
 import ./lemmas { books_balance }
 import ./money { Money, Totals }
 import ./rules { can_be_adjusted, deposited, is_valid, stake, was_aboard, worth_at_risk }
 import ./validation { Invalid, validate }
+import ./valuation { values_cargo_on_arrival }
 import ./voyage { Voyage }
 import ./worth { worth_by_owner }
 
@@ -102,6 +104,12 @@ pub spec fn Statement.itemizes(self, voyage: Voyage) -> Bool {
     and every at, incident in @incidents { incident.itemizes(voyage, at) }
 }
 
+// Only the vessel's figures are cut off at an adventure's end. Cargo's are those of the whole
+// voyage.
+pub spec fn Statement.counts_all_cargo_damage(self, voyage: Voyage) -> Bool {
+  every at, incident in @incidents { values_cargo_on_arrival(incident.valuations, voyage, at) }
+}
+
 // The warning names just the parties who contribute more than their property is worth, over the
 // whole voyage or in one incident.
 pub spec fn Statement.warns_the_overcharged(self, voyage: Voyage) -> Bool {
@@ -150,6 +158,7 @@ pub fn adjust(voyage: Voyage) -> Statement fails Invalid | NothingSaved {
   claim if succeeds { result.settles(voyage) }
   claim if succeeds { result.balances(voyage) }
   claim if succeeds { result.itemizes(voyage) }
+  claim if succeeds { result.counts_all_cargo_damage(voyage) }
   claim if succeeds { result.warns_the_overcharged(voyage) }
   claim if succeeds { result.hides_no_overcharge(voyage) }
   claim if succeeds { result.has_nothing_negative() }
@@ -158,6 +167,14 @@ pub fn adjust(voyage: Voyage) -> Statement fails Invalid | NothingSaved {
 
   var incidents = List<Apportionment>()
   for at in 0..voyage.incidents.size { incidents.push(apportion(voyage, at)) }
+
+  prove every at, incident in incidents {
+    values_cargo_on_arrival(incident.valuations, voyage, at)
+  } by {
+    if not incident.valuations.is_empty() {
+      no_cargo_damage_is_left_out(incident.valuations, voyage, at)
+    }
+  }
 
   accounts = settle(voyage, incidents)
   proof books_balance(voyage, incidents, accounts)

@@ -1,6 +1,8 @@
 // Works out the value on which each property contributes to an incident.
 import ./money { Money, Totals }
-import ./rules { counted_damage, made_good_from, made_good_to, saved_value, stake, was_aboard }
+import ./rules {
+  counted_damage, made_good_from, made_good_to, saved_value, stake, total_damage, was_aboard,
+}
 import ./voyage { Incident, Voyage, damage_in }
 
 // The figures are taken where the incident's common adventure ends, and leave out anything later.
@@ -40,6 +42,16 @@ pub spec fn lists_what_was_aboard(lines: [Valuation], voyage: Voyage, at: Int) -
     and every i, cargo in carried {
       lines[1 + i].describes(voyage, at, cargo.name, cargo.owner, cargo.value)
     }
+}
+
+// Each consignment's line has all of its damage on the voyage, and all that's made good to it in
+// the incident at `at` or a later one.
+pub spec fn values_cargo_on_arrival(lines: [Valuation], voyage: Voyage, at: Int) -> Bool {
+  0 <= at < voyage.incidents.size and every i in 1..lines.size {
+    lines[i].damage.units == total_damage(voyage, lines[i].property)
+      and lines[i].made_good.units
+        == voyage.incidents[at..].sum(later => made_good_to(lines[i].property, later))
+  }
 }
 
 // Values everything that was aboard for the incident at index `at` of a valid voyage.
