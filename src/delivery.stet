@@ -2,9 +2,9 @@
 // leaving that out hides no damage to the cargo.
 import ./apportionment { Apportionment }
 import ./rules {
-  counted_damage, damage_to, made_good_from, made_good_to, total_damage, counted_incidents, credit,
-  differ_only_after_delivery, has_delivered, is_in_order, is_past_adventure, is_valid,
-  keeps_to_its_route, saved_value, stake, was_aboard,
+  counted_damage, damage_to, made_good_from, made_good_to, total_damage, counted_incidents,
+  differ_only_after_delivery, has_delivered, is_past_adventure, is_valid, keeps_to_its_route,
+  saved_value, stake, was_aboard,
 }
 import ./valuation { Valuation, lists_what_was_aboard, values_cargo_on_arrival }
 import ./voyage { Cargo, Incident, Voyage }
@@ -17,11 +17,10 @@ proof fn calls_are_in_order(voyage: Voyage, first: Int, later: Int) {
     and a <= b
   decreases later
 
-  prove is_in_order(voyage, later)
-
   if first < later { calls_are_in_order(voyage, first, later - 1) }
 }
 
+// No incident counts toward the values once the cargo has been delivered.
 proof fn delivery_ends_the_adventure(voyage: Voyage, at: Int, count: Int) {
   require keeps_to_its_route(voyage), 0 <= at < count <= voyage.incidents.size
   require every later in voyage.incidents[count..] {
@@ -32,11 +31,11 @@ proof fn delivery_ends_the_adventure(voyage: Voyage, at: Int, count: Int) {
 
   if count < voyage.incidents.size {
     calls_are_in_order(voyage, at, count)
-    prove has_delivered(voyage, voyage.incidents[at], voyage.incidents[count])
     prove is_past_adventure(voyage, voyage.incidents[at], voyage.incidents[count])
   }
 }
 
+// Both voyages count the same incidents, so they give a party the same value.
 proof fn same_stakes(one: Voyage, other: Voyage, at: Int, count: Int, party: Text) {
   require keeps_to_its_route(one),
     keeps_to_its_route(other),
@@ -60,6 +59,7 @@ proof fn same_stakes(one: Voyage, other: Voyage, at: Int, count: Int, party: Tex
   }
 }
 
+// The same losses and the same values are split the same way.
 pub proof fn same_shares(
   one: Voyage,
   other: Voyage,
@@ -77,32 +77,23 @@ pub proof fn same_shares(
     second.splits_by_value()
   claim first.shares == second.shares
 
-  prove one.incidents[at] == other.incidents[at]
   prove every party in one.parties { stake(one, at, party) == stake(other, at, party) } by {
     same_stakes(one, other, at, count, party)
-  }
-
-  prove every party in one.parties {
-    credit(one, one.incidents[at], party) == credit(other, other.incidents[at], party)
   }
 
   prove first.allowed == second.allowed
   prove first.shares.map(share => share.contributing_value.units)
     == second.shares.map(share => share.contributing_value.units)
-  prove first.shares.map(share => share.contribution)
-    == second.shares.map(share => share.contribution)
-  prove every i, share in first.shares { share == second.shares[i] }
 }
 
+// A valid voyage damages only what's aboard, and no two properties share a name.
 proof fn is_unharmed_ashore(voyage: Voyage, cargo: Cargo, incident: Incident) {
   require is_valid(voyage), voyage.cargo.has(cargo), voyage.incidents.has(incident)
   require not was_aboard(voyage, cargo, incident)
   claim damage_to(cargo.name, incident) == 0 and made_good_to(cargo.name, incident) == 0
-
-  prove every loss in incident.sacrifices { loss.property != cargo.name }
-  prove every loss in incident.accidents { loss.property != cargo.name }
 }
 
+// The cargo is ashore for every incident from the adventure's end on.
 proof fn is_unharmed_after_adventure(voyage: Voyage, cargo: Cargo, at: Int) {
   require is_valid(voyage), voyage.cargo.has(cargo), 0 <= at < voyage.incidents.size
   require was_aboard(voyage, cargo, voyage.incidents[at])
@@ -119,9 +110,6 @@ proof fn is_unharmed_after_adventure(voyage: Voyage, cargo: Cargo, at: Int) {
     calls_are_in_order(voyage, end, i)
     is_unharmed_ashore(voyage, cargo, voyage.incidents[i])
   }
-
-  prove voyage.incidents[end..].sum(later => damage_to(cargo.name, later)) == 0
-  prove voyage.incidents[end..].sum(later => made_good_to(cargo.name, later)) == 0
 }
 
 pub proof fn no_cargo_damage_is_left_out(lines: [Valuation], voyage: Voyage, at: Int) {

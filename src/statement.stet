@@ -225,18 +225,8 @@ fn add_up_shares(
   claim every i, total in result { total.units == total_of(incidents, i, figure) }
 
   var totals = List.filled(party_count, Money(0))
-  for at, incident in incidents {
-    invariant totals.size == party_count
-    invariant every i, total in totals { total.units == total_of(incidents[..at], i, figure) }
-
-    for done, share in incident.shares {
-      invariant totals.size == party_count
-      invariant every i, total in totals {
-        total.units == total_of(incidents[..if i < done { at + 1 } else { at }], i, figure)
-      }
-
-      totals[done] += figure(share)
-    }
+  for incident in incidents {
+    for i, share in incident.shares { totals[i] += figure(share) }
   }
 
   totals
