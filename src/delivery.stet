@@ -2,15 +2,15 @@
 // leaving that out hides no damage to the cargo.
 import ./apportionment { Apportionment }
 import ./rules {
-  counted_damage, damage_to, made_good_from, made_good_to, total_damage, counted_incidents,
-  differ_only_after_delivery, has_delivered, is_past_adventure, is_valid, keeps_to_its_route,
-  saved_value, stake, was_aboard,
+  counted_damage, counted_incidents, damage_to, differ_only_after_delivery, has_delivered,
+  is_past_adventure, is_valid, keeps_to_its_route, made_good_from, made_good_to, saved_value, stake,
+  total_damage, was_aboard,
 }
 import ./valuation { Valuation, lists_what_was_aboard, values_cargo_on_arrival }
 import ./voyage { Cargo, Incident, Voyage }
 
 // Each incident follows a call that's no earlier than those of the incidents before it.
-proof fn calls_are_in_order(voyage: Voyage, first: Int, later: Int) {
+pub proof fn calls_are_in_order(voyage: Voyage, first: Int, later: Int) {
   require keeps_to_its_route(voyage), 0 <= first <= later < voyage.incidents.size
   claim voyage.ports.find(voyage.incidents[first].after) is some(a)
     and voyage.ports.find(voyage.incidents[later].after) is some(b)

@@ -1,7 +1,8 @@
 // Works out the value on which each property contributes to an incident.
 import ./money { Money, Totals }
 import ./rules {
-  counted_damage, made_good_from, made_good_to, saved_value, stake, total_damage, was_aboard,
+  counted_damage, keeps_to_its_route, made_good_from, made_good_to, saved_value, stake,
+  total_damage, was_aboard,
 }
 import ./voyage { Incident, Voyage, damage_in }
 
@@ -61,6 +62,7 @@ pub spec fn values_cargo_on_arrival(lines: [Valuation], voyage: Voyage, at: Int)
 // nothing.
 pub fn valuations(voyage: Voyage, at: Size) -> List<Valuation> {
   require at < voyage.incidents.size
+  proved require keeps_to_its_route(voyage)
   claim lists_what_was_aboard(result, voyage, at)
   claim every party: Text {
     result.sum(each => if each.owner == party { each.contributing_value.units } else { 0 })

@@ -1,7 +1,8 @@
 // What the shipping line enters about one voyage. Its parts refer to each other by name.
 import json { Json }
+import ./delivery { calls_are_in_order }
 import ./money { Amount, Totals }
-import ./rules { counted_incidents, damage_to, was_aboard }
+import ./rules { counted_incidents, damage_to, is_past_adventure, keeps_to_its_route, was_aboard }
 
 pub data Voyage {
   name: Text,
@@ -106,11 +107,19 @@ fn Voyage.adventure_end(self, incident: Incident) -> Int {
 // How many of the voyage's incidents had happened when the adventure of the one at `at` ended.
 internal fn Voyage.incidents_by_adventure_end(self, at: Size) -> Size {
   require at < @incidents.size
+  proved require keeps_to_its_route(self)
   claim result == counted_incidents(self, at)
 
   end = @adventure_end(@incidents[at])
   rest = @incidents[at..]
-  at + (rest.find_where(later => @position(later.after) >= end) else rest.size)
+  count = rest.partition_point(later => @position(later.after) < end)
+
+  // The incidents follow the route, so none before the one that was found is past the end.
+  prove every i in 0..count { not is_past_adventure(self, @incidents[at], rest[i]) } by {
+    calls_are_in_order(self, at + i, at + count - 1)
+  }
+
+  at + count
 }
 
 // All the damage to each property in the incidents, whatever its cause or its ruling.
