@@ -94,8 +94,9 @@ src/apportionment.stet, src/valuation.stet and src/rules.stet.
 
 - Each incident's contributions add up to its allowed losses, to the cent.
 - Each contribution is less than a cent from the party's exact proportional share.
-- Each party's contributing value is as described above, so sacrificed goods bear their share. None
-  of a consignment's damage, or of what's made good to it from that incident on, is left out.
+- In each incident with an allowed loss, each party's contributing value is as described above, so
+  sacrificed goods bear their share. None of a consignment's damage, or of what's made good to it
+  from that incident on, is left out.
 - Cargo that wasn't aboard adds nothing to its owner's contributing value, and a party that had
   nothing aboard contributes nothing to that incident.
 - Nothing that happens after all of an incident's cargo is ashore changes anyone's share of it, even
@@ -120,8 +121,8 @@ src/apportionment.stet, src/valuation.stet and src/rules.stet.
 
 The command is proved to change nothing between its steps: the voyage goes from `Voyage.from_json`
 to `adjust`, the statement to `statement_text` or `Statement.json`, and their text to the output.
-It prints nothing but that and its help, and only by a write that reports lost output. Those claims
-are in src/main.stet. That it takes those steps at all is only tested.
+Only that text or the help goes to standard output, and only by a write that can report a failure.
+Those claims are in src/main.stet. That it takes those steps at all is only tested.
 
 The proofs start at a `Voyage` and stop at a `Statement`, and they cover the calls that don't panic.
 They rely on the standard library's own claims, such as those for splitting an amount.

@@ -12,10 +12,11 @@ data Options {
 
 Options is cli.Cli { file as "FILE" }
 
-table Failure | exit_code: u8 {
-  refused     | 1
-  unreadable  | 2
-  output_lost | 3
+table Failure  | exit_code: u8 {
+  refused      | 1
+  wrong_option | 2
+  unreadable   | 2
+  output_lost  | 3
 }
 
 fn report(failure: Failure, message: Str) -> u8 {
@@ -56,7 +57,7 @@ fn main() -> u8 {
 
   options = cli.read<Options>("general-average", prints_help: false) catch e {
     if e.reason is :help { return print(help_text(e)) }
-    return report(:unreadable, "{e} (see --help)")
+    return report(:wrong_option, "{e} (see --help)")
   }
 
   source = io.reader_or_stdin(options.file?.path()).read_all() catch e {
