@@ -5,12 +5,13 @@ None.
 
 ## Rules that must always hold
 1. The contributions to each incident add up to its allowed losses, to the cent.
-2. I pay in proportion to my contributing value, to within a cent for each incident.
+2. I contribute in proportion to my contributing value, to within a cent for each incident.
 3. If my goods are sacrificed, I'm credited with what the adjuster allowed, and I bear my share of
-   it like everyone else.
+   it like everyone else. My insurers then take over their parts of both (rules 14 to 16).
 4. Nobody pays for my accidental damage, or for anything that the adjuster didn't allow.
 5. My cargo pays nothing toward an incident that happened while it wasn't aboard.
-6. My deposits count in full against what I owe, and I get back what's left over.
+6. My deposits count in full against what I owe, as an owner or as an insurer, and I get back what's
+   left over.
 7. No money appears or vanishes: the payments and the deposits held are exactly what's paid out.
 8. No contributing value or contribution is negative, so nobody gains from a share of a loss.
 9. The statement shows each of my losses in full, with what wasn't allowed, and its lines and totals
@@ -18,11 +19,17 @@ None.
 10. A voyage that doesn't contradict itself gets a statement, unless it's too large to add up, or
     has allowed losses and no value to share them.
 11. If an incident charges me more than my contributing value in it, the statement warns of that,
-    whatever else I shipped.
+    whatever else I shipped, and whatever my insurers bear.
 12. Nothing that happens after all of an incident's cargo is ashore changes my share of that
     incident.
 13. I'm never charged twice for an incident that was entered twice. A voyage is refused if two
     incidents have the same name and the same `after`.
+14. Insurance only moves money between an owner and its insurers. It changes no contribution, and
+    nobody else's bill.
+15. In each incident, my properties' contributions add up to mine. What a property's covers bear and
+    what its owner keeps add up to its contribution, to the cent, and no cover bears more than it's
+    insured for.
+16. A sacrifice is made good exactly once, and no insurer recovers more than it paid.
 
 ## Other rules
 - Shares have no cap. Allowed losses are shared in full even if they exceed the values that share
@@ -40,5 +47,20 @@ None.
   value for the first such loss.
 - Cents are rounded once for each party and incident, however many consignments the party has. The
   odd cents go to the shares that rounding cut most, and in a tie to the party that's listed first.
+- That contribution is then split among the party's properties aboard, by contributing value. The
+  odd cents go to the parts that rounding cut most, and in a tie to the vessel, and then to the
+  consignment that's listed first.
+- A property's contribution to each incident is split among its covers and its owner. A cover's
+  weight is its `insured_for`, and the owner's is the undamaged value less all of those, or 0. The
+  odd cents go to the parts that were cut most, and in a tie to the cover that's listed first, with
+  the owner last.
+- `insured_for` limits what a cover bears in each incident, and not over the voyage. The excess
+  stays with the owner, and doesn't pass to another cover.
+- What's allowed for a property's sacrifices is added up over the voyage, and split once, in the
+  same way. A cover recovers its part, up to its `claim_paid`, and the owner keeps the rest.
+  Expenses stay credited to whoever paid them.
+- A voyage is refused if a cover names an unlisted property or insurer, if the insurer owns the
+  property, if one insurer covers one property twice, or if `claim_paid` is above `insured_for`.
 - Names match exactly, including their case.
-- A voyage is refused if all of its amounts add up to more than 92,233,720,368,547,758.07.
+- A voyage is refused if all of its amounts add up to more than 92,233,720,368,547,758.07. Each
+  cover's `insured_for` and `claim_paid` count toward that.
