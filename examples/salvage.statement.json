@@ -21,7 +21,8 @@
           "sound_value": 1000.00,
           "damage": 100.00,
           "made_good": 100.00,
-          "contributing_value": 1000.00
+          "contributing_value": 1000.00,
+          "contribution": 103.45
         },
         {
           "property": "flour",
@@ -29,7 +30,8 @@
           "sound_value": 500.00,
           "damage": 200.00,
           "made_good": 150.00,
-          "contributing_value": 450.00
+          "contributing_value": 450.00,
+          "contribution": 46.55
         }
       ],
       "shares": [
@@ -90,7 +92,8 @@
           "sound_value": 1000.00,
           "damage": 100.00,
           "made_good": 100.00,
-          "contributing_value": 1000.00
+          "contributing_value": 1000.00,
+          "contribution": 967.74
         },
         {
           "property": "flour",
@@ -98,7 +101,8 @@
           "sound_value": 500.00,
           "damage": 200.00,
           "made_good": 0.00,
-          "contributing_value": 300.00
+          "contributing_value": 300.00,
+          "contribution": 290.32
         },
         {
           "property": "steel",
@@ -106,7 +110,8 @@
           "sound_value": 300.00,
           "damage": 50.00,
           "made_good": 0.00,
-          "contributing_value": 250.00
+          "contributing_value": 250.00,
+          "contribution": 241.94
         }
       ],
       "shares": [

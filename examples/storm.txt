@@ -8,11 +8,11 @@ tug (expense)        36,000.00   30,000.00    6,000.00
 coffee (accident)    50,000.00           -   50,000.00
 Total               156,000.00  100,000.00   56,000.00
 
-Property  Owner           Sound value      Damage  Made good  Contributes on
-Petrel    Blue Line        600,000.00           -          -      600,000.00
-coffee    Acme Coffee      250,000.00   50,000.00          -      200,000.00
-timber    Baltic Timber    200,000.00   70,000.00  70,000.00      200,000.00
-Total                    1,050,000.00  120,000.00  70,000.00    1,000,000.00
+Property  Owner           Sound value      Damage  Made good  Contributes on  Contribution
+Petrel    Blue Line        600,000.00           -          -      600,000.00     60,000.00
+coffee    Acme Coffee      250,000.00   50,000.00          -      200,000.00     20,000.00
+timber    Baltic Timber    200,000.00   70,000.00  70,000.00      200,000.00     20,000.00
+Total                    1,050,000.00  120,000.00  70,000.00    1,000,000.00    100,000.00
 
 Party          Contributes on  Contribution     Allowed
 Blue Line          600,000.00     60,000.00   30,000.00

@@ -1,4 +1,5 @@
 // Shares one incident's allowed losses among the parties.
+import ./groups { Member, split_in_groups }
 import ./lemmas { no_credit_is_negative, no_stake_is_negative, values_are_in_range }
 import ./money { Money, Totals }
 import ./rules {
@@ -176,7 +177,7 @@ pub fn apportion(voyage: Voyage, at: Size) -> Apportionment fails NothingSaved {
     allowed,
     contributing_value: party_values.sum(),
     losses: losses(incident),
-    valuations: aboard,
+    valuations: with_contributions(aboard, shares),
     shares,
   }
 }
@@ -201,6 +202,16 @@ fn split(loss: Money, values: [Money]) -> List<Money>? {
   }
 
   loss.split_by_weights(values.map(value => value.units))
+}
+
+// Splits each party's contribution among its properties, by their contributing values.
+fn with_contributions(take aboard: List<Valuation>, shares: [Share]) -> List<Valuation> {
+  var contributions = Totals()
+  for share in shares { contributions.add(share.party, share.contribution) }
+  members = aboard.map(line => Member { group: line.owner, weight: line.contributing_value })
+  parts = split_in_groups(contributions, members)
+  for i, part in parts { aboard[i].contribution = part }
+  aboard
 }
 
 fn values_by_owner(aboard: [Valuation]) -> Totals {

@@ -51,6 +51,21 @@ test "splitting cargo into consignments doesn't change a share" {
   expect contributions(towed(0.03, 3, List.filled(6, ("B", 1)))) == [0, 0.01, 0.02, 0]
 }
 
+fn by_property(voyage: Voyage) -> List<Money> {
+  apportion(voyage, 0).valuations.map(line => line.contribution)
+}
+
+test "a party's contribution is split among its properties by their values" {
+  expect by_property(towed(600, 1_000, [("B", 300), ("C", 500), ("B", 200)])) == [300, 90, 150, 60]
+  expect by_property(towed(10, 5, [("B", 0), ("A", 0)])) == [10, 0, 0]
+}
+
+test "a party's odd cents go to the parts cut most, then the vessel, then the first consignment" {
+  expect by_property(towed(1, 4, [("A", 1), ("A", 2)])) == [0.57, 0.14, 0.29]
+  expect by_property(towed(0.01, 5, [("A", 5), ("A", 5)])) == [0.01, 0, 0]
+  expect by_property(towed(0.02, 5, [("A", 5), ("A", 5)])) == [0.01, 0.01, 0]
+}
+
 test "huge amounts are shared exactly" {
   huge: Amount = 20_000_000_000_000_000
   expect contributions(towed(huge, huge, [("B", huge), ("C", huge)]))

@@ -35,10 +35,20 @@ fn losses_table(incident: Apportionment) -> Text {
 fn values_table(incident: Apportionment) -> Text {
   rows = incident.valuations.map(value => Row {
     labels: [value.property, value.owner],
-    amounts: [value.sound_value, value.damage, value.made_good, value.contributing_value],
+    amounts: [
+      value.sound_value,
+      value.damage,
+      value.made_good,
+      value.contributing_value,
+      value.contribution,
+    ],
   })
 
-  money_table(["Property", "Owner"], ["Sound value", "Damage", "Made good", "Contributes on"], rows)
+  money_table(
+    ["Property", "Owner"],
+    ["Sound value", "Damage", "Made good", "Contributes on", "Contribution"],
+    rows,
+  )
 }
 
 fn shares_table(incident: Apportionment) -> Text {

@@ -139,6 +139,7 @@ fn Round.party_values(self, goods: [Goods]) -> List<Int> {
 
 // Rounds each share down, and then hands out the odd cents one by one.
 fn fair_shares(loss: Int, values: [Int]) -> List<Int> {
+  if loss == 0 { return values.map(_ => 0) }
   whole = i128(values.sum())
   var shares = values.map(value => Int(i128(loss) * value / whole))
   while shares.sum() < loss {
@@ -149,6 +150,17 @@ fn fair_shares(loss: Int, values: [Int]) -> List<Int> {
   }
 
   shares
+}
+
+// What each property contributes, which is nothing unless it's aboard.
+fn Round.property_contributions(self, goods: [Goods]) -> List<Int> {
+  var parts = List.filled(goods.size, 0)
+  for party, cents in fair_shares(@credits.sum(), @party_values(goods)) {
+    own = @aboard.filter(i => goods[i].owner == party)
+    for place, part in fair_shares(cents, own.map(i => @values[i])) { parts[own[place]] = part }
+  }
+
+  parts
 }
 
 test "the statement matches the model's" (story: Story) {
@@ -174,6 +186,9 @@ test "the statement matches the model's" (story: Story) {
     contributions = fair_shares(round.credits.sum(), values)
     expect incident.valuations.map(each => (each.property, each.contributing_value.units))
       == round.aboard.map(i => ("goods {i}", round.values[i]))
+    parts = round.property_contributions(goods)
+    expect incident.valuations.map(each => each.contribution.units)
+      == round.aboard.map(i => parts[i])
     expect incident.shares.map(share => share.contributing_value.units) == values
     expect incident.shares.map(share => share.contribution.units) == contributions
     expect incident.shares.map(share => share.allowed.units) == round.credits
@@ -311,14 +326,20 @@ fn printed_lines(statement: Statement) -> List<Text> {
 
     if incident.losses.all(loss => loss.allowed == 0) { continue }
 
-    titles = "Property Owner Sound value Damage Made good Contributes on"
+    titles = "Property Owner Sound value Damage Made good Contributes on Contribution"
     lines += printed_table(
       titles,
-      4,
+      5,
       incident.valuations.map(
         line => (
           "{line.property} {line.owner}",
-          [line.sound_value, line.damage, line.made_good, line.contributing_value],
+          [
+            line.sound_value,
+            line.damage,
+            line.made_good,
+            line.contributing_value,
+            line.contribution,
+          ],
         )
       ),
     )

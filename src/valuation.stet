@@ -14,6 +14,7 @@ pub data Valuation {
   damage: Money,     // Since the voyage began, whatever its cause.
   made_good: Money,  // Sacrifices that were allowed in this incident or a later one.
   contributing_value: Money,
+  contribution: Money,  // This property's part of its owner's contribution.
 }
 
 // The line is that of the given property in the incident at `at`, and its figures add up.
@@ -55,7 +56,8 @@ pub spec fn values_cargo_on_arrival(lines: [Valuation], voyage: Voyage, at: Int)
   }
 }
 
-// Values everything that was aboard for the incident at index `at` of a valid voyage.
+// Values everything that was aboard for the incident at index `at` of a valid voyage. The
+// contributions are left at 0, since they're worked out from these values.
 //
 // Property contributes on what arrives at the end of the common adventure. What's made good is
 // added back, or the owner of sacrificed goods would be paid in full and be the only one to lose
@@ -93,6 +95,7 @@ pub fn valuations(voyage: Voyage, at: Size) -> List<Valuation> {
     contributing_value: property.value
       - damage.total(property.name)
       + made_good.total(property.name),
+    contribution: 0,
   })
 
   prove every i, each in valued {

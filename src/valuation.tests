@@ -14,6 +14,7 @@ test "an accident is deducted, a sacrifice is added back, and unloaded cargo is 
     damage: 70_000,
     made_good: 70_000,
     contributing_value: 200_000,
+    contribution: 0,
   }
 }
 
