@@ -24,6 +24,7 @@ pub type Sacrifice = voyage.Sacrifice
 pub type Accident = voyage.Accident
 pub type Expense = voyage.Expense
 pub type Deposit = voyage.Deposit
+pub type Cover = voyage.Cover
 
 // What comes back.
 pub type Statement = statement.Statement

@@ -1,8 +1,8 @@
 // These tests run the real main on a simulated machine.
 import json
 import server/scenarios { CommandResult, run_command, write_file }
-import ./samples { storm, storm_json, tow }
-import ./voyage { Accident, Deposit }
+import ./samples { cover, insured_tow, storm, storm_json, tow }
+import ./voyage { Accident, Cover, Deposit }
 
 const storm_statement: Str = embed "../examples/storm.txt"
 
@@ -71,6 +71,39 @@ test "an incident that's entered twice exits with 1, and is named" with scenario
       exit_code: 1,
       stderr: "general-average: the incident \"Tow\" is listed twice after \"A\"\n",
     }
+  })
+}
+
+fn refused(reason: Str) -> CommandResult {
+  CommandResult { exit_code: 1, stderr: "general-average: {reason}\n" }
+}
+
+fn run_with_covers(covers: [Cover]) -> CommandResult {
+  run_command("", input: json.encode(insured_tow(covers)))
+}
+
+test "a cover that contradicts the voyage exits with 1, and is named" with scenarios {
+  with_tool(() => {
+    expect run_with_covers([cover("North", "tea", 400)])
+      == refused(`"tea" is neither the vessel nor a consignment`)
+    expect run_with_covers([cover("West", "timber", 400)])
+      == refused(`"West" isn't one of the parties`)
+    expect run_with_covers([cover("Baltic", "timber", 400)])
+      == refused(`"Baltic" owns "timber", so can't cover it`)
+    expect run_with_covers([
+      cover("North", "timber", 400),
+      cover("South", "timber", 50),
+      cover("North", "timber", 50),
+    ]) == refused(`"North" covers "timber" twice`)
+  })
+}
+
+test "a claim paid above the sum insured exits with 1" with scenarios {
+  with_tool(() => {
+    input = json.encode(insured_tow([cover("North", "timber", 400, 400)]))
+    expect run_command("", input: input).exit_code == 0
+    expect run_command("", input: input.replace(`"claim_paid":400.00`, `"claim_paid":400.01`))
+      == refused(`"insurance[0]": the claim paid is more than it's insured for`)
   })
 }
 

@@ -1,6 +1,6 @@
 // The terms that the claims are stated in. They're written from the voyage as it's entered, and
 // call none of the code that they judge. Amounts are in cents.
-import ./voyage { Cargo, Expense, Incident, Voyage }
+import ./voyage { Cargo, Cover, Expense, Incident, Voyage }
 
 // What the adjuster allowed. Accidents are no part of it.
 pub spec fn allowed_losses(incident: Incident) -> Int {
@@ -188,6 +188,7 @@ pub spec fn is_valid(voyage: Voyage) -> Bool {
   is_accounted_for(voyage)
     and keeps_to_its_route(voyage)
     and (every incident in voyage.incidents { has_accidents_only_aboard(voyage, incident) })
+    and has_sound_covers(voyage)
     and has_no_damage_above_value(voyage)
     and sum_of_amounts(voyage) <= Int.max_value()
 }
@@ -248,6 +249,22 @@ pub spec fn is_in_order(voyage: Voyage, at: Int) -> Bool {
   at == 0 or voyage.ports[..last_call + 1].has(voyage.incidents[at - 1].after)
 }
 
+// Each cover is on a listed property, and by a listed party that neither owns that property nor has
+// another cover on it.
+pub spec fn has_sound_covers(voyage: Voyage) -> Bool {
+  voyage.insurance.all_distinct(cover => (cover.insurer, cover.property))
+    and every cover in voyage.insurance {
+      voyage.parties.has(cover.insurer) and covers_another_party(voyage, cover)
+    }
+}
+
+pub spec fn covers_another_party(voyage: Voyage, cover: Cover) -> Bool {
+  (voyage.vessel.name == cover.property and voyage.vessel.owner != cover.insurer)
+    or any cargo in voyage.cargo {
+      cargo.name == cover.property and cargo.owner != cover.insurer
+    }
+}
+
 pub spec fn has_no_damage_above_value(voyage: Voyage) -> Bool {
   total_damage(voyage, voyage.vessel.name) <= voyage.vessel.value.units
     and every cargo in voyage.cargo { total_damage(voyage, cargo.name) <= cargo.value.units }
@@ -257,6 +274,7 @@ pub spec fn sum_of_amounts(voyage: Voyage) -> Int {
   voyage.vessel.value.units
     + voyage.cargo.sum(cargo => cargo.value.units)
     + voyage.deposits.sum(deposit => deposit.amount.units)
+    + voyage.insurance.sum(cover => cover.insured_for.units + cover.claim_paid.units)
     + voyage.incidents.sum(incident => {
       incident.sacrifices.sum(sacrifice => sacrifice.amount.units)
         + incident.accidents.sum(accident => accident.amount.units)

@@ -1,5 +1,6 @@
 // Voyages for the tests to start from.
-import ./voyage { Cargo, Expense, Incident, Property, Voyage }
+import ./money { Amount }
+import ./voyage { Cargo, Cover, Expense, Incident, Property, Voyage }
 
 pub const storm_json: [u8] = embed "../examples/storm.json"
 
@@ -21,4 +22,23 @@ pub fn tow() -> Voyage {
     ],
     incidents: [Incident { name: "Tow", after: "A", expenses: [tug] }],
   }
+}
+
+// The same tow, but Acme ships coffee worth 300 and cocoa worth 200, and North and South are
+// parties who own nothing.
+pub fn insured_tow(take insurance: List<Cover>) -> Voyage {
+  Voyage {
+    ..tow(),
+    parties: ["Line", "Acme", "Baltic", "North", "South"],
+    cargo: [
+      Cargo { name: "coffee", owner: "Acme", value: 300, unloaded_at: "B" },
+      Cargo { name: "cocoa", owner: "Acme", value: 200, unloaded_at: "B" },
+      Cargo { name: "timber", owner: "Baltic", value: 500, unloaded_at: "B" },
+    ],
+    insurance,
+  }
+}
+
+pub fn cover(insurer: Str, property: Str, insured_for: Amount, claim_paid: Amount = 0) -> Cover {
+  Cover { property, insurer, insured_for, claim_paid }
 }

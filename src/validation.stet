@@ -1,9 +1,9 @@
 // Checks that a voyage's entries agree with each other, before anything is worked out from them.
 import ./money { Money }
 import ./rules {
-  has_accidents_only_aboard, has_no_damage_above_value, has_unique_names, is_in_order, is_valid,
-  keeps_to_its_route, lists_its_parties, sacrifices_what_was_aboard, sum_of_amounts,
-  travels_forward,
+  has_accidents_only_aboard, has_no_damage_above_value, has_sound_covers, has_unique_names,
+  is_in_order, is_valid, keeps_to_its_route, lists_its_parties, sacrifices_what_was_aboard,
+  sum_of_amounts, travels_forward,
 }
 import ./voyage { Cargo, Incident, Voyage, damage_in }
 
@@ -12,8 +12,11 @@ pub type Invalid =
   | repeated_party(Text)
   | repeated_property(Text)
   | repeated_incident(incident: Text, after: Text)
+  | repeated_cover(insurer: Text, property: Text)
   | unknown_port(Text)
   | unknown_party(Text)
+  | unknown_property(Text)
+  | insured_by_owner(insurer: Text, property: Text)
   | unloaded_too_soon(cargo: Text)
   | out_of_order(incident: Text)
   | not_aboard(property: Text, incident: Text)
@@ -28,8 +31,11 @@ pub Invalid is Shown {
       :repeated_property(property) => "two properties are named \"{property}\""
       :repeated_incident(incident, after) =>
         "the incident \"{incident}\" is listed twice after \"{after}\""
+      :repeated_cover(insurer, property) => "\"{insurer}\" covers \"{property}\" twice"
       :unknown_port(port) => "\"{port}\" isn't one of the ports"
       :unknown_party(party) => "\"{party}\" isn't one of the parties"
+      :unknown_property(property) => "\"{property}\" is neither the vessel nor a consignment"
+      :insured_by_owner(insurer, property) => "\"{insurer}\" owns \"{property}\", so can't cover it"
       :unloaded_too_soon(cargo) => "\"{cargo}\" has to be unloaded at a later port than it's loaded"
       :out_of_order(incident) => "\"{incident}\" is listed after an incident that happened later"
       :not_aboard(property, incident) =>
@@ -49,6 +55,7 @@ pub fn validate(voyage: Voyage) fails Invalid {
   check_route(voyage)
   check_parties(voyage)
   check_aboard(voyage)
+  check_covers(voyage)
   check_amounts(voyage)
 }
 
@@ -139,6 +146,22 @@ fn check_at_risk(voyage: Voyage, cargo: Map<Text, Cargo>, name: Text, incident: 
   fail :not_aboard(name, incident.name)
 }
 
+fn check_covers(voyage: Voyage) fails Invalid {
+  proved require has_unique_names(voyage)
+  claim succeeds == has_sound_covers(voyage)
+
+  parties = Set.of(voyage.parties)
+  owners = voyage.owners()
+  for cover in voyage.insurance {
+    owner = owners.get(cover.property) else fail :unknown_property(cover.property)
+    check_party(parties, cover.insurer)
+    if cover.insurer == owner { fail :insured_by_owner(cover.insurer, cover.property) }
+  }
+
+  covers = voyage.insurance.map(cover => (cover.insurer, cover.property))
+  if first_repeat(covers) is some((insurer, property)) { fail :repeated_cover(insurer, property) }
+}
+
 fn check_amounts(voyage: Voyage) fails Invalid {
   claim succeeds
     == (sum_of_amounts(voyage) <= Int.max_value() and has_no_damage_above_value(voyage))
@@ -152,12 +175,13 @@ fn check_amounts(voyage: Voyage) fails Invalid {
   }
 }
 
-// The sum of every value, loss and deposit.
+// The sum of every value, loss, deposit, sum insured and claim paid.
 fn entered_cents(voyage: Voyage) -> i128 {
   claim result == sum_of_amounts(voyage)
 
   voyage.properties().sum(property => i128(property.value.units))
     + voyage.deposits.sum(deposit => i128(deposit.amount.units))
+    + voyage.insurance.sum(cover => i128(cover.insured_for.units) + i128(cover.claim_paid.units))
     + voyage.incidents.sum(incident => {
       incident.sacrifices.sum(sacrifice => i128(sacrifice.amount.units))
         + incident.accidents.sum(accident => i128(accident.amount.units))

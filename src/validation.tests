@@ -1,4 +1,4 @@
-import ./samples { storm }
+import ./samples { cover, storm }
 import ./voyage { Accident }
 
 // Changes the sample voyage, and returns why it's then refused.
@@ -85,4 +85,28 @@ test "amounts that can't be added up are refused" {
   expect refusal(v => v.vessel.value = most - 705_000) == "accepted"
   expect refusal(v => v.vessel.value = most - 704_999.99) == too_large
   expect refusal(v => v.incidents[0].accidents[0].amount = most) == too_large
+}
+
+test "the vessel can be covered, but not by its owner" {
+  expect refusal(v => v.insurance = [cover("Acme Coffee", "Petrel", 1)]) == "accepted"
+  expect refusal(v => v.insurance = [cover("Blue Line", "Petrel", 1)])
+    == `"Blue Line" owns "Petrel", so can't cover it`
+}
+
+test "an insurer may cover several properties, and a property may have several insurers" {
+  expect refusal(v => v.insurance = [
+    cover("Blue Line", "coffee", 1),
+    cover("Blue Line", "timber", 1),
+    cover("Costa Sugar", "coffee", 1),
+  ]) == "accepted"
+}
+
+test "a cover's two amounts count toward the largest sum" {
+  most = Money.units(Int.max_value())
+  too_large = "the amounts add up to more than 92,233,720,368,547,758.07"
+  room = most - 1_305_000
+  expect refusal(v => v.insurance = [cover("Blue Line", "coffee", room - 1, 1)]) == "accepted"
+  expect refusal(v => v.insurance = [cover("Blue Line", "coffee", room + 0.01)]) == too_large
+  expect refusal(v => v.insurance = [cover("Blue Line", "coffee", room, 0.01)]) == too_large
+  expect refusal(v => v.insurance = [cover("Blue Line", "coffee", most, most)]) == too_large
 }

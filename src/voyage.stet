@@ -8,11 +8,12 @@ pub data Voyage {
   name: Text,
   currency: Text,
   ports: List<Text>,    // In the order of calling, from the port of departure.
-  parties: List<Text>,  // Everyone who owns property, paid an expense or left a deposit.
+  parties: List<Text>,  // Everyone who owns or insures property, paid an expense or left a deposit.
   vessel: Property,
   cargo: List<Cargo> = [],
   incidents: List<Incident> = [],  // In the order that they happened.
   deposits: List<Deposit> = [],
+  insurance: List<Cover> = [],
 }
 
 // `value` is what it would be worth, undamaged, at the end of its journey.
@@ -49,6 +50,11 @@ pub data Expense { name: Text, paid_by: Text, amount: Amount, allowed: Amount }
 // Security that has been collected from a party, and is still held.
 pub data Deposit { party: Text, amount: Amount }
 
+// One insurer's cover on the vessel or on a consignment. `claim_paid` is what that insurer has
+// already paid the owner for the property's sacrifices.
+pub data Cover { property: Text, insurer: Text, insured_for: Amount, claim_paid: Amount = 0 }
+  where claim_paid <= insured_for, "the claim paid is more than it's insured for"
+
 pub Voyage is Json
 
 // Unknown fields are refused, since a misspelled "deposits" would otherwise be dropped silently.
@@ -76,6 +82,11 @@ fn Cargo.property(self) -> Property { Property { name: @name, owner: @owner, val
 // The vessel, and then all of the cargo.
 internal fn Voyage.properties(self) -> List<Property> {
   [@vessel] + @cargo.map(cargo => cargo.property())
+}
+
+// Each property's owner, by the property's name.
+internal fn Voyage.owners(self) -> Map<Text, Text> {
+  Map.of(@properties(), property => (property.name, property.owner))
 }
 
 // The vessel, and then the cargo that was aboard during the incident.

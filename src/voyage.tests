@@ -56,3 +56,26 @@ test "no amount or ruling can be negative" {
     expect refusal(field, field.replace(": ", ": -")).ends_with("can't be negative")
   }
 }
+
+// The sample, with a cover on the timber that has these amounts.
+fn with_cover(amounts: Str) -> List<u8> {
+  cover = `{ "property": "timber", "insurer": "Blue Line", ` + amounts + " }"
+  storm_json.replace(`"deposits"`, `"insurance": [` + cover + `], "deposits"`)
+}
+
+test "a cover's claim paid is 0 if it's left out" {
+  expect Voyage.from_json(with_cover(`"insured_for": 400`)).insurance
+    == [Cover { property: "timber", insurer: "Blue Line", insured_for: 400, claim_paid: 0 }]
+}
+
+test "a cover's amounts are whole cents, and aren't negative" {
+  for (amounts, reason) in [
+    (`"claim_paid": 0`, `insured_for": is needed`),
+    (`"insured_for": -1`, `insured_for": can't be negative`),
+    (`"insured_for": 1, "claim_paid": -1`, `claim_paid": can't be negative`),
+    (`"insured_for": 1.001`, `insured_for": must have at most 2 digits after the point`),
+  ] {
+    message = "{Voyage.from_json(with_cover(amounts)).name}" catch e { "{e}" }
+    expect message == `"insurance[0].` + reason
+  }
+}
