@@ -4,6 +4,7 @@ pub module
 
 import ./src/apportionment
 import ./src/delivery { same_shares }
+import ./src/insurance
 import ./src/layout
 import ./src/money
 import ./src/rules { can_be_adjusted, differ_only_after_delivery, is_valid }
@@ -29,6 +30,7 @@ pub type Cover = voyage.Cover
 // What comes back.
 pub type Statement = statement.Statement
 pub type Account = statement.Account
+pub type CoverAccount = insurance.CoverAccount
 pub type Apportionment = apportionment.Apportionment
 pub type Loss = apportionment.Loss
 pub type LossKind = apportionment.LossKind

@@ -142,11 +142,14 @@
       ]
     }
   ],
+  "covers": [],
   "accounts": [
     {
       "party": "Line",
       "contribution": 1071.19,
       "allowed": 100.00,
+      "insurance_debit": 0.00,
+      "insurance_credit": 0.00,
       "deposit": 0.00,
       "pays": 971.19,
       "receives": 0.00
@@ -155,6 +158,8 @@
       "party": "Mill",
       "contribution": 336.87,
       "allowed": 150.00,
+      "insurance_debit": 0.00,
+      "insurance_credit": 0.00,
       "deposit": 0.00,
       "pays": 186.87,
       "receives": 0.00
@@ -163,6 +168,8 @@
       "party": "Forge",
       "contribution": 241.94,
       "allowed": 0.00,
+      "insurance_debit": 0.00,
+      "insurance_credit": 0.00,
       "deposit": 300.00,
       "pays": 0.00,
       "receives": 58.06
@@ -171,6 +178,8 @@
       "party": "Salvor",
       "contribution": 0.00,
       "allowed": 1400.00,
+      "insurance_debit": 0.00,
+      "insurance_credit": 0.00,
       "deposit": 0.00,
       "pays": 0.00,
       "receives": 1400.00

@@ -17,7 +17,7 @@ pub fn statement_text(statement: Statement) -> Text {
   }
 
   blocks.push(line("Settlement"))
-  blocks.push(accounts_table(statement.accounts))
+  blocks.push(accounts_table(statement.accounts, has_covers: not statement.covers.is_empty()))
   for party in statement.charged_above_value {
     blocks.push(line("Warning: {party} contributes more than its property is worth."))
   }
@@ -61,19 +61,22 @@ fn shares_table(incident: Apportionment) -> Text {
   money_table(["Party"], ["Contributes on", "Contribution", "Allowed"], rows)
 }
 
-fn accounts_table(accounts: [Account]) -> Text {
-  rows = accounts.map(account => Row {
-    labels: [account.party],
-    amounts: [
-      account.contribution,
-      account.allowed,
-      account.deposit,
-      account.pays,
-      account.receives,
-    ],
+fn accounts_table(accounts: [Account], has_covers: Bool) -> Text {
+  rows = accounts.map(account => {
+    var amounts: List<Money> = [account.contribution, account.allowed]
+    if has_covers {
+      amounts += [account.insurance_debit, account.insurance_credit]
+    }
+
+    Row {
+      labels: [account.party],
+      amounts: amounts + [account.deposit, account.pays, account.receives],
+    }
   })
 
-  money_table(["Party"], ["Contribution", "Allowed", "Deposit", "Pays", "Receives"], rows)
+  var titles: List<Text> = ["Contribution", "Allowed"]
+  if has_covers { titles += ["Insurance debit", "Insurance credit"] }
+  money_table(["Party"], titles + ["Deposit", "Pays", "Receives"], rows)
 }
 
 data Row { labels: List<Text>, amounts: List<Money> }

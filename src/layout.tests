@@ -1,4 +1,4 @@
-import ./samples { storm }
+import ./samples { cover, insured_tow, storm }
 import ./statement { adjust }
 import ./voyage { Incident }
 
@@ -33,6 +33,19 @@ test "a salvor with nothing aboard is listed among the shares, so that the total
     "Baltic Timber      200,000.00     20,000.00   70,000.00",
     "Salvor                      -             -   30,000.00",
     "Total            1,000,000.00    100,000.00  100,000.00",
+  ]
+}
+
+test "with a cover, the settlement shows the insurance debits and credits" {
+  text = statement_text(adjust(insured_tow([cover("North", "timber", 400)])))
+  expect text.lines().last_items(7) == [
+    "Party   Contribution  Allowed  Insurance debit  Insurance credit  Deposit    Pays  Receives",
+    "Line          300.00   600.00                -                 -        -       -    300.00",
+    "Acme          150.00        -                -                 -        -  150.00         -",
+    "Baltic        150.00        -                -            120.00        -   30.00         -",
+    "North              -        -           120.00                 -        -  120.00         -",
+    "South              -        -                -                 -        -       -         -",
+    "Total         600.00   600.00           120.00            120.00        -  300.00    300.00",
   ]
 }
 

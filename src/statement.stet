@@ -2,6 +2,7 @@
 import json { Json }
 import ./apportionment { Apportionment, NothingSaved, Share, apportion }
 import ./delivery { no_cargo_damage_is_left_out }
+import ./insurance { CoverAccount, cover_accounts, debits_and_credits }
 import ./lemmas { books_balance }
 import ./money { Money, Totals }
 import ./rules { can_be_adjusted, deposited, is_valid, stake, was_aboard, worth_at_risk }
@@ -14,6 +15,7 @@ pub data Statement {
   voyage: Text,
   currency: Text,
   incidents: List<Apportionment>,  // One for each of the voyage's incidents, in their order.
+  covers: List<CoverAccount>,      // One for each of the voyage's covers, in their order.
   accounts: List<Account>,         // One for each of the voyage's parties, in their order.
 
   // The parties who contribute more than their property is worth, in one incident or over the
@@ -26,7 +28,9 @@ pub data Statement {
 pub data Account {
   party: Text,
   contribution: Money,
-  allowed: Money,  // The party's own allowed sacrifices and expenses.
+  allowed: Money,           // The party's own allowed sacrifices and expenses.
+  insurance_debit: Money,   // What its covers bear as an insurer.
+  insurance_credit: Money,  // What its own insurers bear.
   deposit: Money,
   pays: Money,
   receives: Money,
@@ -34,8 +38,8 @@ pub data Account {
 
 pub Statement is Json
 
-// The account adds up the party's shares and deposits, and the party pays or receives the
-// difference.
+// The account adds up the party's shares and deposits. The party pays or receives the difference,
+// after insurance.
 internal spec fn Account.settles(self, voyage: Voyage, incidents: [Apportionment], i: Int) -> Bool {
   0 <= i < voyage.parties.size
     and @party == voyage.parties[i]
@@ -43,7 +47,12 @@ internal spec fn Account.settles(self, voyage: Voyage, incidents: [Apportionment
       == incidents.sum(incident => incident.shares.get(i)?.contribution.units else 0)
     and @allowed.units == incidents.sum(incident => incident.shares.get(i)?.allowed.units else 0)
     and @deposit.units == deposited(voyage, @party)
-    and @pays.units - @receives.units == @contribution.units - @allowed.units - @deposit.units
+    and @pays.units - @receives.units
+      == @contribution.units
+        + @insurance_debit.units
+        - @allowed.units
+        - @insurance_credit.units
+        - @deposit.units
     and min(@pays, @receives) == 0
 }
 
@@ -176,7 +185,8 @@ pub fn adjust(voyage: Voyage) -> Statement fails Invalid | NothingSaved {
     }
   }
 
-  accounts = settle(voyage, incidents)
+  covers = cover_accounts(voyage, incidents)
+  accounts = settle(voyage, incidents, covers)
   proof books_balance(voyage, incidents, accounts)
 
   // Whoever has a share has an account, and so can be named in the warning.
@@ -193,16 +203,18 @@ pub fn adjust(voyage: Voyage) -> Statement fails Invalid | NothingSaved {
       accounts,
     ),
     incidents,
+    covers,
     accounts,
   }
 }
 
-fn settle(voyage: Voyage, incidents: [Apportionment]) -> List<Account> {
+fn settle(voyage: Voyage, incidents: [Apportionment], covers: [CoverAccount]) -> List<Account> {
   claim result.size == voyage.parties.size
   claim every i, account in result { account.settles(voyage, incidents, i) }
 
   contributions = add_up_shares(incidents, voyage.parties.size, share => share.contribution)
   allowed = add_up_shares(incidents, voyage.parties.size, share => share.allowed)
+  (debits, credits) = debits_and_credits(covers)
   deposits = deposits_by_party(voyage)
   List.filled_by(
     voyage.parties.size,
@@ -210,6 +222,8 @@ fn settle(voyage: Voyage, incidents: [Apportionment]) -> List<Account> {
       voyage.parties[i],
       contributions[i],
       allowed[i],
+      debits.total(voyage.parties[i]),
+      credits.total(voyage.parties[i]),
       deposits.total(voyage.parties[i]),
     ),
   )
@@ -248,9 +262,26 @@ fn deposits_by_party(voyage: Voyage) -> Totals {
   deposits
 }
 
-fn Account.new(party: Str, contribution: Money, allowed: Money, deposit: Money) -> Account {
-  owed = contribution - allowed - deposit
-  Account { party, contribution, allowed, deposit, pays: max(owed, 0), receives: max(-owed, 0) }
+fn Account.new(
+  party: Str,
+  contribution: Money,
+  allowed: Money,
+  insurance_debit: Money,
+  insurance_credit: Money,
+  deposit: Money,
+) -> Account {
+  // The credits are taken off one by one, since their sum may not fit.
+  owed = contribution + insurance_debit - allowed - insurance_credit - deposit
+  Account {
+    party,
+    contribution,
+    allowed,
+    insurance_debit,
+    insurance_credit,
+    deposit,
+    pays: max(owed, 0),
+    receives: max(-owed, 0),
+  }
 }
 
 fn charged_above_value(

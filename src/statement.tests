@@ -13,6 +13,8 @@ test "allowed losses and deposits are set against each contribution" {
     party: "Baltic Timber",
     contribution: 20_000,
     allowed: 70_000,
+    insurance_debit: 0,
+    insurance_credit: 0,
     deposit: 0,
     pays: 0,
     receives: 50_000,

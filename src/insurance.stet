@@ -1,0 +1,80 @@
+// Works out what each cover bears of its property's contributions.
+import ./apportionment { Apportionment }
+import ./groups { Member, split_in_groups }
+import ./money { Money, Totals }
+import ./voyage { Voyage }
+
+// A cover's position over the whole voyage, which is one line of its insurer's bill.
+pub data CoverAccount {
+  property: Text,
+  owner: Text,
+  insurer: Text,
+  insured_for: Money,
+  bears: Money,  // Its part of the property's contributions to all of the incidents.
+}
+
+// Returns an account for each of a valid voyage's covers, in their order.
+pub fn cover_accounts(voyage: Voyage, incidents: [Apportionment]) -> List<CoverAccount> {
+  if voyage.insurance.is_empty() { return [] }
+
+  members = covers_then_owners(voyage)
+  borne = add_up_borne(voyage, members, incidents)
+  owners = voyage.owners()
+  List.filled_by(voyage.insurance.size, i => {
+    cover = voyage.insurance[i]
+    CoverAccount {
+      property: cover.property,
+      owner: owners[cover.property],
+      insurer: cover.insurer,
+      insured_for: cover.insured_for,
+      bears: borne[i],
+    }
+  })
+}
+
+// Those who share a property's figures are its covers, and its owner for the value that's
+// uninsured. The covers come first, so that they keep their indexes, and win a tie for an odd cent.
+fn covers_then_owners(voyage: Voyage) -> List<Member> {
+  var insured = Totals()
+  for cover in voyage.insurance { insured.add(cover.property, cover.insured_for) }
+
+  covers =
+    voyage.insurance.map(cover => Member { group: cover.property, weight: cover.insured_for })
+  owners = voyage.properties().map(property => Member {
+    group: property.name,
+    weight: max(property.value - insured.total(property.name), 0),
+  })
+
+  covers + owners
+}
+
+// What each cover bears in all. The sum insured limits each incident's part, and not the total.
+fn add_up_borne(voyage: Voyage, members: [Member], incidents: [Apportionment]) -> List<Money> {
+  var borne = List.filled(voyage.insurance.size, Money(0))
+  for incident in incidents {
+    // A damage report mustn't cost a pass over the covers.
+    if incident.valuations.is_empty() { continue }
+
+    parts = split_in_groups(contributions_by_property(incident), members)
+    for i, cover in voyage.insurance { borne[i] += min(parts[i], cover.insured_for) }
+  }
+
+  borne
+}
+
+fn contributions_by_property(incident: Apportionment) -> Totals {
+  var contributions = Totals()
+  for line in incident.valuations { contributions.add(line.property, line.contribution) }
+  contributions
+}
+
+// Returns each party's insurance debit, and then its credit.
+pub fn debits_and_credits(covers: [CoverAccount]) -> (Totals, Totals) {
+  var debits = Totals(), credits = Totals()
+  for cover in covers {
+    debits.add(cover.insurer, cover.bears)
+    credits.add(cover.owner, cover.bears)
+  }
+
+  (debits, credits)
+}
