@@ -1,7 +1,8 @@
-// Works out what each cover bears of its property's contributions.
+// Works out what each cover bears of its property's contributions, and recovers of its sacrifices.
 import ./apportionment { Apportionment }
 import ./groups { Member, split_in_groups }
 import ./money { Money, Totals }
+import ./valuation { made_good_in }
 import ./voyage { Voyage }
 
 // A cover's position over the whole voyage, which is one line of its insurer's bill.
@@ -11,6 +12,8 @@ pub data CoverAccount {
   insurer: Text,
   insured_for: Money,
   bears: Money,  // Its part of the property's contributions to all of the incidents.
+  // Its part of what's allowed for the property's sacrifices, up to its claim paid.
+  recovers: Money,
 }
 
 // Returns an account for each of a valid voyage's covers, in their order.
@@ -19,6 +22,7 @@ pub fn cover_accounts(voyage: Voyage, incidents: [Apportionment]) -> List<CoverA
 
   members = covers_then_owners(voyage)
   borne = add_up_borne(voyage, members, incidents)
+  made_good = split_in_groups(made_good_in(voyage.incidents), members)
   owners = voyage.owners()
   List.filled_by(voyage.insurance.size, i => {
     cover = voyage.insurance[i]
@@ -28,6 +32,7 @@ pub fn cover_accounts(voyage: Voyage, incidents: [Apportionment]) -> List<CoverA
       insurer: cover.insurer,
       insured_for: cover.insured_for,
       bears: borne[i],
+      recovers: min(made_good[i], cover.claim_paid),
     }
   })
 }
@@ -74,6 +79,8 @@ pub fn debits_and_credits(covers: [CoverAccount]) -> (Totals, Totals) {
   for cover in covers {
     debits.add(cover.insurer, cover.bears)
     credits.add(cover.owner, cover.bears)
+    debits.add(cover.owner, cover.recovers)
+    credits.add(cover.insurer, cover.recovers)
   }
 
   (debits, credits)

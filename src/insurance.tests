@@ -1,7 +1,7 @@
 import ./money { Amount }
 import ./samples { cover, insured_tow }
 import ./statement { Statement, adjust }
-import ./voyage { Accident, Cargo, Cover, Deposit, Expense, Incident }
+import ./voyage { Accident, Cargo, Cover, Deposit, Expense, Incident, Sacrifice }
 
 // What Line, Acme, Baltic, North and South pay, with what they receive as a negative number.
 fn balances(statement: Statement) -> List<Money> {
@@ -98,6 +98,7 @@ test "the owner's weight is taken from the undamaged value, and cargo ashore bea
     insurer: "South",
     insured_for: 400,
     bears: 0,
+    recovers: 0,
   }
 }
 
@@ -121,4 +122,49 @@ test "an account doesn't overflow when its allowed losses and its credit are bot
   voyage.incidents =
     List.filled_by(6, i => Incident { name: "Tow {i}", after: "A", expenses: [tug(tenth)] })
   expect balances(adjust(voyage)) == [-tenth * 6, 0, 0, tenth * 6, 0]
+}
+
+fn jettison(name: Str, amount: Amount, allowed: Amount) -> Incident {
+  Incident { name, after: "A", sacrifices: [Sacrifice { property: "timber", amount, allowed }] }
+}
+
+// In place of the tug, 400 of the timber is sacrificed, and North covers it for 400.
+fn after_jettison(claim_paid: Amount) -> Statement {
+  voyage = insured_tow([cover("North", "timber", 400, claim_paid)])
+  adjust(Voyage { ..voyage, incidents: [jettison("Tow", 400, 400)] })
+}
+
+fn recovers(statement: Statement) -> List<Money> { statement.covers.map(each => each.recovers) }
+
+test "an insurer that paid the claim recovers its part of the sacrifice, and no more" {
+  statement = after_jettison(each(320, 400))
+  expect contributions(statement)[3] == 100
+  expect bears(statement) == [80] and recovers(statement) == [320]
+  expect statement.accounts.map(each => each.insurance_debit) == [0, 0, 320, 80, 0]
+  expect statement.accounts.map(each => each.insurance_credit) == [0, 0, 80, 320, 0]
+  expect balances(statement) == [200, 100, -60, -240, 0]
+}
+
+test "an insurer recovers no more than it paid, and the owner keeps the rest" {
+  expect balances(after_jettison(100)) == [200, 100, -280, -20, 0]
+  expect balances(after_jettison(0)) == [200, 100, -380, 80, 0]
+}
+
+test "what one insurer doesn't recover goes to the owner, and not to another insurer" {
+  voyage = insured_tow([cover("North", "timber", 250), cover("South", "timber", 250, 250)])
+  expect recovers(adjust(Voyage { ..voyage, incidents: [jettison("Gale", 400, 400)] })) == [0, 200]
+}
+
+test "only what's allowed for a sacrifice is recovered, and never an expense or an accident" {
+  var voyage = insured_tow([cover("North", "timber", 500, 500), cover("North", "vessel", 900, 900)])
+  voyage.incidents[0].accidents.push(Accident { property: "timber", amount: 100 })
+  expect recovers(adjust(voyage)) == [0, 0]
+  voyage.incidents.push(jettison("Gale", 400, 150))
+  expect recovers(adjust(voyage)) == [150, 0]
+}
+
+test "a voyage's sacrifices are split once, so that odd cents don't add up" {
+  voyage = insured_tow([cover("North", "timber", 250, 250)])
+  incidents: List<Incident> = [jettison("Gale", 0.01, 0.01), jettison("Storm", 0.01, 0.01)]
+  expect recovers(adjust(Voyage { ..voyage, incidents })) == [0.01]
 }

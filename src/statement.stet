@@ -29,8 +29,8 @@ pub data Account {
   party: Text,
   contribution: Money,
   allowed: Money,           // The party's own allowed sacrifices and expenses.
-  insurance_debit: Money,   // What its covers bear as an insurer.
-  insurance_credit: Money,  // What its own insurers bear.
+  insurance_debit: Money,   // What its covers bear, and what its own insurers recover.
+  insurance_credit: Money,  // What its own insurers bear, and what its covers recover.
   deposit: Money,
   pays: Money,
   receives: Money,

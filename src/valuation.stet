@@ -107,7 +107,8 @@ pub fn valuations(voyage: Voyage, at: Size) -> List<Valuation> {
   valued
 }
 
-fn made_good_in(incidents: [Incident]) -> Totals {
+// What's allowed for each property's sacrifices in the incidents.
+pub fn made_good_in(incidents: [Incident]) -> Totals {
   claim every name: Text {
     result.total(name).units == incidents.sum(incident => made_good_to(name, incident))
   }
