@@ -1,6 +1,7 @@
 // Lays a statement out as plain text, for people to read.
 import unicode { Align }
 import ./apportionment { Apportionment }
+import ./insurance { CoverAccount }
 import ./money { Money }
 import ./statement { Account, Statement }
 
@@ -14,6 +15,13 @@ pub fn statement_text(statement: Statement) -> Text {
       blocks.push(values_table(incident))
       blocks.push(shares_table(incident))
     }
+  }
+
+  bills = statement.covers.group_by(cover => cover.insurer)
+  for account in statement.accounts {
+    covers = bills.get(account.party) else continue
+    blocks.push(line("Insurer: {account.party}"))
+    blocks.push(covers_table(covers))
   }
 
   blocks.push(line("Settlement"))
@@ -59,6 +67,15 @@ fn shares_table(incident: Apportionment) -> Text {
   })
 
   money_table(["Party"], ["Contributes on", "Contribution", "Allowed"], rows)
+}
+
+fn covers_table(covers: [CoverAccount]) -> Text {
+  rows = covers.map(cover => Row {
+    labels: [cover.property, cover.owner],
+    amounts: [cover.insured_for, cover.bears, cover.recovers],
+  })
+
+  money_table(["Property", "Owner"], ["Insured for", "Bears", "Recovers"], rows)
 }
 
 fn accounts_table(accounts: [Account], has_covers: Bool) -> Text {

@@ -16,6 +16,14 @@ test "a name can't forge a line or control the terminal" {
   expect not forged.contains("\u{1b}")
 }
 
+test "an insurer's name can't forge a line in its bill" {
+  var voyage = insured_tow([cover("North", "timber", 400)])
+  plain = statement_text(adjust(voyage))
+  voyage.parties[3] += "\nTotal  1,000,000.00"
+  voyage.insurance[0].insurer = voyage.parties[3]
+  expect statement_text(adjust(voyage)).lines().size == plain.lines().size
+}
+
 test "an incident with no losses has empty totals" {
   var voyage = storm()
   voyage.incidents = [Incident { name: "Near miss", after: "Santos" }]

@@ -11,6 +11,10 @@ const salvage_json: [u8] = embed "../examples/salvage.json"
 const salvage_statement: Str = embed "../examples/salvage.txt"
 const salvage_statement_json: Str = embed "../examples/salvage.statement.json"
 
+// So were these.
+const insured_json: [u8] = embed "../examples/insured.json"
+const insured_statement: Str = embed "../examples/insured.txt"
+
 fn with_tool(scene: fn()) {
   scenarios.run(main, autostart: false, () => {
     write_file("storm.json", storm_json)
@@ -32,6 +36,23 @@ test "a voyage with two incidents, a salvor and a warning is printed in both for
     expect run_command("", input: salvage_json) == CommandResult { stdout: salvage_statement }
     expect run_command("--json", input: salvage_json)
       == CommandResult { stdout: salvage_statement_json }
+  })
+}
+
+test "each insurer gets a bill, in the parties' order, with all of its covers" with scenarios {
+  with_tool(() => {
+    expect run_command("", input: insured_json) == CommandResult { stdout: insured_statement }
+  })
+}
+
+test "the JSON lists the covers in the order that they were entered" with scenarios {
+  with_tool(() => {
+    output = run_command("--json", input: insured_json).stdout.words().list().join("")
+    expect output.contains(`"covers":[{"property":"sugar",`)
+    expect output.contains(
+      `{"property":"timber","owner":"Baltic","insurer":"North",`
+        + `"insured_for":400.00,"bears":120.00,"recovers":320.00}]`
+    )
   })
 }
 
