@@ -2,8 +2,8 @@
 // the ship from port to port, and calls nothing of the library's.
 import json
 import ../general_average {
-  Accident, Cargo, Deposit, Expense, Incident, Invalid, Money, NothingSaved, Property, Sacrifice,
-  Statement, Voyage, adjust, statement_text,
+  Accident, Cargo, Cover, CoverAccount, Deposit, Expense, Incident, Invalid, Money, NothingSaved,
+  Property, Sacrifice, Statement, Voyage, adjust, statement_text,
 }
 
 const party_count = 4
@@ -27,17 +27,33 @@ type Event =
 // A peril may also come after the last port, on a leg that no cargo travels.
 data Peril { leg: Call, events: List<Event> }
 
+// A part of the value makes ties and exact cover likely, and a flat sum can be anything.
+type SumInsured = of_value(Quarters) | flat(Cents)
+
+// `pick` chooses among all of the goods, and `paid` is the claim, as a part of the sum insured.
+data Policy { pick: u8, insurer: Party, sum: SumInsured, paid: Quarters }
+
 data Story {
   shipowner: Party,
   ship_cents: Cents,
   cargo: List<Goods>,
   perils: List<Peril>,
   deposits: List<(Party, Cents)>,
+  policies: List<Policy>,
 }
 
-// One incident in the model. `values` is by property, and `credits` by party. `last_leg` is the
-// last of its common adventure.
-data Round { aboard: List<Int>, last_leg: Int, values: List<Int>, credits: List<Int> }
+// One incident in the model. `values` and `made_good` are by property, and `credits` by party.
+// `last_leg` is the last of its common adventure.
+data Round {
+  aboard: List<Int>,
+  last_leg: Int,
+  values: List<Int>,
+  made_good: List<Int>,
+  credits: List<Int>,
+}
+
+// One cover in the model.
+data Insured { property: Int, insurer: Int, cents: Int, paid: Int }
 
 // What happens to the vessel beyond the adventure's end doesn't count.
 fn Round.deduct(edit self, property: Int, cents: Int, leg: Int) {
@@ -50,6 +66,25 @@ fn Goods.last_leg(self) -> Int { max(@legs.0, @legs.1) }
 // The vessel is property 0.
 fn Story.goods(self) -> List<Goods> {
   [Goods { owner: @shipowner, cents: @ship_cents, legs: (0, leg_count - 1) }] + @cargo
+}
+
+// The policies that a voyage can have: none by the owner, and one for each insurer and property.
+fn Story.covers(self) -> List<Insured> {
+  goods = @goods()
+  var covers = List<Insured>()
+  for policy in @policies {
+    property = Int(policy.pick) % goods.size
+    if goods[property].owner == policy.insurer { continue }
+    if covers.any(each => each.property == property and each.insurer == policy.insurer) { continue }
+    cents: Int = match policy.sum {
+      :of_value(quarters) => goods[property].cents * quarters / 4
+      :flat(sum) => sum
+    }
+
+    covers.push(Insured { property, insurer: policy.insurer, cents, paid: cents * policy.paid / 4 })
+  }
+
+  covers
 }
 
 fn Story.voyage_before_incidents(self) -> Voyage {
@@ -73,6 +108,12 @@ fn Story.voyage_before_incidents(self) -> Voyage {
     deposits: @deposits.map(((party, cents)) => {
       Deposit { party: "party {party}", amount: Money.units(cents) }
     }),
+    insurance: @covers().map(cover => Cover {
+      property: "goods {cover.property}",
+      insurer: "party {cover.insurer}",
+      insured_for: Money.units(cover.cents),
+      claim_paid: Money.units(cover.paid),
+    }),
   }
 }
 
@@ -87,7 +128,14 @@ fn Story.play(self) -> (Voyage, List<Round>) {
       .filled_by(goods.size, i => Int(i))
       .filter(i => i == 0 or goods[i].first_leg() <= peril.leg <= goods[i].last_leg())
     last_leg = aboard[1..].map(i => goods[i].last_leg()).max() else peril.leg
-    rounds.push(Round { aboard, last_leg, values: intact, credits: List.filled(party_count, 0) })
+    rounds.push(Round {
+      aboard,
+      last_leg,
+      values: intact,
+      made_good: goods.map(_ => 0),
+      credits: List.filled(party_count, 0),
+    })
+
     var incident = Incident { name: "incident {rounds.size}", after: "port {peril.leg}" }
 
     for event in peril.events {
@@ -98,6 +146,7 @@ fn Story.play(self) -> (Voyage, List<Round>) {
           allowed = cents * ruling / 4
           intact[i] -= cents
           for edit round in rounds { round.deduct(i, cents - allowed, peril.leg) }
+          rounds[rounds.size - 1].made_good[i] += allowed
           rounds[rounds.size - 1].credits[goods[i].owner] += allowed
           incident.sacrifices.push(Sacrifice {
             property: "goods {i}",
@@ -163,6 +212,24 @@ fn Round.property_contributions(self, goods: [Goods]) -> List<Int> {
   parts
 }
 
+// The part of an amount that falls to one of a property's covers, before any limit.
+fn Story.part_of(self, cover: Insured, cents: Int) -> Int {
+  rivals = @covers().filter(each => each.property == cover.property)
+  uninsured = @goods()[cover.property].cents - rivals.sum(each => each.cents)
+  parts = fair_shares(cents, rivals.map(each => each.cents) + [max(uninsured, 0)])
+  parts[rivals.find(cover) else panic("it's one of the story's covers")]
+}
+
+// What the cover bears, and what it recovers.
+fn Story.bill(self, cover: Insured, rounds: [Round]) -> (Int, Int) {
+  contributions = rounds.map(round => round.property_contributions(@goods())[cover.property])
+  made_good = rounds.sum(round => round.made_good[cover.property])
+  (
+    contributions.sum(cents => min(@part_of(cover, cents), cover.cents)),
+    min(@part_of(cover, made_good), cover.paid),
+  )
+}
+
 test "the statement matches the model's" (story: Story) {
   (voyage, rounds) = story.play()
   goods = story.goods()
@@ -195,11 +262,59 @@ test "the statement matches the model's" (story: Story) {
     for party in 0..party_count { owed[party] += contributions[party] - round.credits[party] }
   }
 
+  var debits = List.filled(party_count, 0), credits = List.filled(party_count, 0)
+  expect statement.covers.size == story.covers().size
+  for at, cover in story.covers() {
+    owner = goods[cover.property].owner
+    (bears, recovers) = story.bill(cover, rounds)
+    expect statement.covers[at] == CoverAccount {
+      property: "goods {cover.property}",
+      owner: "party {owner}",
+      insurer: "party {cover.insurer}",
+      insured_for: Money.units(cover.cents),
+      bears: Money.units(bears),
+      recovers: Money.units(recovers),
+    }
+
+    debits[cover.insurer] += bears
+    debits[owner] += recovers
+    credits[owner] += bears
+    credits[cover.insurer] += recovers
+  }
+
+  expect statement.accounts.map(account => account.insurance_debit.units) == debits
+  expect statement.accounts.map(account => account.insurance_credit.units) == credits
+  for party in 0..party_count { owed[party] += debits[party] - credits[party] }
   for (party, cents) in story.deposits { owed[party] -= cents }
   expect statement.accounts.map(account => account.pays.units) == owed.map(cents => max(cents, 0))
   expect statement.accounts.map(account => account.receives.units)
     == owed.map(cents => max(-cents, 0))
   expect statement_text(statement).contains("Settlement")
+}
+
+test "insuring a property changes only the bills of its owner and its insurers" (
+  story: Story,
+  pick: u8,
+) {
+  voyage = story.play().0
+  insured = adjust(voyage) catch NothingSaved(_) { return }
+  if insured.covers.is_empty() { return }
+  property = insured.covers[Int(pick) % insured.covers.size].property
+  dropped = insured.covers.filter(cover => cover.property == property)
+  other = adjust(Voyage {
+    ..voyage,
+    insurance: voyage.insurance.filter(cover => cover.property != property),
+  })
+
+  expect other.incidents == insured.incidents
+  expect other.charged_above_value == insured.charged_above_value
+  for i, account in insured.accounts {
+    if dropped.any(cover => cover.owner == account.party or cover.insurer == account.party) {
+      continue
+    }
+
+    expect other.accounts[i] == account
+  }
 }
 
 test "an incident with no losses changes no account or warning" (story: Story, leg: Call) {
@@ -243,6 +358,7 @@ fn cents_entered(voyage: Voyage) -> Int {
   var amounts: List<Money> = [voyage.vessel.value]
   for cargo in voyage.cargo { amounts.push(cargo.value) }
   for deposit in voyage.deposits { amounts.push(deposit.amount) }
+  for cover in voyage.insurance { amounts += [cover.insured_for, cover.claim_paid] }
   for incident in voyage.incidents {
     for loss in incident.sacrifices { amounts.push(loss.amount) }
     for loss in incident.accidents { amounts.push(loss.amount) }
@@ -252,7 +368,7 @@ fn cents_entered(voyage: Voyage) -> Int {
   amounts.sum().units
 }
 
-type Padding = value | deposit | expense | sacrifice
+type Padding = value | deposit | expense | sacrifice | insured_sacrifice
 
 // Adds `cents` to the amounts that were entered, in a last incident before the last port if it
 // takes one.
@@ -268,6 +384,18 @@ fn padded(take voyage: Voyage, padding: Padding, cents: Int) -> Voyage {
       half = Money.units(cents / 2)
       voyage.vessel.value += amount - half
       last.sacrifices.push(Sacrifice { property: "goods 0", amount: half, allowed: half })
+    }
+    :insured_sacrifice => {
+      part = Money.units(cents / 4)
+      voyage.vessel.value += amount - part * 3
+      last.sacrifices.push(Sacrifice { property: "goods 0", amount: part, allowed: part })
+      voyage.parties.push("club")
+      voyage.insurance.push(Cover {
+        property: "goods 0",
+        insurer: "club",
+        insured_for: part,
+        claim_paid: part,
+      })
     }
   }
 
@@ -307,6 +435,40 @@ fn printed_table(titles: Str, columns: Size, rows: [(Text, List<Money>)]) -> Lis
   for (label, amounts) in rows { lines.push(printed_row(label, amounts)) }
   lines.push(printed_row("Total", totals))
   lines
+}
+
+fn printed_settlement(statement: Statement) -> List<Text> {
+  if statement.covers.is_empty() {
+    return printed_table(
+      "Party Contribution Allowed Deposit Pays Receives",
+      5,
+      statement.accounts.map(
+        account => (
+          account.party,
+          [account.contribution, account.allowed, account.deposit, account.pays, account.receives],
+        )
+      ),
+    )
+  }
+
+  printed_table(
+    "Party Contribution Allowed Insurance debit Insurance credit Deposit Pays Receives",
+    7,
+    statement.accounts.map(
+      account => (
+        account.party,
+        [
+          account.contribution,
+          account.allowed,
+          account.insurance_debit,
+          account.insurance_credit,
+          account.deposit,
+          account.pays,
+          account.receives,
+        ],
+      )
+    ),
+  )
 }
 
 fn printed_lines(statement: Statement) -> List<Text> {
@@ -358,19 +520,24 @@ fn printed_lines(statement: Statement) -> List<Text> {
     ]))
   }
 
-  lines.push("Settlement")
-  titles = "Party Contribution Allowed Deposit Pays Receives"
-  lines += printed_table(
-    titles,
-    5,
-    statement.accounts.map(
-      account => (
-        account.party,
-        [account.contribution, account.allowed, account.deposit, account.pays, account.receives],
-      )
-    ),
-  )
+  for account in statement.accounts {
+    covers = statement.covers.filter(cover => cover.insurer == account.party)
+    if covers.is_empty() { continue }
+    lines.push("Insurer: {account.party}")
+    lines += printed_table(
+      "Property Owner Insured for Bears Recovers",
+      3,
+      covers.map(
+        cover => (
+          "{cover.property} {cover.owner}",
+          [cover.insured_for, cover.bears, cover.recovers],
+        )
+      ),
+    )
+  }
 
+  lines.push("Settlement")
+  lines += printed_settlement(statement)
   for party in statement.charged_above_value {
     lines.push("Warning: {party} contributes more than its property is worth.")
   }
