@@ -2,6 +2,7 @@
 import ./apportionment { Apportionment }
 import ./groups { Member, split_in_groups }
 import ./money { Money, Totals }
+import ./rules { owns }
 import ./valuation { made_good_in }
 import ./voyage { Voyage }
 
@@ -16,8 +17,32 @@ pub data CoverAccount {
   recovers: Money,
 }
 
+// What the party's covers bear, and what its own insurers recover.
+pub spec fn debit_of(covers: [CoverAccount], party: Text) -> Int {
+  covers.sum(cover => if cover.insurer == party { cover.bears.units } else { 0 })
+    + covers.sum(cover => if cover.owner == party { cover.recovers.units } else { 0 })
+}
+
+// What the party's own insurers bear, and what its covers recover.
+pub spec fn credit_of(covers: [CoverAccount], party: Text) -> Int {
+  covers.sum(cover => if cover.owner == party { cover.bears.units } else { 0 })
+    + covers.sum(cover => if cover.insurer == party { cover.recovers.units } else { 0 })
+}
+
+// There's an account for each of the voyage's covers, and it names the property's real owner.
+pub spec fn lists_every_cover(accounts: [CoverAccount], voyage: Voyage) -> Bool {
+  accounts.size == voyage.insurance.size and every i, cover in voyage.insurance {
+    accounts[i].property == cover.property
+      and accounts[i].insurer == cover.insurer
+      and accounts[i].insured_for == cover.insured_for
+      and owns(voyage, accounts[i].owner, cover.property)
+  }
+}
+
 // Returns an account for each of a valid voyage's covers, in their order.
 pub fn cover_accounts(voyage: Voyage, incidents: [Apportionment]) -> List<CoverAccount> {
+  claim lists_every_cover(result, voyage)
+
   if voyage.insurance.is_empty() { return [] }
 
   members = covers_then_owners(voyage)
@@ -75,8 +100,14 @@ fn contributions_by_property(incident: Apportionment) -> Totals {
 
 // Returns each party's insurance debit, and then its credit.
 pub fn debits_and_credits(covers: [CoverAccount]) -> (Totals, Totals) {
+  claim every party: Text { result.0.total(party).units == debit_of(covers, party) }
+  claim every party: Text { result.1.total(party).units == credit_of(covers, party) }
+
   var debits = Totals(), credits = Totals()
-  for cover in covers {
+  for at, cover in covers {
+    invariant every party: Text { debits.total(party).units == debit_of(covers[..at], party) }
+    invariant every party: Text { credits.total(party).units == credit_of(covers[..at], party) }
+
     debits.add(cover.insurer, cover.bears)
     credits.add(cover.owner, cover.bears)
     debits.add(cover.owner, cover.recovers)

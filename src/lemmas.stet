@@ -1,9 +1,11 @@
 // Why no value is negative, and why the books balance: adding up by party counts each loss and each
 // deposit exactly once.
 import ./apportionment { Apportionment }
+import ./insurance { CoverAccount, credit_of, debit_of, lists_every_cover }
 import ./rules {
-  allowed_losses, counted_damage, credit, deposited, expense_credit, is_accounted_for, is_valid,
-  made_good_from, total_damage, damage_to, made_good_to, stake, sacrifice_credit, was_aboard,
+  allowed_losses, counted_damage, credit, deposited, expense_credit, has_sound_covers,
+  is_accounted_for, is_valid, made_good_from, total_damage, damage_to, made_good_to, stake,
+  sacrifice_credit, was_aboard,
 }
 import ./statement { Account }
 import ./valuation { Valuation, lists_what_was_aboard }
@@ -170,14 +172,80 @@ proof fn credits_add_up(voyage: Voyage, incident: Incident) {
   )
 }
 
-pub proof fn books_balance(voyage: Voyage, incidents: [Apportionment], accounts: [Account]) {
-  require is_accounted_for(voyage)
+// Whatever a cover bears or recovers is one party's debit and one party's credit.
+proof fn insurance_cancels_out(voyage: Voyage, covers: [CoverAccount]) {
+  require is_accounted_for(voyage), has_sound_covers(voyage), lists_every_cover(covers, voyage)
+  claim voyage.parties.sum(party => debit_of(covers, party))
+    == voyage.parties.sum(party => credit_of(covers, party))
+
+  prove every cover in covers {
+    voyage.parties.has(cover.owner) and voyage.parties.has(cover.insurer)
+  }
+
+  covers_add_up(voyage.parties, covers, cover => cover.insurer, cover => cover.bears.units)
+  covers_add_up(voyage.parties, covers, cover => cover.owner, cover => cover.bears.units)
+  covers_add_up(voyage.parties, covers, cover => cover.insurer, cover => cover.recovers.units)
+  covers_add_up(voyage.parties, covers, cover => cover.owner, cover => cover.recovers.units)
+  moved = covers.sum(cover => cover.bears.units) + covers.sum(cover => cover.recovers.units)
+  sum_of_sums(
+    voyage.parties,
+    party => debit_of(covers, party),
+    party => covers.sum(cover => if cover.insurer == party { cover.bears.units } else { 0 }),
+    party => covers.sum(cover => if cover.owner == party { cover.recovers.units } else { 0 }),
+  )
+  prove voyage.parties.sum(party => debit_of(covers, party)) == moved
+  sum_of_sums(
+    voyage.parties,
+    party => credit_of(covers, party),
+    party => covers.sum(cover => if cover.owner == party { cover.bears.units } else { 0 }),
+    party => covers.sum(cover => if cover.insurer == party { cover.recovers.units } else { 0 }),
+  )
+  prove voyage.parties.sum(party => credit_of(covers, party)) == moved
+}
+
+proof fn sum_of_sums(
+  names: [Text],
+  total: fn(Text) -> Int,
+  a: fn(Text) -> Int,
+  b: fn(Text) -> Int,
+) {
+  require every name in names { total(name) == a(name) + b(name) }
+  claim names.sum(total) == names.sum(a) + names.sum(b)
+}
+
+proof fn covers_add_up(
+  parties: [Text],
+  covers: [CoverAccount],
+  side: fn(CoverAccount) -> Text,
+  figure: fn(CoverAccount) -> Int,
+) {
+  require parties.all_distinct(party => party), every cover in covers { parties.has(side(cover)) }
+  claim parties.sum(party => covers.sum(cover => if side(cover) == party {
+    figure(cover)
+  } else {
+    0
+  })) == covers.sum(figure)
+
+  sum_by_name(parties, covers, side, figure, party => covers.sum(cover => if side(cover) == party {
+    figure(cover)
+  } else {
+    0
+  }))
+}
+
+pub proof fn books_balance(
+  voyage: Voyage,
+  incidents: [Apportionment],
+  covers: [CoverAccount],
+  accounts: [Account],
+) {
+  require is_accounted_for(voyage), has_sound_covers(voyage), lists_every_cover(covers, voyage)
   require incidents.size == voyage.incidents.size, accounts.size == voyage.parties.size
   require every at, incident in incidents {
     incident.shares_out(voyage.incidents[at]) and incident.follows(voyage, at)
   }
 
-  require every i, account in accounts { account.settles(voyage, incidents, i) }
+  require every i, account in accounts { account.settles(voyage, incidents, covers, i) }
   claim accounts.sum(account => account.pays.units)
       + voyage.deposits.sum(deposit => deposit.amount.units)
     == accounts.sum(account => account.receives.units)
@@ -220,19 +288,28 @@ pub proof fn books_balance(voyage: Voyage, incidents: [Apportionment], accounts:
   prove accounts.sum(account => account.allowed.units)
     == incidents.sum(incident => incident.allowed.units)
 
-  // Those two totals cancel out, which leaves the deposits.
+  // Those two totals cancel out, and so does the insurance, which leaves the deposits.
+  insurance_cancels_out(voyage, covers)
+  prove accounts.sum(account => account.insurance_debit.units)
+    == voyage.parties.sum(party => debit_of(covers, party))
+  prove accounts.sum(account => account.insurance_credit.units)
+    == voyage.parties.sum(party => credit_of(covers, party))
   deposits_add_up(voyage)
   prove accounts.sum(account => account.deposit.units)
     == voyage.parties.sum(party => deposited(voyage, party))
-  prove accounts.sum(account => account.pays.units - account.receives.units) == accounts.sum(
-    account => account.contribution.units - account.allowed.units - account.deposit.units
-  )
-  prove accounts.sum(account => account.pays.units - account.receives.units)
-    == accounts.sum(account => account.pays.units) - accounts.sum(account => account.receives.units)
-  prove accounts.sum(
-    account => account.contribution.units - account.allowed.units - account.deposit.units
-  )
+  columns_add_up(accounts)
+}
+
+// If each row of the settlement adds up, so does its row of totals.
+proof fn columns_add_up(accounts: [Account]) {
+  require every account in accounts { account.adds_up() }
+  claim accounts.sum(account => account.pays.units)
+      - accounts.sum(account => account.receives.units)
     == accounts.sum(account => account.contribution.units)
+      + accounts.sum(account => account.insurance_debit.units)
       - accounts.sum(account => account.allowed.units)
+      - accounts.sum(account => account.insurance_credit.units)
       - accounts.sum(account => account.deposit.units)
+
+  if accounts.size > 0 { columns_add_up(accounts[..accounts.size - 1]) }
 }

@@ -158,6 +158,11 @@ pub spec fn deposited(voyage: Voyage, party: Text) -> Int {
   voyage.deposits.sum(deposit => if deposit.party == party { deposit.amount.units } else { 0 })
 }
 
+pub spec fn owns(voyage: Voyage, party: Text, property: Text) -> Bool {
+  (voyage.vessel.name == property and voyage.vessel.owner == party)
+    or any cargo in voyage.cargo { cargo.name == property and cargo.owner == party }
+}
+
 // The voyages have the same route, parties and property, and the same first `count` incidents. Any
 // others happened once the cargo of the incident at `at` was ashore.
 pub spec fn differ_only_after_delivery(one: Voyage, other: Voyage, at: Int, count: Int) -> Bool {

@@ -2,7 +2,9 @@
 import json { Json }
 import ./apportionment { Apportionment, NothingSaved, Share, apportion }
 import ./delivery { no_cargo_damage_is_left_out }
-import ./insurance { CoverAccount, cover_accounts, debits_and_credits }
+import ./insurance {
+  CoverAccount, cover_accounts, credit_of, debit_of, debits_and_credits, lists_every_cover,
+}
 import ./lemmas { books_balance }
 import ./money { Money, Totals }
 import ./rules { can_be_adjusted, deposited, is_valid, stake, was_aboard, worth_at_risk }
@@ -38,22 +40,34 @@ pub data Account {
 
 pub Statement is Json
 
-// The account adds up the party's shares and deposits. The party pays or receives the difference,
-// after insurance.
-internal spec fn Account.settles(self, voyage: Voyage, incidents: [Apportionment], i: Int) -> Bool {
+// The account adds up the party's shares, covers and deposits, and the party pays or receives the
+// difference.
+internal spec fn Account.settles(
+  self,
+  voyage: Voyage,
+  incidents: [Apportionment],
+  covers: [CoverAccount],
+  i: Int,
+) -> Bool {
   0 <= i < voyage.parties.size
     and @party == voyage.parties[i]
     and @contribution.units
       == incidents.sum(incident => incident.shares.get(i)?.contribution.units else 0)
     and @allowed.units == incidents.sum(incident => incident.shares.get(i)?.allowed.units else 0)
+    and @insurance_debit.units == debit_of(covers, @party)
+    and @insurance_credit.units == credit_of(covers, @party)
     and @deposit.units == deposited(voyage, @party)
-    and @pays.units - @receives.units
-      == @contribution.units
-        + @insurance_debit.units
-        - @allowed.units
-        - @insurance_credit.units
-        - @deposit.units
+    and @adds_up()
     and min(@pays, @receives) == 0
+}
+
+internal spec fn Account.adds_up(self) -> Bool {
+  @pays.units - @receives.units
+    == @contribution.units
+      + @insurance_debit.units
+      - @allowed.units
+      - @insurance_credit.units
+      - @deposit.units
 }
 
 // Each incident's allowed losses are shared to the cent, and in proportion.
@@ -93,10 +107,10 @@ pub spec fn Statement.charges_each_incident_once(self, voyage: Voyage) -> Bool {
   }
 }
 
-// Each party's allowed losses and deposits are offset in full.
+// Each party's allowed losses, insurance and deposits are offset in full.
 pub spec fn Statement.settles(self, voyage: Voyage) -> Bool {
   @accounts.size == voyage.parties.size
-    and every i, account in @accounts { account.settles(voyage, @incidents, i) }
+    and every i, account in @accounts { account.settles(voyage, @incidents, @covers, i) }
 }
 
 // No money appears or vanishes.
@@ -106,10 +120,11 @@ pub spec fn Statement.balances(self, voyage: Voyage) -> Bool {
     == @accounts.sum(account => account.receives.units)
 }
 
-// The labels, and the lines for single losses and properties, are those of the voyage.
+// The labels, and the lines for single losses, properties and covers, are those of the voyage.
 pub spec fn Statement.itemizes(self, voyage: Voyage) -> Bool {
   @voyage == voyage.name
     and @currency == voyage.currency
+    and lists_every_cover(@covers, voyage)
     and every at, incident in @incidents { incident.itemizes(voyage, at) }
 }
 
@@ -187,7 +202,7 @@ pub fn adjust(voyage: Voyage) -> Statement fails Invalid | NothingSaved {
 
   covers = cover_accounts(voyage, incidents)
   accounts = settle(voyage, incidents, covers)
-  proof books_balance(voyage, incidents, accounts)
+  proof books_balance(voyage, incidents, covers, accounts)
 
   // Whoever has a share has an account, and so can be named in the warning.
   prove every incident in incidents {
@@ -210,7 +225,7 @@ pub fn adjust(voyage: Voyage) -> Statement fails Invalid | NothingSaved {
 
 fn settle(voyage: Voyage, incidents: [Apportionment], covers: [CoverAccount]) -> List<Account> {
   claim result.size == voyage.parties.size
-  claim every i, account in result { account.settles(voyage, incidents, i) }
+  claim every i, account in result { account.settles(voyage, incidents, covers, i) }
 
   contributions = add_up_shares(incidents, voyage.parties.size, share => share.contribution)
   allowed = add_up_shares(incidents, voyage.parties.size, share => share.allowed)

@@ -1,9 +1,9 @@
 // Checks that a voyage's entries agree with each other, before anything is worked out from them.
 import ./money { Money }
 import ./rules {
-  has_accidents_only_aboard, has_no_damage_above_value, has_sound_covers, has_unique_names,
-  is_in_order, is_valid, keeps_to_its_route, lists_its_parties, sacrifices_what_was_aboard,
-  sum_of_amounts, travels_forward,
+  covers_another_party, has_accidents_only_aboard, has_no_damage_above_value, has_sound_covers,
+  has_unique_names, is_in_order, is_valid, keeps_to_its_route, lists_its_parties,
+  sacrifices_what_was_aboard, sum_of_amounts, travels_forward,
 }
 import ./voyage { Cargo, Incident, Voyage, damage_in }
 
@@ -152,7 +152,11 @@ fn check_covers(voyage: Voyage) fails Invalid {
 
   parties = Set.of(voyage.parties)
   owners = voyage.owners()
-  for cover in voyage.insurance {
+  for at, cover in voyage.insurance {
+    invariant every earlier in voyage.insurance[..at] {
+      voyage.parties.has(earlier.insurer) and covers_another_party(voyage, earlier)
+    }
+
     owner = owners.get(cover.property) else fail :unknown_property(cover.property)
     check_party(parties, cover.insurer)
     if cover.insurer == owner { fail :insured_by_owner(cover.insurer, cover.property) }

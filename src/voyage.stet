@@ -2,7 +2,9 @@
 import json { Json }
 import ./delivery { calls_are_in_order }
 import ./money { Amount, Totals }
-import ./rules { counted_incidents, damage_to, is_past_adventure, keeps_to_its_route, was_aboard }
+import ./rules {
+  counted_incidents, damage_to, is_past_adventure, keeps_to_its_route, owns, was_aboard,
+}
 
 pub data Voyage {
   name: Text,
@@ -86,6 +88,9 @@ internal fn Voyage.properties(self) -> List<Property> {
 
 // Each property's owner, by the property's name.
 internal fn Voyage.owners(self) -> Map<Text, Text> {
+  claim every name, owner in result { owns(self, owner, name) }
+  claim result.has(@vessel.name) and every cargo in @cargo { result.has(cargo.name) }
+
   Map.of(@properties(), property => (property.name, property.owner))
 }
 
