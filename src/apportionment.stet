@@ -2,9 +2,10 @@
 import ./groups { Member, split_in_groups }
 import ./lemmas { no_credit_is_negative, no_stake_is_negative, values_are_in_range }
 import ./money { Money, Totals }
+import ./parts { lines_are_fair, own_lines_have_parts }
 import ./rules {
-  allowed_losses, credit, expense_credit, is_proportional, is_valid, made_good_to, sacrifice_credit,
-  saved_nothing, stake,
+  allowed_losses, credit, expense_credit, is_proportional, is_valid, made_good_to, parts_of,
+  sacrifice_credit, saved_nothing, stake,
 }
 import ./valuation { Valuation, lists_what_was_aboard, valuations }
 import ./voyage { Incident, Property, Voyage }
@@ -61,6 +62,34 @@ pub spec fn Apportionment.splits_by_value(self) -> Bool {
   @shares.is_empty()
     or (@allowed.split_by_weights(weights) is some(parts)
       and parts == @shares.map(share => share.contribution))
+}
+
+// Each party's contribution is split among its properties, and no property's part is negative.
+pub spec fn Apportionment.splits_among_properties(self) -> Bool {
+  (every share in @shares {
+    share.is_split_among(@valuations) and share.is_spread_fairly(@valuations)
+  })
+    and every line in @valuations {
+      line.contribution >= 0 and (line.contribution == 0 or line.contributing_value > 0)
+    }
+}
+
+// The contributions of the party's properties are the standard library's split of its own.
+pub spec fn Share.is_split_among(self, lines: [Valuation]) -> Bool {
+  own = lines.filter(line => line.owner == @party)
+  own.map(line => line.contribution.units)
+    == parts_of(@contribution.units, own.map(line => line.contributing_value))
+}
+
+// They add up to the party's contribution, and each is in proportion to its value.
+pub spec fn Share.is_spread_fairly(self, lines: [Valuation]) -> Bool {
+  own = lines.filter(line => line.owner == @party)
+  own.sum(line => line.contribution.units) == @contribution.units and every line in own {
+    is_proportional(
+      line.contribution.units, @contribution.units, line.contributing_value.units,
+      @contributing_value.units,
+    )
+  }
 }
 
 // If any loss was allowed, each party has a share, with the contributing value and the credit that
@@ -127,6 +156,7 @@ pub fn apportion(voyage: Voyage, at: Size) -> Apportionment fails NothingSaved {
   claim fails == saved_nothing(voyage, at)
   claim if succeeds { result.shares_out(voyage.incidents[at]) }
   claim if succeeds { result.splits_by_value() }
+  claim if succeeds { result.splits_among_properties() }
   claim if succeeds { result.follows(voyage, at) }
   claim if succeeds { result.itemizes(voyage, at) }
   claim if succeeds { result.has_nothing_negative() }
@@ -172,12 +202,14 @@ pub fn apportion(voyage: Voyage, at: Size) -> Apportionment fails NothingSaved {
   prove shares.map(share => share.contributing_value.units)
     == party_values.map(value => value.units)
   prove shares.map(share => share.contribution) == contributions
+  lines = with_contributions(aboard, shares)
+  proof lines_are_fair(aboard, lines, shares, voyage, at)
   Apportionment {
     incident: incident.name,
     allowed,
     contributing_value: party_values.sum(),
     losses: losses(incident),
-    valuations: with_contributions(aboard, shares),
+    valuations: lines,
     shares,
   }
 }
@@ -205,13 +237,34 @@ fn split(loss: Money, values: [Money]) -> List<Money>? {
 }
 
 // Splits each party's contribution among its properties, by their contributing values.
-fn with_contributions(take aboard: List<Valuation>, shares: [Share]) -> List<Valuation> {
+fn with_contributions(aboard: [Valuation], shares: [Share]) -> List<Valuation> {
+  proved require shares.all_distinct(share => share.party)
+  claim result.size == aboard.size
+  claim every i, line in result {
+    line == Valuation { ..aboard[i], contribution: line.contribution }
+  }
+
+  claim every share in shares { share.is_split_among(result) }
+
   var contributions = Totals()
-  for share in shares { contributions.add(share.party, share.contribution) }
+  for at, share in shares {
+    invariant every name: Text {
+      contributions.total(name) == 0 or shares[..at].any(each => each.party == name)
+    }
+
+    invariant every each in shares[..at] { contributions.total(each.party) == each.contribution }
+
+    contributions.add(share.party, share.contribution)
+  }
+
   members = aboard.map(line => Member { group: line.owner, weight: line.contributing_value })
   parts = split_in_groups(contributions, members)
-  for i, part in parts { aboard[i].contribution = part }
-  aboard
+  lines = List.filled_by(aboard.size, i => Valuation { ..aboard[i], contribution: parts[i] })
+  prove every share in shares { share.is_split_among(lines) } by {
+    own_lines_have_parts(lines, members, share)
+  }
+
+  lines
 }
 
 fn values_by_owner(aboard: [Valuation]) -> Totals {

@@ -1,5 +1,6 @@
 // The terms that the claims are stated in. They're written from the voyage as it's entered, and
 // call none of the code that they judge. Amounts are in cents.
+import ./money { Money }
 import ./voyage { Cargo, Cover, Expense, Incident, Voyage }
 
 // What the adjuster allowed. Accidents are no part of it.
@@ -15,6 +16,18 @@ pub spec fn is_proportional(share: Int, loss: Int, value: Int, whole: Int) -> Bo
   } else {
     (share - 1) * whole < loss * value < (share + 1) * whole
   }
+}
+
+// The standard library's split of the cents by the weights, or all zeros if there's no such split.
+pub spec fn parts_of(cents: Int, weights: [Money]) -> List<Int> {
+  claim result.size == weights.size
+  claim cents < 0 or every part in result { part >= 0 }
+
+  nothing = weights.map(_ => 0)
+  if not Int.min_value() <= cents <= Int.max_value() or weights.size > 1 << 48 { return nothing }
+  parts =
+    Money.units(cents).split_by_weights(weights.map(weight => weight.units)) else return nothing
+  parts.map(part => part.units)
 }
 
 // The ship had called at the cargo's loading port, and not yet at its unloading port.

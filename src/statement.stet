@@ -86,6 +86,11 @@ pub spec fn Statement.splits_by_value(self) -> Bool {
   every incident in @incidents { incident.splits_by_value() }
 }
 
+// Each party's contribution is split among its properties to the cent, and in proportion.
+pub spec fn Statement.splits_among_properties(self) -> Bool {
+  every incident in @incidents { incident.splits_among_properties() }
+}
+
 // Nobody is charged for an incident in which they had nothing aboard.
 pub spec fn Statement.spares_the_absent(self, voyage: Voyage) -> Bool {
   @incidents.size == voyage.incidents.size and every at, incident in @incidents {
@@ -176,6 +181,7 @@ pub fn adjust(voyage: Voyage) -> Statement fails Invalid | NothingSaved {
   claim (fails Invalid) == not is_valid(voyage)
   claim if succeeds { result.shares_out(voyage) }
   claim if succeeds { result.splits_by_value() }
+  claim if succeeds { result.splits_among_properties() }
   claim if succeeds { result.follows(voyage) }
   claim if succeeds { result.spares_the_absent(voyage) }
   claim if succeeds { result.charges_each_incident_once(voyage) }
