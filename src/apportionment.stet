@@ -78,7 +78,7 @@ pub spec fn Apportionment.splits_among_properties(self) -> Bool {
 pub spec fn Share.is_split_among(self, lines: [Valuation]) -> Bool {
   own = lines.filter(line => line.owner == @party)
   own.map(line => line.contribution.units)
-    == parts_of(@contribution.units, own.map(line => line.contributing_value))
+    == parts_of(@contribution.units, own.map(line => line.contributing_value.units))
 }
 
 // They add up to the party's contribution, and each is in proportion to its value.

@@ -4,8 +4,8 @@ import ./rules { parts_of }
 
 pub data Member { group: Text, weight: Money }
 
-pub spec fn weights_in(members: [Member], group: Text) -> List<Money> {
-  members.filter(member => member.group == group).map(member => member.weight)
+pub spec fn weights_in(members: [Member], group: Text) -> List<Int> {
+  members.filter(member => member.group == group).map(member => member.weight.units)
 }
 
 // Returns each member's part of its group's amount, in the members' order. Odd cents go to the
@@ -18,7 +18,7 @@ pub fn split_in_groups(amounts: Totals, members: [Member]) -> List<Money> {
       == result[i].units
   }
 
-  var weights = Map<Text, List<Money>>(), places = List<Int>()
+  var weights = Map<Text, List<Int>>(), places = List<Int>()
   for at, member in members {
     invariant every name: Text {
       (weights.get(name) else []) == weights_in(members[..at], name)
@@ -30,7 +30,7 @@ pub fn split_in_groups(amounts: Totals, members: [Member]) -> List<Money> {
 
     edit group = weights.get_or_insert(member.group, [])
     places.push(group.size)
-    group.push(member.weight)
+    group.push(member.weight.units)
   }
 
   var parts = Map<Text, List<Money>>()
@@ -47,10 +47,9 @@ pub fn split_in_groups(amounts: Totals, members: [Member]) -> List<Money> {
   List.filled_by(members.size, i => parts[members[i].group][places[i]])
 }
 
-fn split(amount: Money, weights: [Money]) -> List<Money> {
+fn split(amount: Money, weights: [Int]) -> List<Money> {
   claim result.map(part => part.units) == parts_of(amount.units, weights)
 
   if amount == 0 { return List.filled(weights.size, Money(0)) }
-  amount.split_by_weights(weights.map(weight => weight.units))
-    else panic("a group with no weight has nothing to split")
+  amount.split_by_weights(weights) else panic("a group with no weight has nothing to split")
 }

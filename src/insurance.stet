@@ -1,8 +1,12 @@
 // Works out what each cover bears of its property's contributions, and recovers of its sacrifices.
 import ./apportionment { Apportionment }
+import ./coverage { covers_have_parts }
 import ./groups { Member, split_in_groups }
 import ./money { Money, Totals }
-import ./rules { owns }
+import ./rules {
+  cover_part, cover_weights, has_sound_covers, has_unique_names, owns, total_insured,
+  total_made_good,
+}
 import ./valuation { made_good_in }
 import ./voyage { Voyage }
 
@@ -39,15 +43,64 @@ pub spec fn lists_every_cover(accounts: [CoverAccount], voyage: Voyage) -> Bool 
   }
 }
 
+pub spec fn contribution_of(incident: Apportionment, property: Text) -> Int {
+  incident.valuations.sum(line => if line.property == property {
+    line.contribution.units
+  } else {
+    0
+  })
+}
+
+// What the cover at index `i` bears in one incident.
+pub spec fn borne_in(incident: Apportionment, voyage: Voyage, i: Int) -> Int {
+  cover = voyage.insurance.get(i) else return 0
+  min(cover_part(voyage, i, contribution_of(incident, cover.property)), cover.insured_for.units)
+}
+
+// Each cover bears its part in each incident, and recovers its part of the voyage's sacrifices.
+pub spec fn bills_every_cover(
+  accounts: [CoverAccount],
+  voyage: Voyage,
+  incidents: [Apportionment],
+) -> Bool {
+  accounts.size == voyage.insurance.size and every i, cover in voyage.insurance {
+    accounts[i].bears.units == incidents.sum(incident => borne_in(incident, voyage, i))
+      and accounts[i].recovers.units == min(
+        cover_part(voyage, i, total_made_good(voyage, cover.property)),
+        cover.claim_paid.units,
+      )
+  }
+}
+
+// There's a member for each cover, and then one for each property's uninsured value.
+pub spec fn lists_covers_then_owners(members: [Member], voyage: Voyage) -> Bool {
+  count = voyage.insurance.size
+  members.size == count + 1 + voyage.cargo.size
+    and (every i, cover in voyage.insurance {
+      members[i].group == cover.property and members[i].weight == cover.insured_for
+    })
+    and stands_for_owner(members[count], voyage, voyage.vessel.name, voyage.vessel.value)
+    and every i, cargo in voyage.cargo {
+      stands_for_owner(members[count + 1 + i], voyage, cargo.name, cargo.value)
+    }
+}
+
+spec fn stands_for_owner(member: Member, voyage: Voyage, property: Text, value: Money) -> Bool {
+  member.group == property
+    and member.weight.units == max(value.units - total_insured(voyage, property), 0)
+}
+
 // Returns an account for each of a valid voyage's covers, in their order.
 pub fn cover_accounts(voyage: Voyage, incidents: [Apportionment]) -> List<CoverAccount> {
+  proved require has_unique_names(voyage), has_sound_covers(voyage)
   claim lists_every_cover(result, voyage)
+  claim bills_every_cover(result, voyage, incidents)
 
   if voyage.insurance.is_empty() { return [] }
 
   members = covers_then_owners(voyage)
   borne = add_up_borne(voyage, members, incidents)
-  made_good = split_in_groups(made_good_in(voyage.incidents), members)
+  made_good = split_among_covers(voyage, members, made_good_in(voyage.incidents))
   owners = voyage.owners()
   List.filled_by(voyage.insurance.size, i => {
     cover = voyage.insurance[i]
@@ -65,8 +118,11 @@ pub fn cover_accounts(voyage: Voyage, incidents: [Apportionment]) -> List<CoverA
 // Those who share a property's figures are its covers, and its owner for the value that's
 // uninsured. The covers come first, so that they keep their indexes, and win a tie for an odd cent.
 fn covers_then_owners(voyage: Voyage) -> List<Member> {
+  claim lists_covers_then_owners(result, voyage)
+
   var insured = Totals()
   for cover in voyage.insurance { insured.add(cover.property, cover.insured_for) }
+  prove every name: Text { insured.total(name).units == total_insured(voyage, name) }
 
   covers =
     voyage.insurance.map(cover => Member { group: cover.property, weight: cover.insured_for })
@@ -78,14 +134,47 @@ fn covers_then_owners(voyage: Voyage) -> List<Member> {
   covers + owners
 }
 
+// Splits each property's amount. The covers' parts come first. The voyage is only there for the
+// proof.
+fn split_among_covers(_voyage: Voyage, members: [Member], amounts: Totals) -> List<Money> {
+  proved require has_unique_names(_voyage),
+    has_sound_covers(_voyage),
+    lists_covers_then_owners(members, _voyage)
+  claim result.size == members.size
+  claim every i, cover in _voyage.insurance {
+    result[i].units == cover_part(_voyage, i, amounts.total(cover.property).units)
+  }
+
+  parts = split_in_groups(amounts, members)
+  prove every i, cover in _voyage.insurance {
+    parts[i].units == cover_part(_voyage, i, amounts.total(cover.property).units)
+  } by {
+    covers_have_parts(members, _voyage, i)
+  }
+
+  parts
+}
+
 // What each cover bears in all. The sum insured limits each incident's part, and not the total.
 fn add_up_borne(voyage: Voyage, members: [Member], incidents: [Apportionment]) -> List<Money> {
+  proved require has_unique_names(voyage),
+    has_sound_covers(voyage),
+    lists_covers_then_owners(members, voyage)
+  claim result.size == voyage.insurance.size
+  claim every i, total in result {
+    total.units == incidents.sum(incident => borne_in(incident, voyage, i))
+  }
+
   var borne = List.filled(voyage.insurance.size, Money(0))
-  for incident in incidents {
+  for at, incident in incidents {
+    invariant borne.size == voyage.insurance.size and every i, total in borne {
+      total.units == incidents[..at].sum(each => borne_in(each, voyage, i))
+    }
+
     // A damage report mustn't cost a pass over the covers.
     if incident.valuations.is_empty() { continue }
 
-    parts = split_in_groups(contributions_by_property(incident), members)
+    parts = split_among_covers(voyage, members, contributions_by_property(incident))
     for i, cover in voyage.insurance { borne[i] += min(parts[i], cover.insured_for) }
   }
 
@@ -93,6 +182,8 @@ fn add_up_borne(voyage: Voyage, members: [Member], incidents: [Apportionment]) -
 }
 
 fn contributions_by_property(incident: Apportionment) -> Totals {
+  claim every name: Text { result.total(name).units == contribution_of(incident, name) }
+
   var contributions = Totals()
   for line in incident.valuations { contributions.add(line.property, line.contribution) }
   contributions

@@ -1,20 +1,19 @@
 // Why the parts of a split add up, once they're spread over a list of several groups.
 import ./apportionment { Share }
 import ./groups { Member, weights_in }
-import ./money { Money }
 import ./rules { is_proportional, is_valid, parts_of }
 import ./valuation { Valuation, lists_what_was_aboard }
 import ./voyage { Voyage }
 
 // The parts add up, and each is in proportion, so long as there's some weight to split by.
-pub proof fn parts_are_fair(cents: Int, weights: [Money]) {
+pub proof fn parts_are_fair(cents: Int, weights: [Int]) {
   require 0 <= cents <= Int.max_value(),
     weights.size <= 1 << 48,
-    every weight in weights { weight >= 0 }
-  require cents == 0 or weights.sum(weight => weight.units) > 0
+    every weight in weights { 0 <= weight <= Int.max_value() }
+  require cents == 0 or weights.sum() > 0
   claim parts_of(cents, weights).sum() == cents
   claim every i, part in parts_of(cents, weights) {
-    is_proportional(part, cents, weights[i].units, weights.sum(weight => weight.units))
+    is_proportional(part, cents, weights[i], weights.sum())
   }
 }
 
@@ -76,7 +75,7 @@ proof fn same_group(lines: [Valuation], members: [Member], party: Text) {
   }
 
   claim weights_in(members, party)
-    == lines.filter(line => line.owner == party).map(line => line.contributing_value)
+    == lines.filter(line => line.owner == party).map(line => line.contributing_value.units)
   claim members.count(each => each.group == party) == lines.count(line => line.owner == party)
 
   if lines.size > 0 {
@@ -100,8 +99,8 @@ proof fn share_is_spread_fairly(share: Share, lines: [Valuation]) {
   }
 
   own = lines.filter(line => line.owner == share.party)
-  weights = own.map(line => line.contributing_value)
-  prove weights.sum(weight => weight.units) == share.contributing_value.units
+  weights = own.map(line => line.contributing_value.units)
+  prove weights.sum() == share.contributing_value.units
   parts_are_fair(share.contribution.units, weights)
   prove every i, line in own {
     line.contribution.units == parts_of(share.contribution.units, weights)[i]

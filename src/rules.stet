@@ -19,14 +19,13 @@ pub spec fn is_proportional(share: Int, loss: Int, value: Int, whole: Int) -> Bo
 }
 
 // The standard library's split of the cents by the weights, or all zeros if there's no such split.
-pub spec fn parts_of(cents: Int, weights: [Money]) -> List<Int> {
+pub spec fn parts_of(cents: Int, weights: [Int]) -> List<Int> {
   claim result.size == weights.size
   claim cents < 0 or every part in result { part >= 0 }
 
   nothing = weights.map(_ => 0)
-  if not Int.min_value() <= cents <= Int.max_value() or weights.size > 1 << 48 { return nothing }
-  parts =
-    Money.units(cents).split_by_weights(weights.map(weight => weight.units)) else return nothing
+  if not Int.min_value() <= cents <= Int.max_value() { return nothing }
+  parts = Money.units(cents).split_by_weights(weights) else return nothing
   parts.map(part => part.units)
 }
 
@@ -174,6 +173,55 @@ pub spec fn deposited(voyage: Voyage, party: Text) -> Int {
 pub spec fn owns(voyage: Voyage, party: Text, property: Text) -> Bool {
   (voyage.vessel.name == property and voyage.vessel.owner == party)
     or any cargo in voyage.cargo { cargo.name == property and cargo.owner == party }
+}
+
+// The undamaged value of the vessel or the consignment that has this name.
+pub spec fn value_of(voyage: Voyage, property: Text) -> Int {
+  claim 0 <= result <= Int.max_value()
+
+  if voyage.vessel.name == property { return voyage.vessel.value.units }
+  at = voyage.cargo.find_where(cargo => cargo.name == property) else return 0
+  voyage.cargo[at].value.units
+}
+
+pub spec fn total_insured(voyage: Voyage, property: Text) -> Int {
+  claim result >= 0
+
+  voyage.insurance.sum(cover => if cover.property == property {
+    cover.insured_for.units
+  } else {
+    0
+  })
+}
+
+// The sums insured by a property's covers, in their order, and then its owner's uninsured value.
+pub spec fn cover_weights(voyage: Voyage, property: Text) -> List<Int> {
+  claim every weight in result { 0 <= weight <= Int.max_value() }
+
+  covers = voyage.insurance.filter(cover => cover.property == property)
+  uninsured = max(value_of(voyage, property) - total_insured(voyage, property), 0)
+  covers.map(cover => cover.insured_for.units) + [uninsured]
+}
+
+// The part of some cents of its property's that falls to the cover at index `i`, before any limit.
+pub spec fn cover_part(voyage: Voyage, i: Int, cents: Int) -> Int {
+  claim cents < 0 or result >= 0
+
+  cover = voyage.insurance.get(i) else return 0
+  place = voyage.insurance[..i].count(earlier => earlier.property == cover.property)
+  weights = cover_weights(voyage, cover.property)
+
+  // The split is ordinary code, and can't be given more than code can hold.
+  if weights.size > 1 << 48 or not every weight in weights { 0 <= weight <= Int.max_value() } {
+    return 0
+  }
+
+  parts_of(cents, weights).get(place) else 0
+}
+
+// What's allowed for a property's sacrifices over the whole voyage.
+pub spec fn total_made_good(voyage: Voyage, property: Text) -> Int {
+  voyage.incidents.sum(incident => made_good_to(property, incident))
 }
 
 // The voyages have the same route, parties and property, and the same first `count` incidents. Any

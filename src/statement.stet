@@ -3,7 +3,8 @@ import json { Json }
 import ./apportionment { Apportionment, NothingSaved, Share, apportion }
 import ./delivery { no_cargo_damage_is_left_out }
 import ./insurance {
-  CoverAccount, cover_accounts, credit_of, debit_of, debits_and_credits, lists_every_cover,
+  CoverAccount, bills_every_cover, cover_accounts, credit_of, debit_of, debits_and_credits,
+  lists_every_cover,
 }
 import ./lemmas { books_balance }
 import ./money { Money, Totals }
@@ -112,6 +113,11 @@ pub spec fn Statement.charges_each_incident_once(self, voyage: Voyage) -> Bool {
   }
 }
 
+// Each cover bears and recovers its part, up to its limits.
+pub spec fn Statement.bills_the_insurers(self, voyage: Voyage) -> Bool {
+  bills_every_cover(@covers, voyage, @incidents)
+}
+
 // Each party's allowed losses, insurance and deposits are offset in full.
 pub spec fn Statement.settles(self, voyage: Voyage) -> Bool {
   @accounts.size == voyage.parties.size
@@ -185,6 +191,7 @@ pub fn adjust(voyage: Voyage) -> Statement fails Invalid | NothingSaved {
   claim if succeeds { result.follows(voyage) }
   claim if succeeds { result.spares_the_absent(voyage) }
   claim if succeeds { result.charges_each_incident_once(voyage) }
+  claim if succeeds { result.bills_the_insurers(voyage) }
   claim if succeeds { result.settles(voyage) }
   claim if succeeds { result.balances(voyage) }
   claim if succeeds { result.itemizes(voyage) }
