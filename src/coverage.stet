@@ -1,8 +1,16 @@
 // Why each cover gets its own part of a split, and why a property's covers never take more than
 // there is.
+import ./apportionment { Apportionment }
 import ./groups { Member, weights_in }
-import ./insurance { lists_covers_then_owners }
-import ./rules { cover_weights, has_sound_covers, has_unique_names, total_insured, value_of }
+import ./insurance {
+  CoverAccount, bills_every_cover, borne_in, contribution_of, keeps_covers_within_limits,
+  lists_covers_then_owners, lists_every_cover, recovers_only_what_was_paid,
+}
+import ./parts { parts_are_fair }
+import ./rules {
+  cover_part, cover_weights, has_sound_covers, has_unique_names, insures_in_proportion,
+  is_proportional, parts_of, sum_over_covers, total_insured, total_made_good, value_of,
+}
 import ./voyage { Cover, Voyage }
 
 // A cover's group is its property's covers and then just one owner, and it has the same place
@@ -59,4 +67,146 @@ proof fn only_member(members: [Member], place: Int, group: Text) {
   claim weights_in(members, group) == [members[place].weight.units]
 
   if place < members.size - 1 { only_member(members[..members.size - 1], place, group) }
+}
+
+// A cover's place among those of its property is where a filter puts it.
+proof fn place_in_filter(covers: [Cover], i: Int, property: Text) {
+  require 0 <= i < covers.size, covers[i].property == property
+  claim covers
+      .filter(cover => cover.property == property)
+      .get(covers[..i].count(cover => cover.property == property))
+    == covers[i]
+
+  if i < covers.size - 1 { place_in_filter(covers[..covers.size - 1], i, property) }
+}
+
+proof fn part_is_proportional(voyage: Voyage, i: Int, cents: Int) {
+  require 0 <= i < voyage.insurance.size < 1 << 48, 0 <= cents <= Int.max_value()
+
+  spec cover = voyage.insurance[i]
+  spec whole = max(value_of(voyage, cover.property), total_insured(voyage, cover.property))
+  claim is_proportional(cover_part(voyage, i, cents), cents, cover.insured_for.units, whole)
+
+  weights = cover_weights(voyage, cover.property)
+  place = voyage.insurance[..i].count(earlier => earlier.property == cover.property)
+  place_in_filter(voyage.insurance, i, cover.property)
+  prove weights.get(place) == cover.insured_for.units
+  prove weights.sum() == whole
+  prove cover_part(voyage, i, cents) == parts_of(cents, weights)[place]
+  if whole > 0 { parts_are_fair(cents, weights) }
+}
+
+pub proof fn parts_are_proportional(voyage: Voyage) {
+  require voyage.insurance.size < 1 << 48
+  claim insures_in_proportion(voyage)
+
+  prove every i, cover in voyage.insurance {
+    whole = max(value_of(voyage, cover.property), total_insured(voyage, cover.property))
+    every cents in 0..=Int.max_value() {
+      is_proportional(cover_part(voyage, i, cents), cents, cover.insured_for.units, whole)
+    }
+  } by {
+    prove every cents in 0..=Int.max_value() {
+      is_proportional(
+        cover_part(voyage, i, cents),
+        cents,
+        cover.insured_for.units,
+        max(value_of(voyage, cover.property), total_insured(voyage, cover.property)),
+      )
+    } by {
+      part_is_proportional(voyage, i, cents)
+    }
+  }
+}
+
+// Each of the first `count` covers takes at most the part for its own place, so no part is taken
+// twice.
+proof fn within_first_parts(
+  covers: [Cover],
+  count: Int,
+  property: Text,
+  figure: fn(Int) -> Int,
+  parts: [Int],
+) {
+  require 0 <= count <= covers.size, covers.count(cover => cover.property == property) <= parts.size
+  require every i, cover in covers {
+    if cover.property == property {
+      figure(i) <= (parts.get(covers[..i].count(earlier => earlier.property == property)) else 0)
+    }
+  }
+
+  claim range_list(0, count)
+      .sum(i => if covers.get(i) is some(cover) and cover.property == property {
+        figure(i)
+      } else {
+        0
+      })
+    <= parts[..covers[..count].count(cover => cover.property == property)].sum()
+  decreases count
+
+  if count > 0 {
+    within_first_parts(covers, count - 1, property, figure, parts)
+  }
+}
+
+// If no cover takes more than its part of an amount, they don't together take more than the amount.
+proof fn within_the_amount(voyage: Voyage, property: Text, cents: Int, figure: fn(Int) -> Int) {
+  require voyage.insurance.size < 1 << 48, cents >= 0
+  require every i, cover in voyage.insurance {
+    if cover.property == property { figure(i) <= cover_part(voyage, i, cents) }
+  }
+
+  claim sum_over_covers(voyage, property, figure) <= cents
+
+  parts = parts_of(cents, cover_weights(voyage, property))
+  within_first_parts(voyage.insurance, voyage.insurance.size, property, figure, parts)
+  prove parts.sum() <= cents
+}
+
+pub proof fn covers_are_within_limits(incident: Apportionment, voyage: Voyage) {
+  require voyage.insurance.size < 1 << 48,
+    every line in incident.valuations { line.contribution >= 0 }
+  claim keeps_covers_within_limits(incident, voyage)
+
+  prove every property: Text { contribution_of(incident, property) >= 0 }
+  prove every property: Text {
+    sum_over_covers(voyage, property, i => borne_in(incident, voyage, i))
+      <= contribution_of(incident, property)
+  } by {
+    within_the_amount(
+      voyage,
+      property,
+      contribution_of(incident, property),
+      i => borne_in(incident, voyage, i),
+    )
+  }
+}
+
+pub proof fn recoveries_are_within_limits(
+  accounts: [CoverAccount],
+  voyage: Voyage,
+  incidents: [Apportionment],
+) {
+  require voyage.insurance.size < 1 << 48,
+    lists_every_cover(accounts, voyage),
+    bills_every_cover(accounts, voyage, incidents)
+  claim recovers_only_what_was_paid(accounts, voyage)
+
+  prove every property: Text { total_made_good(voyage, property) >= 0 }
+  prove every property: Text {
+    accounts.sum(account => if account.property == property { account.recovers.units } else { 0 })
+      <= total_made_good(voyage, property)
+  } by {
+    within_the_amount(
+      voyage,
+      property,
+      total_made_good(voyage, property),
+      i => accounts.get(i)?.recovers.units else 0,
+    )
+    prove accounts.sum(account => if account.property == property {
+      account.recovers.units
+    } else {
+      0
+    }) == sum_over_covers(voyage, property, i => accounts.get(i)?.recovers.units else 0)
+  }
 }

@@ -4,8 +4,8 @@ import ./coverage { covers_have_parts }
 import ./groups { Member, split_in_groups }
 import ./money { Money, Totals }
 import ./rules {
-  cover_part, cover_weights, has_sound_covers, has_unique_names, owns, total_insured,
-  total_made_good,
+  cover_part, cover_weights, has_sound_covers, has_unique_names, owns, sum_over_covers,
+  total_insured, total_made_good,
 }
 import ./valuation { made_good_in }
 import ./voyage { Voyage }
@@ -72,6 +72,29 @@ pub spec fn bills_every_cover(
   }
 }
 
+// No cover bears more in the incident than it's insured for. A property's covers together bear no
+// more than its contribution, so what's left for its owner is never negative.
+pub spec fn keeps_covers_within_limits(incident: Apportionment, voyage: Voyage) -> Bool {
+  (every i, cover in voyage.insurance {
+    0 <= borne_in(incident, voyage, i) <= cover.insured_for.units
+  })
+    and every property: Text {
+      sum_over_covers(voyage, property, i => borne_in(incident, voyage, i))
+        <= contribution_of(incident, property)
+    }
+}
+
+// No insurer recovers more than it paid, and a property's covers together recover no more than was
+// allowed for its sacrifices.
+pub spec fn recovers_only_what_was_paid(accounts: [CoverAccount], voyage: Voyage) -> Bool {
+  accounts.size == voyage.insurance.size
+    and (every i, account in accounts { 0 <= account.recovers <= voyage.insurance[i].claim_paid })
+    and every property: Text {
+      accounts.sum(account => if account.property == property { account.recovers.units } else { 0 })
+        <= total_made_good(voyage, property)
+    }
+}
+
 // There's a member for each cover, and then one for each property's uninsured value.
 pub spec fn lists_covers_then_owners(members: [Member], voyage: Voyage) -> Bool {
   count = voyage.insurance.size
@@ -95,6 +118,7 @@ pub fn cover_accounts(voyage: Voyage, incidents: [Apportionment]) -> List<CoverA
   proved require has_unique_names(voyage), has_sound_covers(voyage)
   claim lists_every_cover(result, voyage)
   claim bills_every_cover(result, voyage, incidents)
+  claim voyage.insurance.size < 1 << 48
 
   if voyage.insurance.is_empty() { return [] }
 

@@ -219,6 +219,28 @@ pub spec fn cover_part(voyage: Voyage, i: Int, cents: Int) -> Int {
   parts_of(cents, weights).get(place) else 0
 }
 
+// Whatever a property's figure is, each cover's part of it is less than a cent from its exact
+// proportion. That's its sum insured, out of the value or all of the sums insured if those are
+// more.
+pub spec fn insures_in_proportion(voyage: Voyage) -> Bool {
+  every i, cover in voyage.insurance {
+    whole = max(value_of(voyage, cover.property), total_insured(voyage, cover.property))
+    every cents in 0..=Int.max_value() {
+      is_proportional(cover_part(voyage, i, cents), cents, cover.insured_for.units, whole)
+    }
+  }
+}
+
+// Adds up a figure over the indexes of a property's covers.
+pub spec fn sum_over_covers(voyage: Voyage, property: Text, figure: fn(Int) -> Int) -> Int {
+  range_list(0, voyage.insurance.size)
+    .sum(i => if voyage.insurance.get(i) is some(cover) and cover.property == property {
+      figure(i)
+    } else {
+      0
+    })
+}
+
 // What's allowed for a property's sacrifices over the whole voyage.
 pub spec fn total_made_good(voyage: Voyage, property: Text) -> Int {
   voyage.incidents.sum(incident => made_good_to(property, incident))

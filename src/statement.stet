@@ -1,14 +1,17 @@
 // Turns a voyage into a statement of who pays and who receives.
 import json { Json }
 import ./apportionment { Apportionment, NothingSaved, Share, apportion }
+import ./coverage { covers_are_within_limits, parts_are_proportional, recoveries_are_within_limits }
 import ./delivery { no_cargo_damage_is_left_out }
 import ./insurance {
   CoverAccount, bills_every_cover, cover_accounts, credit_of, debit_of, debits_and_credits,
-  lists_every_cover,
+  keeps_covers_within_limits, lists_every_cover, recovers_only_what_was_paid,
 }
 import ./lemmas { books_balance }
 import ./money { Money, Totals }
-import ./rules { can_be_adjusted, deposited, is_valid, stake, was_aboard, worth_at_risk }
+import ./rules {
+  can_be_adjusted, deposited, insures_in_proportion, is_valid, stake, was_aboard, worth_at_risk,
+}
 import ./validation { Invalid, validate }
 import ./valuation { values_cargo_on_arrival }
 import ./voyage { Voyage }
@@ -113,9 +116,20 @@ pub spec fn Statement.charges_each_incident_once(self, voyage: Voyage) -> Bool {
   }
 }
 
-// Each cover bears and recovers its part, up to its limits.
+// Each cover bears and recovers its proportional part, up to its limits.
 pub spec fn Statement.bills_the_insurers(self, voyage: Voyage) -> Bool {
-  bills_every_cover(@covers, voyage, @incidents)
+  bills_every_cover(@covers, voyage, @incidents) and insures_in_proportion(voyage)
+}
+
+// No insurer is asked for more than it covers, and no owner is relieved of more than it
+// contributes.
+pub spec fn Statement.overcharges_no_insurer(self, voyage: Voyage) -> Bool {
+  every incident in @incidents { keeps_covers_within_limits(incident, voyage) }
+}
+
+// No insurer profits from a claim, and no owner gives up more than was made good to it.
+pub spec fn Statement.overpays_no_insurer(self, voyage: Voyage) -> Bool {
+  recovers_only_what_was_paid(@covers, voyage)
 }
 
 // Each party's allowed losses, insurance and deposits are offset in full.
@@ -172,9 +186,12 @@ pub spec fn Statement.hides_no_overcharge(self, voyage: Voyage) -> Bool {
 // Nobody profits from a share of a loss, or owes anything for a credit or a deposit.
 pub spec fn Statement.has_nothing_negative(self) -> Bool {
   (every incident in @incidents { incident.has_nothing_negative() })
+    and (every cover in @covers { cover.bears >= 0 and cover.recovers >= 0 })
     and every account in @accounts {
       account.contribution >= 0
         and account.allowed >= 0
+        and account.insurance_debit >= 0
+        and account.insurance_credit >= 0
         and account.deposit >= 0
         and account.pays >= 0
         and account.receives >= 0
@@ -192,6 +209,8 @@ pub fn adjust(voyage: Voyage) -> Statement fails Invalid | NothingSaved {
   claim if succeeds { result.spares_the_absent(voyage) }
   claim if succeeds { result.charges_each_incident_once(voyage) }
   claim if succeeds { result.bills_the_insurers(voyage) }
+  claim if succeeds { result.overcharges_no_insurer(voyage) }
+  claim if succeeds { result.overpays_no_insurer(voyage) }
   claim if succeeds { result.settles(voyage) }
   claim if succeeds { result.balances(voyage) }
   claim if succeeds { result.itemizes(voyage) }
@@ -214,6 +233,14 @@ pub fn adjust(voyage: Voyage) -> Statement fails Invalid | NothingSaved {
   }
 
   covers = cover_accounts(voyage, incidents)
+  proof parts_are_proportional(voyage)
+  proof recoveries_are_within_limits(covers, voyage, incidents)
+  prove every incident in incidents { keeps_covers_within_limits(incident, voyage) } by {
+    covers_are_within_limits(incident, voyage)
+  }
+
+  prove every cover in covers { cover.bears >= 0 and cover.recovers >= 0 }
+
   accounts = settle(voyage, incidents, covers)
   proof books_balance(voyage, incidents, covers, accounts)
 
