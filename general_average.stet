@@ -7,8 +7,11 @@ import ./src/delivery { same_shares }
 import ./src/insurance
 import ./src/layout
 import ./src/money
-import ./src/rules { can_be_adjusted, differ_only_after_delivery, is_valid }
+import ./src/rules {
+  can_be_adjusted, differ_only_after_delivery, differ_only_in_insurance, is_valid,
+}
 import ./src/statement
+import ./src/uninsured { same_apart_from_insurance }
 import ./src/validation
 import ./src/valuation
 import ./src/voyage
@@ -77,6 +80,19 @@ pub proof fn shares_are_final_on_delivery(one: Voyage, other: Voyage, at: Int, c
     if adjust(other) returns second {
       same_shares(one, other, first.incidents[at], second.incidents[at], at, count)
     }
+  }
+}
+
+// Insurance only moves money between owners and insurers. It changes no contribution, and nobody
+// else's bill.
+pub proof fn insurance_changes_nothing_else(one: Voyage, other: Voyage) {
+  require differ_only_in_insurance(one, other)
+  claim if adjust(one) returns first {
+    if adjust(other) returns second { first.agrees_apart_from_insurance(second) }
+  }
+
+  if adjust(one) returns first {
+    if adjust(other) returns second { same_apart_from_insurance(one, other, first, second) }
   }
 }
 

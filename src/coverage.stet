@@ -6,7 +6,7 @@ import ./insurance {
   CoverAccount, bills_every_cover, borne_in, contribution_of, keeps_covers_within_limits,
   lists_covers_then_owners, lists_every_cover, recovers_only_what_was_paid,
 }
-import ./parts { parts_are_fair }
+import ./parts { parts_are_fair, place_in_filter }
 import ./rules {
   cover_part, cover_weights, has_sound_covers, has_unique_names, insures_in_proportion,
   is_proportional, parts_of, sum_over_covers, total_insured, total_made_good, value_of,
@@ -69,17 +69,6 @@ proof fn only_member(members: [Member], place: Int, group: Text) {
   if place < members.size - 1 { only_member(members[..members.size - 1], place, group) }
 }
 
-// A cover's place among those of its property is where a filter puts it.
-proof fn place_in_filter(covers: [Cover], i: Int, property: Text) {
-  require 0 <= i < covers.size, covers[i].property == property
-  claim covers
-      .filter(cover => cover.property == property)
-      .get(covers[..i].count(cover => cover.property == property))
-    == covers[i]
-
-  if i < covers.size - 1 { place_in_filter(covers[..covers.size - 1], i, property) }
-}
-
 proof fn part_is_proportional(voyage: Voyage, i: Int, cents: Int) {
   require 0 <= i < voyage.insurance.size < 1 << 48, 0 <= cents <= Int.max_value()
 
@@ -89,7 +78,7 @@ proof fn part_is_proportional(voyage: Voyage, i: Int, cents: Int) {
 
   weights = cover_weights(voyage, cover.property)
   place = voyage.insurance[..i].count(earlier => earlier.property == cover.property)
-  place_in_filter(voyage.insurance, i, cover.property)
+  place_in_filter(voyage.insurance, i, each => each.property == cover.property)
   prove weights.get(place) == cover.insured_for.units
   prove weights.sum() == whole
   prove cover_part(voyage, i, cents) == parts_of(cents, weights)[place]

@@ -17,6 +17,14 @@ pub proof fn parts_are_fair(cents: Int, weights: [Int]) {
   }
 }
 
+// A member's place in its group is where a filter puts it.
+pub proof fn place_in_filter<T: Exact>(items: [T], i: Int, is_member: fn(T) -> Bool) {
+  require 0 <= i < items.size, is_member(items[i])
+  claim items.filter(is_member).get(items[..i].count(is_member)) == items[i]
+
+  if i < items.size - 1 { place_in_filter(items[..items.size - 1], i, is_member) }
+}
+
 // If each member has the part for its place in the group, the group's figures are those parts.
 pub proof fn parts_are_in_order<T: Exact>(
   items: [T],

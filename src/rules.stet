@@ -259,6 +259,10 @@ pub spec fn differ_only_after_delivery(one: Voyage, other: Voyage, at: Int, coun
     and every later in other.incidents[count..] { has_delivered(other, other.incidents[at], later) }
 }
 
+pub spec fn differ_only_in_insurance(one: Voyage, other: Voyage) -> Bool {
+  other == Voyage { ..one, insurance: other.insurance }
+}
+
 // The later incident was on another passage, with none of the first one's cargo aboard.
 pub spec fn has_delivered(voyage: Voyage, first: Incident, later: Incident) -> Bool {
   later.after != first.after and every cargo in voyage.cargo {

@@ -198,6 +198,28 @@ pub spec fn Statement.has_nothing_negative(self) -> Bool {
     }
 }
 
+// The statements have the same contributions, by party and by property, and the same warning. A
+// party's accounts differ only if it's the owner or the insurer for a cover in one of them.
+pub spec fn Statement.agrees_apart_from_insurance(self, other: Statement) -> Bool {
+  @incidents.size == other.incidents.size
+    and (every at, incident in @incidents {
+      incident.shares == other.incidents[at].shares
+        and incident.valuations == other.incidents[at].valuations
+    })
+    and @charged_above_value == other.charged_above_value
+    and @accounts.size == other.accounts.size
+    and every i, account in @accounts {
+      account.contribution == other.accounts[i].contribution
+        and (account == other.accounts[i]
+          or @has_cover_with(account.party)
+          or other.has_cover_with(account.party))
+    }
+}
+
+pub spec fn Statement.has_cover_with(self, party: Text) -> Bool {
+  @covers.any(cover => cover.owner == party or cover.insurer == party)
+}
+
 // Checks the voyage, shares each incident's losses, and settles the parties' accounts.
 pub fn adjust(voyage: Voyage) -> Statement fails Invalid | NothingSaved {
   claim succeeds == can_be_adjusted(voyage)

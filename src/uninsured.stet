@@ -1,0 +1,190 @@
+// Why a voyage's insurance changes no contribution, and no bill but those of owners and insurers.
+import ./apportionment { Apportionment, Share }
+import ./delivery { same_shares }
+import ./insurance { credit_of, debit_of }
+import ./parts { place_in_filter }
+import ./rules {
+  counted_damage, counted_incidents, differ_only_in_insurance, first_loss, first_loss_aboard,
+  is_past_adventure, is_valid, made_good_from, saved_value, was_aboard, worth_at_risk,
+}
+import ./statement { Account, Statement }
+import ./valuation { Valuation, lists_what_was_aboard }
+import ./voyage { Voyage }
+
+// The claims of `adjust` that decide every figure before insurance.
+pub spec fn is_statement_of(statement: Statement, voyage: Voyage) -> Bool {
+  is_valid(voyage)
+    and statement.shares_out(voyage)
+    and statement.splits_by_value()
+    and statement.splits_among_properties()
+    and statement.follows(voyage)
+    and statement.settles(voyage)
+    and statement.itemizes(voyage)
+    and statement.warns_the_overcharged(voyage)
+}
+
+proof fn same_values(one: Voyage, other: Voyage, at: Int) {
+  require differ_only_in_insurance(one, other)
+  claim counted_incidents(one, at) == counted_incidents(other, at)
+}
+
+// The lines have the same owners and values, so each share is split among them in the same way.
+proof fn same_parts(first: [Valuation], second: [Valuation], share: Share, i: Int) {
+  require first.size == second.size, share.is_split_among(first), share.is_split_among(second)
+  require every k, line in first {
+    line.owner == second[k].owner and line.contributing_value == second[k].contributing_value
+  }
+
+  require 0 <= i < first.size, first[i].owner == share.party
+  claim first[i].contribution == second[i].contribution
+
+  same_weights(first, second, share.party)
+  same_weights(first[..i], second[..i], share.party)
+  place_in_filter(first, i, line => line.owner == share.party)
+  place_in_filter(second, i, line => line.owner == share.party)
+}
+
+proof fn same_weights(first: [Valuation], second: [Valuation], party: Text) {
+  require first.size == second.size
+  require every k, line in first {
+    line.owner == second[k].owner and line.contributing_value == second[k].contributing_value
+  }
+
+  claim first.filter(line => line.owner == party).map(line => line.contributing_value.units)
+    == second.filter(line => line.owner == party).map(line => line.contributing_value.units)
+  claim first.count(line => line.owner == party) == second.count(line => line.owner == party)
+
+  if first.size > 0 {
+    same_weights(first[..first.size - 1], second[..first.size - 1], party)
+  }
+}
+
+proof fn same_lines(one: Voyage, other: Voyage, first: [Valuation], second: [Valuation], at: Int) {
+  require differ_only_in_insurance(one, other), is_valid(one)
+  require lists_what_was_aboard(first, one, at), lists_what_was_aboard(second, other, at)
+  claim first.size == second.size
+  claim every k, line in first {
+    line == Valuation { ..second[k], contribution: line.contribution }
+  }
+
+  claim every line in first { one.parties.has(line.owner) }
+
+  same_values(one, other, at)
+  prove one.cargo.filter(cargo => was_aboard(one, cargo, one.incidents[at]))
+    == other.cargo.filter(cargo => was_aboard(other, cargo, other.incidents[at]))
+}
+
+proof fn same_incident(one: Voyage, other: Voyage, first: Statement, second: Statement, at: Int) {
+  require differ_only_in_insurance(one, other),
+    is_statement_of(first, one),
+    is_statement_of(second, other)
+  require 0 <= at < one.incidents.size
+  claim first.incidents[at].shares == second.incidents[at].shares
+  claim first.incidents[at].valuations == second.incidents[at].valuations
+
+  a = first.incidents[at]
+  b = second.incidents[at]
+  same_shares(one, other, a, b, at, one.incidents.size)
+  if a.allowed > 0 {
+    same_lines(one, other, a.valuations, b.valuations, at)
+    prove every i, line in a.valuations { line.contribution == b.valuations[i].contribution } by {
+      owner = one.parties.find(line.owner) else 0
+      same_parts(a.valuations, b.valuations, a.shares[owner], i)
+    }
+  }
+}
+
+proof fn same_worth(one: Voyage, other: Voyage, party: Text) {
+  require differ_only_in_insurance(one, other)
+  claim worth_at_risk(one, one.incidents.size, party)
+    == worth_at_risk(other, other.incidents.size, party)
+
+  prove every at: Int { counted_incidents(one, at) == counted_incidents(other, at) } by {
+    same_values(one, other, at)
+  }
+
+  prove every cargo in one.cargo {
+    first_loss_aboard(one, cargo) == first_loss_aboard(other, cargo)
+  }
+}
+
+proof fn same_names(
+  first: [Account],
+  second: [Account],
+  in_first: fn(Account) -> Bool,
+  in_second: fn(Account) -> Bool,
+) {
+  require first.size == second.size
+  require every i, account in first {
+    account.party == second[i].party and in_first(account) == in_second(second[i])
+  }
+
+  claim first.filter(in_first).map(account => account.party)
+    == second.filter(in_second).map(account => account.party)
+
+  if first.size > 0 {
+    same_names(first[..first.size - 1], second[..first.size - 1], in_first, in_second)
+  }
+}
+
+proof fn nothing_without_a_cover(statement: Statement, party: Text) {
+  claim statement.has_cover_with(party)
+    or (debit_of(statement.covers, party) == 0 and credit_of(statement.covers, party) == 0)
+}
+
+pub proof fn same_apart_from_insurance(
+  one: Voyage,
+  other: Voyage,
+  first: Statement,
+  second: Statement,
+) {
+  require differ_only_in_insurance(one, other),
+    is_statement_of(first, one),
+    is_statement_of(second, other)
+  claim first.agrees_apart_from_insurance(second)
+
+  prove every at, incident in first.incidents {
+    incident.shares == second.incidents[at].shares
+      and incident.valuations == second.incidents[at].valuations
+  } by {
+    same_incident(one, other, first, second, at)
+  }
+
+  prove every i, account in first.accounts {
+    account.party == second.accounts[i].party
+      and account.contribution == second.accounts[i].contribution
+      and account.allowed == second.accounts[i].allowed
+      and account.deposit == second.accounts[i].deposit
+  }
+
+  prove every party: Text {
+    worth_at_risk(one, one.incidents.size, party)
+      == worth_at_risk(other, other.incidents.size, party)
+  } by {
+    same_worth(one, other, party)
+  }
+
+  prove every party: Text {
+    first.incidents.any(incident => incident.overcharges(party))
+      == second.incidents.any(incident => incident.overcharges(party))
+  }
+
+  same_names(
+    first.accounts,
+    second.accounts,
+    account => account.contribution.units > worth_at_risk(one, one.incidents.size, account.party)
+      or first.incidents.any(incident => incident.overcharges(account.party)),
+    account => account.contribution.units
+        > worth_at_risk(other, other.incidents.size, account.party)
+      or second.incidents.any(incident => incident.overcharges(account.party)),
+  )
+  prove first.charged_above_value == second.charged_above_value
+  prove every i, account in first.accounts {
+    account == second.accounts[i]
+      or first.has_cover_with(account.party)
+      or second.has_cover_with(account.party)
+  } by {
+    nothing_without_a_cover(first, account.party)
+    nothing_without_a_cover(second, account.party)
+  }
+}
