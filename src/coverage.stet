@@ -15,7 +15,7 @@ import ./voyage { Cover, Voyage }
 
 // A cover's group is its property's covers and then just one owner, and it has the same place
 // there.
-pub proof fn covers_have_parts(members: [Member], voyage: Voyage, i: Int) {
+pub proof fn cover_is_in_its_group(members: [Member], voyage: Voyage, i: Int) {
   require has_unique_names(voyage),
     has_sound_covers(voyage),
     lists_covers_then_owners(members, voyage)
@@ -27,7 +27,6 @@ pub proof fn covers_have_parts(members: [Member], voyage: Voyage, i: Int) {
     == voyage.insurance[..i].count(each => each.property == property)
 
   count = voyage.insurance.size
-  same_covers(members[..i], voyage.insurance[..i], property)
   same_covers(members[..count], voyage.insurance, property)
   owners = members[count..]
   place = if voyage.vessel.name == property {
@@ -36,13 +35,7 @@ pub proof fn covers_have_parts(members: [Member], voyage: Voyage, i: Int) {
     1 + (voyage.cargo.find_where(cargo => cargo.name == property) else 0)
   }
 
-  prove every k in 1..owners.size { owners[k].group == voyage.cargo[k - 1].name }
   only_member(owners, place, property)
-  prove owners[place].weight.units
-    == max(value_of(voyage, property) - total_insured(voyage, property), 0)
-  prove members == members[..count] + owners
-  prove weights_in(members, property)
-    == weights_in(members[..count], property) + weights_in(owners, property)
 }
 
 proof fn same_covers(members: [Member], covers: [Cover], property: Text) {
@@ -157,7 +150,6 @@ pub proof fn covers_are_within_limits(incident: Apportionment, voyage: Voyage) {
     every line in incident.valuations { line.contribution >= 0 }
   claim keeps_covers_within_limits(incident, voyage)
 
-  prove every property: Text { contribution_of(incident, property) >= 0 }
   prove every property: Text {
     sum_over_covers(voyage, property, i => borne_in(incident, voyage, i))
       <= contribution_of(incident, property)
@@ -181,7 +173,6 @@ pub proof fn recoveries_are_within_limits(
     bills_every_cover(accounts, voyage, incidents)
   claim recovers_only_what_was_paid(accounts, voyage)
 
-  prove every property: Text { total_made_good(voyage, property) >= 0 }
   prove every property: Text {
     accounts.sum(account => if account.property == property { account.recovers.units } else { 0 })
       <= total_made_good(voyage, property)
@@ -192,10 +183,5 @@ pub proof fn recoveries_are_within_limits(
       total_made_good(voyage, property),
       i => accounts.get(i)?.recovers.units else 0,
     )
-    prove accounts.sum(account => if account.property == property {
-      account.recovers.units
-    } else {
-      0
-    }) == sum_over_covers(voyage, property, i => accounts.get(i)?.recovers.units else 0)
   }
 }

@@ -1,11 +1,11 @@
 // Works out what each cover bears of its property's contributions, and recovers of its sacrifices.
 import ./apportionment { Apportionment }
-import ./coverage { covers_have_parts }
+import ./coverage { cover_is_in_its_group }
 import ./groups { Member, split_in_groups }
 import ./money { Money, Totals }
 import ./rules {
-  cover_part, cover_weights, has_sound_covers, has_unique_names, owns, sum_over_covers,
-  total_insured, total_made_good,
+  cover_part, has_sound_covers, has_unique_names, owns, sum_over_covers, total_insured,
+  total_made_good,
 }
 import ./valuation { made_good_in }
 import ./voyage { Voyage }
@@ -16,9 +16,8 @@ pub data CoverAccount {
   owner: Text,
   insurer: Text,
   insured_for: Money,
-  bears: Money,  // Its part of the property's contributions to all of the incidents.
-  // Its part of what's allowed for the property's sacrifices, up to its claim paid.
-  recovers: Money,
+  bears: Money,     // Of the property's contributions to all of the incidents.
+  recovers: Money,  // Of what's allowed for the property's sacrifices.
 }
 
 // What the party's covers bear, and what its own insurers recover.
@@ -118,7 +117,7 @@ pub fn cover_accounts(voyage: Voyage, incidents: [Apportionment]) -> List<CoverA
   proved require has_unique_names(voyage), has_sound_covers(voyage)
   claim lists_every_cover(result, voyage)
   claim bills_every_cover(result, voyage, incidents)
-  claim voyage.insurance.size < 1 << 48
+  claim voyage.insurance.size < 1 << 48  // So a list of weights has room for the owner's too.
 
   if voyage.insurance.is_empty() { return [] }
 
@@ -173,7 +172,7 @@ fn split_among_covers(_voyage: Voyage, members: [Member], amounts: Totals) -> Li
   prove every i, cover in _voyage.insurance {
     parts[i].units == cover_part(_voyage, i, amounts.total(cover.property).units)
   } by {
-    covers_have_parts(members, _voyage, i)
+    cover_is_in_its_group(members, _voyage, i)
   }
 
   parts
@@ -219,10 +218,7 @@ pub fn debits_and_credits(covers: [CoverAccount]) -> (Totals, Totals) {
   claim every party: Text { result.1.total(party).units == credit_of(covers, party) }
 
   var debits = Totals(), credits = Totals()
-  for at, cover in covers {
-    invariant every party: Text { debits.total(party).units == debit_of(covers[..at], party) }
-    invariant every party: Text { credits.total(party).units == credit_of(covers[..at], party) }
-
+  for cover in covers {
     debits.add(cover.insurer, cover.bears)
     credits.add(cover.owner, cover.bears)
     debits.add(cover.owner, cover.recovers)

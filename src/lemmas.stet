@@ -4,8 +4,8 @@ import ./apportionment { Apportionment }
 import ./insurance { CoverAccount, credit_of, debit_of, lists_every_cover }
 import ./rules {
   allowed_losses, counted_damage, credit, deposited, expense_credit, has_sound_covers,
-  is_accounted_for, is_valid, made_good_from, total_damage, damage_to, made_good_to, stake,
-  sacrifice_credit, was_aboard,
+  is_accounted_for, is_valid, made_good_from, total_damage, made_good_to, stake, sacrifice_credit,
+  was_aboard,
 }
 import ./statement { Account }
 import ./valuation { Valuation, lists_what_was_aboard }
@@ -226,6 +226,7 @@ proof fn covers_add_up(
     0
   })) == covers.sum(figure)
 
+  // Each cover has exactly one party on each side.
   sum_by_name(parties, covers, side, figure, party => covers.sum(cover => if side(cover) == party {
     figure(cover)
   } else {

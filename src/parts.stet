@@ -61,12 +61,6 @@ pub proof fn own_lines_have_parts(lines: [Valuation], members: [Member], share: 
   claim share.is_split_among(lines)
 
   same_group(lines, members, share.party)
-  prove every i in 0..lines.size {
-    members[..i].count(each => each.group == share.party)
-      == lines[..i].count(line => line.owner == share.party)
-  } by {
-    same_group(lines[..i], members[..i], share.party)
-  }
 
   parts_are_in_order(
     lines,
@@ -110,13 +104,6 @@ proof fn share_is_spread_fairly(share: Share, lines: [Valuation]) {
   weights = own.map(line => line.contributing_value.units)
   prove weights.sum() == share.contributing_value.units
   parts_are_fair(share.contribution.units, weights)
-  prove every i, line in own {
-    line.contribution.units == parts_of(share.contribution.units, weights)[i]
-  }
-
-  prove every line in own {
-    line.contribution >= 0 and (line.contribution == 0 or line.contributing_value > 0)
-  }
 }
 
 pub proof fn lines_are_fair(
@@ -157,17 +144,6 @@ pub proof fn lines_are_fair(
       }
     }
   } by {
-    prove aboard.sum(line => if line.owner == share.party {
-      line.contributing_value.units
-    } else {
-      0
-    })
-      == lines.sum(line => if line.owner == share.party {
-        line.contributing_value.units
-      } else {
-        0
-      })
-
     share_is_spread_fairly(share, lines)
   }
 

@@ -203,7 +203,7 @@ pub spec fn cover_weights(voyage: Voyage, property: Text) -> List<Int> {
   covers.map(cover => cover.insured_for.units) + [uninsured]
 }
 
-// The part of some cents of its property's that falls to the cover at index `i`, before any limit.
+// What the cover at index `i` gets when `cents` are split for its property, before any limit.
 pub spec fn cover_part(voyage: Voyage, i: Int, cents: Int) -> Int {
   claim cents < 0 or result >= 0
 

@@ -271,17 +271,22 @@ pub fn adjust(voyage: Voyage) -> Statement fails Invalid | NothingSaved {
     every i, share in incident.shares { i < accounts.size and share.party == accounts[i].party }
   }
 
+  warned = charged_above_value(worth_by_owner(voyage, incidents), incidents, accounts)
+
+  // A share's contributing value is its party's stake, so one that's above that is warned of.
+  prove every incident in incidents {
+    every share in incident.shares {
+      share.contribution <= share.contributing_value or warned.has(share.party)
+    }
+  }
+
   Statement {
     voyage: voyage.name,
     currency: voyage.currency,
-    charged_above_value: charged_above_value(
-      worth_by_owner(voyage, incidents),
-      incidents,
-      accounts,
-    ),
     incidents,
     covers,
     accounts,
+    charged_above_value: warned,
   }
 }
 

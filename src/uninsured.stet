@@ -1,11 +1,10 @@
 // Why a voyage's insurance changes no contribution, and no bill but those of owners and insurers.
-import ./apportionment { Apportionment, Share }
+import ./apportionment { Share }
 import ./delivery { same_shares }
 import ./insurance { credit_of, debit_of }
 import ./parts { place_in_filter }
 import ./rules {
-  counted_damage, counted_incidents, differ_only_in_insurance, first_loss, first_loss_aboard,
-  is_past_adventure, is_valid, made_good_from, saved_value, was_aboard, worth_at_risk,
+  counted_incidents, differ_only_in_insurance, first_loss_aboard, is_valid, worth_at_risk,
 }
 import ./statement { Account, Statement }
 import ./valuation { Valuation, lists_what_was_aboard }
@@ -39,7 +38,6 @@ proof fn same_parts(first: [Valuation], second: [Valuation], share: Share, i: In
   claim first[i].contribution == second[i].contribution
 
   same_weights(first, second, share.party)
-  same_weights(first[..i], second[..i], share.party)
   place_in_filter(first, i, line => line.owner == share.party)
   place_in_filter(second, i, line => line.owner == share.party)
 }
@@ -70,8 +68,6 @@ proof fn same_lines(one: Voyage, other: Voyage, first: [Valuation], second: [Val
   claim every line in first { one.parties.has(line.owner) }
 
   same_values(one, other, at)
-  prove one.cargo.filter(cargo => was_aboard(one, cargo, one.incidents[at]))
-    == other.cargo.filter(cargo => was_aboard(other, cargo, other.incidents[at]))
 }
 
 proof fn same_incident(one: Voyage, other: Voyage, first: Statement, second: Statement, at: Int) {
@@ -99,9 +95,7 @@ proof fn same_worth(one: Voyage, other: Voyage, party: Text) {
   claim worth_at_risk(one, one.incidents.size, party)
     == worth_at_risk(other, other.incidents.size, party)
 
-  prove every at: Int { counted_incidents(one, at) == counted_incidents(other, at) } by {
-    same_values(one, other, at)
-  }
+  prove every at: Int { counted_incidents(one, at) == counted_incidents(other, at) }
 
   prove every cargo in one.cargo {
     first_loss_aboard(one, cargo) == first_loss_aboard(other, cargo)
@@ -164,11 +158,6 @@ pub proof fn same_apart_from_insurance(
     same_worth(one, other, party)
   }
 
-  prove every party: Text {
-    first.incidents.any(incident => incident.overcharges(party))
-      == second.incidents.any(incident => incident.overcharges(party))
-  }
-
   same_names(
     first.accounts,
     second.accounts,
@@ -178,7 +167,6 @@ pub proof fn same_apart_from_insurance(
         > worth_at_risk(other, other.incidents.size, account.party)
       or second.incidents.any(incident => incident.overcharges(account.party)),
   )
-  prove first.charged_above_value == second.charged_above_value
   prove every i, account in first.accounts {
     account == second.accounts[i]
       or first.has_cover_with(account.party)

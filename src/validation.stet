@@ -2,8 +2,8 @@
 import ./money { Money }
 import ./rules {
   covers_another_party, has_accidents_only_aboard, has_no_damage_above_value, has_sound_covers,
-  has_unique_names, is_in_order, is_valid, keeps_to_its_route, lists_its_parties,
-  sacrifices_what_was_aboard, sum_of_amounts, travels_forward,
+  has_unique_names, is_valid, keeps_to_its_route, lists_its_parties, sacrifices_what_was_aboard,
+  sum_of_amounts,
 }
 import ./voyage { Cargo, Incident, Voyage, damage_in }
 
