@@ -54,13 +54,11 @@ None.
   weight is its `insured_for`, and the owner's is the undamaged value less all of those, or 0. The
   odd cents go to the parts that were cut most, and in a tie to the cover that's listed first, with
   the owner last.
-- `insured_for` limits what a cover bears in each incident, and not over the voyage. The excess
-  stays with the owner, and doesn't pass to another cover.
 - What's allowed for a property's sacrifices is added up over the voyage, and split once, in the
-  same way. A cover recovers its part, up to its `claim_paid`, and the owner keeps the rest.
-  Expenses stay credited to whoever paid them.
-- A voyage is refused if a cover names an unlisted property or insurer, if the insurer owns the
-  property, if one insurer covers one property twice, or if `claim_paid` is above `insured_for`.
+  same way. Expenses stay credited to whoever paid them.
+- What a cover can't bear or recover because of its limits stays with the owner, and doesn't pass to
+  another cover. `insured_for` limits each incident, so a cover may bear more than that in all.
+- A `claim_paid` is accepted even if nothing was allowed for a sacrifice, and then recovers nothing.
 - Names match exactly, including their case.
 - A voyage is refused if all of its amounts add up to more than 92,233,720,368,547,758.07. Each
   cover's `insured_for` and `claim_paid` count toward that.

@@ -2,7 +2,8 @@
 
 A library, with a small command, that works out a *general average*: how the cost of saving a ship
 is shared among the vessel and its cargo. Given a voyage and the adjuster's rulings, it values each
-party's property, shares the allowed losses, offsets deposits, and states who pays and who receives.
+party's property, shares the allowed losses, bills the insurers, offsets deposits, and states who
+pays and who receives.
 
 ## The command
 
@@ -22,7 +23,8 @@ option or an unreadable file, and with 3 if output was lost. The example's state
 
 Everyone settles with one fund, which already holds the deposits: 35,000 and 19,000 pay the 54,000.
 [examples/salvage.json](examples/salvage.json) has two incidents and a salvor, and beside it is its
-statement in both forms.
+statement in both forms. [examples/insured.json](examples/insured.json) has two insurers, and
+[its statement](examples/insured.txt) has their bills.
 
 ## Entering a voyage
 
@@ -33,7 +35,7 @@ aren't negative. A list marked * may be left out.
 |-|-|
 | `name`, `currency` | Labels for the statement. All amounts are in that one currency. |
 | `ports` | The calls in order, from departure. Give a second call at a port its own name. |
-| `parties` | Everyone who owns property, paid an expense or left a deposit. |
+| `parties` | Everyone who owns or insures property, paid an expense or left a deposit. |
 | `vessel` | Its `name`, its `owner`, and its `value` undamaged at the end of its journey. |
 | `cargo`* | The same for each consignment, with `unloaded_at`, and `loaded_at` if that isn't the first port. |
 | `incidents`* | In the order they happened. Each has a `name`, and `after`: the last port at which loading and unloading had finished. Two incidents after the same port need different names. |
@@ -41,6 +43,7 @@ aren't negative. A list marked * may be left out.
 | an incident's `expenses`* | A `name`, who it was `paid_by`, the `amount`, and how much is `allowed`. |
 | an incident's `accidents`* | Accidental damage: the `property` and the `amount`. It's never shared. |
 | `deposits`* | The `party` and the `amount` that was collected. |
+| `insurance`* | The covers. Each has a `property`, an `insurer`, what it's `insured_for`, and any `claim_paid`: what that insurer has already paid the owner for the property's sacrifices. |
 
 `allowed` is the adjuster's ruling, from 0 up to the amount, and is required. Damage on an otherwise
 quiet passage is an incident that has only accidents. A voyage that contradicts itself is refused,
@@ -69,6 +72,25 @@ more. If an incident has allowed losses and no value is left to share them, the 
 Allowing nothing for that incident then gives a statement that returns the deposits, less whatever
 is owed for other incidents. [NOTES.md](NOTES.md) has the finer rules.
 
+## Insurance
+
+Each party's contribution to an incident is split among its properties aboard, by their contributing
+values. That's each valuation's `contribution`.
+
+A cover *bears* a part of its property's contribution. If timber worth 500 is insured for 400, its
+cover bears four fifths, whatever the damage, and its owner the rest. Covers that add up to more
+than the value share all of it, by their sums insured. In any one incident, a cover bears at most
+its `insured_for`, and the excess stays with the owner.
+
+A cover also *recovers* the same part of what's allowed for the property's sacrifices, but no more
+than its `claim_paid`. So an owner whose claim was paid isn't paid again.
+
+The statement's `covers` have both figures, and the text gives each insurer a bill before the
+settlement. What a cover bears is in its insurer's `insurance_debit` and its owner's
+`insurance_credit`, and what it recovers is the other way around. A party pays or receives its
+contribution and debit, less its allowed losses, credit and deposit. With no covers, the text has
+neither the bills nor those two columns.
+
 ## The library
 
 Add it to your project with `stet add PATH_TO_THIS_FOLDER sea/general_average`.
@@ -90,7 +112,7 @@ fn print_payers(source: [u8]) {
 
 These are proved of the `adjust` that you import, against the voyage that it was given. The claims
 are in [general_average.stet](general_average.stet). Their terms are in src/statement.stet,
-src/apportionment.stet, src/valuation.stet and src/rules.stet.
+src/apportionment.stet, src/valuation.stet, src/insurance.stet and src/rules.stet.
 
 - Each incident's contributions add up to its allowed losses, to the cent.
 - Each contribution is less than a cent from the party's exact proportional share.
@@ -101,12 +123,23 @@ src/apportionment.stet, src/valuation.stet and src/rules.stet.
   nothing aboard contributes nothing to that incident.
 - Nothing that happens after all of an incident's cargo is ashore changes anyone's share of it, even
   by a cent, so long as the voyage still gets a statement.
-- A party is credited with exactly its own allowed sacrifices and expenses, and so never with an
-  accident or with what was disallowed.
-- A party pays or receives its contributions less its credits and its deposits, and never does both.
+- A party's `allowed` is exactly its own allowed sacrifices and expenses, and so never an accident
+  or what was disallowed.
+- In each incident, the contributions of a party's properties add up to its own, and each is less
+  than a cent from its exact proportional part.
+- Each cover has a line that names its property's owner. It bears its part in each incident, up to
+  its sum insured, and recovers its part of the voyage's allowed sacrifices, up to its claim paid.
+  Each part is less than a cent from the exact proportion.
+- A property's covers together bear no more than it contributes to each incident, and recover no
+  more than was allowed for its sacrifices. The rest of both stays with its owner.
+- A party's insurance debit and credit add up just the covers for which it's the insurer or the
+  owner. Changing the insurance changes no contribution, no warning, and no account of a party
+  that's neither, so long as the voyage still gets a statement.
+- A party pays or receives its contributions and its debit, less its allowed losses, its credit and
+  its deposits, and never does both.
 - The payments and the deposits add up to exactly what's received.
-- No contributing value, contribution, credit or payment is negative, and no property contributes on
-  more than its undamaged value.
+- No contributing value, contribution, debit, credit or payment is negative, and no property
+  contributes on more than its undamaged value.
 - Each loss has a line with its full amount and its ruling. If an incident has an allowed loss, each
   property that was aboard has a line with its value, damage and what's made good, which add up to
   its contributing value. Any other incident has no valuations and no shares.
@@ -115,9 +148,9 @@ src/apportionment.stet, src/valuation.stet and src/rules.stet.
 - A voyage is refused as `Invalid` exactly if it repeats the name of a port, a party or a property,
   names one that isn't listed, has two incidents of one name after the same port, unloads cargo no
   later than it's loaded, lists incidents out of the route's order, damages what isn't aboard,
-  damages anything for more than its value, or has amounts too large to add up. Any other voyage
-  gets a statement, unless an incident has allowed losses and no value to share them, which is
-  refused as `NothingSaved`.
+  damages anything for more than its value, has an owner cover its own property or an insurer cover
+  one property twice, or has amounts too large to add up. Any other voyage gets a statement, unless
+  an incident has allowed losses and no value to share them, which is refused as `NothingSaved`.
 
 The command is proved to change nothing between its steps: the voyage goes from `Voyage.from_json`
 to `adjust`, the statement to `statement_text` or `Statement.json`, and their text to the output.
@@ -127,17 +160,21 @@ Those claims are in src/main.stet. That it takes those steps at all is only test
 The proofs start at a `Voyage` and stop at a `Statement`, and they cover the calls that don't panic.
 They rely on the standard library's own claims, such as those for splitting an amount.
 
-These are checked at run time: that no amount is negative or allowed for more than itself, whenever
-one is read or built, and that no arithmetic overflows.
+These are checked at run time: that no amount is negative or allowed for more than itself, and no
+claim paid is above its sum insured, whenever one is read or built, and that no arithmetic
+overflows.
 
 These are only tested:
 
 - Reading and writing JSON, and the printed tables. On generated voyages, JSON is read back, and
-  every printed row and total is compared with the statement. Two examples pin the exact output.
+  every printed row and total is compared with the statement. Three examples pin the exact output.
 - Who gets an odd cent, which is left to the standard library. Statements are compared with an
   independent model on generated voyages.
+- That one property's covers change nothing for the owners and insurers of other property.
 - That adding an incident with no losses changes no account and no warning.
 - Which mistake a refusal names, its wording, and the command's exit codes.
 - That no voyage causes a panic. Generated voyages are adjusted and printed at the largest sum
   that's accepted, and a voyage of 50,000 consignments is run through the command.
 - That a damage report costs only its own lines. 50,000 of them are run through the command.
+- That 20,000 consignments with two covers each take about a second at most. They're run through the
+  command, with a limit of three seconds.
