@@ -170,7 +170,7 @@ These are only tested:
   every printed row and total is compared with the statement. Three examples pin the exact output.
 - Who gets an odd cent, which is left to the standard library. Statements are compared with an
   independent model on generated voyages.
-- That one property's covers change nothing for the owners and insurers of other property.
+- That one property's covers change no account but those of that property's owner and insurers.
 - That adding an incident with no losses changes no account and no warning.
 - Which mistake a refusal names, its wording, and the command's exit codes.
 - That no voyage causes a panic. Generated voyages are adjusted and printed at the largest sum
