@@ -1,7 +1,12 @@
 # Notes
 
 ## Open questions
-None.
+- Should a consignment stay exempt if it's sacrificed? SPEC.md says that an owner of sacrificed
+  goods bears a proportional share too, and the ticket for `exempt_below` doesn't mention
+  sacrifices. For now it stays exempt, so its owner is credited in full, and its share is nothing,
+  like that of any other exempt cargo. That way everyone still ends up the same whoever's goods are
+  thrown overboard, which is the point of rule 3. If it contributed, its owner would be worse off
+  than one whose exempt goods were spared.
 
 ## Rules that must always hold
 1. The contributions to each incident add up to its allowed losses, to the cent.
@@ -30,26 +35,32 @@ None.
     what its owner keeps add up to its contribution, to the cent, and no cover bears more than it's
     insured for.
 16. A sacrifice is made good exactly once, and no insurer recovers more than it paid.
+17. If my consignment's undamaged value is less than `exempt_below`, neither I nor its insurers
+    contribute anything for it, whatever else I ship. The vessel is never exempt.
+18. Being exempt never costs me what's allowed for my sacrifices (rules 3 and 16).
+19. A voyage without `exempt_below` exempts nothing, not even cargo that's worth 0.
 
 ## Other rules
 - Shares have no cap. Allowed losses are shared in full even if they exceed the values that share
   them, and the statement warns of it (rule 11). If an incident has allowed losses and no value at
   all to contribute, the whole voyage is refused.
-- Each incident is shared separately. Goods sacrificed in one contribute to it and to earlier ones
-  that they were aboard for, but not to later ones. A contribution to one incident isn't deducted
-  from a value in another.
+- Each incident is shared separately. Unless they're exempt, goods sacrificed in one contribute to
+  it and to earlier ones that they were aboard for, but not to later ones. A contribution to one
+  incident isn't deducted from a value in another.
+- Exempt cargo still counts as aboard in deciding where an adventure ends. Its covers stay on their
+  insurers' bills, and recover their parts of its sacrifices.
 - Freight, interest and commission aren't worked out. An adjuster can enter interest as an expense.
 - The warning is by party, and not by consignment. So if two incidents each take 60% of one
   consignment, its owner isn't named as long as its other cargo, which shared some allowed loss,
   covers the difference.
 - The warning also names a party whose contributions over the whole voyage exceed the worth of its
   property that was aboard for any allowed loss. Each piece is counted once, at its contributing
-  value for the first such loss.
+  value for the first such loss. Exempt cargo adds nothing to that worth.
 - Cents are rounded once for each party and incident, however many consignments the party has. The
   odd cents go to the shares that rounding cut most, and in a tie to the party that's listed first.
-- That contribution is then split among the party's properties aboard, by contributing value. The
-  odd cents go to the parts that rounding cut most, and in a tie to the vessel, and then to the
-  consignment that's listed first.
+- That contribution is then split among the party's properties that are aboard and aren't exempt, by
+  contributing value. The odd cents go to the parts that rounding cut most, and in a tie to the
+  vessel, and then to the consignment that's listed first.
 - A property's contribution to each incident is split among its covers and its owner. A cover's
   weight is its `insured_for`, and the owner's is the undamaged value less all of those, or 0. The
   odd cents go to the parts that were cut most, and in a tie to the cover that's listed first, with
@@ -61,4 +72,4 @@ None.
 - A `claim_paid` is accepted even if nothing was allowed for a sacrifice, and then recovers nothing.
 - Names match exactly, including their case.
 - A voyage is refused if all of its amounts add up to more than 92,233,720,368,547,758.07. Each
-  cover's `insured_for` and `claim_paid` count toward that.
+  cover's `insured_for` and `claim_paid` count toward that, but `exempt_below` doesn't.
