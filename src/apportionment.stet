@@ -7,7 +7,7 @@ import ./rules {
   allowed_losses, credit, expense_credit, is_proportional, is_valid, made_good_to, parts_of,
   sacrifice_credit, saved_nothing, stake,
 }
-import ./valuation { Valuation, lists_what_was_aboard, valuations }
+import ./valuation { Valuation, lists_what_contributes, valuations }
 import ./voyage { Incident, Property, Voyage }
 
 // An incident with no allowed loss shares nothing. It has its losses, but no valuations or shares,
@@ -17,7 +17,7 @@ pub data Apportionment {
   allowed: Money,
   contributing_value: Money,
   losses: List<Loss>,
-  valuations: List<Valuation>,  // One for each property that was aboard.
+  valuations: List<Valuation>,  // One for each property that was aboard and isn't exempt.
   shares: List<Share>,          // One for each of the voyage's parties, in their order.
 }
 
@@ -105,13 +105,13 @@ pub spec fn Apportionment.follows(self, voyage: Voyage, at: Int) -> Bool {
     }
 }
 
-// Each loss has its line. So does each property aboard, but only if any loss was allowed.
+// Each loss has its line. So does each property that contributes, but only if any loss was allowed.
 pub spec fn Apportionment.itemizes(self, voyage: Voyage, at: Int) -> Bool {
   incident = voyage.incidents.get(at) else return false
   @incident == incident.name
     and lists_every_loss(@losses, incident)
     and if allowed_losses(incident) > 0 {
-      lists_what_was_aboard(@valuations, voyage, at)
+      lists_what_contributes(@valuations, voyage, at)
     } else {
       @valuations.is_empty()
     }
@@ -278,7 +278,8 @@ fn values_by_owner(aboard: [Valuation]) -> Totals {
   values
 }
 
-// A sacrifice is credited to the property's owner, and an expense to whoever paid it.
+// A sacrifice is credited to the property's owner, even if the property is exempt, and an expense
+// to whoever paid it.
 fn allowed_by_party(voyage: Voyage, incident: Incident) -> Totals {
   claim every party: Text { result.total(party).units == credit(voyage, incident, party) }
 

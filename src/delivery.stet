@@ -2,11 +2,11 @@
 // leaving that out hides no damage to the cargo.
 import ./apportionment { Apportionment }
 import ./rules {
-  counted_damage, counted_incidents, damage_to, differ_only_after_delivery, has_delivered,
-  is_past_adventure, is_valid, keeps_to_its_route, made_good_from, made_good_to, saved_value, stake,
-  total_damage, was_aboard,
+  contributes, counted_damage, counted_incidents, damage_to, differ_only_after_delivery,
+  has_delivered, is_past_adventure, is_valid, keeps_to_its_route, made_good_from, made_good_to,
+  saved_value, stake, total_damage, was_aboard,
 }
-import ./valuation { Valuation, lists_what_was_aboard, values_cargo_on_arrival }
+import ./valuation { Valuation, lists_what_contributes, values_cargo_on_arrival }
 import ./voyage { Cargo, Incident, Voyage }
 
 // Each incident follows a call that's no earlier than those of the incidents before it.
@@ -113,10 +113,10 @@ proof fn is_unharmed_after_adventure(voyage: Voyage, cargo: Cargo, at: Int) {
 }
 
 pub proof fn no_cargo_damage_is_left_out(lines: [Valuation], voyage: Voyage, at: Int) {
-  require is_valid(voyage), lists_what_was_aboard(lines, voyage, at)
+  require is_valid(voyage), lists_what_contributes(lines, voyage, at)
   claim values_cargo_on_arrival(lines, voyage, at)
 
-  carried = voyage.cargo.filter(cargo => was_aboard(voyage, cargo, voyage.incidents[at]))
+  carried = voyage.cargo.filter(cargo => contributes(voyage, cargo, voyage.incidents[at]))
   prove every i in 1..lines.size {
     lines[i].damage.units == total_damage(voyage, lines[i].property)
       and lines[i].made_good.units

@@ -8,7 +8,7 @@ import ./rules {
   was_aboard,
 }
 import ./statement { Account }
-import ./valuation { Valuation, lists_what_was_aboard }
+import ./valuation { Valuation, lists_what_contributes }
 import ./voyage { Incident, Voyage }
 
 pub proof fn no_stake_is_negative(voyage: Voyage, at: Int, party: Text) {
@@ -33,7 +33,7 @@ pub proof fn no_credit_is_negative(voyage: Voyage, incident: Incident, party: Te
 
 // No more is made good than was lost, and no more is lost than there was.
 pub proof fn values_are_in_range(lines: [Valuation], voyage: Voyage, at: Int) {
-  require is_valid(voyage), lists_what_was_aboard(lines, voyage, at)
+  require is_valid(voyage), lists_what_contributes(lines, voyage, at)
   claim every line in lines { 0 <= line.contributing_value <= line.sound_value }
 
   prove every name: Text {

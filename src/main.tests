@@ -1,7 +1,7 @@
 // These tests run the real main on a simulated machine.
 import json
 import server/scenarios { CommandResult, run_command, write_file }
-import ./samples { cover, insured_tow, storm, storm_json, tow }
+import ./samples { cover, insured_tow, storm, storm_json, tow, tow_with_parcels }
 import ./voyage { Accident, Cover, Deposit }
 
 const storm_statement: Str = embed "../examples/storm.txt"
@@ -125,6 +125,31 @@ test "a claim paid above the sum insured exits with 1" with scenarios {
     expect run_command("", input: input).exit_code == 0
     expect run_command("", input: input.replace(`"claim_paid":400.00`, `"claim_paid":400.01`))
       == refused(`"insurance[0]": the claim paid is more than it's insured for`)
+  })
+}
+
+// Runs the tow with parcels, with this text in place of its setting.
+fn run_with_exemption(setting: Str) -> CommandResult {
+  run_command("", input: json.encode(tow_with_parcels()).replace(`,"exempt_below":50.00`, setting))
+}
+
+test "exempt_below is read like any other amount, and is 0 if it's left out" with scenarios {
+  with_tool(() => {
+    expect run_with_exemption("") == run_with_exemption(`,"exempt_below":0`)
+    expect run_with_exemption("").stdout.contains("\nbooks     Costa ")
+    expect run_with_exemption(`,"exempt_below":-1`) == refused(`"exempt_below": can't be negative`)
+    expect run_with_exemption(`,"exempt_below":50.001`)
+      == refused(`"exempt_below": must have at most 2 digits after the point`)
+  })
+}
+
+test "a voyage whose only value is exempt exits with 1" with scenarios {
+  with_tool(() => {
+    var voyage = tow_with_parcels()
+    voyage.exempt_below = 2_000
+    voyage.vessel.value = 0
+    expect run_command("", input: json.encode(voyage))
+      == refused(`no value is left to contribute to the losses allowed for "Tow"`)
   })
 }
 

@@ -2,7 +2,7 @@
 import ./apportionment { Share }
 import ./groups { Member, weights_in }
 import ./rules { is_proportional, is_valid, parts_of }
-import ./valuation { Valuation, lists_what_was_aboard }
+import ./valuation { Valuation, lists_what_contributes }
 import ./voyage { Voyage }
 
 // The parts add up, and each is in proportion, so long as there's some weight to split by.
@@ -113,7 +113,7 @@ pub proof fn lines_are_fair(
   voyage: Voyage,
   at: Int,
 ) {
-  require is_valid(voyage), lists_what_was_aboard(aboard, voyage, at)
+  require is_valid(voyage), lists_what_contributes(aboard, voyage, at)
   require lines.size == aboard.size <= 1 << 48, shares.size == voyage.parties.size
   require every i, line in lines {
     line == Valuation { ..aboard[i], contribution: line.contribution }
@@ -131,7 +131,7 @@ pub proof fn lines_are_fair(
       and (share.contribution == 0 or (share.contribution > 0 and share.contributing_value > 0))
   }
 
-  claim lists_what_was_aboard(lines, voyage, at)
+  claim lists_what_contributes(lines, voyage, at)
   claim every share in shares { share.is_spread_fairly(lines) }
   claim every line in lines {
     line.contribution >= 0 and (line.contribution == 0 or line.contributing_value > 0)

@@ -37,6 +37,16 @@ pub spec fn was_aboard(voyage: Voyage, cargo: Cargo, incident: Incident) -> Bool
   is_loaded and not called_at.has(cargo.unloaded_at)
 }
 
+// A consignment is judged alone, and by its undamaged value.
+pub spec fn is_exempt(voyage: Voyage, cargo: Cargo) -> Bool {
+  cargo.value.units < voyage.exempt_below.units
+}
+
+// The cargo is among the property that shares the incident's losses.
+pub spec fn contributes(voyage: Voyage, cargo: Cargo, incident: Incident) -> Bool {
+  was_aboard(voyage, cargo, incident) and not is_exempt(voyage, cargo)
+}
+
 pub spec fn damage_to(name: Text, incident: Incident) -> Int {
   incident.sacrifices.sum(loss => if loss.property == name { loss.amount.units } else { 0 })
     + incident.accidents.sum(loss => if loss.property == name { loss.amount.units } else { 0 })
@@ -87,7 +97,8 @@ pub spec fn saved_value(voyage: Voyage, at: Int, name: Text, sound_value: Int) -
   sound_value - counted_damage(voyage, at, name) + made_good_from(voyage, at, name)
 }
 
-// A party's contributing value: that of the vessel if it's theirs, and of their cargo aboard.
+// A party's contributing value: that of the vessel if it's theirs, and of their cargo aboard that
+// isn't exempt.
 pub spec fn stake(voyage: Voyage, at: Int, party: Text) -> Int {
   incident = voyage.incidents.get(at) else return 0
   vessel = voyage.vessel
@@ -98,7 +109,7 @@ pub spec fn stake(voyage: Voyage, at: Int, party: Text) -> Int {
   }
 
   in_vessel + voyage.cargo.sum(cargo => {
-    if cargo.owner == party and was_aboard(voyage, cargo, incident) {
+    if cargo.owner == party and contributes(voyage, cargo, incident) {
       saved_value(voyage, at, cargo.name, cargo.value.units)
     } else {
       0
@@ -106,8 +117,8 @@ pub spec fn stake(voyage: Voyage, at: Int, party: Text) -> Int {
   })
 }
 
-// The worth of a party's property that was aboard for an allowed loss in the first `count`
-// incidents. Each piece is counted once, at its contributing value for the first such loss.
+// The worth of a party's property that shared an allowed loss in the first `count` incidents. Each
+// piece is counted once, at its contributing value for the first such loss.
 pub spec fn worth_at_risk(voyage: Voyage, count: Int, party: Text) -> Int {
   vessel = voyage.vessel
   of_vessel = if vessel.owner == party and first_loss(voyage) < count {
@@ -117,7 +128,7 @@ pub spec fn worth_at_risk(voyage: Voyage, count: Int, party: Text) -> Int {
   }
 
   of_vessel + voyage.cargo.sum(cargo => {
-    first = first_loss_aboard(voyage, cargo)
+    first = first_loss_shared(voyage, cargo)
     if cargo.owner == party and first < count {
       saved_value(voyage, first, cargo.name, cargo.value.units)
     } else {
@@ -131,10 +142,10 @@ pub spec fn first_loss(voyage: Voyage) -> Int {
   voyage.incidents.find_where(incident => allowed_losses(incident) > 0) else voyage.incidents.size
 }
 
-// The same, among the incidents that the cargo was aboard for.
-pub spec fn first_loss_aboard(voyage: Voyage, cargo: Cargo) -> Int {
+// The same, among the incidents that the cargo contributes to.
+pub spec fn first_loss_shared(voyage: Voyage, cargo: Cargo) -> Int {
   voyage.incidents.find_where(
-    incident => allowed_losses(incident) > 0 and was_aboard(voyage, cargo, incident)
+    incident => allowed_losses(incident) > 0 and contributes(voyage, cargo, incident)
   ) else voyage.incidents.size
 }
 
@@ -144,7 +155,7 @@ pub spec fn saved_nothing(voyage: Voyage, at: Int) -> Bool {
   allowed_losses(incident) > 0 and every party in voyage.parties { stake(voyage, at, party) == 0 }
 }
 
-// The allowed sacrifices of a party's own property.
+// The allowed sacrifices of a party's own property, even if it's exempt.
 pub spec fn sacrifice_credit(voyage: Voyage, incident: Incident, party: Text) -> Int {
   vessel = voyage.vessel
   for_vessel = if vessel.owner == party { made_good_to(vessel.name, incident) } else { 0 }
@@ -246,14 +257,15 @@ pub spec fn total_made_good(voyage: Voyage, property: Text) -> Int {
   voyage.incidents.sum(incident => made_good_to(property, incident))
 }
 
-// The voyages have the same route, parties and property, and the same first `count` incidents. Any
-// others happened once the cargo of the incident at `at` was ashore.
+// The voyages have the same route, parties, property and exemption, and the same first `count`
+// incidents. Any others happened once the cargo of the incident at `at` was ashore.
 pub spec fn differ_only_after_delivery(one: Voyage, other: Voyage, at: Int, count: Int) -> Bool {
   0 <= at < count <= min(one.incidents.size, other.incidents.size)
     and one.ports == other.ports
     and one.parties == other.parties
     and one.vessel == other.vessel
     and one.cargo == other.cargo
+    and one.exempt_below == other.exempt_below
     and one.incidents[..count] == other.incidents[..count]
     and (every later in one.incidents[count..] { has_delivered(one, one.incidents[at], later) })
     and every later in other.incidents[count..] { has_delivered(other, other.incidents[at], later) }

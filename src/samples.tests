@@ -39,6 +39,24 @@ pub fn insured_tow(take insurance: List<Cover>) -> Voyage {
   }
 }
 
+// The same tow, with a tug of 520. Acme's samples and Costa's books are also aboard. They're worth
+// 40 each, and cargo under 50 is exempt. North is a party who owns nothing.
+pub fn tow_with_parcels() -> Voyage {
+  tug = Expense { name: "tug", paid_by: "Line", amount: 520, allowed: 520 }
+  Voyage {
+    ..tow(),
+    parties: ["Line", "Acme", "Baltic", "Costa", "North"],
+    cargo: [
+      Cargo { name: "coffee", owner: "Acme", value: 500, unloaded_at: "B" },
+      Cargo { name: "samples", owner: "Acme", value: 40, unloaded_at: "B" },
+      Cargo { name: "timber", owner: "Baltic", value: 500, unloaded_at: "B" },
+      Cargo { name: "books", owner: "Costa", value: 40, unloaded_at: "B" },
+    ],
+    incidents: [Incident { name: "Tow", after: "A", expenses: [tug] }],
+    exempt_below: 50,
+  }
+}
+
 pub fn cover(insurer: Str, property: Str, insured_for: Amount, claim_paid: Amount = 0) -> Cover {
   Cover { property, insurer, insured_for, claim_paid }
 }

@@ -4,10 +4,10 @@ import ./delivery { same_shares }
 import ./insurance { credit_of, debit_of }
 import ./parts { place_in_filter }
 import ./rules {
-  counted_incidents, differ_only_in_insurance, first_loss_aboard, is_valid, worth_at_risk,
+  counted_incidents, differ_only_in_insurance, first_loss_shared, is_valid, worth_at_risk,
 }
 import ./statement { Account, Statement }
-import ./valuation { Valuation, lists_what_was_aboard }
+import ./valuation { Valuation, lists_what_contributes }
 import ./voyage { Voyage }
 
 // The claims of `adjust` that decide every figure before insurance.
@@ -59,7 +59,7 @@ proof fn same_weights(first: [Valuation], second: [Valuation], party: Text) {
 
 proof fn same_lines(one: Voyage, other: Voyage, first: [Valuation], second: [Valuation], at: Int) {
   require differ_only_in_insurance(one, other), is_valid(one)
-  require lists_what_was_aboard(first, one, at), lists_what_was_aboard(second, other, at)
+  require lists_what_contributes(first, one, at), lists_what_contributes(second, other, at)
   claim first.size == second.size
   claim every k, line in first {
     line == Valuation { ..second[k], contribution: line.contribution }
@@ -98,7 +98,7 @@ proof fn same_worth(one: Voyage, other: Voyage, party: Text) {
   prove every at: Int { counted_incidents(one, at) == counted_incidents(other, at) }
 
   prove every cargo in one.cargo {
-    first_loss_aboard(one, cargo) == first_loss_aboard(other, cargo)
+    first_loss_shared(one, cargo) == first_loss_shared(other, cargo)
   }
 }
 

@@ -1,8 +1,8 @@
 // Works out the value on which each property contributes to an incident.
 import ./money { Money, Totals }
 import ./rules {
-  counted_damage, keeps_to_its_route, made_good_from, made_good_to, saved_value, stake,
-  total_damage, was_aboard,
+  contributes, counted_damage, keeps_to_its_route, made_good_from, made_good_to, saved_value, stake,
+  total_damage,
 }
 import ./voyage { Incident, Voyage, damage_in }
 
@@ -34,11 +34,11 @@ spec fn Valuation.describes(
     and @contributing_value.units == @sound_value.units - @damage.units + @made_good.units
 }
 
-// There's a line for the vessel, then one for each consignment that was aboard, and no other.
-pub spec fn lists_what_was_aboard(lines: [Valuation], voyage: Voyage, at: Int) -> Bool {
+// There's a line for the vessel, then one for each consignment that contributes, and no other.
+pub spec fn lists_what_contributes(lines: [Valuation], voyage: Voyage, at: Int) -> Bool {
   incident = voyage.incidents.get(at) else return false
   vessel = voyage.vessel
-  carried = voyage.cargo.filter(cargo => was_aboard(voyage, cargo, incident))
+  carried = voyage.cargo.filter(cargo => contributes(voyage, cargo, incident))
   lines.size == 1 + carried.size
     and lines[0].describes(voyage, at, vessel.name, vessel.owner, vessel.value)
     and every i, cargo in carried {
@@ -56,7 +56,7 @@ pub spec fn values_cargo_on_arrival(lines: [Valuation], voyage: Voyage, at: Int)
   }
 }
 
-// Values everything that was aboard for the incident at index `at` of a valid voyage. The
+// Values everything that contributes to the incident at index `at` of a valid voyage. The
 // contributions are left at 0, since they're worked out from these values.
 //
 // Property contributes on what arrives at the end of the common adventure. What's made good is
@@ -65,7 +65,7 @@ pub spec fn values_cargo_on_arrival(lines: [Valuation], voyage: Voyage, at: Int)
 pub fn valuations(voyage: Voyage, at: Size) -> List<Valuation> {
   require at < voyage.incidents.size
   proved require keeps_to_its_route(voyage)
-  claim lists_what_was_aboard(result, voyage, at)
+  claim lists_what_contributes(result, voyage, at)
   claim every party: Text {
     result.sum(each => if each.owner == party { each.contributing_value.units } else { 0 })
       == stake(voyage, at, party)
@@ -77,7 +77,7 @@ pub fn valuations(voyage: Voyage, at: Size) -> List<Valuation> {
 
   // Earlier sacrifices are left out, since those goods were already gone and weren't at risk.
   made_good = made_good_in(voyage.incidents[at..end])
-  properties = voyage.at_risk(voyage.incidents[at])
+  properties = voyage.contributors(voyage.incidents[at])
   prove every party: Text {
     properties.sum(each => if each.owner == party {
       saved_value(voyage, at, each.name, each.value.units)

@@ -3,7 +3,8 @@ import json { Json }
 import ./delivery { calls_are_in_order }
 import ./money { Amount, Totals }
 import ./rules {
-  counted_incidents, damage_to, is_past_adventure, keeps_to_its_route, owns, was_aboard,
+  contributes, counted_incidents, damage_to, is_past_adventure, keeps_to_its_route, owns,
+  was_aboard,
 }
 
 pub data Voyage {
@@ -16,6 +17,7 @@ pub data Voyage {
   incidents: List<Incident> = [],  // In the order that they happened.
   deposits: List<Deposit> = [],
   insurance: List<Cover> = [],
+  exempt_below: Amount = 0,  // A consignment whose undamaged value is less contributes nothing.
 }
 
 // `value` is what it would be worth, undamaged, at the end of its journey.
@@ -79,6 +81,8 @@ internal fn Voyage.is_aboard(self, cargo: Cargo, incident: Incident) -> Bool {
   @loading_position(cargo) <= @position(incident.after) < @position(cargo.unloaded_at)
 }
 
+internal fn Voyage.exempts(self, cargo: Cargo) -> Bool { cargo.value < @exempt_below }
+
 fn Cargo.property(self) -> Property { Property { name: @name, owner: @owner, value: @value } }
 
 // The vessel, and then all of the cargo.
@@ -94,12 +98,21 @@ internal fn Voyage.owners(self) -> Map<Text, Text> {
   Map.of(@properties(), property => (property.name, property.owner))
 }
 
-// The vessel, and then the cargo that was aboard during the incident.
+// The vessel, and then the cargo that was aboard during the incident, even if it's exempt.
 internal fn Voyage.at_risk(self, incident: Incident) -> List<Property> {
   spec carried = @cargo.filter(cargo => was_aboard(self, cargo, incident))
   claim result == [@vessel] + carried.map(cargo => cargo.property())
 
   [@vessel] + @cargo.filter(cargo => @is_aboard(cargo, incident)).map(cargo => cargo.property())
+}
+
+// The same without the exempt cargo, which leaves the property that shares the incident's losses.
+internal fn Voyage.contributors(self, incident: Incident) -> List<Property> {
+  spec sharing = @cargo.filter(cargo => contributes(self, cargo, incident))
+  claim result == [@vessel] + sharing.map(cargo => cargo.property())
+
+  liable = @cargo.filter(cargo => not @exempts(cargo) and @is_aboard(cargo, incident))
+  [@vessel] + liable.map(cargo => cargo.property())
 }
 
 // The position of the port at which the incident's common adventure ends. That's where the last of

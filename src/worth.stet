@@ -3,9 +3,9 @@
 import ./apportionment { Apportionment }
 import ./money { Totals }
 import ./rules {
-  allowed_losses, first_loss_aboard, first_loss, is_valid, saved_value, was_aboard, worth_at_risk,
+  allowed_losses, first_loss_shared, first_loss, is_valid, saved_value, contributes, worth_at_risk,
 }
-import ./valuation { Valuation, lists_what_was_aboard }
+import ./valuation { Valuation, lists_what_contributes }
 import ./voyage { Voyage }
 
 // Only property that had a loss to share is counted, and just once, at its first value, which is
@@ -14,7 +14,7 @@ pub fn worth_by_owner(_voyage: Voyage, incidents: [Apportionment]) -> Totals {
   proved require is_valid(_voyage), incidents.size == _voyage.incidents.size
   proved require every at, incident in incidents {
     incident.allowed.units == allowed_losses(_voyage.incidents[at])
-      and (incident.allowed == 0 or lists_what_was_aboard(incident.valuations, _voyage, at))
+      and (incident.allowed == 0 or lists_what_contributes(incident.valuations, _voyage, at))
   }
 
   claim every party: Text {
@@ -23,7 +23,7 @@ pub fn worth_by_owner(_voyage: Voyage, incidents: [Apportionment]) -> Totals {
 
   var counted = Set<Text>(), worth = Totals()
   for at, incident in incidents {
-    // So far, just the property that was aboard for an earlier allowed loss has been counted.
+    // So far, just the property that shared an earlier allowed loss has been counted.
     invariant holds_those_at_risk(counted, _voyage, at)
 
     // And each owner's total is the worth of that property.
@@ -84,30 +84,29 @@ spec fn uncounted_worth(lines: [Valuation], counted: Set<Text>, party: Text) -> 
   })
 }
 
-// A property's name is in the set if it was aboard for an allowed loss in the first `count`
-// incidents.
+// A property's name is in the set if it shared an allowed loss in the first `count` incidents.
 spec fn holds_those_at_risk(names: Set<Text>, voyage: Voyage, count: Int) -> Bool {
   names.has(voyage.vessel.name) == (first_loss(voyage) < count) and every cargo in voyage.cargo {
-    names.has(cargo.name) == (first_loss_aboard(voyage, cargo) < count)
+    names.has(cargo.name) == (first_loss_shared(voyage, cargo) < count)
   }
 }
 
 proof fn names_differ(lines: [Valuation], voyage: Voyage, at: Int) {
-  require is_valid(voyage), lists_what_was_aboard(lines, voyage, at)
+  require is_valid(voyage), lists_what_contributes(lines, voyage, at)
   claim lines.all_distinct(line => line.property)
 
-  carried = voyage.cargo.filter(cargo => was_aboard(voyage, cargo, voyage.incidents[at]))
+  carried = voyage.cargo.filter(cargo => contributes(voyage, cargo, voyage.incidents[at]))
   prove carried.all_distinct(cargo => cargo.name)
 }
 
 // An incident adds the worth of just the property for which it's the first.
 proof fn worth_grows(lines: [Valuation], counted: Set<Text>, voyage: Voyage, at: Int, party: Text) {
-  require lists_what_was_aboard(lines, voyage, at), holds_those_at_risk(counted, voyage, at)
+  require lists_what_contributes(lines, voyage, at), holds_those_at_risk(counted, voyage, at)
   require allowed_losses(voyage.incidents[at]) > 0
   claim worth_at_risk(voyage, at + 1, party)
     == worth_at_risk(voyage, at, party) + uncounted_worth(lines, counted, party)
 
-  carried = voyage.cargo.filter(cargo => was_aboard(voyage, cargo, voyage.incidents[at]))
+  carried = voyage.cargo.filter(cargo => contributes(voyage, cargo, voyage.incidents[at]))
   prove uncounted_worth(lines[1..], counted, party) == carried.sum(cargo => {
     if cargo.owner == party and not counted.has(cargo.name) {
       saved_value(voyage, at, cargo.name, cargo.value.units)
@@ -117,12 +116,12 @@ proof fn worth_grows(lines: [Valuation], counted: Set<Text>, voyage: Voyage, at:
   })
 
   prove every cargo in voyage.cargo {
-    (first_loss_aboard(voyage, cargo) == at)
-      == (was_aboard(voyage, cargo, voyage.incidents[at]) and not counted.has(cargo.name))
+    (first_loss_shared(voyage, cargo) == at)
+      == (contributes(voyage, cargo, voyage.incidents[at]) and not counted.has(cargo.name))
   }
 
   prove uncounted_worth(lines[1..], counted, party) == voyage.cargo.sum(cargo => {
-    if cargo.owner == party and first_loss_aboard(voyage, cargo) == at {
+    if cargo.owner == party and first_loss_shared(voyage, cargo) == at {
       saved_value(voyage, at, cargo.name, cargo.value.units)
     } else {
       0
@@ -142,7 +141,7 @@ proof fn counted_after(
   at: Int,
 ) {
   require is_valid(voyage),
-    lists_what_was_aboard(lines, voyage, at),
+    lists_what_contributes(lines, voyage, at),
     holds_those_at_risk(before, voyage, at),
     allowed_losses(voyage.incidents[at]) > 0
   require every name: Text {
@@ -151,10 +150,10 @@ proof fn counted_after(
 
   claim holds_those_at_risk(after, voyage, at + 1)
 
-  carried = voyage.cargo.filter(cargo => was_aboard(voyage, cargo, voyage.incidents[at]))
+  carried = voyage.cargo.filter(cargo => contributes(voyage, cargo, voyage.incidents[at]))
   prove every cargo in carried { lines.any(line => line.property == cargo.name) }
   prove every cargo in voyage.cargo {
     lines.any(line => line.property == cargo.name)
-      == was_aboard(voyage, cargo, voyage.incidents[at])
+      == contributes(voyage, cargo, voyage.incidents[at])
   }
 }

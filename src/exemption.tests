@@ -1,0 +1,125 @@
+// A consignment that's worth less than `exempt_below` contributes nothing.
+import ./apportionment { Apportionment, Loss, NothingSaved }
+import ./money { Amount, Money }
+import ./samples { cover, tow_with_parcels }
+import ./statement { Statement, adjust }
+import ./voyage { Accident, Deposit, Expense, Incident, Sacrifice, Voyage }
+
+// What Line, Acme, Baltic, Costa and North pay, with what they receive as a negative number.
+fn balances(statement: Statement) -> List<Money> {
+  statement.accounts.map(account => account.pays - account.receives)
+}
+
+fn values(incident: Apportionment) -> Text {
+  incident.valuations.map(line => "{line.property} {line.contributing_value}").join(", ")
+}
+
+fn exempting(exempt_below: Amount) -> Voyage { Voyage { ..tow_with_parcels(), exempt_below } }
+
+fn towed_for(cost: Amount) -> Voyage {
+  var voyage = tow_with_parcels()
+  voyage.incidents[0].expenses = [
+    Expense { name: "tug", paid_by: "Line", amount: cost, allowed: cost },
+  ]
+
+  voyage
+}
+
+test "a small consignment contributes nothing, whatever else its owner ships" {
+  statement = adjust(tow_with_parcels())
+  expect balances(statement) == [-260, 130, 130, 0, 0]
+  expect values(statement.incidents[0]) == "vessel 1000.00, coffee 500.00, timber 500.00"
+  expect statement.incidents[0].contributing_value == 2_000
+}
+
+test "a consignment is exempt only if it's worth less than the setting" {
+  expect adjust(exempting(40.01)) == adjust(tow_with_parcels())
+  statement = adjust(exempting(each(40, 0)))
+  expect balances(statement) == [-270, 135, 125, 10, 0]
+}
+
+test "an exempt owner's deposit comes back, and its cover stays on the bill" {
+  var voyage = tow_with_parcels()
+  voyage.deposits.push(Deposit { party: "Costa", amount: 15 })
+  voyage.insurance.push(cover("North", "books", 40))
+  statement = adjust(voyage)
+  expect balances(statement) == [-260, 130, 130, -15, 0]
+  expect statement.covers.map(each => (each.property, each.bears, each.recovers))
+    == [("books", 0, 0)]
+}
+
+test "damage makes no consignment exempt, and an exempt one's damage is still listed" {
+  var voyage = towed_for(380)
+  voyage.incidents[0].accidents = [
+    Accident { property: "timber", amount: 480 },
+    Accident { property: "books", amount: 10 },
+  ]
+
+  statement = adjust(voyage)
+  expect statement.incidents[0].losses[1..] == [
+    Loss { kind: :accident, name: "timber", amount: 480, allowed: 0 },
+    Loss { kind: :accident, name: "books", amount: 10, allowed: 0 },
+  ]
+
+  expect values(statement.incidents[0]) == "vessel 1000.00, coffee 500.00, timber 20.00"
+  expect balances(statement) == [-130, 125, 5, 0, 0]
+}
+
+test "the vessel is never exempt, and the voyage is refused if that leaves no value" {
+  var voyage = exempting(2_000)
+  statement = adjust(voyage)
+  expect statement.accounts[0].contribution == 520
+  expect balances(statement) == [0, 0, 0, 0, 0]
+
+  voyage.vessel.value = 0
+  expect adjust(voyage) fails NothingSaved { incident: "Tow" }
+}
+
+test "exempt cargo keeps the adventure going" {
+  var voyage = tow_with_parcels()
+  voyage.cargo[3].unloaded_at = "C"
+  accident = Accident { property: "vessel", amount: 700 }
+  voyage.incidents.push(Incident { name: "Squall", after: "B", accidents: [accident] })
+  statement = adjust(voyage)
+  expect values(statement.incidents[0]) == "vessel 300.00, coffee 500.00, timber 500.00"
+  expect balances(statement) == [-400, 200, 200, 0, 0]
+}
+
+test "a small consignment that's loaded later changes nothing" {
+  var voyage = tow_with_parcels()
+  voyage.cargo[3].loaded_at = "B"
+  voyage.cargo[3].unloaded_at = "C"
+  statement = adjust(voyage)
+  expect balances(statement) == [-260, 130, 130, 0, 0]
+}
+
+fn jettisoning(property: Str) -> Voyage {
+  var voyage = tow_with_parcels()
+  voyage.incidents[0].sacrifices = [Sacrifice { property, amount: 40, allowed: 40 }]
+  voyage
+}
+
+test "an exempt consignment's sacrifice is made good, to its owner or to an insurer that paid" {
+  var voyage = jettisoning("books")
+  expect balances(adjust(voyage)) == [-240, 140, 140, -40, 0]
+  voyage.insurance.push(cover("North", "books", 30, 30))
+  expect balances(adjust(voyage)) == [-240, 140, 140, -10, -30]
+}
+
+test "everyone ends up the same whether or not it's exempt goods that are thrown overboard" {
+  (property, owner) = each(("vessel", 0), ("coffee", 1), ("samples", 1), ("books", 3))
+  var costs = balances(adjust(jettisoning(property)))
+  costs[owner] += 40
+  expect costs == [-240, 140, 140, 0, 0]
+}
+
+// Acme contributes 255 to each tow. That's above its coffee's 500, but not the 540 that it ships.
+test "exempt cargo adds nothing to its owner's worth for the warning" {
+  var voyage = towed_for(1_020)
+  voyage.incidents.push(Incident { ..voyage.incidents[0], name: "Second tow" })
+  expect adjust(voyage).charged_above_value == ["Line", "Acme", "Baltic"]
+}
+
+test "the setting doesn't count toward the largest sum" {
+  expect adjust(exempting(92_233_720_368_547_758.07)) == adjust(exempting(2_000))
+}
