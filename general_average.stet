@@ -39,6 +39,7 @@ pub type Loss = apportionment.Loss
 pub type LossKind = apportionment.LossKind
 pub type Share = apportionment.Share
 pub type Valuation = valuation.Valuation
+pub type Exemption = valuation.Exemption
 
 // Why a voyage is refused.
 pub type Invalid = validation.Invalid

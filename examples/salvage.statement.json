@@ -34,6 +34,7 @@
           "contribution": 46.55
         }
       ],
+      "exempt": [],
       "shares": [
         {
           "party": "Line",
@@ -114,6 +115,7 @@
           "contribution": 241.94
         }
       ],
+      "exempt": [],
       "shares": [
         {
           "party": "Line",

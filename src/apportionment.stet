@@ -7,18 +7,21 @@ import ./rules {
   allowed_losses, credit, expense_credit, is_proportional, is_valid, made_good_to, parts_of,
   sacrifice_credit, saved_nothing, stake,
 }
-import ./valuation { Valuation, lists_what_contributes, valuations }
+import ./valuation {
+  Exemption, Valuation, exemptions, lists_what_contributes, lists_what_is_exempt, valuations,
+}
 import ./voyage { Incident, Property, Voyage }
 
-// An incident with no allowed loss shares nothing. It has its losses, but no valuations or shares,
-// and its contributing value is 0.
+// An incident with no allowed loss shares nothing. It has its losses, but no valuations, exempt
+// consignments or shares, and its contributing value is 0.
 pub data Apportionment {
   incident: Text,
   allowed: Money,
   contributing_value: Money,
   losses: List<Loss>,
-  valuations: List<Valuation>,  // One for each property that was aboard and isn't exempt.
-  shares: List<Share>,          // One for each of the voyage's parties, in their order.
+  valuations: List<Valuation>,   // One for each property that was aboard and isn't exempt.
+  exempt: List<Exemption> = [],  // One for each consignment that was aboard and is exempt.
+  shares: List<Share>,           // One for each of the voyage's parties, in their order.
 }
 
 pub type LossKind = sacrifice | expense | accident
@@ -105,15 +108,17 @@ pub spec fn Apportionment.follows(self, voyage: Voyage, at: Int) -> Bool {
     }
 }
 
-// Each loss has its line. So does each property that contributes, but only if any loss was allowed.
+// Each loss has its line. So does each property aboard, among either the valuations or the exempt,
+// but only if any loss was allowed.
 pub spec fn Apportionment.itemizes(self, voyage: Voyage, at: Int) -> Bool {
   incident = voyage.incidents.get(at) else return false
   @incident == incident.name
     and lists_every_loss(@losses, incident)
     and if allowed_losses(incident) > 0 {
       lists_what_contributes(@valuations, voyage, at)
+        and lists_what_is_exempt(@exempt, voyage, incident)
     } else {
-      @valuations.is_empty()
+      @valuations.is_empty() and @exempt.is_empty()
     }
 }
 
@@ -171,6 +176,7 @@ pub fn apportion(voyage: Voyage, at: Size) -> Apportionment fails NothingSaved {
       contributing_value: 0,
       losses: losses(incident),
       valuations: [],
+      exempt: [],
       shares: [],
     }
   }
@@ -210,6 +216,7 @@ pub fn apportion(voyage: Voyage, at: Size) -> Apportionment fails NothingSaved {
     contributing_value: party_values.sum(),
     losses: losses(incident),
     valuations: lines,
+    exempt: exemptions(voyage, incident),
     shares,
   }
 }

@@ -3,6 +3,7 @@ import ./apportionment { Apportionment, Loss, NothingSaved }
 import ./money { Amount, Money }
 import ./samples { cover, tow_with_parcels }
 import ./statement { Statement, adjust }
+import ./valuation { Exemption }
 import ./voyage { Accident, Deposit, Expense, Incident, Sacrifice, Voyage }
 
 // What Line, Acme, Baltic, Costa and North pay, with what they receive as a negative number.
@@ -12,6 +13,10 @@ fn balances(statement: Statement) -> List<Money> {
 
 fn values(incident: Apportionment) -> Text {
   incident.valuations.map(line => "{line.property} {line.contributing_value}").join(", ")
+}
+
+fn exempt_names(incident: Apportionment) -> List<Text> {
+  incident.exempt.map(line => line.property)
 }
 
 fn exempting(exempt_below: Amount) -> Voyage { Voyage { ..tow_with_parcels(), exempt_below } }
@@ -30,12 +35,24 @@ test "a small consignment contributes nothing, whatever else its owner ships" {
   expect balances(statement) == [-260, 130, 130, 0, 0]
   expect values(statement.incidents[0]) == "vessel 1000.00, coffee 500.00, timber 500.00"
   expect statement.incidents[0].contributing_value == 2_000
+  expect statement.incidents[0].exempt == [
+    Exemption { property: "samples", owner: "Acme", sound_value: 40 },
+    Exemption { property: "books", owner: "Costa", sound_value: 40 },
+  ]
 }
 
 test "a consignment is exempt only if it's worth less than the setting" {
   expect adjust(exempting(40.01)) == adjust(tow_with_parcels())
   statement = adjust(exempting(each(40, 0)))
   expect balances(statement) == [-270, 135, 125, 10, 0]
+  expect statement.incidents[0].exempt.is_empty()
+}
+
+test "with no setting, even worthless cargo has a valuation" {
+  var voyage = exempting(0)
+  voyage.cargo[3].value = 0
+  incident = adjust(voyage).incidents[0]
+  expect values(incident).ends_with("books 0.00") and incident.exempt.is_empty()
 }
 
 test "an exempt owner's deposit comes back, and its cover stays on the bill" {
@@ -62,6 +79,7 @@ test "damage makes no consignment exempt, and an exempt one's damage is still li
   ]
 
   expect values(statement.incidents[0]) == "vessel 1000.00, coffee 500.00, timber 20.00"
+  expect statement.incidents[0].exempt.map(line => line.sound_value) == [40, 40]
   expect balances(statement) == [-130, 125, 5, 0, 0]
 }
 
@@ -69,6 +87,7 @@ test "the vessel is never exempt, and the voyage is refused if that leaves no va
   var voyage = exempting(2_000)
   statement = adjust(voyage)
   expect statement.accounts[0].contribution == 520
+  expect exempt_names(statement.incidents[0]) == ["coffee", "samples", "timber", "books"]
   expect balances(statement) == [0, 0, 0, 0, 0]
 
   voyage.vessel.value = 0
@@ -83,13 +102,15 @@ test "exempt cargo keeps the adventure going" {
   statement = adjust(voyage)
   expect values(statement.incidents[0]) == "vessel 300.00, coffee 500.00, timber 500.00"
   expect balances(statement) == [-400, 200, 200, 0, 0]
+  expect statement.incidents[1].exempt.is_empty()
 }
 
-test "a small consignment that's loaded later changes nothing" {
+test "a small consignment that's loaded later isn't listed" {
   var voyage = tow_with_parcels()
   voyage.cargo[3].loaded_at = "B"
   voyage.cargo[3].unloaded_at = "C"
   statement = adjust(voyage)
+  expect exempt_names(statement.incidents[0]) == ["samples"]
   expect balances(statement) == [-260, 130, 130, 0, 0]
 }
 

@@ -143,6 +143,25 @@ test "exempt_below is read like any other amount, and is 0 if it's left out" wit
   })
 }
 
+test "the JSON lists an incident's exempt consignments" with scenarios {
+  with_tool(() => {
+    output = run_command("--json", input: json.encode(tow_with_parcels())).stdout
+    expect output.words()
+      .list()
+      .join("")
+      .contains(
+        `"exempt":[{"property":"samples","owner":"Acme","sound_value":40.00},`
+          + `{"property":"books","owner":"Costa","sound_value":40.00}]`
+      )
+  })
+}
+
+test "a statement that was written before exemptions is still read" {
+  older = salvage_statement_json.replace(`"exempt": [],`, "")
+  expect not older.contains("exempt")
+  expect json.decode_strict<Statement>(older) == adjust(Voyage.from_json(salvage_json))
+}
+
 test "a voyage whose only value is exempt exits with 1" with scenarios {
   with_tool(() => {
     var voyage = tow_with_parcels()
@@ -191,7 +210,12 @@ test "an incident with nothing allowed shows only its losses" with scenarios {
     ]
 
     output = run_command("--json", input: json.encode(voyage)).stdout
-    for field in [`"contributing_value": 0.00`, `"valuations": []`, `"shares": []`] {
+    for field in [
+      `"contributing_value": 0.00`,
+      `"valuations": []`,
+      `"exempt": []`,
+      `"shares": []`,
+    ] {
       expect output.contains(field)
     }
   })

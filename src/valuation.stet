@@ -1,8 +1,8 @@
 // Works out the value on which each property contributes to an incident.
 import ./money { Money, Totals }
 import ./rules {
-  contributes, counted_damage, keeps_to_its_route, made_good_from, made_good_to, saved_value, stake,
-  total_damage,
+  contributes, counted_damage, is_exempt, keeps_to_its_route, made_good_from, made_good_to,
+  saved_value, stake, total_damage, was_aboard,
 }
 import ./voyage { Incident, Voyage, damage_in }
 
@@ -16,6 +16,9 @@ pub data Valuation {
   contributing_value: Money,
   contribution: Money,  // This property's part of its owner's contribution.
 }
+
+// A consignment that was aboard, but is worth too little to contribute.
+pub data Exemption { property: Text, owner: Text, sound_value: Money }
 
 // The line is that of the given property in the incident at `at`, and its figures add up.
 spec fn Valuation.describes(
@@ -44,6 +47,18 @@ pub spec fn lists_what_contributes(lines: [Valuation], voyage: Voyage, at: Int) 
     and every i, cargo in carried {
       lines[1 + i].describes(voyage, at, cargo.name, cargo.owner, cargo.value)
     }
+}
+
+// There's a line for each exempt consignment that was aboard, and no other.
+pub spec fn lists_what_is_exempt(lines: [Exemption], voyage: Voyage, incident: Incident) -> Bool {
+  spared =
+    voyage.cargo.filter(cargo => was_aboard(voyage, cargo, incident) and is_exempt(voyage, cargo))
+
+  lines.size == spared.size and every i, cargo in spared {
+    lines[i].property == cargo.name
+      and lines[i].owner == cargo.owner
+      and lines[i].sound_value == cargo.value
+  }
 }
 
 // Each consignment's line has all of its damage on the voyage, and all that's made good to it in
@@ -105,6 +120,15 @@ pub fn valuations(voyage: Voyage, at: Size) -> List<Valuation> {
   }
 
   valued
+}
+
+// The exempt consignments that were aboard for the incident, in the order that they were entered.
+pub fn exemptions(voyage: Voyage, incident: Incident) -> List<Exemption> {
+  claim lists_what_is_exempt(result, voyage, incident)
+
+  voyage.cargo
+    .filter(cargo => voyage.exempts(cargo) and voyage.is_aboard(cargo, incident))
+    .map(cargo => Exemption { property: cargo.name, owner: cargo.owner, sound_value: cargo.value })
 }
 
 // What's allowed for each property's sacrifices in the incidents.
