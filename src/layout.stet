@@ -13,6 +13,7 @@ pub fn statement_text(statement: Statement) -> Text {
     blocks.push(losses_table(incident))
     if incident.allowed > 0 {
       blocks.push(values_table(incident))
+      if not incident.exempt.is_empty() { blocks.push(exempt_table(incident)) }
       blocks.push(shares_table(incident))
     }
   }
@@ -57,6 +58,13 @@ fn values_table(incident: Apportionment) -> Text {
     ["Sound value", "Damage", "Made good", "Contributes on", "Contribution"],
     rows,
   )
+}
+
+fn exempt_table(incident: Apportionment) -> Text {
+  money_table(["Exempt", "Owner"], ["Sound value"], incident.exempt.map(cargo => Row {
+    labels: [cargo.property, cargo.owner],
+    amounts: [cargo.sound_value],
+  }))
 }
 
 fn shares_table(incident: Apportionment) -> Text {

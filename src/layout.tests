@@ -1,6 +1,6 @@
-import ./samples { cover, insured_tow, storm }
+import ./samples { cover, insured_tow, storm, tow_with_parcels }
 import ./statement { adjust }
-import ./voyage { Incident }
+import ./voyage { Accident, Incident, Voyage }
 
 test "a name can't forge a line or control the terminal" {
   var voyage = storm()
@@ -55,6 +55,44 @@ test "with a cover, the settlement shows the insurance debits and credits" {
     "South              -        -                -                 -        -       -         -",
     "Total         600.00   600.00           120.00            120.00        -  300.00    300.00",
   ]
+}
+
+test "the exempt consignments have a table, between the values and the shares" {
+  expect statement_text(adjust(tow_with_parcels())).lines()[8..20] == [
+    "Property  Owner   Sound value  Damage  Made good  Contributes on  Contribution",
+    "vessel    Line       1,000.00       -          -        1,000.00        260.00",
+    "coffee    Acme         500.00       -          -          500.00        130.00",
+    "timber    Baltic       500.00       -          -          500.00        130.00",
+    "Total                2,000.00       -          -        2,000.00        520.00",
+    "",
+    "Exempt   Owner  Sound value",
+    "samples  Acme         40.00",
+    "books    Costa        40.00",
+    "Total                 80.00",
+    "",
+    "Party   Contributes on  Contribution  Allowed",
+  ]
+}
+
+test "with nothing exempt, there's no such table" {
+  voyage = Voyage { ..tow_with_parcels(), exempt_below: each(40, 0) }
+  expect not statement_text(adjust(voyage)).contains("Exempt")
+}
+
+test "an incident with nothing allowed shows only its losses, even with exempt cargo aboard" {
+  var voyage = tow_with_parcels()
+  voyage.cargo[3].unloaded_at = "C"
+  accident = Accident { property: "vessel", amount: 700 }
+  voyage.incidents.push(Incident { name: "Squall", after: "B", accidents: [accident] })
+  expect statement_text(adjust(voyage)).contains("""
+    Incident 2: Squall
+
+    Loss               Amount  Allowed  Not shared
+    vessel (accident)  700.00        -      700.00
+    Total              700.00        -      700.00
+
+    Settlement
+    """)
 }
 
 test "a warning follows the settlement" {
