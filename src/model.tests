@@ -33,6 +33,9 @@ type SumInsured = of_value(Quarters) | flat(Cents)
 // `pick` chooses among all of the goods, and `paid` is the claim, as a part of the sum insured.
 data Policy { pick: u8, insurer: Party, sum: SumInsured, paid: Quarters }
 
+// `pick` chooses one of the goods, which is then right at the threshold or a cent below it.
+type Threshold = unset | value_of(pick: u8) | cent_above(pick: u8) | flat(Cents)
+
 data Story {
   shipowner: Party,
   ship_cents: Cents,
@@ -40,12 +43,14 @@ data Story {
   perils: List<Peril>,
   deposits: List<(Party, Cents)>,
   policies: List<Policy>,
+  threshold: Threshold,
 }
 
 // One incident in the model. `values` and `made_good` are by property, and `credits` by party.
-// `last_leg` is the last of its common adventure.
+// `last_leg` is the last of its common adventure. What's aboard is either `sharing` or `exempt`.
 data Round {
-  aboard: List<Int>,
+  sharing: List<Int>,
+  exempt: List<Int>,
   last_leg: Int,
   values: List<Int>,
   made_good: List<Int>,
@@ -66,6 +71,16 @@ fn Goods.last_leg(self) -> Int { max(@legs.0, @legs.1) }
 // The vessel is property 0.
 fn Story.goods(self) -> List<Goods> {
   [Goods { owner: @shipowner, cents: @ship_cents, legs: (0, leg_count - 1) }] + @cargo
+}
+
+fn Story.threshold_cents(self) -> Int {
+  goods = @goods()
+  match @threshold {
+    :unset => 0
+    :value_of(pick) => goods[Int(pick) % goods.size].cents
+    :cent_above(pick) => goods[Int(pick) % goods.size].cents + 1
+    :flat(cents) => cents
+  }
 }
 
 // The policies that a voyage can have: none by the owner, and one for each insurer and property.
@@ -114,6 +129,7 @@ fn Story.voyage_before_incidents(self) -> Voyage {
       insured_for: Money.units(cover.cents),
       claim_paid: Money.units(cover.paid),
     }),
+    exempt_below: Money.units(@threshold_cents()),
   }
 }
 
@@ -128,8 +144,10 @@ fn Story.play(self) -> (Voyage, List<Round>) {
       .filled_by(goods.size, i => Int(i))
       .filter(i => i == 0 or goods[i].first_leg() <= peril.leg <= goods[i].last_leg())
     last_leg = aboard[1..].map(i => goods[i].last_leg()).max() else peril.leg
+    exempt = aboard[1..].filter(i => goods[i].cents < @threshold_cents())
     rounds.push(Round {
-      aboard,
+      sharing: aboard.filter(i => not exempt.has(i)),
+      exempt,
       last_leg,
       values: intact,
       made_good: goods.map(_ => 0),
@@ -182,7 +200,7 @@ fn Story.play(self) -> (Voyage, List<Round>) {
 
 fn Round.party_values(self, goods: [Goods]) -> List<Int> {
   List.filled_by(party_count, party => {
-    @aboard.filter(i => goods[i].owner == party).sum(i => @values[i])
+    @sharing.filter(i => goods[i].owner == party).sum(i => @values[i])
   })
 }
 
@@ -201,11 +219,11 @@ fn fair_shares(loss: Int, values: [Int]) -> List<Int> {
   shares
 }
 
-// What each property contributes, which is nothing unless it's aboard.
+// What each property contributes, which is nothing unless it's aboard and isn't exempt.
 fn Round.property_contributions(self, goods: [Goods]) -> List<Int> {
   var parts = List.filled(goods.size, 0)
   for party, cents in fair_shares(@credits.sum(), @party_values(goods)) {
-    own = @aboard.filter(i => goods[i].owner == party)
+    own = @sharing.filter(i => goods[i].owner == party)
     for place, part in fair_shares(cents, own.map(i => @values[i])) { parts[own[place]] = part }
   }
 
@@ -244,7 +262,9 @@ test "the statement matches the model's" (story: Story) {
     incident = statement.incidents[at]
     expect incident.losses.sum(loss => loss.allowed.units) == round.credits.sum()
     if round.credits.sum() == 0 {
-      expect incident.valuations.is_empty() and incident.shares.is_empty()
+      expect incident.valuations.is_empty()
+        and incident.exempt.is_empty()
+        and incident.shares.is_empty()
       expect incident.contributing_value == 0
       continue
     }
@@ -252,10 +272,12 @@ test "the statement matches the model's" (story: Story) {
     values = round.party_values(goods)
     contributions = fair_shares(round.credits.sum(), values)
     expect incident.valuations.map(each => (each.property, each.contributing_value.units))
-      == round.aboard.map(i => ("goods {i}", round.values[i]))
+      == round.sharing.map(i => ("goods {i}", round.values[i]))
+    expect incident.exempt.map(each => (each.property, each.owner, each.sound_value.units))
+      == round.exempt.map(i => ("goods {i}", "party {goods[i].owner}", Int(goods[i].cents)))
     parts = round.property_contributions(goods)
     expect incident.valuations.map(each => each.contribution.units)
-      == round.aboard.map(i => parts[i])
+      == round.sharing.map(i => parts[i])
     expect incident.shares.map(share => share.contributing_value.units) == values
     expect incident.shares.map(share => share.contribution.units) == contributions
     expect incident.shares.map(share => share.allowed.units) == round.credits
@@ -505,6 +527,14 @@ fn printed_lines(statement: Statement) -> List<Text> {
         )
       ),
     )
+
+    if not incident.exempt.is_empty() {
+      lines += printed_table(
+        "Exempt Owner Sound value",
+        1,
+        incident.exempt.map(line => ("{line.property} {line.owner}", [line.sound_value])),
+      )
+    }
 
     // A party is left out only if its row would be blank.
     lines.push("Party Contributes on Contribution Allowed")
