@@ -162,12 +162,21 @@ pub spec fn Statement.counts_all_cargo_damage(self, voyage: Voyage) -> Bool {
 // The warning names just the parties who contribute more than their property is worth, over the
 // whole voyage or in one incident.
 pub spec fn Statement.warns_the_overcharged(self, voyage: Voyage) -> Bool {
-  @charged_above_value
-    == @accounts
+  names_the_overcharged(@charged_above_value, voyage, @incidents, @accounts)
+}
+
+spec fn names_the_overcharged(
+  names: [Text],
+  voyage: Voyage,
+  incidents: [Apportionment],
+  accounts: [Account],
+) -> Bool {
+  names
+    == accounts
       .filter(
         account => account.contribution.units
             > worth_at_risk(voyage, voyage.incidents.size, account.party)
-          or @incidents.any(incident => incident.overcharges(account.party))
+          or incidents.any(incident => incident.overcharges(account.party))
       )
       .map(account => account.party)
 }
@@ -271,7 +280,7 @@ pub fn adjust(voyage: Voyage) -> Statement fails Invalid | NothingSaved {
     every i, share in incident.shares { i < accounts.size and share.party == accounts[i].party }
   }
 
-  warned = charged_above_value(worth_by_owner(voyage, incidents), incidents, accounts)
+  warned = charged_above_value(voyage, worth_by_owner(voyage, incidents), incidents, accounts)
 
   // A share's contributing value is its party's stake, so one that's above that is warned of.
   prove every incident in incidents {
@@ -366,11 +375,18 @@ fn Account.new(
   }
 }
 
+// The voyage is only there for the proof.
 fn charged_above_value(
+  _voyage: Voyage,
   worth: Totals,
   incidents: [Apportionment],
   accounts: [Account],
 ) -> List<Text> {
+  proved require every party: Text {
+    worth.total(party).units == worth_at_risk(_voyage, _voyage.incidents.size, party)
+  }
+
+  claim names_the_overcharged(result, _voyage, incidents, accounts)
   claim every account in accounts {
     if incidents.any(incident => incident.overcharges(account.party)) { result.has(account.party) }
   }
