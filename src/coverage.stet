@@ -3,15 +3,16 @@
 import ./apportionment { Apportionment }
 import ./groups { Member, weights_in }
 import ./insurance {
-  CoverAccount, bills_every_cover, borne_in, contribution_of, keeps_covers_within_limits,
-  lists_covers_then_owners, lists_every_cover, recovers_only_what_was_paid,
+  CoverAccount, bears_nothing_for_the_exempt, bills_every_cover, borne_in, contribution_of,
+  keeps_covers_within_limits, lists_covers_then_owners, lists_every_cover,
+  recovers_only_what_was_paid,
 }
 import ./parts { parts_are_fair, place_in_filter }
 import ./rules {
-  cover_part, cover_weights, has_sound_covers, has_unique_names, insures_in_proportion,
-  is_proportional, parts_of, sum_over_covers, total_insured, total_made_good, value_of,
+  contributes, cover_part, cover_weights, has_sound_covers, has_unique_names, insures_in_proportion,
+  is_exempt, is_proportional, parts_of, sum_over_covers, total_insured, total_made_good, value_of,
 }
-import ./voyage { Cover, Voyage }
+import ./voyage { Cargo, Cover, Voyage }
 
 // A cover's group is its property's covers and then just one owner, and it has the same place
 // there.
@@ -183,5 +184,45 @@ pub proof fn recoveries_are_within_limits(
       total_made_good(voyage, property),
       i => accounts.get(i)?.recovers.units else 0,
     )
+  }
+}
+
+// An exempt consignment has no valuation, and no other property has its name.
+proof fn exempt_cargo_contributes_nothing(
+  incident: Apportionment,
+  voyage: Voyage,
+  at: Int,
+  cargo: Cargo,
+) {
+  require has_unique_names(voyage), incident.itemizes(voyage, at)
+  require voyage.cargo.has(cargo), is_exempt(voyage, cargo)
+  claim contribution_of(incident, cargo.name) == 0
+
+  sharing = voyage.cargo.filter(each => contributes(voyage, each, voyage.incidents[at]))
+  prove every each in sharing { each.name != cargo.name }
+  prove every line in incident.valuations { line.property != cargo.name }
+}
+
+pub proof fn exempt_covers_bear_nothing(
+  accounts: [CoverAccount],
+  voyage: Voyage,
+  incidents: [Apportionment],
+) {
+  require has_unique_names(voyage),
+    every at, incident in incidents { incident.itemizes(voyage, at) }
+  require voyage.insurance.size < 1 << 48,
+    lists_every_cover(accounts, voyage),
+    bills_every_cover(accounts, voyage, incidents)
+  claim bears_nothing_for_the_exempt(accounts, voyage)
+
+  prove every i, account in accounts {
+    every cargo in voyage.cargo {
+      if cargo.name == account.property and is_exempt(voyage, cargo) { account.bears == 0 }
+    }
+  } by {
+    part_is_proportional(voyage, i, 0)
+    prove every at, incident in incidents { borne_in(incident, voyage, i) == 0 } by {
+      exempt_cargo_contributes_nothing(incident, voyage, at, cargo)
+    }
   }
 }

@@ -94,6 +94,15 @@ pub spec fn recovers_only_what_was_paid(accounts: [CoverAccount], voyage: Voyage
     }
 }
 
+// A cover on an exempt consignment is billed nothing, whatever the incidents.
+pub spec fn bears_nothing_for_the_exempt(accounts: [CoverAccount], voyage: Voyage) -> Bool {
+  every account in accounts {
+    every cargo in voyage.cargo {
+      if cargo.name == account.property and cargo.value < voyage.exempt_below { account.bears == 0 }
+    }
+  }
+}
+
 // There's a member for each cover, and then one for each property's uninsured value.
 pub spec fn lists_covers_then_owners(members: [Member], voyage: Voyage) -> Bool {
   count = voyage.insurance.size

@@ -1,11 +1,15 @@
 // Turns a voyage into a statement of who pays and who receives.
 import json { Json }
 import ./apportionment { Apportionment, NothingSaved, Share, apportion }
-import ./coverage { covers_are_within_limits, parts_are_proportional, recoveries_are_within_limits }
+import ./coverage {
+  covers_are_within_limits, exempt_covers_bear_nothing, parts_are_proportional,
+  recoveries_are_within_limits,
+}
 import ./delivery { no_cargo_damage_is_left_out }
 import ./insurance {
-  CoverAccount, bills_every_cover, cover_accounts, credit_of, debit_of, debits_and_credits,
-  keeps_covers_within_limits, lists_every_cover, recovers_only_what_was_paid,
+  CoverAccount, bears_nothing_for_the_exempt, bills_every_cover, cover_accounts, credit_of,
+  debit_of, debits_and_credits, keeps_covers_within_limits, lists_every_cover,
+  recovers_only_what_was_paid,
 }
 import ./lemmas { books_balance }
 import ./money { Money, Totals }
@@ -104,6 +108,22 @@ pub spec fn Statement.spares_the_absent(self, voyage: Voyage) -> Bool {
       }
     }
   }
+}
+
+// Nobody is charged for an incident in which they had only exempt cargo aboard, and no insurer
+// bears anything for an exempt consignment.
+pub spec fn Statement.spares_the_exempt(self, voyage: Voyage) -> Bool {
+  @incidents.size == voyage.incidents.size
+    and (every at, incident in @incidents {
+      every share in incident.shares {
+        share.contribution == 0 or share.party == voyage.vessel.owner or any cargo in voyage.cargo {
+          cargo.owner == share.party
+            and was_aboard(voyage, cargo, voyage.incidents[at])
+            and cargo.value >= voyage.exempt_below
+        }
+      }
+    })
+    and bears_nothing_for_the_exempt(@covers, voyage)
 }
 
 // Nobody is charged twice for an incident of one name on one passage.
@@ -238,6 +258,7 @@ pub fn adjust(voyage: Voyage) -> Statement fails Invalid | NothingSaved {
   claim if succeeds { result.splits_among_properties() }
   claim if succeeds { result.follows(voyage) }
   claim if succeeds { result.spares_the_absent(voyage) }
+  claim if succeeds { result.spares_the_exempt(voyage) }
   claim if succeeds { result.charges_each_incident_once(voyage) }
   claim if succeeds { result.bills_the_insurers(voyage) }
   claim if succeeds { result.overcharges_no_insurer(voyage) }
@@ -265,6 +286,7 @@ pub fn adjust(voyage: Voyage) -> Statement fails Invalid | NothingSaved {
 
   covers = cover_accounts(voyage, incidents)
   proof parts_are_proportional(voyage)
+  proof exempt_covers_bear_nothing(covers, voyage, incidents)
   proof recoveries_are_within_limits(covers, voyage, incidents)
   prove every incident in incidents { keeps_covers_within_limits(incident, voyage) } by {
     covers_are_within_limits(incident, voyage)
