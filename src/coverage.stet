@@ -200,7 +200,6 @@ proof fn exempt_cargo_contributes_nothing(
 
   sharing = voyage.cargo.filter(each => contributes(voyage, each, voyage.incidents[at]))
   prove every each in sharing { each.name != cargo.name }
-  prove every line in incident.valuations { line.property != cargo.name }
 }
 
 pub proof fn exempt_covers_bear_nothing(

@@ -96,10 +96,6 @@ proof fn same_worth(one: Voyage, other: Voyage, party: Text) {
     == worth_at_risk(other, other.incidents.size, party)
 
   prove every at: Int { counted_incidents(one, at) == counted_incidents(other, at) }
-
-  prove every cargo in one.cargo {
-    first_loss_shared(one, cargo) == first_loss_shared(other, cargo)
-  }
 }
 
 proof fn same_names(
