@@ -44,23 +44,24 @@ aren't negative. A list marked * may be left out.
 | an incident's `accidents`* | Accidental damage: the `property` and the `amount`. It's never shared. |
 | `deposits`* | The `party` and the `amount` that was collected. |
 | `insurance`* | The covers. Each has a `property`, an `insurer`, what it's `insured_for`, and any `claim_paid`: what that insurer has already paid the owner for the property's sacrifices. |
+| `exempt_below` | A consignment whose `value` is less than this [contributes nothing](#exempting-small-consignments). It's 0 if left out. |
 
 `allowed` is the adjuster's ruling, from 0 up to the amount, and is required. Damage on an otherwise
 quiet passage is an incident that has only accidents. A voyage that contradicts itself is refused,
 as when cargo is damaged while it's ashore, or for more than its value over the whole voyage.
 
 An incident whose allowed losses total zero shares nothing, so the statement shows only its heading
-and its losses. For a caller and in JSON, its `valuations` and `shares` are empty, and its
-`contributing_value` is 0. Its damage still counts in the other incidents.
+and its losses. For a caller and in JSON, its `valuations`, `exempt` and `shares` are empty, and
+its `contributing_value` is 0. Its damage still counts in the other incidents.
 
 Each incident is shared separately, so all of the acts that meet one peril belong in one incident.
 If a jettison and the tug that followed it are entered as two, the jettisoned goods bear none of the
 tug.
 
-An incident is shared by the vessel and the cargo that was aboard, and they're valued where its
-*common adventure* ends. That's on arrival at the last port at which any of that cargo is unloaded,
-whatever it's worth by then. With no cargo aboard, it ends with the incident's own passage, and
-everything after the last port is one passage.
+An incident is shared by the vessel and the cargo that was aboard, unless it's exempt. They're
+valued where its *common adventure* ends. That's on arrival at the last port at which any cargo that
+was aboard is unloaded, whatever it's worth by then. With no cargo aboard, it ends with the
+incident's own passage, and everything after the last port is one passage.
 
 A property's contributing value is its value, less all its damage up to that end, plus what's
 allowed for its sacrifice from that incident to that end. So later damage raises the others' shares
@@ -72,10 +73,33 @@ more. If an incident has allowed losses and no value is left to share them, the 
 Allowing nothing for that incident then gives a statement that returns the deposits, less whatever
 is owed for other incidents. [NOTES.md](NOTES.md) has the finer rules.
 
+## Exempting small consignments
+
+Collecting a small consignment's share can cost more than it brings in. With `"exempt_below": 2500`,
+each consignment whose undamaged `value` is less than 2,500 is *exempt*. Each is judged alone,
+whatever else its owner ships, and the vessel is never exempt.
+
+An exempt consignment contributes nothing. It adds nothing to its owner's contributing value, or to
+its owner's worth for the warning. The other properties aboard share the allowed losses in full, and
+if they have no value, the voyage is refused.
+
+It's still aboard in every other way. It counts in deciding where an adventure ends, its damage is
+among the losses, and what's allowed for its sacrifice is credited in full. Its covers stay on their
+insurers' bills, where they bear nothing, but recover as usual.
+
+It has no valuation. Instead, an incident's `exempt` lists the exempt consignments that were aboard,
+in the order entered, each with its `property`, `owner` and `sound_value`. If there are any, the
+text has a table of them after the table of values:
+
+    Exempt   Owner  Sound value
+    samples  Acme         40.00
+    books    Costa        40.00
+    Total                 80.00
+
 ## Insurance
 
-Each party's contribution to an incident is split among its properties aboard, by their contributing
-values. That's each valuation's `contribution`.
+Each party's contribution to an incident is split among its properties that have a valuation, by
+their contributing values. That's each valuation's `contribution`.
 
 A cover *bears* a part of its property's contribution. If timber worth 500 is insured for 400, its
 cover bears four fifths, whatever the damage, and its owner the rest. Covers that add up to more
@@ -117,14 +141,16 @@ src/apportionment.stet, src/valuation.stet, src/insurance.stet and src/rules.ste
 - Each incident's contributions add up to its allowed losses, to the cent.
 - Each contribution is less than a cent from the party's exact proportional share.
 - In each incident with an allowed loss, each party's contributing value is as described above, so
-  sacrificed goods bear their share. None of a consignment's damage, or of what's made good to it
-  from that incident on, is left out.
+  sacrificed goods bear their share unless they're exempt. No consignment's valuation leaves out any
+  of its damage, or of what's made good to it from that incident on.
 - Cargo that wasn't aboard adds nothing to its owner's contributing value, and a party that had
   nothing aboard contributes nothing to that incident.
+- Nor does exempt cargo add anything. A party that had only exempt cargo aboard contributes nothing
+  to that incident, and a cover on an exempt consignment bears nothing.
 - Nothing that happens after all of an incident's cargo is ashore changes anyone's share of it, even
   by a cent, so long as the voyage still gets a statement.
 - A party's `allowed` is exactly its own allowed sacrifices and expenses, and so never an accident
-  or what was disallowed.
+  or what was disallowed. That includes the sacrifices of its exempt cargo.
 - In each incident, the contributions of a party's properties add up to its own, and each is less
   than a cent from its exact proportional part.
 - Each cover has a line that names its property's owner. It bears its part in each incident, up to
@@ -141,8 +167,9 @@ src/apportionment.stet, src/valuation.stet, src/insurance.stet and src/rules.ste
 - No contributing value, contribution, debit, credit or payment is negative, and no property
   contributes on more than its undamaged value.
 - Each loss has a line with its full amount and its ruling. If an incident has an allowed loss, each
-  property that was aboard has a line with its value, damage and what's made good, which add up to
-  its contributing value. Any other incident has no valuations and no shares.
+  property that was aboard has just one line. An exempt consignment's is in `exempt`, with its owner
+  and value. Any other's is a valuation with its value, damage and what's made good, which add up to
+  its contributing value. Any other incident has no valuations, exempt consignments or shares.
 - The warning names exactly the parties who contribute more than their property is worth, either in
   one incident or over the whole voyage. [NOTES.md](NOTES.md) says how that's counted.
 - A voyage is refused as `Invalid` exactly if it repeats the name of a port, a party or a property,
@@ -177,4 +204,4 @@ These are only tested:
   that's accepted, and a voyage of 50,000 consignments is run through the command.
 - That a damage report costs only its own lines. 50,000 of them are run through the command.
 - That 20,000 consignments with two covers each take about a second at most. They're run through the
-  command, with a limit of three seconds.
+  command, with a limit of three seconds. So are 20,000 of which a quarter are exempt.
