@@ -138,46 +138,67 @@ These are proved of the `adjust` that you import, against the voyage that it was
 are in [general_average.stet](general_average.stet). Their terms are in src/statement.stet,
 src/apportionment.stet, src/valuation.stet, src/insurance.stet and src/rules.stet.
 
+Sharing an incident:
+
 - Each incident's contributions add up to its allowed losses, to the cent.
-- Each contribution is less than a cent from the party's exact proportional share.
+- In each incident, a party's contribution is less than a cent from its exact proportional share.
 - In each incident with an allowed loss, each party's contributing value is as described above, so
-  sacrificed goods bear their share unless they're exempt. No consignment's valuation leaves out any
-  of its damage, or of what's made good to it from that incident on.
-- Cargo that wasn't aboard adds nothing to its owner's contributing value, and a party that had
-  nothing aboard contributes nothing to that incident.
-- Nor does exempt cargo add anything. A party that had only exempt cargo aboard contributes nothing
-  to that incident, and a cover on an exempt consignment bears nothing.
-- Nothing that happens after all of an incident's cargo is ashore changes anyone's share of it, even
-  by a cent, so long as the voyage still gets a statement.
-- A party's `allowed` is exactly its own allowed sacrifices and expenses, and so never an accident
-  or what was disallowed. That includes the sacrifices of its exempt cargo.
-- In each incident, the contributions of a party's properties add up to its own, and each is less
-  than a cent from its exact proportional part.
-- Each cover has a line that names its property's owner. It bears its part in each incident, up to
-  its sum insured, and recovers its part of the voyage's allowed sacrifices, up to its claim paid.
-  Each part is less than a cent from the exact proportion.
+  sacrificed goods bear their share unless they're exempt.
+- A consignment's valuation counts all of its damage, and all that's allowed for its sacrifices from
+  that incident on.
+- Cargo that wasn't aboard, or is exempt, adds nothing to its owner's contributing value. A party
+  with no other property contributes nothing to that incident.
+- Once all of an incident's cargo is ashore, including any that's exempt, no later incident changes
+  anyone's share of it, so long as the voyage still gets a statement.
+- In each incident, a party's contribution is split among its properties to the cent. Each part is
+  less than a cent from its exact proportion.
+
+Insurance:
+
+- In each incident, a cover bears its part of its property's contribution, up to its sum insured. A
+  cover on an exempt consignment bears nothing.
+- A cover recovers its part of what's allowed for its property's sacrifices, up to its claim paid.
+- Before those two limits, each part is less than a cent from its exact proportion.
 - A property's covers together bear no more than it contributes to each incident, and recover no
   more than was allowed for its sacrifices. The rest of both stays with its owner.
-- A party's insurance debit and credit add up just the covers for which it's the insurer or the
-  owner. Changing the insurance changes no contribution, no warning, and no account of a party
-  that's neither, so long as the voyage still gets a statement.
+- A party's insurance debit and credit come only from the covers that it gave, and those on its own
+  property.
+- Changing the insurance changes no contribution and no warning, so long as the voyage still gets a
+  statement. Nor does it change the account of a party that neither gives nor has any cover, before
+  or after.
+
+"Less than a cent" is true of each single split. A total over several incidents, or a cover's part
+of a contribution that was already rounded, can be further from the exact figure.
+
+The statement:
+
+- A party's `allowed` is exactly its own allowed sacrifices and expenses, and so never an accident
+  or what was disallowed. That includes the sacrifices of its exempt cargo.
 - A party pays or receives its contributions and its debit, less its allowed losses, its credit and
   its deposits, and never does both.
 - The payments and the deposits add up to exactly what's received.
 - No contributing value, contribution, debit, credit or payment is negative, and no property
   contributes on more than its undamaged value.
-- Each loss has a line with its full amount and its ruling. If an incident has an allowed loss, each
-  property that was aboard has just one line. An exempt consignment's is in `exempt`, with its owner
-  and value. Any other's is a valuation with its value, damage and what's made good, which add up to
-  its contributing value. Any other incident has no valuations, exempt consignments or shares.
+- Each loss has a line with its full amount and its ruling, and each cover has one that names its
+  property's owner.
+- If an incident has an allowed loss, each property that was aboard has just one line in it. That's
+  in `exempt` if it's exempt, and otherwise is a valuation whose figures add up. An incident with
+  nothing allowed has no valuations, exempt consignments or shares.
 - The warning names exactly the parties who contribute more than their property is worth, either in
-  one incident or over the whole voyage. [NOTES.md](NOTES.md) says how that's counted.
-- A voyage is refused as `Invalid` exactly if it repeats the name of a port, a party or a property,
-  names one that isn't listed, has two incidents of one name after the same port, unloads cargo no
-  later than it's loaded, lists incidents out of the route's order, damages what isn't aboard,
-  damages anything for more than its value, has an owner cover its own property or an insurer cover
-  one property twice, or has amounts too large to add up. Any other voyage gets a statement, unless
-  an incident has allowed losses and no value to share them, which is refused as `NothingSaved`.
+  one incident or over the whole voyage. It takes a party's property together, so one consignment
+  can contribute more than its value with no warning. [NOTES.md](NOTES.md) has the details.
+
+Refusals:
+
+- A voyage is refused as `Invalid` exactly if it does one of these:
+  - repeats the name of a port, a party or a property, or names one that isn't listed
+  - has two incidents of exactly the same name after the same port
+  - unloads cargo no later than it's loaded, or lists incidents out of the route's order
+  - damages what isn't aboard, or damages anything for more than its value
+  - has an owner cover its own property, or an insurer cover one property twice
+  - has amounts too large to add up
+- Any other voyage gets a statement, unless an incident has allowed losses and no value to share
+  them. That's refused as `NothingSaved`.
 
 The command is proved to change nothing between its steps: the voyage goes from `Voyage.from_json`
 to `adjust`, the statement to `statement_text` or `Statement.json`, and their text to the output.
