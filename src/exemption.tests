@@ -114,6 +114,58 @@ test "a small consignment that's loaded later isn't listed" {
   expect balances(statement) == [-260, 130, 130, 0, 0]
 }
 
+// The tug is 470, and all 40 of the books is sacrificed in the same incident.
+fn books_overboard(allowed: Amount) -> Voyage {
+  require allowed <= 40
+
+  var voyage = towed_for(470)
+  voyage.incidents[0].sacrifices = [Sacrifice { property: "books", amount: 40, allowed }]
+  voyage
+}
+
+test "small goods bear their share of the incident that allows their sacrifice" {
+  statement = adjust(books_overboard(40))
+  expect balances(statement) == [-220, 125, 125, -30, 0]
+  books = statement.incidents[0].valuations[3]
+  expect (books.property, books.contributing_value, books.contribution) == ("books", 40, 10)
+  expect exempt_names(statement.incidents[0]) == ["samples"]
+}
+
+test "a cover on small goods that are sacrificed bears their share" {
+  statement = adjust(Voyage { ..books_overboard(40), insurance: [cover("North", "books", 40, 40)] })
+  expect statement.covers.map(each => (each.bears, each.recovers)) == [(10, 40)]
+  expect balances(statement) == [-220, 125, 125, 0, -30]
+}
+
+test "small goods that are sacrificed stay exempt in other incidents" {
+  var voyage = books_overboard(40)
+  pumps = Expense { name: "pumps", paid_by: "Line", amount: 200, allowed: 200 }
+  voyage.incidents.insert(0, Incident { name: "Pumping", after: "A", expenses: [pumps] })
+  statement = adjust(voyage)
+  expect exempt_names(statement.incidents[0]) == ["samples", "books"]
+  expect balances(statement) == [-320, 175, 175, -30, 0]
+}
+
+test "a sacrifice lifts the exemption only if something is allowed for it" {
+  statement = adjust(books_overboard(0))
+  expect exempt_names(statement.incidents[0]) == ["samples", "books"]
+  expect balances(statement) == [-235, 117.50, 117.50, 0, 0]
+  expect exempt_names(adjust(books_overboard(0.01)).incidents[0]) == ["samples"]
+}
+
+test "small goods that are sacrificed count for the warning like any others" {
+  var voyage = books_overboard(40)
+  expect adjust(voyage).charged_above_value.is_empty()
+  voyage.incidents[0].expenses = towed_for(2_051).incidents[0].expenses
+  expect adjust(voyage).charged_above_value == ["Line", "Acme", "Baltic", "Costa"]
+}
+
+test "small goods that are sacrificed can be the only value that's left to share the loss" {
+  var voyage = Voyage { ..books_overboard(40), exempt_below: 2_000 }
+  voyage.vessel.value = 0
+  expect balances(adjust(voyage)) == [-470, 0, 0, 470, 0]
+}
+
 fn jettisoning(property: Str) -> Voyage {
   var voyage = tow_with_parcels()
   voyage.incidents[0].sacrifices = [Sacrifice { property, amount: 40, allowed: 40 }]
