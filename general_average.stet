@@ -54,6 +54,7 @@ pub fn adjust(entered: Voyage) -> Statement fails Invalid | NothingSaved {
   claim if succeeds { result.splits_by_value() }
   claim if succeeds { result.splits_among_properties() }
   claim if succeeds { result.follows(entered) }
+  claim if succeeds { result.charges_the_sacrificed(entered) }
   claim if succeeds { result.spares_the_absent(entered) }
   claim if succeeds { result.spares_the_exempt(entered) }
   claim if succeeds { result.charges_each_incident_once(entered) }

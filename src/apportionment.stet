@@ -4,8 +4,8 @@ import ./lemmas { no_credit_is_negative, no_stake_is_negative, values_are_in_ran
 import ./money { Money, Totals }
 import ./parts { lines_are_fair, own_lines_have_parts }
 import ./rules {
-  allowed_losses, credit, expense_credit, is_proportional, is_valid, made_good_to, parts_of,
-  sacrifice_credit, saved_nothing, stake,
+  allowed_losses, credit, expense_credit, is_proportional, is_valid, made_good_to, owns, parts_of,
+  sacrifice_credit, saved_nothing, saved_value, stake, value_of,
 }
 import ./valuation {
   Exemption, Valuation, exemptions, lists_what_contributes, lists_what_is_exempt, valuations,
@@ -106,6 +106,32 @@ pub spec fn Apportionment.follows(self, voyage: Voyage, at: Int) -> Bool {
         and share.contributing_value.units == stake(voyage, at, share.party)
         and share.allowed.units == credit(voyage, voyage.incidents[at], share.party)
     }
+}
+
+// Every allowed sacrifice's property has a valuation, whatever it's worth. It contributes on what
+// was saved of it, which includes what's allowed, and that counts in full in its owner's share.
+pub spec fn Apportionment.charges_the_sacrificed(self, voyage: Voyage, at: Int) -> Bool {
+  incident = voyage.incidents.get(at) else return false
+  (every sacrifice in incident.sacrifices {
+    sacrifice.allowed == 0 or any line in @valuations {
+      line.property == sacrifice.property
+        and owns(voyage, line.owner, line.property)
+        and line.contributing_value.units
+          == saved_value(voyage, at, line.property, value_of(voyage, line.property))
+        and line.contributing_value >= sacrifice.allowed
+    }
+  }) and @shares_by_valuations()
+}
+
+// Each party contributes on the sum of its own valuations.
+pub spec fn Apportionment.shares_by_valuations(self) -> Bool {
+  every share in @shares {
+    share.contributing_value.units == @valuations.sum(line => if line.owner == share.party {
+      line.contributing_value.units
+    } else {
+      0
+    })
+  }
 }
 
 // Each loss has its line. So does each property aboard, among either the valuations or the exempt,

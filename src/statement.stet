@@ -99,6 +99,12 @@ pub spec fn Statement.splits_among_properties(self) -> Bool {
   every incident in @incidents { incident.splits_among_properties() }
 }
 
+// Sacrificed goods share the incident that allows their sacrifice, without exception. That their
+// part is in proportion is in `shares_out` and `splits_among_properties`.
+pub spec fn Statement.charges_the_sacrificed(self, voyage: Voyage) -> Bool {
+  every at, incident in @incidents { incident.charges_the_sacrificed(voyage, at) }
+}
+
 // Nobody is charged for an incident in which they had nothing aboard.
 pub spec fn Statement.spares_the_absent(self, voyage: Voyage) -> Bool {
   @incidents.size == voyage.incidents.size and every at, incident in @incidents {
@@ -257,6 +263,7 @@ pub fn adjust(voyage: Voyage) -> Statement fails Invalid | NothingSaved {
   claim if succeeds { result.splits_by_value() }
   claim if succeeds { result.splits_among_properties() }
   claim if succeeds { result.follows(voyage) }
+  claim if succeeds { result.charges_the_sacrificed(voyage) }
   claim if succeeds { result.spares_the_absent(voyage) }
   claim if succeeds { result.spares_the_exempt(voyage) }
   claim if succeeds { result.charges_each_incident_once(voyage) }
