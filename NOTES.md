@@ -1,18 +1,14 @@
 # Notes
 
 ## Open questions
-- Should a consignment stay exempt if it's sacrificed? SPEC.md says that an owner of sacrificed
-  goods bears a proportional share too, and the ticket for `exempt_below` doesn't mention
-  sacrifices. For now it stays exempt, so its owner is credited in full, and its share is nothing,
-  like that of any other exempt cargo. That way everyone still ends up the same whoever's goods are
-  thrown overboard, which is the point of rule 3. If it contributed, its owner would be worse off
-  than one whose exempt goods were spared.
+None.
 
 ## Rules that must always hold
 1. The contributions to each incident add up to its allowed losses, to the cent.
 2. I contribute in proportion to my contributing value, to within a cent for each incident.
 3. If my goods are sacrificed, I'm credited with what the adjuster allowed, and I bear my share of
-   it like everyone else. My insurers then take over their parts of both (rules 14 to 16).
+   that incident like everyone else, however small they are. My insurers then take over their parts
+   of both (rules 14 to 16).
 4. Nobody pays for my accidental damage, or for anything that the adjuster didn't allow.
 5. My cargo pays nothing toward an incident that happened while it wasn't aboard.
 6. My deposits count in full against what I owe, as an owner or as an insurer, and I get back what's
@@ -36,26 +32,26 @@
     insured for.
 16. A sacrifice is made good exactly once, and no insurer recovers more than it paid.
 17. If my consignment's undamaged value is less than `exempt_below`, neither I nor its insurers
-    contribute anything for it, whatever else I ship. The vessel is never exempt.
-18. Being exempt never costs me what's allowed for my sacrifices (rules 3 and 16).
+    contribute anything for it, whatever else I ship, except to an incident that allows more than 0
+    for its sacrifice (rule 3). The vessel is never exempt.
+18. Having a small consignment never costs me what's allowed for its sacrifices (rules 3 and 16).
 19. A voyage without `exempt_below` exempts nothing, not even cargo that's worth 0.
 
 ## Other rules
 - Shares have no cap. Allowed losses are shared in full even if they exceed the values that share
   them, and the statement warns of it (rule 11). If an incident has allowed losses and no value at
   all to contribute, the whole voyage is refused.
-- Each incident is shared separately. Unless they're exempt, goods sacrificed in one contribute to
-  it and to earlier ones that they were aboard for, but not to later ones. A contribution to one
+- Each incident is shared separately. Goods sacrificed in one contribute to it, and to earlier ones
+  that they were aboard for and weren't exempt in, but not to later ones. A contribution to one
   incident isn't deducted from a value in another.
-- Exempt cargo still counts as aboard in deciding where an adventure ends. Its covers stay on their
-  insurers' bills, and recover their parts of its sacrifices.
 - Freight, interest and commission aren't worked out. An adjuster can enter interest as an expense.
 - The warning is by party, and not by consignment. So if two incidents each take 60% of one
   consignment, its owner isn't named as long as its other cargo, which shared some allowed loss,
   covers the difference.
 - The warning also names a party whose contributions over the whole voyage exceed the worth of its
   property that was aboard for any allowed loss. Each piece is counted once, at its contributing
-  value for the first such loss. Exempt cargo adds nothing to that worth.
+  value for the first such loss that it wasn't exempt from. Cargo that's exempt from them all adds
+  nothing to that worth.
 - Cents are rounded once for each party and incident, however many consignments the party has. The
   odd cents go to the shares that rounding cut most, and in a tie to the party that's listed first.
 - That contribution is then split among the party's properties that are aboard and aren't exempt, by

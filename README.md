@@ -44,7 +44,7 @@ aren't negative. A list marked * may be left out.
 | an incident's `accidents`* | Accidental damage: the `property` and the `amount`. It's never shared. |
 | `deposits`* | The `party` and the `amount` that was collected. |
 | `insurance`* | The covers. Each has a `property`, an `insurer`, what it's `insured_for`, and any `claim_paid`: what that insurer has already paid the owner for the property's sacrifices. |
-| `exempt_below` | A consignment whose `value` is less than this [contributes nothing](#exempting-small-consignments). It's 0 if left out. |
+| `exempt_below` | A consignment whose `value` is less than this [contributes nothing](#exempting-small-consignments), except where its sacrifice is allowed. It's 0 if left out. |
 
 `allowed` is the adjuster's ruling, from 0 up to the amount, and is required. Damage on an otherwise
 quiet passage is an incident that has only accidents. A voyage that contradicts itself is refused,
@@ -79,13 +79,16 @@ Collecting a small consignment's share can cost more than it brings in. With `"e
 each consignment whose undamaged `value` is less than 2,500 is *exempt*. Each is judged alone,
 whatever else its owner ships, and the vessel is never exempt.
 
-An exempt consignment contributes nothing. It adds nothing to its owner's contributing value, or to
-its owner's worth for the warning. The other properties aboard share the allowed losses in full, and
-if they have no value, the voyage is refused.
+A consignment isn't exempt in an incident that allows more than 0 for its sacrifice. There it's
+valued, contributes, is insured and counts for the warning like any other. It stays exempt in other
+incidents. An accident or a wholly disallowed sacrifice doesn't lift the exemption.
 
-It's still aboard in every other way. It counts in deciding where an adventure ends, its damage is
-among the losses, and what's allowed for its sacrifice is credited in full. Its covers stay on their
-insurers' bills, where they bear nothing, but recover as usual.
+Where it's exempt, a consignment contributes nothing. It adds nothing to its owner's contributing
+value, or to its owner's worth for the warning. The other properties aboard share the allowed losses
+in full, and if they have no value, the voyage is refused.
+
+It's still aboard in every other way. It counts in deciding where an adventure ends, and its damage
+is among the losses. Its covers stay on their insurers' bills, but bear nothing of that incident.
 
 It has no valuation. Instead, an incident's `exempt` lists the exempt consignments that were aboard,
 in the order entered, each with its `property`, `owner` and `sound_value`. If there are any, the
@@ -142,8 +145,9 @@ Sharing an incident:
 
 - Each incident's contributions add up to its allowed losses, to the cent.
 - In each incident, a party's contribution is less than a cent from its exact proportional share.
-- In each incident with an allowed loss, each party's contributing value is as described above, so
-  sacrificed goods bear their share unless they're exempt.
+- In each incident with an allowed loss, each party's contributing value is as described above.
+- Goods with an allowed sacrifice bear their proportional share of that incident, however small they
+  are. They have a valuation, and contribute on at least what's allowed.
 - A consignment's valuation counts all of its damage, and all that's allowed for its sacrifices from
   that incident on.
 - Cargo that wasn't aboard, or is exempt, adds nothing to its owner's contributing value. A party
@@ -156,7 +160,7 @@ Sharing an incident:
 Insurance:
 
 - In each incident, a cover bears its part of its property's contribution, up to its sum insured. A
-  cover on an exempt consignment bears nothing.
+  cover bears nothing of an incident in which its consignment is exempt.
 - A cover recovers its part of what's allowed for its property's sacrifices, up to its claim paid.
 - Before those two limits, each part is less than a cent from its exact proportion.
 - A property's covers together bear no more than it contributes to each incident, and recover no
@@ -173,7 +177,7 @@ of a contribution that was already rounded, can be further from the exact figure
 The statement:
 
 - A party's `allowed` is exactly its own allowed sacrifices and expenses, and so never an accident
-  or what was disallowed. That includes the sacrifices of its exempt cargo.
+  or what was disallowed.
 - A party pays or receives its contributions and its debit, less its allowed losses, its credit and
   its deposits, and never does both.
 - The payments and the deposits add up to exactly what's received.

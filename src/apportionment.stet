@@ -1,14 +1,17 @@
 // Shares one incident's allowed losses among the parties.
 import ./groups { Member, split_in_groups }
-import ./lemmas { no_credit_is_negative, no_stake_is_negative, values_are_in_range }
+import ./lemmas {
+  no_credit_is_negative, no_stake_is_negative, sacrifices_are_valued, values_are_in_range,
+}
 import ./money { Money, Totals }
 import ./parts { lines_are_fair, own_lines_have_parts }
 import ./rules {
-  allowed_losses, credit, expense_credit, is_proportional, is_valid, made_good_to, owns, parts_of,
-  sacrifice_credit, saved_nothing, saved_value, stake, value_of,
+  allowed_losses, credit, expense_credit, is_proportional, is_valid, made_good_to, parts_of,
+  sacrifice_credit, saved_nothing, stake,
 }
 import ./valuation {
   Exemption, Valuation, exemptions, lists_what_contributes, lists_what_is_exempt, valuations,
+  values_every_sacrifice,
 }
 import ./voyage { Incident, Property, Voyage }
 
@@ -108,24 +111,10 @@ pub spec fn Apportionment.follows(self, voyage: Voyage, at: Int) -> Bool {
     }
 }
 
-// Every allowed sacrifice's property has a valuation, whatever it's worth. It contributes on what
-// was saved of it, which includes what's allowed, and that counts in full in its owner's share.
+// Whatever has an allowed sacrifice has a valuation, and each party contributes on the sum of its
+// own valuations.
 pub spec fn Apportionment.charges_the_sacrificed(self, voyage: Voyage, at: Int) -> Bool {
-  incident = voyage.incidents.get(at) else return false
-  (every sacrifice in incident.sacrifices {
-    sacrifice.allowed == 0 or any line in @valuations {
-      line.property == sacrifice.property
-        and owns(voyage, line.owner, line.property)
-        and line.contributing_value.units
-          == saved_value(voyage, at, line.property, value_of(voyage, line.property))
-        and line.contributing_value >= sacrifice.allowed
-    }
-  }) and @shares_by_valuations()
-}
-
-// Each party contributes on the sum of its own valuations.
-pub spec fn Apportionment.shares_by_valuations(self) -> Bool {
-  every share in @shares {
+  values_every_sacrifice(@valuations, voyage, at) and every share in @shares {
     share.contributing_value.units == @valuations.sum(line => if line.owner == share.party {
       line.contributing_value.units
     } else {
@@ -189,6 +178,7 @@ pub fn apportion(voyage: Voyage, at: Size) -> Apportionment fails NothingSaved {
   claim if succeeds { result.splits_by_value() }
   claim if succeeds { result.splits_among_properties() }
   claim if succeeds { result.follows(voyage, at) }
+  claim if succeeds { result.charges_the_sacrificed(voyage, at) }
   claim if succeeds { result.itemizes(voyage, at) }
   claim if succeeds { result.has_nothing_negative() }
 
@@ -236,6 +226,7 @@ pub fn apportion(voyage: Voyage, at: Size) -> Apportionment fails NothingSaved {
   prove shares.map(share => share.contribution) == contributions
   lines = with_contributions(aboard, shares)
   proof lines_are_fair(aboard, lines, shares, voyage, at)
+  proof sacrifices_are_valued(lines, voyage, at)
   Apportionment {
     incident: incident.name,
     allowed,
@@ -311,8 +302,7 @@ fn values_by_owner(aboard: [Valuation]) -> Totals {
   values
 }
 
-// A sacrifice is credited to the property's owner, even if the property is exempt, and an expense
-// to whoever paid it.
+// A sacrifice is credited to the property's owner, and an expense to whoever paid it.
 fn allowed_by_party(voyage: Voyage, incident: Incident) -> Totals {
   claim every party: Text { result.total(party).units == credit(voyage, incident, party) }
 
@@ -336,12 +326,8 @@ fn made_good_by_owner(aboard: [Property], incident: Incident) -> Totals {
       == aboard.sum(each => if each.owner == party { made_good_to(each.name, incident) } else { 0 })
   }
 
-  var by_property = Totals(), by_owner = Totals()
-  for sacrifice in incident.sacrifices { by_property.add(sacrifice.property, sacrifice.allowed) }
-  prove every name: Text {
-    by_property.total(name).units == made_good_to(name, incident)
-  }
-
+  by_property = incident.made_good()
+  var by_owner = Totals()
   for property in aboard {
     by_owner.add(property.owner, by_property.total(property.name))
   }

@@ -195,33 +195,29 @@ proof fn exempt_cargo_contributes_nothing(
   cargo: Cargo,
 ) {
   require has_unique_names(voyage), incident.itemizes(voyage, at)
-  require voyage.cargo.has(cargo), is_exempt(voyage, cargo)
+  require voyage.cargo.has(cargo), is_exempt(voyage, cargo, voyage.incidents[at])
   claim contribution_of(incident, cargo.name) == 0
 
   sharing = voyage.cargo.filter(each => contributes(voyage, each, voyage.incidents[at]))
   prove every each in sharing { each.name != cargo.name }
 }
 
-pub proof fn exempt_covers_bear_nothing(
-  accounts: [CoverAccount],
-  voyage: Voyage,
-  incidents: [Apportionment],
-) {
+pub proof fn exempt_covers_bear_nothing(voyage: Voyage, incidents: [Apportionment]) {
   require has_unique_names(voyage),
     every at, incident in incidents { incident.itemizes(voyage, at) }
-  require voyage.insurance.size < 1 << 48,
-    lists_every_cover(accounts, voyage),
-    bills_every_cover(accounts, voyage, incidents)
-  claim bears_nothing_for_the_exempt(accounts, voyage)
+  require voyage.insurance.size < 1 << 48, incidents.size == voyage.incidents.size
+  claim bears_nothing_for_the_exempt(voyage, incidents)
 
-  prove every i, account in accounts {
+  prove every i, cover in voyage.insurance {
     every cargo in voyage.cargo {
-      if cargo.name == account.property and is_exempt(voyage, cargo) { account.bears == 0 }
+      every at, incident in incidents {
+        if cargo.name == cover.property and is_exempt(voyage, cargo, voyage.incidents[at]) {
+          borne_in(incident, voyage, i) == 0
+        }
+      }
     }
   } by {
     part_is_proportional(voyage, i, 0)
-    prove every at, incident in incidents { borne_in(incident, voyage, i) == 0 } by {
-      exempt_cargo_contributes_nothing(incident, voyage, at, cargo)
-    }
+    exempt_cargo_contributes_nothing(incident, voyage, at, cargo)
   }
 }

@@ -1,4 +1,5 @@
-// A consignment that's worth less than `exempt_below` contributes nothing.
+// A consignment that's worth less than `exempt_below` contributes nothing, except to an incident
+// that allows something for its sacrifice.
 import ./apportionment { Apportionment, Loss, NothingSaved }
 import ./money { Amount, Money }
 import ./samples { cover, tow_with_parcels }
@@ -172,18 +173,23 @@ fn jettisoning(property: Str) -> Voyage {
   voyage
 }
 
-test "an exempt consignment's sacrifice is made good, to its owner or to an insurer that paid" {
-  var voyage = jettisoning("books")
-  expect balances(adjust(voyage)) == [-240, 140, 140, -40, 0]
+test "a small consignment's sacrifice is made good, to its owner or to an insurer that paid" {
+  var voyage = books_overboard(40)
   voyage.insurance.push(cover("North", "books", 30, 30))
-  expect balances(adjust(voyage)) == [-240, 140, 140, -10, -30]
+  expect balances(adjust(voyage)) == [-220, 125, 125, -7.50, -22.50]
 }
 
-test "everyone ends up the same whether or not it's exempt goods that are thrown overboard" {
-  (property, owner) = each(("vessel", 0), ("coffee", 1), ("samples", 1), ("books", 3))
+test "everyone ends up the same whichever of the goods that contribute are thrown overboard" {
+  (property, owner) = each(("vessel", 0), ("coffee", 1), ("timber", 2))
   var costs = balances(adjust(jettisoning(property)))
   costs[owner] += 40
   expect costs == [-240, 140, 140, 0, 0]
+}
+
+test "an owner's small consignment that's sacrificed adds to its other cargo's value" {
+  statement = adjust(jettisoning("samples"))
+  expect statement.accounts.map(each => each.contribution) == [274.51, 148.24, 137.25, 0, 0]
+  expect exempt_names(statement.incidents[0]) == ["books"]
 }
 
 // Acme contributes 255 to each tow. That's above its coffee's 500, but not the 540 that it ships.

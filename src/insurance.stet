@@ -4,8 +4,8 @@ import ./coverage { cover_is_in_its_group }
 import ./groups { Member, split_in_groups }
 import ./money { Money, Totals }
 import ./rules {
-  cover_part, has_sound_covers, has_unique_names, owns, sum_over_covers, total_insured,
-  total_made_good,
+  cover_part, has_sound_covers, has_unique_names, made_good_to, owns, sum_over_covers,
+  total_insured, total_made_good,
 }
 import ./valuation { made_good_in }
 import ./voyage { Voyage }
@@ -94,11 +94,15 @@ pub spec fn recovers_only_what_was_paid(accounts: [CoverAccount], voyage: Voyage
     }
 }
 
-// A cover on an exempt consignment is billed nothing, whatever the incidents.
-pub spec fn bears_nothing_for_the_exempt(accounts: [CoverAccount], voyage: Voyage) -> Bool {
-  every account in accounts {
+// A cover on a small consignment bears nothing in an incident that allows no sacrifice of it.
+pub spec fn bears_nothing_for_the_exempt(voyage: Voyage, incidents: [Apportionment]) -> Bool {
+  incidents.size == voyage.incidents.size and every i, cover in voyage.insurance {
     every cargo in voyage.cargo {
-      if cargo.name == account.property and cargo.value < voyage.exempt_below { account.bears == 0 }
+      if cargo.name == cover.property and cargo.value < voyage.exempt_below {
+        every at, incident in incidents {
+          made_good_to(cargo.name, voyage.incidents[at]) > 0 or borne_in(incident, voyage, i) == 0
+        }
+      }
     }
   }
 }

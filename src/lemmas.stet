@@ -2,14 +2,15 @@
 // deposit exactly once.
 import ./apportionment { Apportionment }
 import ./insurance { CoverAccount, credit_of, debit_of, lists_every_cover }
+import ./parts { place_in_filter }
 import ./rules {
-  allowed_losses, counted_damage, credit, deposited, expense_credit, has_sound_covers,
+  allowed_losses, contributes, counted_damage, credit, deposited, expense_credit, has_sound_covers,
   is_accounted_for, is_valid, made_good_from, total_damage, made_good_to, stake, sacrifice_credit,
   was_aboard,
 }
 import ./statement { Account }
-import ./valuation { Valuation, lists_what_contributes }
-import ./voyage { Incident, Voyage }
+import ./valuation { Valuation, lists_what_contributes, values_every_sacrifice }
+import ./voyage { Incident, Sacrifice, Voyage }
 
 pub proof fn no_stake_is_negative(voyage: Voyage, at: Int, party: Text) {
   require is_valid(voyage)
@@ -43,6 +44,49 @@ pub proof fn values_are_in_range(lines: [Valuation], voyage: Voyage, at: Int) {
       <= total_damage(voyage, name)
   } by {
     made_good_is_within_damage(voyage, at, name)
+  }
+}
+
+// A sacrifice is of something that was aboard, and what's allowed for it lifts any exemption.
+proof fn sacrifice_is_valued(lines: [Valuation], voyage: Voyage, at: Int, sacrifice: Sacrifice) {
+  require is_valid(voyage), lists_what_contributes(lines, voyage, at)
+  require voyage.incidents[at].sacrifices.has(sacrifice), sacrifice.allowed > 0
+  claim any line in lines { line.is_for(sacrifice, voyage, at) }
+
+  name = sacrifice.property
+  incident = voyage.incidents[at]
+  made_good_is_within_damage(voyage, at, name)
+  prove made_good_to(name, incident) >= sacrifice.allowed.units
+  prove made_good_from(voyage, at, name) >= made_good_to(name, incident)
+  if name != voyage.vessel.name {
+    cargo = voyage.cargo.find_where(cargo => cargo.name == name) else 0
+    prove contributes(voyage, voyage.cargo[cargo], incident)
+    place_in_filter(voyage.cargo, cargo, each => contributes(voyage, each, incident))
+    place = voyage.cargo[..cargo].count(each => contributes(voyage, each, incident))
+    prove lines[1 + place].is_for(sacrifice, voyage, at)
+  }
+}
+
+pub proof fn sacrifices_are_valued(lines: [Valuation], voyage: Voyage, at: Int) {
+  require is_valid(voyage), lists_what_contributes(lines, voyage, at)
+  claim values_every_sacrifice(lines, voyage, at)
+
+  prove every sacrifice in voyage.incidents[at].sacrifices {
+    if sacrifice.allowed > 0 {
+      any line in lines { line.is_for(sacrifice, voyage, at) }
+    }
+  } by {
+    sacrifice_is_valued(lines, voyage, at, sacrifice)
+  }
+}
+
+// A party with a contribution has some value, and so some property that contributes.
+pub proof fn only_contributors_pay(incident: Apportionment, voyage: Voyage, at: Int) {
+  require incident.follows(voyage, at), incident.shares_out(voyage.incidents[at])
+  claim every share in incident.shares {
+    share.contribution == 0 or share.party == voyage.vessel.owner or any cargo in voyage.cargo {
+      cargo.owner == share.party and contributes(voyage, cargo, voyage.incidents[at])
+    }
   }
 }
 

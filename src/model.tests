@@ -144,10 +144,9 @@ fn Story.play(self) -> (Voyage, List<Round>) {
       .filled_by(goods.size, i => Int(i))
       .filter(i => i == 0 or goods[i].first_leg() <= peril.leg <= goods[i].last_leg())
     last_leg = aboard[1..].map(i => goods[i].last_leg()).max() else peril.leg
-    exempt = aboard[1..].filter(i => goods[i].cents < @threshold_cents())
     rounds.push(Round {
-      sharing: aboard.filter(i => not exempt.has(i)),
-      exempt,
+      sharing: aboard,
+      exempt: [],
       last_leg,
       values: intact,
       made_good: goods.map(_ => 0),
@@ -192,6 +191,10 @@ fn Story.play(self) -> (Voyage, List<Round>) {
       }
     }
 
+    edit round = rounds[rounds.size - 1]
+    round.exempt =
+      aboard[1..].filter(i => goods[i].cents < @threshold_cents() and round.made_good[i] == 0)
+    round.sharing = aboard.filter(i => not round.exempt.has(i))
     voyage.incidents.push(incident)
   }
 

@@ -37,14 +37,15 @@ pub spec fn was_aboard(voyage: Voyage, cargo: Cargo, incident: Incident) -> Bool
   is_loaded and not called_at.has(cargo.unloaded_at)
 }
 
-// A consignment is judged alone, and by its undamaged value.
-pub spec fn is_exempt(voyage: Voyage, cargo: Cargo) -> Bool {
-  cargo.value.units < voyage.exempt_below.units
+// A consignment is judged alone, and by its undamaged value. It isn't exempt in an incident that
+// allows something for its sacrifice.
+pub spec fn is_exempt(voyage: Voyage, cargo: Cargo, incident: Incident) -> Bool {
+  cargo.value.units < voyage.exempt_below.units and made_good_to(cargo.name, incident) == 0
 }
 
 // The cargo is among the property that shares the incident's losses.
 pub spec fn contributes(voyage: Voyage, cargo: Cargo, incident: Incident) -> Bool {
-  was_aboard(voyage, cargo, incident) and not is_exempt(voyage, cargo)
+  was_aboard(voyage, cargo, incident) and not is_exempt(voyage, cargo, incident)
 }
 
 pub spec fn damage_to(name: Text, incident: Incident) -> Int {
@@ -155,7 +156,7 @@ pub spec fn saved_nothing(voyage: Voyage, at: Int) -> Bool {
   allowed_losses(incident) > 0 and every party in voyage.parties { stake(voyage, at, party) == 0 }
 }
 
-// The allowed sacrifices of a party's own property, even if it's exempt.
+// The allowed sacrifices of a party's own property.
 pub spec fn sacrifice_credit(voyage: Voyage, incident: Incident, party: Text) -> Int {
   vessel = voyage.vessel
   for_vessel = if vessel.owner == party { made_good_to(vessel.name, incident) } else { 0 }

@@ -11,10 +11,11 @@ import ./insurance {
   debit_of, debits_and_credits, keeps_covers_within_limits, lists_every_cover,
   recovers_only_what_was_paid,
 }
-import ./lemmas { books_balance }
+import ./lemmas { books_balance, only_contributors_pay }
 import ./money { Money, Totals }
 import ./rules {
-  can_be_adjusted, deposited, insures_in_proportion, is_valid, stake, was_aboard, worth_at_risk,
+  can_be_adjusted, contributes, deposited, insures_in_proportion, is_valid, made_good_to, stake,
+  was_aboard, worth_at_risk,
 }
 import ./validation { Invalid, validate }
 import ./valuation { values_cargo_on_arrival }
@@ -117,7 +118,7 @@ pub spec fn Statement.spares_the_absent(self, voyage: Voyage) -> Bool {
 }
 
 // Nobody is charged for an incident in which they had only exempt cargo aboard, and no insurer
-// bears anything for an exempt consignment.
+// bears anything for a consignment in an incident in which it's exempt.
 pub spec fn Statement.spares_the_exempt(self, voyage: Voyage) -> Bool {
   @incidents.size == voyage.incidents.size
     and (every at, incident in @incidents {
@@ -125,11 +126,12 @@ pub spec fn Statement.spares_the_exempt(self, voyage: Voyage) -> Bool {
         share.contribution == 0 or share.party == voyage.vessel.owner or any cargo in voyage.cargo {
           cargo.owner == share.party
             and was_aboard(voyage, cargo, voyage.incidents[at])
-            and cargo.value >= voyage.exempt_below
+            and (cargo.value >= voyage.exempt_below
+              or made_good_to(cargo.name, voyage.incidents[at]) > 0)
         }
       }
     })
-    and bears_nothing_for_the_exempt(@covers, voyage)
+    and bears_nothing_for_the_exempt(voyage, @incidents)
 }
 
 // Nobody is charged twice for an incident of one name on one passage.
@@ -291,9 +293,19 @@ pub fn adjust(voyage: Voyage) -> Statement fails Invalid | NothingSaved {
     }
   }
 
+  prove every at, incident in incidents {
+    every share in incident.shares {
+      share.contribution == 0 or share.party == voyage.vessel.owner or any cargo in voyage.cargo {
+        cargo.owner == share.party and contributes(voyage, cargo, voyage.incidents[at])
+      }
+    }
+  } by {
+    only_contributors_pay(incident, voyage, at)
+  }
+
   covers = cover_accounts(voyage, incidents)
   proof parts_are_proportional(voyage)
-  proof exempt_covers_bear_nothing(covers, voyage, incidents)
+  proof exempt_covers_bear_nothing(voyage, incidents)
   proof recoveries_are_within_limits(covers, voyage, incidents)
   prove every incident in incidents { keeps_covers_within_limits(incident, voyage) } by {
     covers_are_within_limits(incident, voyage)

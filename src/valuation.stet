@@ -1,10 +1,10 @@
 // Works out the value on which each property contributes to an incident.
 import ./money { Money, Totals }
 import ./rules {
-  contributes, counted_damage, is_exempt, keeps_to_its_route, made_good_from, made_good_to,
-  saved_value, stake, total_damage, was_aboard,
+  contributes, counted_damage, is_exempt, keeps_to_its_route, made_good_from, made_good_to, owns,
+  saved_value, stake, total_damage, value_of, was_aboard,
 }
-import ./voyage { Incident, Voyage, damage_in }
+import ./voyage { Incident, Sacrifice, Voyage, damage_in }
 
 // The figures are taken where the incident's common adventure ends, and leave out anything later.
 pub data Valuation {
@@ -17,7 +17,8 @@ pub data Valuation {
   contribution: Money,  // This property's part of its owner's contribution.
 }
 
-// A consignment that was aboard, but is worth too little to contribute.
+// A consignment that was aboard, but is worth too little to contribute, and has no allowed
+// sacrifice in the incident.
 pub data Exemption { property: Text, owner: Text, sound_value: Money }
 
 // The line is that of the given property in the incident at `at`, and its figures add up.
@@ -51,14 +52,31 @@ pub spec fn lists_what_contributes(lines: [Valuation], voyage: Voyage, at: Int) 
 
 // There's a line for each exempt consignment that was aboard, and no other.
 pub spec fn lists_what_is_exempt(lines: [Exemption], voyage: Voyage, incident: Incident) -> Bool {
-  spared =
-    voyage.cargo.filter(cargo => was_aboard(voyage, cargo, incident) and is_exempt(voyage, cargo))
+  spared = voyage.cargo.filter(
+    cargo => was_aboard(voyage, cargo, incident) and is_exempt(voyage, cargo, incident)
+  )
 
   lines.size == spared.size and every i, cargo in spared {
     lines[i].property == cargo.name
       and lines[i].owner == cargo.owner
       and lines[i].sound_value == cargo.value
   }
+}
+
+// Every allowed sacrifice's property has a line, whatever it's worth.
+pub spec fn values_every_sacrifice(lines: [Valuation], voyage: Voyage, at: Int) -> Bool {
+  incident = voyage.incidents.get(at) else return false
+  every sacrifice in incident.sacrifices {
+    sacrifice.allowed == 0 or any line in lines { line.is_for(sacrifice, voyage, at) }
+  }
+}
+
+// The sacrificed property contributes on what was saved of it, which includes what's allowed.
+internal spec fn Valuation.is_for(self, sacrifice: Sacrifice, voyage: Voyage, at: Int) -> Bool {
+  @property == sacrifice.property
+    and owns(voyage, @owner, @property)
+    and @contributing_value.units == saved_value(voyage, at, @property, value_of(voyage, @property))
+    and @contributing_value >= sacrifice.allowed
 }
 
 // Each consignment's line has all of its damage on the voyage, and all that's made good to it in
@@ -126,8 +144,9 @@ pub fn valuations(voyage: Voyage, at: Size) -> List<Valuation> {
 pub fn exemptions(voyage: Voyage, incident: Incident) -> List<Exemption> {
   claim lists_what_is_exempt(result, voyage, incident)
 
+  made_good = incident.made_good()
   voyage.cargo
-    .filter(cargo => voyage.exempts(cargo) and voyage.is_aboard(cargo, incident))
+    .filter(cargo => voyage.exempts(cargo, made_good) and voyage.is_aboard(cargo, incident))
     .map(cargo => Exemption { property: cargo.name, owner: cargo.owner, sound_value: cargo.value })
 }
 

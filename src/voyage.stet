@@ -3,8 +3,8 @@ import json { Json }
 import ./delivery { calls_are_in_order }
 import ./money { Amount, Totals }
 import ./rules {
-  contributes, counted_incidents, damage_to, is_past_adventure, keeps_to_its_route, owns,
-  was_aboard,
+  contributes, counted_incidents, damage_to, is_past_adventure, keeps_to_its_route, made_good_to,
+  owns, was_aboard,
 }
 
 pub data Voyage {
@@ -81,7 +81,19 @@ internal fn Voyage.is_aboard(self, cargo: Cargo, incident: Incident) -> Bool {
   @loading_position(cargo) <= @position(incident.after) < @position(cargo.unloaded_at)
 }
 
-internal fn Voyage.exempts(self, cargo: Cargo) -> Bool { cargo.value < @exempt_below }
+// Whether the cargo is exempt in an incident, given what's made good in that incident.
+internal fn Voyage.exempts(self, cargo: Cargo, made_good: Totals) -> Bool {
+  cargo.value < @exempt_below and made_good.total(cargo.name) == 0
+}
+
+// What's allowed for each property's sacrifices in the incident.
+internal fn Incident.made_good(self) -> Totals {
+  claim every name: Text { result.total(name).units == made_good_to(name, self) }
+
+  var made_good = Totals()
+  for sacrifice in @sacrifices { made_good.add(sacrifice.property, sacrifice.allowed) }
+  made_good
+}
 
 fn Cargo.property(self) -> Property { Property { name: @name, owner: @owner, value: @value } }
 
@@ -111,7 +123,8 @@ internal fn Voyage.contributors(self, incident: Incident) -> List<Property> {
   spec sharing = @cargo.filter(cargo => contributes(self, cargo, incident))
   claim result == [@vessel] + sharing.map(cargo => cargo.property())
 
-  liable = @cargo.filter(cargo => not @exempts(cargo) and @is_aboard(cargo, incident))
+  made_good = incident.made_good()
+  liable = @cargo.filter(cargo => not @exempts(cargo, made_good) and @is_aboard(cargo, incident))
   [@vessel] + liable.map(cargo => cargo.property())
 }
 

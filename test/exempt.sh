@@ -1,25 +1,27 @@
 #!/bin/sh
-# Exempts a quarter of 20,000 insured consignments, of which every one is sacrificed in part and has
-# a damage report. That should take no longer than it would with nothing exempt.
+# Of 20,000 insured consignments, every one is sacrificed in part and has a damage report. Half are
+# small, and half of those are exempt, since nothing is allowed for them. That should take no longer
+# than it would with nothing exempt.
 set -eu
 
 awk 'BEGIN {
   printf "{\"name\": \"exempt\", \"currency\": \"USD\", \"ports\": [\"A\", \"B\"], "
   printf "\"exempt_below\": 2500, \"parties\": [\"line\", \"club\""
   for (i = 0; i < 3000; i++) printf ", \"owner %d\"", i
-  printf "], \"vessel\": {\"name\": \"ship\", \"owner\": \"line\", \"value\": 5500000}, \"cargo\": ["
+  printf "], \"vessel\": {\"name\": \"ship\", \"owner\": \"line\", \"value\": 6000000}, \"cargo\": ["
   for (i = 0; i < 20000; i++) {
     printf "%s{\"name\": \"box %d\", \"owner\": \"owner %d\", ", (i ? "," : ""), i, i % 3000
-    printf "\"value\": %d, \"unloaded_at\": \"B\"}\n", (i % 4 ? 2500 : 400)
+    printf "\"value\": %d, \"unloaded_at\": \"B\"}\n", (i % 2 ? 2500 : 400)
   }
   printf "], \"insurance\": ["
   for (i = 0; i < 20000; i++) {
     printf "%s{\"property\": \"box %d\", \"insurer\": \"club\", ", (i ? "," : ""), i
-    printf "\"insured_for\": %d, \"claim_paid\": 100}\n", (i % 4 ? 2500 : 400)
+    printf "\"insured_for\": %d, \"claim_paid\": 100}\n", (i % 2 ? 2500 : 400)
   }
   printf "], \"incidents\": [{\"name\": \"storm\", \"after\": \"A\", \"sacrifices\": ["
   for (i = 0; i < 20000; i++) {
-    printf "%s{\"property\": \"box %d\", \"amount\": 100, \"allowed\": 100}\n", (i ? "," : ""), i
+    printf "%s{\"property\": \"box %d\", ", (i ? "," : ""), i
+    printf "\"amount\": 100, \"allowed\": %d}\n", (i % 4 ? 100 : 0)
   }
   printf "]}"
   for (i = 0; i < 20000; i++) {
@@ -37,10 +39,12 @@ ulimit -t 3
 [ "$(grep -c '^Exempt ' out)" = 1 ]
 [ "$(grep -c '^box [0-9]*  *owner [0-9]*  *400.00$' out)" = 5000 ]
 
-# The storm takes 5% of the 2,300 that each large box contributes on. Every cover recovers its 100.
-[ "$(grep -c '^box [0-9]*  *owner [0-9]*  *2,500.00  *115.00  *100.00$' out)" = 15000 ]
-[ "$(grep -c '^box [0-9]*  *owner [0-9]*  *400.00  *-  *100.00$' out)" = 5000 ]
-tail -n 1 out | awk '{ exit !($2 == "2,000,000.00" && $3 == $2 && $7 == $8) }'
+# The storm takes 5% of the 2,300 that each large box contributes on, and of the 200 of each small
+# one that isn't exempt. Their covers recover their 100.
+[ "$(grep -c '^box [0-9]*  *owner [0-9]*  *2,500.00  *115.00  *100.00$' out)" = 10000 ]
+[ "$(grep -c '^box [0-9]*  *owner [0-9]*  *400.00  *10.00  *100.00$' out)" = 5000 ]
+[ "$(grep -c '^box [0-9]*  *owner [0-9]*  *400.00  *-  *-$' out)" = 5000 ]
+tail -n 1 out | awk '{ exit !($2 == "1,500,000.00" && $3 == $2 && $7 == $8) }'
 
 "$PROGRAM" --json exempt.json > out
 [ "$(grep -c '"sound_value": 400.00$' out)" = 5000 ]
