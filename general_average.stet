@@ -61,6 +61,7 @@ pub fn adjust(entered: Voyage) -> Statement fails Invalid | NothingSaved {
   claim if succeeds { result.bills_the_insurers(entered) }
   claim if succeeds { result.overcharges_no_insurer(entered) }
   claim if succeeds { result.overpays_no_insurer(entered) }
+  claim if succeeds { result.pays_no_owner_twice(entered) }
   claim if succeeds { result.settles(entered) }
   claim if succeeds { result.balances(entered) }
   claim if succeeds { result.itemizes(entered) }

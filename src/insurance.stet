@@ -4,7 +4,7 @@ import ./coverage { cover_is_in_its_group }
 import ./groups { Member, split_in_groups }
 import ./money { Money, Totals }
 import ./rules {
-  cover_part, has_sound_covers, has_unique_names, made_good_to, owns, sum_over_covers,
+  cover_part, has_sound_covers, has_unique_names, left_unpaid, made_good_to, owns, sum_over_covers,
   total_insured, total_made_good,
 }
 import ./valuation { made_good_in }
@@ -89,9 +89,20 @@ pub spec fn recovers_only_what_was_paid(accounts: [CoverAccount], voyage: Voyage
   accounts.size == voyage.insurance.size
     and (every i, account in accounts { 0 <= account.recovers <= voyage.insurance[i].claim_paid })
     and every property: Text {
-      accounts.sum(account => if account.property == property { account.recovers.units } else { 0 })
-        <= total_made_good(voyage, property)
+      recovered_on(accounts, property) <= total_made_good(voyage, property)
     }
+}
+
+// What's allowed for a property's sacrifices goes to its owner, less what its covers recover.
+pub spec fn keeps_only_what_is_unpaid(accounts: [CoverAccount], voyage: Voyage) -> Bool {
+  every property: Text {
+    total_made_good(voyage, property) - recovered_on(accounts, property)
+      <= left_unpaid(voyage, property)
+  }
+}
+
+pub spec fn recovered_on(accounts: [CoverAccount], property: Text) -> Int {
+  accounts.sum(account => if account.property == property { account.recovers.units } else { 0 })
 }
 
 // A cover on a small consignment bears nothing in an incident that allows no sacrifice of it.

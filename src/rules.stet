@@ -258,6 +258,22 @@ pub spec fn total_made_good(voyage: Voyage, property: Text) -> Int {
   voyage.incidents.sum(incident => made_good_to(property, incident))
 }
 
+// The full amount of a property's sacrifices over the whole voyage, allowed or not.
+pub spec fn total_sacrificed(voyage: Voyage, property: Text) -> Int {
+  voyage.incidents.sum(incident => {
+    incident.sacrifices.sum(loss => if loss.property == property { loss.amount.units } else { 0 })
+  })
+}
+
+pub spec fn total_claims_paid(voyage: Voyage, property: Text) -> Int {
+  voyage.insurance.sum(cover => if cover.property == property { cover.claim_paid.units } else { 0 })
+}
+
+// What the property's insurers haven't paid of its sacrifices.
+pub spec fn left_unpaid(voyage: Voyage, property: Text) -> Int {
+  max(total_sacrificed(voyage, property) - total_claims_paid(voyage, property), 0)
+}
+
 // The voyages have the same route, parties, property and exemption, and the same first `count`
 // incidents. Any others happened once the cargo of the incident at `at` was ashore.
 pub spec fn differ_only_after_delivery(one: Voyage, other: Voyage, at: Int, count: Int) -> Bool {

@@ -8,8 +8,8 @@ import ./coverage {
 import ./delivery { no_cargo_damage_is_left_out }
 import ./insurance {
   CoverAccount, bears_nothing_for_the_exempt, bills_every_cover, cover_accounts, credit_of,
-  debit_of, debits_and_credits, keeps_covers_within_limits, lists_every_cover,
-  recovers_only_what_was_paid,
+  debit_of, debits_and_credits, keeps_covers_within_limits, keeps_only_what_is_unpaid,
+  lists_every_cover, recovers_only_what_was_paid,
 }
 import ./lemmas { books_balance, only_contributors_pay }
 import ./money { Money, Totals }
@@ -160,6 +160,11 @@ pub spec fn Statement.overpays_no_insurer(self, voyage: Voyage) -> Bool {
   recovers_only_what_was_paid(@covers, voyage)
 }
 
+// No owner profits from a sacrifice, by being paid for it by both the fund and its insurers.
+pub spec fn Statement.pays_no_owner_twice(self, voyage: Voyage) -> Bool {
+  keeps_only_what_is_unpaid(@covers, voyage)
+}
+
 // Each party's allowed losses, insurance and deposits are offset in full.
 pub spec fn Statement.settles(self, voyage: Voyage) -> Bool {
   @accounts.size == voyage.parties.size
@@ -272,6 +277,7 @@ pub fn adjust(voyage: Voyage) -> Statement fails Invalid | NothingSaved {
   claim if succeeds { result.bills_the_insurers(voyage) }
   claim if succeeds { result.overcharges_no_insurer(voyage) }
   claim if succeeds { result.overpays_no_insurer(voyage) }
+  claim if succeeds { result.pays_no_owner_twice(voyage) }
   claim if succeeds { result.settles(voyage) }
   claim if succeeds { result.balances(voyage) }
   claim if succeeds { result.itemizes(voyage) }
