@@ -36,6 +36,7 @@ None.
     for its sacrifice (rule 3). The vessel is never exempt.
 18. Having a small consignment never costs me what's allowed for its sacrifices (rules 3 and 16).
 19. A voyage without `exempt_below` exempts nothing, not even cargo that's worth 0.
+20. I never keep more for a property's sacrifices than its insurers have left unpaid.
 
 ## Other rules
 - Shares have no cap. Allowed losses are shared in full even if they exceed the values that share
@@ -63,8 +64,10 @@ None.
   the owner last.
 - What's allowed for a property's sacrifices is added up over the voyage, and split once, in the
   same way. Expenses stay credited to whoever paid them.
-- What a cover can't bear or recover because of its limits stays with the owner, and doesn't pass to
-  another cover. `insured_for` limits each incident, so a cover may bear more than that in all.
+- The odd cents of an excess that the owner can't keep (rule 20) go to the parts that were cut most,
+  and in a tie to the cover that's listed first. It's worked out for each property alone.
+- What a cover can't bear because of its limit stays with the owner, and doesn't pass to another
+  cover. `insured_for` limits each incident, so a cover may bear more than that in all.
 - A `claim_paid` is accepted even if nothing was allowed for a sacrifice, and then recovers nothing.
 - Names match exactly, including their case.
 - A voyage is refused if all of its amounts add up to more than 92,233,720,368,547,758.07. Each

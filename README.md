@@ -110,7 +110,10 @@ than the value share all of it, by their sums insured. In any one incident, a co
 its `insured_for`, and the excess stays with the owner.
 
 A cover also *recovers* the same part of what's allowed for the property's sacrifices, but no more
-than its `claim_paid`. So an owner whose claim was paid isn't paid again.
+than its `claim_paid`. The owner keeps the rest, up to what its insurers have *left unpaid*. That's
+the full amount of those sacrifices over the voyage, allowed or not, less all the claims paid on the
+property, or 0 if that's negative. The covers recover any *excess*, in proportion to what each has
+paid and not yet recovered. So an owner whose claim was paid isn't paid again.
 
 The statement's `covers` have both figures, and the text gives each insurer a bill before the
 settlement. What a cover bears is in its insurer's `insurance_debit` and its owner's
@@ -139,7 +142,8 @@ fn print_payers(source: [u8]) {
 
 These are proved of the `adjust` that you import, against the voyage that it was given. The claims
 are in [general_average.stet](general_average.stet). Their terms are in src/statement.stet,
-src/apportionment.stet, src/valuation.stet, src/insurance.stet and src/rules.stet.
+src/apportionment.stet, src/valuation.stet, src/insurance.stet, src/recovery.stet and
+src/rules.stet.
 
 Sharing an incident:
 
@@ -161,8 +165,13 @@ Insurance:
 
 - In each incident, a cover bears its part of its property's contribution, up to its sum insured. A
   cover bears nothing of an incident in which its consignment is exempt.
-- A cover recovers its part of what's allowed for its property's sacrifices, up to its claim paid.
+- A cover first recovers its part of what's allowed for its property's sacrifices, up to its claim
+  paid.
 - Before those two limits, each part is less than a cent from its exact proportion.
+- A property's covers then recover exactly its excess. Each part is less than a cent from its exact
+  proportion of what they've paid and not yet recovered.
+- An owner keeps no more of what's allowed for a property's sacrifices than its insurers have left
+  unpaid, and no insurer recovers more than it paid.
 - A property's covers together bear no more than it contributes to each incident, and recover no
   more than was allowed for its sacrifices. The rest of both stays with its owner.
 - A party's insurance debit and credit come only from the covers that it gave, and those on its own

@@ -1,16 +1,19 @@
 // Why each cover gets its own part of a split, and why a property's covers never take more than
 // there is.
 import ./apportionment { Apportionment }
+import ./excess { recovery_was_paid }
 import ./groups { Member, weights_in }
 import ./insurance {
   CoverAccount, bears_nothing_for_the_exempt, bills_every_cover, borne_in, contribution_of,
-  keeps_covers_within_limits, lists_covers_then_owners, lists_every_cover,
-  recovers_only_what_was_paid,
+  keeps_covers_within_limits, keeps_only_what_is_unpaid, lists_covers_then_owners,
+  lists_every_cover, recovered_on, recovers_only_what_was_paid,
 }
 import ./parts { parts_are_fair, place_in_filter }
+import ./recovery { excess_part }
 import ./rules {
-  contributes, cover_part, cover_weights, has_sound_covers, has_unique_names, insures_in_proportion,
-  is_exempt, is_proportional, parts_of, sum_over_covers, total_insured, total_made_good, value_of,
+  contributes, cover_part, cover_weights, first_recovery, has_sound_covers, has_unique_names,
+  insures_in_proportion, is_exempt, is_proportional, left_unpaid, parts_of, sum_over_covers,
+  total_insured, total_made_good, value_of,
 }
 import ./voyage { Cargo, Cover, Voyage }
 
@@ -173,17 +176,29 @@ pub proof fn recoveries_are_within_limits(
     lists_every_cover(accounts, voyage),
     bills_every_cover(accounts, voyage, incidents)
   claim recovers_only_what_was_paid(accounts, voyage)
+  claim keeps_only_what_is_unpaid(accounts, voyage)
+
+  amounts = accounts.map(account => account.recovers)
+  prove every i, account in accounts {
+    0 <= account.recovers <= voyage.insurance[i].claim_paid
+  } by {
+    recovery_was_paid(amounts, voyage, i)
+  }
 
   prove every property: Text {
-    accounts.sum(account => if account.property == property { account.recovers.units } else { 0 })
-      <= total_made_good(voyage, property)
+    0
+      <= total_made_good(voyage, property) - recovered_on(accounts, property)
+      <= left_unpaid(voyage, property)
   } by {
     within_the_amount(
       voyage,
       property,
       total_made_good(voyage, property),
-      i => accounts.get(i)?.recovers.units else 0,
+      i => first_recovery(voyage, i),
     )
+    prove recovered_on(accounts, property)
+      == sum_over_covers(voyage, property, i => first_recovery(voyage, i))
+        + sum_over_covers(voyage, property, i => excess_part(amounts, voyage, i))
   }
 }
 

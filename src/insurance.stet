@@ -3,6 +3,7 @@ import ./apportionment { Apportionment }
 import ./coverage { cover_is_in_its_group }
 import ./groups { Member, split_in_groups }
 import ./money { Money, Totals }
+import ./recovery { are_recoveries, recoveries }
 import ./rules {
   cover_part, has_sound_covers, has_unique_names, left_unpaid, made_good_to, owns, sum_over_covers,
   total_insured, total_made_good,
@@ -62,13 +63,10 @@ pub spec fn bills_every_cover(
   voyage: Voyage,
   incidents: [Apportionment],
 ) -> Bool {
-  accounts.size == voyage.insurance.size and every i, cover in voyage.insurance {
-    accounts[i].bears.units == incidents.sum(incident => borne_in(incident, voyage, i))
-      and accounts[i].recovers.units == min(
-        cover_part(voyage, i, total_made_good(voyage, cover.property)),
-        cover.claim_paid.units,
-      )
-  }
+  are_recoveries(accounts.map(account => account.recovers), voyage)
+    and every i, account in accounts {
+      account.bears.units == incidents.sum(incident => borne_in(incident, voyage, i))
+    }
 }
 
 // No cover bears more in the incident than it's insured for. A property's covers together bear no
@@ -147,7 +145,8 @@ pub fn cover_accounts(voyage: Voyage, incidents: [Apportionment]) -> List<CoverA
 
   members = covers_then_owners(voyage)
   borne = add_up_borne(voyage, members, incidents)
-  made_good = split_among_covers(voyage, members, made_good_in(voyage.incidents))
+  made_good = made_good_in(voyage.incidents)
+  recovered = recoveries(voyage, made_good, split_among_covers(voyage, members, made_good))
   owners = voyage.owners()
   List.filled_by(voyage.insurance.size, i => {
     cover = voyage.insurance[i]
@@ -157,7 +156,7 @@ pub fn cover_accounts(voyage: Voyage, incidents: [Apportionment]) -> List<CoverA
       insurer: cover.insurer,
       insured_for: cover.insured_for,
       bears: borne[i],
-      recovers: min(made_good[i], cover.claim_paid),
+      recovers: recovered[i],
     }
   })
 }

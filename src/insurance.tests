@@ -136,8 +136,8 @@ fn after_jettison(claim_paid: Amount) -> Statement {
 
 fn recovers(statement: Statement) -> List<Money> { statement.covers.map(each => each.recovers) }
 
-test "an insurer that paid the claim recovers its part of the sacrifice, and no more" {
-  statement = after_jettison(each(320, 400))
+test "an insurer that paid the claim recovers its part of the sacrifice" {
+  statement = after_jettison(320)
   expect contributions(statement)[3] == 100
   expect bears(statement) == [80] and recovers(statement) == [320]
   expect statement.accounts.map(each => each.insurance_debit) == [0, 0, 320, 80, 0]
@@ -150,9 +150,10 @@ test "an insurer recovers no more than it paid, and the owner keeps the rest" {
   expect balances(after_jettison(0)) == [200, 100, -380, 80, 0]
 }
 
-test "what one insurer doesn't recover goes to the owner, and not to another insurer" {
+test "what one insurer doesn't recover goes to the owner, up to what's left unpaid" {
   voyage = insured_tow([cover("North", "timber", 250), cover("South", "timber", 250, 250)])
-  expect recovers(adjust(Voyage { ..voyage, incidents: [jettison("Gale", 400, 400)] })) == [0, 200]
+  expect recovers(adjust(Voyage { ..voyage, incidents: [jettison("Gale", 450, 400)] })) == [0, 200]
+  expect recovers(adjust(Voyage { ..voyage, incidents: [jettison("Gale", 400, 400)] })) == [0, 250]
 }
 
 test "only what's allowed for a sacrifice is recovered, and never an expense or an accident" {
@@ -165,6 +166,6 @@ test "only what's allowed for a sacrifice is recovered, and never an expense or 
 
 test "a voyage's sacrifices are split once, so that odd cents don't add up" {
   voyage = insured_tow([cover("North", "timber", 250, 250)])
-  incidents: List<Incident> = [jettison("Gale", 0.01, 0.01), jettison("Storm", 0.01, 0.01)]
+  incidents: List<Incident> = [jettison("Gale", 200, 0.01), jettison("Storm", 200, 0.01)]
   expect recovers(adjust(Voyage { ..voyage, incidents })) == [0.01]
 }

@@ -46,13 +46,15 @@ data Story {
   threshold: Threshold,
 }
 
-// One incident in the model. `values` and `made_good` are by property, and `credits` by party.
-// `last_leg` is the last of its common adventure. What's aboard is either `sharing` or `exempt`.
+// One incident in the model. `values`, `sacrificed` and `made_good` are by property, and `credits`
+// by party. `last_leg` is the last of its common adventure. What's aboard is either `sharing` or
+// `exempt`.
 data Round {
   sharing: List<Int>,
   exempt: List<Int>,
   last_leg: Int,
   values: List<Int>,
+  sacrificed: List<Int>,
   made_good: List<Int>,
   credits: List<Int>,
 }
@@ -149,6 +151,7 @@ fn Story.play(self) -> (Voyage, List<Round>) {
       exempt: [],
       last_leg,
       values: intact,
+      sacrificed: goods.map(_ => 0),
       made_good: goods.map(_ => 0),
       credits: List.filled(party_count, 0),
     })
@@ -163,6 +166,7 @@ fn Story.play(self) -> (Voyage, List<Round>) {
           allowed = cents * ruling / 4
           intact[i] -= cents
           for edit round in rounds { round.deduct(i, cents - allowed, peril.leg) }
+          rounds[rounds.size - 1].sacrificed[i] += cents
           rounds[rounds.size - 1].made_good[i] += allowed
           rounds[rounds.size - 1].credits[goods[i].owner] += allowed
           incident.sacrifices.push(Sacrifice {
@@ -241,14 +245,21 @@ fn Story.part_of(self, cover: Insured, cents: Int) -> Int {
   parts[rivals.find(cover) else panic("it's one of the story's covers")]
 }
 
-// What the cover bears, and what it recovers.
-fn Story.bill(self, cover: Insured, rounds: [Round]) -> (Int, Int) {
+fn Story.bears(self, cover: Insured, rounds: [Round]) -> Int {
   contributions = rounds.map(round => round.property_contributions(@goods())[cover.property])
+  contributions.sum(cents => min(@part_of(cover, cents), cover.cents))
+}
+
+// Each cover takes its part, and then they share whatever the owner can't keep.
+fn Story.recovers(self, cover: Insured, rounds: [Round]) -> Int {
+  rivals = @covers().filter(each => each.property == cover.property)
   made_good = rounds.sum(round => round.made_good[cover.property])
-  (
-    contributions.sum(cents => min(@part_of(cover, cents), cover.cents)),
-    min(@part_of(cover, made_good), cover.paid),
-  )
+  taken = rivals.map(each => min(@part_of(each, made_good), each.paid))
+  limit = rounds.sum(round => round.sacrificed[cover.property]) - rivals.sum(each => each.paid)
+  kept = (made_good - taken.sum()).clamp(0, max(limit, 0))
+  owed = List.filled_by(rivals.size, i => rivals[i].paid - taken[i])
+  place = rivals.find(cover) else panic("it's one of the story's covers")
+  taken[place] + fair_shares(made_good - taken.sum() - kept, owed)[place]
 }
 
 test "the statement matches the model's" (story: Story) {
@@ -291,7 +302,8 @@ test "the statement matches the model's" (story: Story) {
   expect statement.covers.size == story.covers().size
   for at, cover in story.covers() {
     owner = goods[cover.property].owner
-    (bears, recovers) = story.bill(cover, rounds)
+    bears = story.bears(cover, rounds)
+    recovers = story.recovers(cover, rounds)
     expect statement.covers[at] == CoverAccount {
       property: "goods {cover.property}",
       owner: "party {owner}",

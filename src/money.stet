@@ -22,4 +22,12 @@ pub fn Totals.add(edit self, name: Str, amount: Money) {
   @by_name[name] = @total(name) + amount
 }
 
+pub fn Totals.set(edit self, name: Str, amount: Money) {
+  claim every other: Text {
+    @total(other) == if other == name { amount } else { (old self).total(other) }
+  }
+
+  @by_name[name] = amount
+}
+
 pub fn Totals.total(self, name: Str) -> Money { @by_name.get(name) else 0 }

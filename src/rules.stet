@@ -274,6 +274,24 @@ pub spec fn left_unpaid(voyage: Voyage, property: Text) -> Int {
   max(total_sacrificed(voyage, property) - total_claims_paid(voyage, property), 0)
 }
 
+// The cover's part of what's allowed for its property's sacrifices, up to its claim paid.
+pub spec fn first_recovery(voyage: Voyage, i: Int) -> Int {
+  cover = voyage.insurance.get(i) else return 0
+  min(cover_part(voyage, i, total_made_good(voyage, cover.property)), cover.claim_paid.units)
+}
+
+// What the cover has paid, and doesn't get back by that.
+pub spec fn unrecovered(voyage: Voyage, i: Int) -> Int {
+  cover = voyage.insurance.get(i) else return 0
+  cover.claim_paid.units - first_recovery(voyage, i)
+}
+
+// How much more than is unpaid the first recoveries would leave with the property's owner.
+pub spec fn excess_of(voyage: Voyage, property: Text) -> Int {
+  recovered = sum_over_covers(voyage, property, i => first_recovery(voyage, i))
+  max(total_made_good(voyage, property) - recovered - left_unpaid(voyage, property), 0)
+}
+
 // The voyages have the same route, parties, property and exemption, and the same first `count`
 // incidents. Any others happened once the cargo of the incident at `at` was ashore.
 pub spec fn differ_only_after_delivery(one: Voyage, other: Voyage, at: Int, count: Int) -> Bool {

@@ -37,11 +37,12 @@ ulimit -t 3
 "$PROGRAM" insured.json > out
 
 # The storm takes 10% of the 800 that each box contributes on. One cover has half of that and of the
-# sacrifice. The other has a quarter, but recovers only the 10 that it paid.
+# sacrifice. The other has a quarter, but recovers only the 10 that it paid. Nothing is left unpaid,
+# so the first also recovers the other 40.
 [ "$(grep -c '^Insurer: ' out)" = 200 ]
-[ "$(grep -c '^box [0-9]*  *owner [0-9]*  *500.00  *40.00  *50.00$' out)" = 20000 ]
+[ "$(grep -c '^box [0-9]*  *owner [0-9]*  *500.00  *40.00  *90.00$' out)" = 20000 ]
 [ "$(grep -c '^box [0-9]*  *owner [0-9]*  *250.00  *20.00  *10.00$' out)" = 20000 ]
-tail -n 1 out | awk '{ exit !($4 == "2,400,000.00" && $5 == $4 && $7 == $8) }'
+tail -n 1 out | awk '{ exit !($4 == "3,200,000.00" && $5 == $4 && $7 == $8) }'
 
 "$PROGRAM" --json insured.json > out
 [ "$(grep -c '"recovers"' out)" = 40000 ]

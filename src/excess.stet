@@ -1,0 +1,147 @@
+// Why a property's covers can always take all of its excess, and none takes more than it paid.
+import ./groups { Member, weights_in }
+import ./money { Money }
+import ./parts { parts_are_fair, place_in_filter }
+import ./recovery { are_recoveries, excess_part }
+import ./rules {
+  excess_of, first_recovery, is_proportional, parts_of, sum_over_covers, total_claims_paid,
+  total_made_good, total_sacrificed, unrecovered,
+}
+import ./voyage { Voyage }
+
+// No more is made good than was sacrificed, so the excess is within what's still to be recovered.
+pub proof fn excess_was_paid(voyage: Voyage, property: Text) {
+  claim 0 <= total_made_good(voyage, property) <= total_sacrificed(voyage, property)
+  claim excess_of(voyage, property)
+    <= sum_over_covers(voyage, property, i => unrecovered(voyage, i))
+
+  prove sum_over_covers(voyage, property, i => unrecovered(voyage, i))
+    == total_claims_paid(voyage, property)
+      - sum_over_covers(voyage, property, i => first_recovery(voyage, i))
+}
+
+// There's a member for each cover, whose weight is what it still hasn't recovered.
+spec fn lists_the_unrecovered(members: [Member], voyage: Voyage) -> Bool {
+  members.size == voyage.insurance.size and every i, member in members {
+    member.group == voyage.insurance[i].property and member.weight.units == unrecovered(voyage, i)
+  }
+}
+
+// Each of the first `count` covers has the part for its own place, so each part is taken once.
+proof fn first_parts_add_up(
+  members: [Member],
+  voyage: Voyage,
+  count: Int,
+  property: Text,
+  figure: fn(Int) -> Int,
+  parts: [Int],
+) {
+  require lists_the_unrecovered(members, voyage), 0 <= count <= members.size
+  require every i, member in members {
+    if member.group == property {
+      parts.get(members[..i].count(each => each.group == property)) == figure(i)
+    }
+  }
+
+  spec taken = members[..count].count(each => each.group == property)
+  claim taken <= parts.size
+  claim range_list(0, count)
+      .sum(i => if voyage.insurance.get(i) is some(cover) and cover.property == property {
+        figure(i)
+      } else {
+        0
+      })
+    == parts[..taken].sum()
+
+  decreases count
+
+  if count > 0 {
+    first_parts_add_up(members, voyage, count - 1, property, figure, parts)
+  }
+}
+
+proof fn one_excess_is_shared(amounts: [Money], members: [Member], voyage: Voyage, property: Text) {
+  require lists_the_unrecovered(members, voyage), members.size <= 1 << 48
+  require every i, member in members {
+    if member.group == property {
+      parts_of(excess_of(voyage, property), weights_in(members, property))
+          .get(members[..i].count(each => each.group == property))
+        == excess_part(amounts, voyage, i)
+    }
+  }
+
+  require excess_of(voyage, property) <= Int.max_value()
+
+  spec excess = excess_of(voyage, property)
+  spec whole = sum_over_covers(voyage, property, k => unrecovered(voyage, k))
+  claim sum_over_covers(voyage, property, i => excess_part(amounts, voyage, i)) == excess
+  claim every i, member in members {
+    if member.group == property {
+      is_proportional(excess_part(amounts, voyage, i), excess, unrecovered(voyage, i), whole)
+    }
+  }
+
+  weights = weights_in(members, property)
+  prove every i, member in members {
+    if member.group == property {
+      weights.get(members[..i].count(each => each.group == property)) == unrecovered(voyage, i)
+    }
+  } by {
+    place_in_filter(members, i, each => each.group == property)
+  }
+
+  first_parts_add_up(members, voyage, members.size, property, k => unrecovered(voyage, k), weights)
+  prove weights.sum() == whole
+  excess_was_paid(voyage, property)
+  parts_are_fair(excess, weights)
+  first_parts_add_up(
+    members,
+    voyage,
+    members.size,
+    property,
+    i => excess_part(amounts, voyage, i),
+    parts_of(excess, weights),
+  )
+}
+
+pub proof fn excess_is_shared(amounts: [Money], members: [Member], voyage: Voyage) {
+  require lists_the_unrecovered(members, voyage), amounts.size == members.size <= 1 << 48
+  require every i, member in members {
+    excess_of(voyage, member.group) <= Int.max_value()
+      and parts_of(excess_of(voyage, member.group), weights_in(members, member.group))
+          .get(members[..i].count(each => each.group == member.group))
+        == excess_part(amounts, voyage, i)
+  }
+
+  claim are_recoveries(amounts, voyage)
+
+  prove every property: Text {
+    sum_over_covers(voyage, property, i => excess_part(amounts, voyage, i))
+      == excess_of(voyage, property)
+  } by {
+    excess_was_paid(voyage, property)
+    if members.any(member => member.group == property) {
+      one_excess_is_shared(amounts, members, voyage, property)
+    }
+  }
+
+  prove every i, cover in voyage.insurance {
+    is_proportional(
+      excess_part(amounts, voyage, i),
+      excess_of(voyage, cover.property),
+      unrecovered(voyage, i),
+      sum_over_covers(voyage, cover.property, k => unrecovered(voyage, k)),
+    )
+  } by {
+    one_excess_is_shared(amounts, members, voyage, cover.property)
+  }
+}
+
+// A part of the excess is within what its cover hasn't recovered, as the whole of it is.
+pub proof fn recovery_was_paid(amounts: [Money], voyage: Voyage, i: Int) {
+  require are_recoveries(amounts, voyage), 0 <= i < amounts.size
+  claim 0 <= amounts[i] <= voyage.insurance[i].claim_paid
+
+  excess_was_paid(voyage, voyage.insurance[i].property)
+  prove 0 <= excess_part(amounts, voyage, i) <= unrecovered(voyage, i)
+}

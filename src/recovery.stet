@@ -1,0 +1,105 @@
+// Works out what each cover recovers of what's allowed for its property's sacrifices.
+import ./excess { excess_is_shared }
+import ./groups { Member, split_in_groups }
+import ./money { Money, Totals }
+import ./rules {
+  cover_part, excess_of, first_recovery, is_proportional, sum_over_covers, total_claims_paid,
+  total_made_good, total_sacrificed, unrecovered,
+}
+import ./voyage { Voyage }
+
+// Each cover has its first recovery, and a part of its property's excess that's in proportion to
+// what it still hasn't recovered. Those parts add up to the excess.
+pub spec fn are_recoveries(amounts: [Money], voyage: Voyage) -> Bool {
+  amounts.size == voyage.insurance.size
+    and (every i, cover in voyage.insurance {
+      is_proportional(
+        excess_part(amounts, voyage, i),
+        excess_of(voyage, cover.property),
+        unrecovered(voyage, i),
+        sum_over_covers(voyage, cover.property, k => unrecovered(voyage, k)),
+      )
+    })
+    and every property: Text {
+      sum_over_covers(voyage, property, i => excess_part(amounts, voyage, i))
+        == excess_of(voyage, property)
+    }
+}
+
+pub spec fn excess_part(amounts: [Money], voyage: Voyage, i: Int) -> Int {
+  (amounts.get(i)?.units else 0) - first_recovery(voyage, i)
+}
+
+// `parts` starts with each cover's part of what's made good, before any limit.
+//
+// The excess is never more than the covers still have to recover, since no more is made good than
+// was sacrificed. So none of them ends up with more than it paid.
+pub fn recoveries(voyage: Voyage, made_good: Totals, parts: [Money]) -> List<Money> {
+  proved require every name: Text { made_good.total(name).units == total_made_good(voyage, name) }
+  proved require parts.size >= voyage.insurance.size,
+    every i, cover in voyage.insurance {
+      parts[i].units == cover_part(voyage, i, total_made_good(voyage, cover.property))
+    }
+
+  claim are_recoveries(result, voyage)
+
+  covers = voyage.insurance
+  first = List.filled_by(covers.size, i => min(parts[i], covers[i].claim_paid))
+  members = List.filled_by(covers.size, i => {
+    Member { group: covers[i].property, weight: covers[i].claim_paid - first[i] }
+  })
+
+  extra = split_in_groups(excess_by_property(voyage, made_good, first), members)
+  amounts = List.filled_by(covers.size, i => first[i] + extra[i])
+  proof excess_is_shared(amounts, members, voyage)
+  amounts
+}
+
+// How much more than is unpaid each insured property's owner would keep after the first recoveries.
+fn excess_by_property(voyage: Voyage, made_good: Totals, first: [Money]) -> Totals {
+  proved require every name: Text { made_good.total(name).units == total_made_good(voyage, name) }
+  proved require first.size == voyage.insurance.size,
+    every i, amount in first { amount.units == first_recovery(voyage, i) }
+  claim every cover in voyage.insurance {
+    result.total(cover.property).units == excess_of(voyage, cover.property)
+  }
+
+  var paid = Totals(), recovered = Totals()
+  for cover in voyage.insurance { paid.add(cover.property, cover.claim_paid) }
+  prove every name: Text { paid.total(name).units == total_claims_paid(voyage, name) }
+  for at, cover in voyage.insurance {
+    invariant every name: Text {
+      recovered.total(name).units
+        == range_list(0, at)
+          .sum(i => if voyage.insurance.get(i) is some(each) and each.property == name {
+            first_recovery(voyage, i)
+          } else {
+            0
+          })
+    }
+
+    recovered.add(cover.property, first[at])
+  }
+
+  sacrificed = sacrificed_on(voyage)
+  var excess = Totals()
+  for cover in voyage.insurance {
+    kept = made_good.total(cover.property) - recovered.total(cover.property)
+    unpaid = max(sacrificed.total(cover.property) - paid.total(cover.property), 0)
+    excess.set(cover.property, max(kept - unpaid, 0))
+  }
+
+  excess
+}
+
+// The full amount of each property's sacrifices, whatever their rulings.
+fn sacrificed_on(voyage: Voyage) -> Totals {
+  claim every name: Text { result.total(name).units == total_sacrificed(voyage, name) }
+
+  var sacrificed = Totals()
+  for incident in voyage.incidents {
+    for sacrifice in incident.sacrifices { sacrificed.add(sacrifice.property, sacrifice.amount) }
+  }
+
+  sacrificed
+}
