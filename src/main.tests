@@ -2,7 +2,7 @@
 import json
 import server/scenarios { CommandResult, run_command, write_file }
 import ./samples { cover, insured_tow, storm, storm_json, tow, tow_with_parcels }
-import ./voyage { Accident, Cover, Deposit }
+import ./voyage { Accident, Cover, Deposit, Expense }
 
 const storm_statement: Str = embed "../examples/storm.txt"
 
@@ -99,9 +99,20 @@ fn refused(reason: Str) -> CommandResult {
   CommandResult { exit_code: 1, stderr: "general-average: {reason}\n" }
 }
 
-fn run_with_covers(covers: [Cover]) -> CommandResult {
-  run_command("", input: json.encode(insured_tow(covers)))
+fn run_voyage(voyage: Voyage) -> CommandResult { run_command("", input: json.encode(voyage)) }
+
+test "an expense that's entered twice exits with 1, whatever its rulings" with scenarios {
+  with_tool(() => {
+    var voyage = tow_with_parcels()
+    tug = voyage.incidents[0].expenses[0]
+    for allowed in [tug.allowed, 0] {
+      voyage.incidents[0].expenses = [tug, Expense { ..tug, allowed }]
+      expect run_voyage(voyage) == refused(`the expense "tug" is listed twice in "Tow"`)
+    }
+  })
 }
+
+fn run_with_covers(covers: [Cover]) -> CommandResult { run_voyage(insured_tow(covers)) }
 
 test "a cover that contradicts the voyage exits with 1, and is named" with scenarios {
   with_tool(() => {

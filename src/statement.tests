@@ -1,5 +1,5 @@
 import ./money { Amount }
-import ./samples { storm, tow }
+import ./samples { storm, tow, tow_with_parcels }
 import ./voyage { Accident, Deposit, Expense, Incident, Sacrifice }
 
 // What each party pays, with what it receives as a negative number.
@@ -38,6 +38,28 @@ test "incidents after different ports may have the same name" {
   var voyage = tow()
   voyage.incidents.push(Incident { ..voyage.incidents[0], after: "B" })
   expect adjust(voyage).accounts.map(account => account.contribution) == [900, 150, 150]
+}
+
+test "expenses that differ in name, payer or amount are each shared" {
+  var voyage = tow_with_parcels()
+  tug = voyage.incidents[0].expenses[0]
+  voyage.incidents[0].expenses = [tug, Expense { ..tug, name: "second tug" }]
+  expect balances(voyage) == [-520, 260, 260, 0, 0]
+  voyage.incidents[0].expenses = [tug, Expense { ..tug, paid_by: "North" }]
+  expect balances(voyage) == [0, 260, 260, 0, -520]
+  voyage.incidents[0].expenses = [tug, Expense { ..tug, amount: 520.01 }]
+  expect balances(voyage) == [-520, 260, 260, 0, 0]
+}
+
+test "repeated deposits, sacrifices and accidents add up" {
+  var voyage = tow_with_parcels()
+  voyage.deposits = List.filled(2, Deposit { party: "Acme", amount: 100 })
+  expect balances(voyage) == [-260, -70, 130, 0, 0]
+
+  voyage.incidents[0].sacrifices =
+    List.filled(2, Sacrifice { property: "coffee", amount: 40, allowed: 40 })
+  voyage.incidents[0].accidents = List.filled(2, Accident { property: "timber", amount: 250 })
+  expect balances(voyage) == [-120, -80, 0, 0, 0]
 }
 
 test "with no incident, the deposits are returned" {
