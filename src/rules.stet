@@ -346,6 +346,13 @@ pub spec fn has_unique_names(voyage: Voyage) -> Bool {
     and every cargo in voyage.cargo { cargo.name != voyage.vessel.name }
 }
 
+// No incident has two expenses with the same name, payer and amount, whatever their rulings.
+pub spec fn repeats_no_expense(voyage: Voyage) -> Bool {
+  every incident in voyage.incidents {
+    incident.expenses.all_distinct(expense => (expense.name, expense.paid_by, expense.amount))
+  }
+}
+
 pub spec fn lists_its_parties(voyage: Voyage) -> Bool {
   voyage.parties.has(voyage.vessel.owner)
     and (every cargo in voyage.cargo { voyage.parties.has(cargo.owner) })
