@@ -37,6 +37,8 @@ None.
 18. Having a small consignment never costs me what's allowed for its sacrifices (rules 3 and 16).
 19. A voyage without `exempt_below` exempts nothing, not even cargo that's worth 0.
 20. I never keep more for a property's sacrifices than its insurers have left unpaid.
+21. I'm never charged twice for an expense that was entered twice. A voyage is refused if one
+    incident has two with the same `name`, `paid_by` and `amount`, whatever their rulings.
 
 ## Other rules
 - Shares have no cap. Allowed losses are shared in full even if they exceed the values that share

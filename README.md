@@ -50,6 +50,11 @@ aren't negative. A list marked * may be left out.
 quiet passage is an incident that has only accidents. A voyage that contradicts itself is refused,
 as when cargo is damaged while it's ashore, or for more than its value over the whole voyage.
 
+A voyage is also refused if one incident has two expenses with the same `name`, `paid_by` and
+`amount`, whatever their rulings. If both are real, give them different names. A repeat that differs
+in any of the three, or is in another incident, is charged again. Repeated deposits, sacrifices and
+accidents can be real, so they add up.
+
 An incident whose allowed losses total zero shares nothing, so the statement shows only its heading
 and its losses. For a caller and in JSON, its `valuations`, `exempt` and `shares` are empty, and
 its `contributing_value` is 0. Its damage still counts in the other incidents.
@@ -206,6 +211,7 @@ Refusals:
 - A voyage is refused as `Invalid` exactly if it does one of these:
   - repeats the name of a port, a party or a property, or names one that isn't listed
   - has two incidents of exactly the same name after the same port
+  - has two expenses of the same name, payer and amount in one incident
   - unloads cargo no later than it's loaded, or lists incidents out of the route's order
   - damages what isn't aboard, or damages anything for more than its value
   - has an owner cover its own property, or an insurer cover one property twice

@@ -185,8 +185,13 @@ fn Story.play(self) -> (Voyage, List<Round>) {
         :expense(payer, cents, ruling) => {
           allowed = cents * ruling / 4
           rounds[rounds.size - 1].credits[payer] += allowed
+
+          // Expenses share a name unless that would make one a repeat.
+          alike = incident.expenses.count(
+            each => each.paid_by == "party {payer}" and each.amount.units == cents
+          )
           incident.expenses.push(Expense {
-            name: "tug",
+            name: "tug {alike}",
             paid_by: "party {payer}",
             amount: Money.units(cents),
             allowed: Money.units(allowed),
@@ -382,6 +387,23 @@ test "an incident is refused wherever it's pasted in again" (story: Story, pick:
   pasted = voyage.incidents[Int(pick) % voyage.incidents.size]
   voyage.incidents.insert(Int(place) % (voyage.incidents.size + 1), pasted)
   expect adjust(voyage) fails Invalid.repeated_incident(pasted.name, pasted.after)
+}
+
+test "an expense is refused wherever it's pasted into its incident again" (
+  story: Story,
+  pick: u8,
+  place: u8,
+  ruling: Quarters,
+) {
+  voyage = story.play().0
+  for at, incident in voyage.incidents {
+    if incident.expenses.is_empty() { continue }
+    expense = incident.expenses[Int(pick) % incident.expenses.size]
+    pasted = Expense { ..expense, allowed: Money.units(expense.amount.units * ruling / 4) }
+    var doubled = copy voyage
+    doubled.incidents[at].expenses.insert(Int(place) % (incident.expenses.size + 1), pasted)
+    expect adjust(doubled) fails Invalid.repeated_expense(pasted.name, incident.name)
+  }
 }
 
 test "nothing is lost in reading a voyage or in writing its statement as JSON" (story: Story) {

@@ -2,8 +2,8 @@
 import ./money { Money }
 import ./rules {
   covers_another_party, has_accidents_only_aboard, has_no_damage_above_value, has_sound_covers,
-  has_unique_names, is_valid, keeps_to_its_route, lists_its_parties, sacrifices_what_was_aboard,
-  sum_of_amounts,
+  has_unique_names, is_valid, keeps_to_its_route, lists_its_parties, repeats_no_expense,
+  sacrifices_what_was_aboard, sum_of_amounts,
 }
 import ./voyage { Cargo, Incident, Voyage, damage_in }
 
@@ -12,6 +12,7 @@ pub type Invalid =
   | repeated_party(Text)
   | repeated_property(Text)
   | repeated_incident(incident: Text, after: Text)
+  | repeated_expense(expense: Text, incident: Text)
   | repeated_cover(insurer: Text, property: Text)
   | unknown_port(Text)
   | unknown_party(Text)
@@ -31,6 +32,8 @@ pub Invalid is Shown {
       :repeated_property(property) => "two properties are named \"{property}\""
       :repeated_incident(incident, after) =>
         "the incident \"{incident}\" is listed twice after \"{after}\""
+      :repeated_expense(expense, incident) =>
+        "the expense \"{expense}\" is listed twice in \"{incident}\""
       :repeated_cover(insurer, property) => "\"{insurer}\" covers \"{property}\" twice"
       :unknown_port(port) => "\"{port}\" isn't one of the ports"
       :unknown_party(party) => "\"{party}\" isn't one of the parties"
@@ -57,6 +60,7 @@ pub fn validate(voyage: Voyage) fails Invalid {
   check_aboard(voyage)
   check_covers(voyage)
   check_amounts(voyage)
+  check_expenses(voyage)
 }
 
 fn check_names(voyage: Voyage) fails Invalid {
@@ -191,4 +195,14 @@ fn entered_cents(voyage: Voyage) -> i128 {
         + incident.accidents.sum(accident => i128(accident.amount.units))
         + incident.expenses.sum(expense => i128(expense.amount.units))
     })
+}
+
+// Deposits, sacrifices and accidents aren't checked, since their repeats can be real.
+fn check_expenses(voyage: Voyage) fails Invalid {
+  claim succeeds == repeats_no_expense(voyage)
+
+  for incident in voyage.incidents {
+    bills = incident.expenses.map(expense => (expense.name, expense.paid_by, expense.amount))
+    if first_repeat(bills) is some((name, _, _)) { fail :repeated_expense(name, incident.name) }
+  }
 }
