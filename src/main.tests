@@ -2,7 +2,7 @@
 import json
 import server/scenarios { CommandResult, run_command, write_file }
 import ./samples { cover, insured_tow, storm, storm_json, tow, tow_with_parcels }
-import ./voyage { Accident, Cover, Deposit, Expense }
+import ./voyage { Accident, Cargo, Cover, Deposit, Expense, Incident }
 
 const storm_statement: Str = embed "../examples/storm.txt"
 
@@ -109,6 +109,30 @@ test "an expense that's entered twice exits with 1, whatever its rulings" with s
       voyage.incidents[0].expenses = [tug, Expense { ..tug, allowed }]
       expect run_voyage(voyage) == refused(`the expense "tug" is listed twice in "Tow"`)
     }
+  })
+}
+
+// Changes the tow with parcels, and runs it.
+fn run_changed(change: fn(edit Voyage)) -> CommandResult {
+  var voyage = tow_with_parcels()
+  change(edit voyage)
+  run_voyage(voyage)
+}
+
+fn stray_space(shown: Str) -> CommandResult {
+  refused("the name \"{shown}\" begins or ends with a space, a tab or a no-break space")
+}
+
+test "a name with a stray space exits with 1, and is quoted" with scenarios {
+  with_tool(() => {
+    expect run_changed(v => v.incidents.push(Incident { ..v.incidents[0], name: "Tow " }))
+      == stray_space("Tow ")
+    expect run_changed(v => v.parties.push("Acme ")) == stray_space("Acme ")
+    expect run_changed(v => v.cargo.push(Cargo { ..v.cargo[0], name: " coffee" }))
+      == stray_space(" coffee")
+    expect run_changed(v => v.ports.push("D\u{a0}")) == stray_space("D\u{a0}")
+    expect run_changed(v => v.incidents[0].expenses[0].name = "tug\t") == stray_space(`tug\t`)
+    expect run_changed(v => v.parties.push("Acme Coffee")).exit_code == 0
   })
 }
 
