@@ -347,6 +347,24 @@ pub spec fn has_unique_names(voyage: Voyage) -> Bool {
     and every cargo in voyage.cargo { cargo.name != voyage.vessel.name }
 }
 
+// No name of a port, a party, a property, an incident or an expense has a stray space. Any other
+// name in a valid voyage is one of those.
+pub spec fn has_trimmed_names(voyage: Voyage) -> Bool {
+  (every port in voyage.ports { is_trimmed(port) })
+    and (every party in voyage.parties { is_trimmed(party) })
+    and is_trimmed(voyage.vessel.name)
+    and (every cargo in voyage.cargo { is_trimmed(cargo.name) })
+    and every incident in voyage.incidents {
+      is_trimmed(incident.name) and every expense in incident.expenses { is_trimmed(expense.name) }
+    }
+}
+
+// It neither begins nor ends with a space, a tab or a no-break space.
+pub spec fn is_trimmed(name: Text) -> Bool {
+  not (name.starts_with(" ") or name.starts_with("\t") or name.starts_with("\u{a0}"))
+    and not (name.ends_with(" ") or name.ends_with("\t") or name.ends_with("\u{a0}"))
+}
+
 // No incident has two expenses with the same name, payer and amount, whatever their rulings.
 pub spec fn repeats_no_expense(voyage: Voyage) -> Bool {
   every incident in voyage.incidents {

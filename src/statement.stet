@@ -14,8 +14,8 @@ import ./insurance {
 import ./lemmas { books_balance, only_contributors_pay }
 import ./money { Money, Totals }
 import ./rules {
-  can_be_adjusted, contributes, deposited, insures_in_proportion, is_valid, made_good_to,
-  repeats_no_expense, stake, was_aboard, worth_at_risk,
+  can_be_adjusted, contributes, deposited, has_trimmed_names, insures_in_proportion, is_valid,
+  made_good_to, repeats_no_expense, stake, was_aboard, worth_at_risk,
 }
 import ./validation { Invalid, validate }
 import ./valuation { values_cargo_on_arrival }
@@ -266,6 +266,7 @@ pub spec fn Statement.has_cover_with(self, party: Text) -> Bool {
 pub fn adjust(voyage: Voyage) -> Statement fails Invalid | NothingSaved {
   claim succeeds == can_be_adjusted(voyage)
   claim (fails Invalid) == not is_valid(voyage)
+  claim if succeeds { has_trimmed_names(voyage) }
   claim if succeeds { repeats_no_expense(voyage) }
   claim if succeeds { result.shares_out(voyage) }
   claim if succeeds { result.splits_by_value() }
