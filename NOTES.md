@@ -39,6 +39,8 @@ None.
 20. I never keep more for a property's sacrifices than its insurers have left unpaid.
 21. I'm never charged twice for an expense that was entered twice. A voyage is refused if one
     incident has two with the same `name`, `paid_by` and `amount`, whatever their rulings.
+22. A stray space never gets a repeat accepted. A voyage is refused if the name of a port, party,
+    property, incident or expense begins or ends with a space, a tab or a no-break space.
 
 ## Other rules
 - Shares have no cap. Allowed losses are shared in full even if they exceed the values that share
@@ -71,6 +73,7 @@ None.
 - What a cover can't bear because of its limit stays with the owner, and doesn't pass to another
   cover. `insured_for` limits each incident, so a cover may bear more than that in all.
 - A `claim_paid` is accepted even if nothing was allowed for a sacrifice, and then recovers nothing.
-- Names match exactly, including their case.
+- A no-break space in rule 22 is U+00A0. The rule leaves out other invisible characters, and the
+  voyage's `name` and `currency`.
 - A voyage is refused if all of its amounts add up to more than 92,233,720,368,547,758.07. Each
   cover's `insured_for` and `claim_paid` count toward that, but `exempt_below` doesn't.

@@ -50,6 +50,10 @@ aren't negative. A list marked * may be left out.
 quiet passage is an incident that has only accidents. A voyage that contradicts itself is refused,
 as when cargo is damaged while it's ashore, or for more than its value over the whole voyage.
 
+The name of a port, party, property, incident or expense can't begin or end with a space, a tab or a
+no-break space (U+00A0). Otherwise names match exactly, including their case, so "Tow" and "tow" are
+two incidents.
+
 A voyage is also refused if one incident has two expenses with the same `name`, `paid_by` and
 `amount`, whatever their rulings. If both are real, give them different names. A repeat that differs
 in any of the three, or is in another incident, is charged again. Repeated deposits, sacrifices and
@@ -210,6 +214,8 @@ Refusals:
 
 - A voyage is refused as `Invalid` exactly if it does one of these:
   - repeats the name of a port, a party or a property, or names one that isn't listed
+  - has a name that begins or ends with a space, a tab or a no-break space, other than its own
+    `name` and `currency`
   - has two incidents of exactly the same name after the same port
   - has two expenses of the same name, payer and amount in one incident
   - unloads cargo no later than it's loaded, or lists incidents out of the route's order

@@ -131,7 +131,7 @@ test "a name with a stray space exits with 1, and is quoted" with scenarios {
     expect run_changed(v => v.cargo.push(Cargo { ..v.cargo[0], name: " coffee" }))
       == stray_space(" coffee")
     expect run_changed(v => v.ports.push("D\u{a0}")) == stray_space("D\u{a0}")
-    expect run_changed(v => v.incidents[0].expenses[0].name = "tug\t") == stray_space(`tug\t`)
+    expect run_changed(v => v.incidents[0].expenses[0].name = "tug\t") == stray_space("tug\t")
     expect run_changed(v => v.parties.push("Acme Coffee")).exit_code == 0
   })
 }

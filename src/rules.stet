@@ -325,6 +325,7 @@ pub spec fn can_be_adjusted(voyage: Voyage) -> Bool {
 // The voyage's entries agree with each other, and its amounts can be added up.
 pub spec fn is_valid(voyage: Voyage) -> Bool {
   is_accounted_for(voyage)
+    and has_trimmed_names(voyage)
     and repeats_no_expense(voyage)
     and keeps_to_its_route(voyage)
     and (every incident in voyage.incidents { has_accidents_only_aboard(voyage, incident) })

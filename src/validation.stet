@@ -2,12 +2,13 @@
 import ./money { Money }
 import ./rules {
   covers_another_party, has_accidents_only_aboard, has_no_damage_above_value, has_sound_covers,
-  has_unique_names, is_valid, keeps_to_its_route, lists_its_parties, repeats_no_expense,
-  sacrifices_what_was_aboard, sum_of_amounts,
+  has_trimmed_names, has_unique_names, is_trimmed, is_valid, keeps_to_its_route, lists_its_parties,
+  repeats_no_expense, sacrifices_what_was_aboard, sum_of_amounts,
 }
 import ./voyage { Cargo, Incident, Voyage, damage_in }
 
 pub type Invalid =
+  | stray_space(name: Text)
   | repeated_port(Text)
   | repeated_party(Text)
   | repeated_property(Text)
@@ -27,6 +28,8 @@ pub type Invalid =
 pub Invalid is Shown {
   fn text(self) -> Text {
     match self {
+      :stray_space(name) =>
+        "the name \"{name}\" begins or ends with a space, a tab or a no-break space"
       :repeated_port(port) => "the port \"{port}\" is listed twice, so give each call its own name"
       :repeated_party(party) => "the party \"{party}\" is listed twice"
       :repeated_property(property) => "two properties are named \"{property}\""
@@ -54,6 +57,7 @@ pub Invalid is Shown {
 pub fn validate(voyage: Voyage) fails Invalid {
   claim succeeds == is_valid(voyage)
 
+  check_spaces(voyage)
   check_names(voyage)
   check_route(voyage)
   check_parties(voyage)
@@ -61,6 +65,29 @@ pub fn validate(voyage: Voyage) fails Invalid {
   check_covers(voyage)
   check_amounts(voyage)
   check_expenses(voyage)
+}
+
+// This comes first, since a stray space can also make a name seem to be missing.
+fn check_spaces(voyage: Voyage) fails Invalid {
+  claim succeeds == has_trimmed_names(voyage)
+
+  for port in voyage.ports { check_trimmed(port) }
+  for party in voyage.parties { check_trimmed(party) }
+  check_trimmed(voyage.vessel.name)
+  for cargo in voyage.cargo { check_trimmed(cargo.name) }
+  for incident in voyage.incidents {
+    check_trimmed(incident.name)
+    for expense in incident.expenses { check_trimmed(expense.name) }
+  }
+}
+
+// The space can't be seen in a statement, so the name would pass for another.
+fn check_trimmed(name: Text) fails Invalid {
+  claim succeeds == is_trimmed(name)
+
+  for space in [" ", "\t", "\u{a0}"] {
+    if name.starts_with(space) or name.ends_with(space) { fail :stray_space(name) }
+  }
 }
 
 fn check_names(voyage: Voyage) fails Invalid {

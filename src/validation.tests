@@ -19,6 +19,26 @@ test "a name is used only once" {
   expect refusal(v => v.cargo[2].name = "Petrel") == `two properties are named "Petrel"`
 }
 
+test "no name begins or ends with a space, a tab or a no-break space" {
+  space = each(" ", "\t", "\u{a0}")
+  name: Text = each("{space}x", "x{space}", "{space}")
+  stray = "the name \"{name}\" begins or ends with a space, a tab or a no-break space"
+  expect refusal(v => v.ports[1] = name) == stray
+  expect refusal(v => v.parties[1] = name) == stray
+  expect refusal(v => v.vessel.name = name) == stray
+  expect refusal(v => v.cargo[1].name = name) == stray
+  expect refusal(v => v.incidents[0].name = name) == stray
+  expect refusal(v => v.incidents[0].expenses[0].name = name) == stray
+}
+
+// In UTF-8, "à" ends with the same byte as a no-break space, and "£" begins with the same one.
+test "other names are accepted, and so is a space in the voyage's labels" {
+  name = each("", "a b", "a\tb", "a\u{a0}b", "Città", "£")
+  expect refusal(v => v.parties.push(name)) == "accepted"
+  expect refusal(v => v.name = " Petrel ") == "accepted"
+  expect refusal(v => v.currency = "EUR ") == "accepted"
+}
+
 test "every port is on the route" {
   unknown = `"Oslo" isn't one of the ports`
   expect refusal(v => v.cargo[0].loaded_at = "Oslo") == unknown
