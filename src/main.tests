@@ -178,6 +178,34 @@ test "exempt_below is read like any other amount, and is 0 if it's left out" wit
   })
 }
 
+// Runs the tow with parcels, with the coffee's value written this way.
+fn run_with_coffee_at(value: Str) -> CommandResult {
+  coffee = `"name":"coffee","owner":"Acme","value":`
+  run_command("", input: json.encode(tow_with_parcels()).replace(coffee + "500.00", coffee + value))
+}
+
+test "an amount with three digits after its point exits with 1, and is named" with scenarios {
+  with_tool(() => {
+    reason = "has three digits after its point, so it could mean thousands"
+    for value in [`500.000`, `"500.000"`, `"500\u002e00\u0030"`] {
+      expect run_with_coffee_at(value) == refused(`"cargo[0].value": ` + reason)
+    }
+
+    expect run_with_exemption(`,"exempt_below":2.500`) == refused(`"exempt_below": ` + reason)
+  })
+}
+
+test "an amount's other spellings are read by their value" with scenarios {
+  with_tool(() => {
+    usual = run_with_coffee_at("500.00")
+    expect usual.stdout.lines()
+      .any(line => line.starts_with("Acme") and line.ends_with("130.00         -"))
+    for value in [`500`, `500.0`, `500.0000`, `"500.0000"`, `5.000e2`, `5.0e2`, `500.000E0`] {
+      expect run_with_coffee_at(value) == usual
+    }
+  })
+}
+
 test "the JSON lists an incident's exempt consignments" with scenarios {
   with_tool(() => {
     output = run_command("--json", input: json.encode(tow_with_parcels())).stdout
