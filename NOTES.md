@@ -41,6 +41,8 @@ None.
     incident has two with the same `name`, `paid_by` and `amount`, whatever their rulings.
 22. A stray space never gets a repeat accepted. A voyage is refused if the name of a port, party,
     property, incident or expense begins or ends with a space, a tab or a no-break space.
+23. If I write half a million as `500.000`, I'm never billed on 500.00. In JSON, an amount with
+    exactly three digits after its point and no exponent is refused, whether or not it's in quotes.
 
 ## Other rules
 - Shares have no cap. Allowed losses are shared in full even if they exceed the values that share

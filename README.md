@@ -29,7 +29,9 @@ statement in both forms. [examples/insured.json](examples/insured.json) has two 
 ## Entering a voyage
 
 Start from [examples/storm.json](examples/storm.json). Amounts have at most two decimal places, and
-aren't negative. A list marked * may be left out.
+aren't negative. In JSON, one that has exactly three digits after its point and no exponent is
+refused, even in quotes, since `500.000` is half a million in much of Europe. Other spellings are
+read by their value, so `500.0000` and `5.000e2` are both 500. A list marked * may be left out.
 
 | Field | What it holds |
 |-|-|
@@ -241,6 +243,8 @@ These are only tested:
 
 - Reading and writing JSON, and the printed tables. On generated voyages, JSON is read back, and
   every printed row and total is compared with the statement. Three examples pin the exact output.
+- That an amount with three digits after its point is refused, and named. It's tried on amounts
+  picked from all over generated voyages.
 - Who gets an odd cent, which is left to the standard library. Statements are compared with an
   independent model on generated voyages.
 - That one property's covers change no account but those of that property's owner and insurers.

@@ -1,5 +1,36 @@
+import format
+import json { Json }
+
 // An exact sum in the voyage's currency, in whole cents.
 pub type Money = Decimal(2)
+
+// It's written and read as any Decimal is, but 500.000 is refused, since in much of Europe that's
+// half a million.
+pub Money is Json {
+  fn put_to(self, edit out: json.Out, _: format.Levels) { out.put_units(@units, 2) }
+
+  fn get_from<I: format.Reader of json.In>(edit input: I, _: format.Levels) -> Money? {
+    written = input.own(own => {
+      var ahead = copy own
+      json.get<json.RawJson>(edit ahead)
+    })
+
+    cents = try input.units(2)
+    if has_three_places(try written) {
+      input.is_unlike("has three digits after its point, so it could mean thousands")
+      return none
+    }
+
+    Money.units(cents)
+  }
+}
+
+// The number, which may be in quotes, has exactly three digits after its point and no exponent.
+fn has_three_places(written: json.RawJson) -> Bool {
+  number = json.unquote(written.text()) else written.text()
+  places = number.cut('.').1 else return false
+  places.size == 3 and places.bytes.all(digit => digit.is_digit())
+}
 
 // A sum that someone enters.
 pub type Amount = Money where it >= 0, "can't be negative"

@@ -29,6 +29,16 @@ test "a ruling is required, and can't exceed the loss" {
     == `"incidents[0].expenses[0]": more is allowed than was spent`
 }
 
+test "an amount with three digits after its point is named, before it's compared with another" {
+  expect refusal(`"amount": 70000`, `"amount": 70.000`)
+    == `"incidents[0].sacrifices[0].amount": has three digits after its point, so it could mean `
+      + "thousands"
+}
+
+test "a name may look like an amount with three digits after its point" {
+  expect refusal("Storm in Biscay", "500.000") == "accepted"
+}
+
 test "an accident can't be allowed" {
   expect refusal(`"amount": 50000`, `"amount": 50000, "allowed": 50000`)
     == `"incidents[0].accidents[0]": line 17: the name at column 62 isn't allowed here`
