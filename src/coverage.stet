@@ -232,7 +232,6 @@ pub proof fn exempt_covers_bear_nothing(voyage: Voyage, incidents: [Apportionmen
       }
     }
   } by {
-    part_is_proportional(voyage, i, 0)
     exempt_cargo_contributes_nothing(incident, voyage, at, cargo)
   }
 }

@@ -15,6 +15,7 @@ pub proof fn excess_was_paid(voyage: Voyage, property: Text) {
   claim excess_of(voyage, property)
     <= sum_over_covers(voyage, property, i => unrecovered(voyage, i))
 
+  // The claims paid are what the first recoveries return, and what's still unrecovered.
   prove sum_over_covers(voyage, property, i => unrecovered(voyage, i))
     == total_claims_paid(voyage, property)
       - sum_over_covers(voyage, property, i => first_recovery(voyage, i))
@@ -91,7 +92,6 @@ proof fn one_excess_is_shared(amounts: [Money], members: [Member], voyage: Voyag
   }
 
   first_parts_add_up(members, voyage, members.size, property, k => unrecovered(voyage, k), weights)
-  prove weights.sum() == whole
   excess_was_paid(voyage, property)
   parts_are_fair(excess, weights)
   first_parts_add_up(
@@ -143,5 +143,4 @@ pub proof fn recovery_was_paid(amounts: [Money], voyage: Voyage, i: Int) {
   claim 0 <= amounts[i] <= voyage.insurance[i].claim_paid
 
   excess_was_paid(voyage, voyage.insurance[i].property)
-  prove 0 <= excess_part(amounts, voyage, i) <= unrecovered(voyage, i)
 }
