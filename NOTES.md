@@ -17,8 +17,8 @@ None.
 8. No contributing value or contribution is negative, so nobody gains from a share of a loss.
 9. The statement shows each of my losses in full, with what wasn't allowed, and its lines and totals
    add up.
-10. A voyage that doesn't contradict itself gets a statement, unless it's too large to add up, or
-    has allowed losses and no value to share them.
+10. A voyage that doesn't contradict itself gets a statement, unless it's too large to add up, has
+    allowed losses and no value to share them, or is refused by rules 21 to 23.
 11. If an incident charges me more than my contributing value in it, the statement warns of that,
     whatever else I shipped, and whatever my insurers bear.
 12. Nothing that happens after all of an incident's cargo is ashore changes my share of that
@@ -39,8 +39,9 @@ None.
 20. I never keep more for a property's sacrifices than its insurers have left unpaid.
 21. I'm never charged twice for an expense that was entered twice. A voyage is refused if one
     incident has two with the same `name`, `paid_by` and `amount`, whatever their rulings.
-22. A stray space never gets a repeat accepted. A voyage is refused if the name of a port, party,
-    property, incident or expense begins or ends with a space, a tab or a no-break space.
+22. A stray space around a name never gets a repeat accepted. A voyage is refused if the name of a
+    port, party, property, incident or expense begins or ends with a space, a tab or a no-break
+    space.
 23. If I write half a million as `500.000`, I'm never billed on 500.00. In JSON, an amount with
     exactly three digits after its point and no exponent is refused, whether or not it's in quotes.
 
