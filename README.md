@@ -46,15 +46,15 @@ read by their value, so `500.0000` and `5.000e2` are both 500. A list marked * m
 | an incident's `accidents`* | Accidental damage: the `property` and the `amount`. It's never shared. |
 | `deposits`* | The `party` and the `amount` that was collected. |
 | `insurance`* | The covers. Each has a `property`, an `insurer`, what it's `insured_for`, and any `claim_paid`: what that insurer has already paid the owner for the property's sacrifices. |
-| `exempt_below` | A consignment whose `value` is less than this [contributes nothing](#exempting-small-consignments), except where its sacrifice is allowed. It's 0 if left out. |
+| `exempt_below` | A consignment whose `value` is less than this [contributes nothing](#exempting-small-consignments), except where its sacrifice is allowed. If it's left out, nothing is exempt, not even cargo that's worth 0. |
 
 `allowed` is the adjuster's ruling, from 0 up to the amount, and is required. Damage on an otherwise
 quiet passage is an incident that has only accidents. A voyage that contradicts itself is refused,
 as when cargo is damaged while it's ashore, or for more than its value over the whole voyage.
 
 The name of a port, party, property, incident or expense can't begin or end with a space, a tab or a
-no-break space (U+00A0). Otherwise names match exactly, including their case, so "Tow" and "tow" are
-two incidents.
+no-break space (U+00A0). The voyage's own `name` and `currency` can. Otherwise names match exactly,
+including their case, so "Tow" and "tow" are two incidents.
 
 A voyage is also refused if one incident has two expenses with the same `name`, `paid_by` and
 `amount`, whatever their rulings. If both are real, give them different names. A repeat that differs
@@ -131,6 +131,18 @@ settlement. What a cover bears is in its insurer's `insurance_debit` and its own
 `insurance_credit`, and what it recovers is the other way around. A party pays or receives its
 contribution and debit, less its allowed losses, credit and deposit. With no covers, the text has
 neither the bills nor those two columns.
+
+## Limits
+
+- A repair can't be entered, so leave out damage that was repaired before an incident. If it's
+  entered, it lowers that property's value, and everyone else pays more.
+- Names that only look alike, such as two encodings of "ü", are different names. So are names that
+  differ by an invisible character, other than the three that are refused at a name's ends.
+- A shipment that's entered as many small consignments can be wholly exempt, since each is judged
+  alone.
+- The warning goes by party, and not by consignment. If two incidents each take 60% of one
+  consignment, its owner isn't named so long as its other cargo covers the difference.
+- Freight, interest and commission aren't worked out. An adjuster can enter interest as an expense.
 
 ## The library
 
