@@ -2,7 +2,7 @@
 // that allows something for its sacrifice.
 import ./apportionment { Apportionment, Loss, NothingSaved }
 import ./money { Amount, Money }
-import ./samples { cover, tow_with_parcels }
+import ./samples { cover, parcels_with, tow_with_parcels }
 import ./statement { Statement, adjust }
 import ./valuation { Exemption }
 import ./voyage { Accident, Deposit, Expense, Incident, Sacrifice, Voyage }
@@ -145,6 +145,18 @@ test "small goods that are sacrificed stay exempt in other incidents" {
   statement = adjust(voyage)
   expect exempt_names(statement.incidents[0]) == ["samples", "books"]
   expect balances(statement) == [-320, 175, 175, -30, 0]
+}
+
+test "small goods that are sacrificed in part share that incident, and are exempt in the next" {
+  var tow = towed_for(490).incidents[0]
+  tow.sacrifices = [Sacrifice { property: "books", amount: 20, allowed: 20 }]
+  pumping = Incident { ..towed_for(200).incidents[0], name: "Pumping" }
+  statement = adjust(parcels_with([tow, pumping], [cover("North", "books", 40, 20)]))
+  books = statement.incidents[0].valuations[3]
+  expect (books.property, books.contributing_value, books.contribution) == ("books", 40, 10)
+  expect exempt_names(statement.incidents[1]) == ["samples", "books"]
+  expect statement.covers.map(each => (each.bears, each.recovers)) == [(10, 20)]
+  expect balances(statement) == [-340, 175, 175, 0, -10, 0]
 }
 
 test "a sacrifice lifts the exemption only if something is allowed for it" {

@@ -1,7 +1,7 @@
 // These tests run the real main on a simulated machine.
 import json
 import server/scenarios { CommandResult, run_command, write_file }
-import ./samples { cover, insured_tow, storm, storm_json, tow, tow_with_parcels }
+import ./samples { cover, insured_tow, parcels_with, storm, storm_json, tow, tow_with_parcels }
 import ./voyage { Accident, Cargo, Cover, Deposit, Expense, Incident }
 
 const storm_statement: Str = embed "../examples/storm.txt"
@@ -136,6 +136,27 @@ test "a name with a stray space exits with 1, and is quoted" with scenarios {
   })
 }
 
+test "a stray space in an owner's name makes it an unknown party" with scenarios {
+  with_tool(() => {
+    expect run_changed(v => v.cargo[0].owner = "Acme ")
+      == refused(`"Acme " isn't one of the parties`)
+  })
+}
+
+test "of several mistakes, the one that's checked for first is named" with scenarios {
+  with_tool(() => {
+    var voyage = parcels_with(tow_with_parcels().incidents)
+    voyage.incidents[0].expenses.push(voyage.incidents[0].expenses[0])
+    expect run_voyage(voyage) == refused(`the expense "tug" is listed twice in "Tow"`)
+    voyage.incidents[0].accidents.push(Accident { property: "timber", amount: 500.01 })
+    expect run_voyage(voyage) == refused(`the damage to "timber" is more than its value`)
+    voyage.cargo[0].unloaded_at = "Oslo"
+    expect run_voyage(voyage) == refused(`"Oslo" isn't one of the ports`)
+    voyage.parties.push("Acme ")
+    expect run_voyage(voyage) == stray_space("Acme ")
+  })
+}
+
 fn run_with_covers(covers: [Cover]) -> CommandResult { run_voyage(insured_tow(covers)) }
 
 test "a cover that contradicts the voyage exits with 1, and is named" with scenarios {
@@ -187,11 +208,19 @@ fn run_with_coffee_at(value: Str) -> CommandResult {
 test "an amount with three digits after its point exits with 1, and is named" with scenarios {
   with_tool(() => {
     reason = "has three digits after its point, so it could mean thousands"
-    for value in [`500.000`, `"500.000"`, `"500\u002e00\u0030"`] {
+    for value in [`500.000`, `0.000`, `"500.000"`, `"500\u002e00\u0030"`] {
       expect run_with_coffee_at(value) == refused(`"cargo[0].value": ` + reason)
     }
 
     expect run_with_exemption(`,"exempt_below":2.500`) == refused(`"exempt_below": ` + reason)
+  })
+}
+
+test "an amount with a comma exits with 1, and is named" with scenarios {
+  with_tool(() => {
+    for value in [`"500,000"`, `"500.000,00"`] {
+      expect run_with_coffee_at(value) == refused(`"cargo[0].value": isn't valid`)
+    }
   })
 }
 

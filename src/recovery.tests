@@ -1,6 +1,6 @@
 // An owner keeps no more for a property's sacrifices than its insurers have left unpaid.
 import ./money { Amount, Money }
-import ./samples { cover, tow_with_parcels }
+import ./samples { cover, parcels_with }
 import ./statement { Statement, adjust }
 import ./voyage { Accident, Cover, Incident, Sacrifice, Voyage }
 
@@ -16,8 +16,7 @@ fn jettison(name: Str, amount: Amount, allowed: Amount) -> Incident {
 }
 
 fn adjusted(incidents: [Incident], insurance: [Cover]) -> Statement {
-  voyage = tow_with_parcels()
-  adjust(Voyage { ..voyage, parties: voyage.parties + ["South"], incidents, insurance })
+  adjust(parcels_with(incidents, insurance))
 }
 
 // In place of the tug, 400 of the timber is sacrificed. Each insurer covers it for 500.
@@ -45,6 +44,25 @@ test "a single cover that paid more than its part recovers that too, and bears n
 
   less = adjusted([jettison("Tow", 400, 400)], [cover("North", "timber", 400, 320)])
   expect balances(less) == [200, 100, -60, 0, -240, 0]
+}
+
+test "the vessel's cover recovers an excess too" {
+  sacrifice = Sacrifice { property: "vessel", amount: 400, allowed: 400 }
+  tow = Incident { name: "Tow", after: "A", sacrifices: [sacrifice] }
+  statement = adjusted([tow], [cover("North", "vessel", 500, 400)])
+  expect statement.covers.map(each => (each.bears, each.recovers)) == [(100, 400)]
+  expect balances(statement) == [100, 100, 100, 0, -300, 0]
+}
+
+test "each property's excess is worked out alone, even if they have one owner and one insurer" {
+  var tow = jettison("Tow", 200, 200)
+  tow.sacrifices.insert(0, Sacrifice { property: "coffee", amount: 200, allowed: 200 })
+  var voyage =
+    parcels_with([tow], [cover("North", "coffee", 250, 200), cover("North", "timber", 250)])
+  voyage.cargo[2].owner = "Acme"
+  statement = adjust(voyage)
+  expect statement.covers.map(each => (each.bears, each.recovers)) == [(50, 200), (50, 0)]
+  expect balances(statement) == [200, -100, 0, 0, -100, 0]
 }
 
 test "the excess is split by what each cover has paid and not yet recovered" {

@@ -57,6 +57,12 @@ pub fn tow_with_parcels() -> Voyage {
   }
 }
 
+// The tow with parcels, on which South is a party too, with these incidents and covers.
+pub fn parcels_with(incidents: [Incident], insurance: [Cover] = []) -> Voyage {
+  voyage = tow_with_parcels()
+  Voyage { ..voyage, parties: voyage.parties + ["South"], incidents, insurance }
+}
+
 pub fn cover(insurer: Str, property: Str, insured_for: Amount, claim_paid: Amount = 0) -> Cover {
   Cover { property, insurer, insured_for, claim_paid }
 }

@@ -1,5 +1,5 @@
 import ./money { Amount }
-import ./samples { storm, tow, tow_with_parcels }
+import ./samples { parcels_with, storm, tow, tow_with_parcels }
 import ./voyage { Accident, Deposit, Expense, Incident, Sacrifice }
 
 // What each party pays, with what it receives as a negative number.
@@ -38,6 +38,19 @@ test "incidents after different ports may have the same name" {
   var voyage = tow()
   voyage.incidents.push(Incident { ..voyage.incidents[0], after: "B" })
   expect adjust(voyage).accounts.map(account => account.contribution) == [900, 150, 150]
+}
+
+test "incidents whose names differ only in case are each shared" {
+  first = tow_with_parcels().incidents[0]
+  voyage = parcels_with([first, Incident { ..first, name: "tow" }])
+  expect balances(voyage) == [-520, 260, 260, 0, 0, 0]
+}
+
+test "parties whose names only look alike each have an account" {
+  var voyage = parcels_with(tow_with_parcels().incidents)
+  voyage.parties += ["M\u{fc}ller", "Mu\u{308}ller"]
+  expect adjust(voyage).accounts.map(account => account.party) == voyage.parties
+  expect balances(voyage) == [-260, 130, 130, 0, 0, 0, 0, 0]
 }
 
 test "expenses that differ in name, payer or amount are each shared" {
