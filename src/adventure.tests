@@ -1,5 +1,6 @@
 // An incident's values are taken where its common adventure ends.
 import ./apportionment { Apportionment, Loss, NothingSaved }
+import ./figures { party_contributions }
 import ./money { Amount, Money }
 import ./samples { tow }
 import ./statement { adjust }
@@ -22,13 +23,9 @@ fn vessel_line(incident: Apportionment) -> List<Money> {
   [line.damage, line.made_good, line.contributing_value]
 }
 
-fn contributions(incident: Apportionment) -> List<Money> {
-  incident.shares.map(share => share.contribution)
-}
-
 test "a wreck after delivery stays with the vessel's owner" {
   statement = adjust(tow_then_wreck(each("B", "C")))
-  expect contributions(statement.incidents[0]) == [300, 150, 150]
+  expect party_contributions(statement.incidents[0]) == [300, 150, 150]
   expect vessel_line(statement.incidents[0]) == [0, 0, 1_000]
   expect statement.accounts[0].receives == 300
   expect statement.incidents[1] == Apportionment {
@@ -44,14 +41,14 @@ test "a wreck after delivery stays with the vessel's owner" {
 test "a wreck counts while any of the incident's cargo is still aboard" {
   var voyage = tow_then_wreck("B")
   voyage.cargo[1].unloaded_at = "C"
-  expect contributions(adjust(voyage).incidents[0]) == [0, 300, 300]
+  expect party_contributions(adjust(voyage).incidents[0]) == [0, 300, 300]
 }
 
 test "cargo keeps the adventure going even if it's worthless by then" {
   var voyage = tow_then_wreck("B")
   voyage.cargo[1].unloaded_at = "C"
   voyage.incidents[0].accidents.push(Accident { property: "timber", amount: 500 })
-  expect contributions(adjust(voyage).incidents[0]) == [0, 600, 0]
+  expect party_contributions(adjust(voyage).incidents[0]) == [0, 600, 0]
 }
 
 test "a sacrifice of the vessel for later cargo is neither deducted nor made good" {
@@ -72,9 +69,9 @@ test "a sacrifice of the vessel for later cargo is neither deducted nor made goo
 
   statement = adjust(voyage)
   expect vessel_line(statement.incidents[0]) == [0, 0, 1_000]
-  expect contributions(statement.incidents[0]) == [300, 150, 150, 0]
+  expect party_contributions(statement.incidents[0]) == [300, 150, 150, 0]
   expect vessel_line(statement.incidents[1]) == [400, 200, 800]
-  expect contributions(statement.incidents[1]) == [133.33, 0, 0, 66.67]
+  expect party_contributions(statement.incidents[1]) == [133.33, 0, 0, 66.67]
   expect statement.accounts[0].receives == 366.67
 }
 
@@ -83,13 +80,13 @@ test "damage to the vessel counts up to delivery, and no further" {
   voyage.incidents += [vessel_accident("Dent", "A", 200), vessel_accident("Wreck", "B", 800)]
   shared = adjust(voyage).incidents[0]
   expect vessel_line(shared) == [200, 0, 800]
-  expect contributions(shared) == [266.67, 166.67, 166.66]
+  expect party_contributions(shared) == [266.67, 166.67, 166.66]
 }
 
 test "with no cargo aboard, the adventure ends with the passage" {
   statement = adjust(Voyage { ..tow_then_wreck("B"), cargo: [] })
   expect vessel_line(statement.incidents[0]) == [0, 0, 1_000]
-  expect contributions(statement.incidents[0]) == [600, 0, 0]
+  expect party_contributions(statement.incidents[0]) == [600, 0, 0]
   expect statement.accounts.all(account => account.pays == 0 and account.receives == 0)
   expect statement.charged_above_value.is_empty()
   expect adjust(Voyage { ..tow_then_wreck("A"), cargo: [] }) fails NothingSaved { incident: "Tow" }

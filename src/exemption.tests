@@ -1,35 +1,18 @@
 // A consignment that's worth less than `exempt_below` contributes nothing, except to an incident
 // that allows something for its sacrifice.
 import ./apportionment { Apportionment, Loss, NothingSaved }
-import ./money { Amount, Money }
-import ./samples { cover, parcels_with, tow_with_parcels }
-import ./statement { Statement, adjust }
+import ./figures { balances, values }
+import ./money { Amount }
+import ./samples { cover, parcels_with, tow_with_parcels, towed_for, tug }
+import ./statement { adjust }
 import ./valuation { Exemption }
 import ./voyage { Accident, Deposit, Expense, Incident, Sacrifice, Voyage }
-
-// What Line, Acme, Baltic, Costa and North pay, with what they receive as a negative number.
-fn balances(statement: Statement) -> List<Money> {
-  statement.accounts.map(account => account.pays - account.receives)
-}
-
-fn values(incident: Apportionment) -> Text {
-  incident.valuations.map(line => "{line.property} {line.contributing_value}").join(", ")
-}
 
 fn exempt_names(incident: Apportionment) -> List<Text> {
   incident.exempt.map(line => line.property)
 }
 
 fn exempting(exempt_below: Amount) -> Voyage { Voyage { ..tow_with_parcels(), exempt_below } }
-
-fn towed_for(cost: Amount) -> Voyage {
-  var voyage = tow_with_parcels()
-  voyage.incidents[0].expenses = [
-    Expense { name: "tug", paid_by: "Line", amount: cost, allowed: cost },
-  ]
-
-  voyage
-}
 
 test "a small consignment contributes nothing, whatever else its owner ships" {
   statement = adjust(tow_with_parcels())
@@ -67,7 +50,7 @@ test "an exempt owner's deposit comes back, and its cover stays on the bill" {
 }
 
 test "damage makes no consignment exempt, and an exempt one's damage is still listed" {
-  var voyage = towed_for(380)
+  var voyage = towed_for(380, tow_with_parcels())
   voyage.incidents[0].accidents = [
     Accident { property: "timber", amount: 480 },
     Accident { property: "books", amount: 10 },
@@ -119,7 +102,7 @@ test "a small consignment that's loaded later isn't listed" {
 fn books_overboard(allowed: Amount) -> Voyage {
   require allowed <= 40
 
-  var voyage = towed_for(470)
+  var voyage = towed_for(470, tow_with_parcels())
   voyage.incidents[0].sacrifices = [Sacrifice { property: "books", amount: 40, allowed }]
   voyage
 }
@@ -148,9 +131,9 @@ test "small goods that are sacrificed stay exempt in other incidents" {
 }
 
 test "small goods that are sacrificed in part share that incident, and are exempt in the next" {
-  var tow = towed_for(490).incidents[0]
+  var tow = towed_for(490, tow_with_parcels()).incidents[0]
   tow.sacrifices = [Sacrifice { property: "books", amount: 20, allowed: 20 }]
-  pumping = Incident { ..towed_for(200).incidents[0], name: "Pumping" }
+  pumping = Incident { name: "Pumping", after: "A", expenses: [tug(200)] }
   statement = adjust(parcels_with([tow, pumping], [cover("North", "books", 40, 20)]))
   books = statement.incidents[0].valuations[3]
   expect (books.property, books.contributing_value, books.contribution) == ("books", 40, 10)
@@ -169,7 +152,7 @@ test "a sacrifice lifts the exemption only if something is allowed for it" {
 test "small goods that are sacrificed count for the warning like any others" {
   var voyage = books_overboard(40)
   expect adjust(voyage).charged_above_value.is_empty()
-  voyage.incidents[0].expenses = towed_for(2_051).incidents[0].expenses
+  voyage.incidents[0].expenses = [tug(2_051)]
   expect adjust(voyage).charged_above_value == ["Line", "Acme", "Baltic", "Costa"]
 }
 
@@ -206,7 +189,7 @@ test "an owner's small consignment that's sacrificed adds to its other cargo's v
 
 // Acme contributes 255 to each tow. That's above its coffee's 500, but not the 540 that it ships.
 test "exempt cargo adds nothing to its owner's worth for the warning" {
-  var voyage = towed_for(1_020)
+  var voyage = towed_for(1_020, tow_with_parcels())
   voyage.incidents.push(Incident { ..voyage.incidents[0], name: "Second tow" })
   expect adjust(voyage).charged_above_value == ["Line", "Acme", "Baltic"]
 }

@@ -1,19 +1,51 @@
-// An owner keeps no more for a property's sacrifices than its insurers have left unpaid.
-import ./money { Amount, Money }
-import ./samples { cover, parcels_with }
+// A cover recovers its part of what's allowed for a sacrifice, and then any excess.
+import ./figures { balances, bears, property_contributions, recovers }
+import ./money { Amount }
+import ./samples { cover, insured_tow, jettison, parcels_with }
 import ./statement { Statement, adjust }
 import ./voyage { Accident, Cover, Incident, Sacrifice, Voyage }
 
-// What Line, Acme, Baltic, Costa, North and South pay, with what they receive as a negative number.
-fn balances(statement: Statement) -> List<Money> {
-  statement.accounts.map(account => account.pays - account.receives)
+// In place of the tug, 400 of the timber is sacrificed, and North covers it for 400.
+fn after_jettison(claim_paid: Amount) -> Statement {
+  voyage = insured_tow([cover("North", "timber", 400, claim_paid)])
+  adjust(Voyage { ..voyage, incidents: [jettison("Tow", 400, 400)] })
 }
 
-fn recovers(statement: Statement) -> List<Money> { statement.covers.map(each => each.recovers) }
-
-fn jettison(name: Str, amount: Amount, allowed: Amount) -> Incident {
-  Incident { name, after: "A", sacrifices: [Sacrifice { property: "timber", amount, allowed }] }
+test "an insurer that paid the claim recovers its part of the sacrifice" {
+  statement = after_jettison(320)
+  expect property_contributions(statement.incidents[0])[3] == 100
+  expect bears(statement) == [80] and recovers(statement) == [320]
+  expect statement.accounts.map(each => each.insurance_debit) == [0, 0, 320, 80, 0]
+  expect statement.accounts.map(each => each.insurance_credit) == [0, 0, 80, 320, 0]
+  expect balances(statement) == [200, 100, -60, -240, 0]
 }
+
+test "an insurer recovers no more than it paid, and the owner keeps the rest" {
+  expect balances(after_jettison(100)) == [200, 100, -280, -20, 0]
+  expect balances(after_jettison(0)) == [200, 100, -380, 80, 0]
+}
+
+test "what one insurer doesn't recover goes to the owner, up to what's left unpaid" {
+  voyage = insured_tow([cover("North", "timber", 250), cover("South", "timber", 250, 250)])
+  expect recovers(adjust(Voyage { ..voyage, incidents: [jettison("Gale", 450, 400)] })) == [0, 200]
+  expect recovers(adjust(Voyage { ..voyage, incidents: [jettison("Gale", 400, 400)] })) == [0, 250]
+}
+
+test "only what's allowed for a sacrifice is recovered, and never an expense or an accident" {
+  var voyage = insured_tow([cover("North", "timber", 500, 500), cover("North", "vessel", 900, 900)])
+  voyage.incidents[0].accidents.push(Accident { property: "timber", amount: 100 })
+  expect recovers(adjust(voyage)) == [0, 0]
+  voyage.incidents.push(jettison("Gale", 400, 150))
+  expect recovers(adjust(voyage)) == [150, 0]
+}
+
+test "a voyage's sacrifices are split once, so that odd cents don't add up" {
+  voyage = insured_tow([cover("North", "timber", 250, 250)])
+  incidents: List<Incident> = [jettison("Gale", 200, 0.01), jettison("Storm", 200, 0.01)]
+  expect recovers(adjust(Voyage { ..voyage, incidents })) == [0.01]
+}
+
+// The rest are about the excess: an owner keeps no more than its insurers have left unpaid.
 
 fn adjusted(incidents: [Incident], insurance: [Cover]) -> Statement {
   adjust(parcels_with(incidents, insurance))

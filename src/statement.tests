@@ -1,14 +1,10 @@
+import ./figures { balances }
 import ./money { Amount }
 import ./samples { parcels_with, storm, tow, tow_with_parcels }
 import ./voyage { Accident, Deposit, Expense, Incident, Sacrifice }
 
-// What each party pays, with what it receives as a negative number.
-fn balances(voyage: Voyage) -> List<Money> {
-  adjust(voyage).accounts.map(account => account.pays - account.receives)
-}
-
 test "allowed losses and deposits are set against each contribution" {
-  expect balances(storm()) == [30_000, 5_000, -50_000, -4_000]
+  expect balances(adjust(storm())) == [30_000, 5_000, -50_000, -4_000]
   expect adjust(storm()).accounts[2] == Account {
     party: "Baltic Timber",
     contribution: 20_000,
@@ -24,14 +20,14 @@ test "allowed losses and deposits are set against each contribution" {
 test "a party's deposits add up, and the excess comes back" {
   var voyage = storm()
   voyage.deposits.push(Deposit { party: "Acme Coffee", amount: 5_000.01 })
-  expect balances(voyage) == [30_000, -0.01, -50_000, -4_000]
+  expect balances(adjust(voyage)) == [30_000, -0.01, -50_000, -4_000]
 }
 
 test "each incident is shared by what was aboard for it" {
   var voyage = storm()
   pumps = Expense { name: "pumps", paid_by: "Blue Line", amount: 10_800, allowed: 10_800 }
   voyage.incidents.insert(0, Incident { name: "Leak", after: "Santos", expenses: [pumps] })
-  expect balances(voyage) == [25_200, 7_000, -48_000, -3_200]
+  expect balances(adjust(voyage)) == [25_200, 7_000, -48_000, -3_200]
 }
 
 test "incidents after different ports may have the same name" {
@@ -43,40 +39,40 @@ test "incidents after different ports may have the same name" {
 test "incidents whose names differ only in case are each shared" {
   first = tow_with_parcels().incidents[0]
   voyage = parcels_with([first, Incident { ..first, name: "tow" }])
-  expect balances(voyage) == [-520, 260, 260, 0, 0, 0]
+  expect balances(adjust(voyage)) == [-520, 260, 260, 0, 0, 0]
 }
 
 test "parties whose names only look alike each have an account" {
   var voyage = parcels_with(tow_with_parcels().incidents)
   voyage.parties += ["M\u{fc}ller", "Mu\u{308}ller"]
   expect adjust(voyage).accounts.map(account => account.party) == voyage.parties
-  expect balances(voyage) == [-260, 130, 130, 0, 0, 0, 0, 0]
+  expect balances(adjust(voyage)) == [-260, 130, 130, 0, 0, 0, 0, 0]
 }
 
 test "expenses that differ in name, payer or amount are each shared" {
   var voyage = tow_with_parcels()
   tug = voyage.incidents[0].expenses[0]
   voyage.incidents[0].expenses = [tug, Expense { ..tug, name: "second tug" }]
-  expect balances(voyage) == [-520, 260, 260, 0, 0]
+  expect balances(adjust(voyage)) == [-520, 260, 260, 0, 0]
   voyage.incidents[0].expenses = [tug, Expense { ..tug, paid_by: "North" }]
-  expect balances(voyage) == [0, 260, 260, 0, -520]
+  expect balances(adjust(voyage)) == [0, 260, 260, 0, -520]
   voyage.incidents[0].expenses = [tug, Expense { ..tug, amount: 520.01 }]
-  expect balances(voyage) == [-520, 260, 260, 0, 0]
+  expect balances(adjust(voyage)) == [-520, 260, 260, 0, 0]
 }
 
 test "repeated deposits, sacrifices and accidents add up" {
   var voyage = tow_with_parcels()
   voyage.deposits = List.filled(2, Deposit { party: "Acme", amount: 100 })
-  expect balances(voyage) == [-260, -70, 130, 0, 0]
+  expect balances(adjust(voyage)) == [-260, -70, 130, 0, 0]
 
   voyage.incidents[0].sacrifices =
     List.filled(2, Sacrifice { property: "coffee", amount: 40, allowed: 40 })
   voyage.incidents[0].accidents = List.filled(2, Accident { property: "timber", amount: 250 })
-  expect balances(voyage) == [-120, -80, 0, 0, 0]
+  expect balances(adjust(voyage)) == [-120, -80, 0, 0, 0]
 }
 
 test "with no incident, the deposits are returned" {
-  expect balances(Voyage { ..storm(), incidents: [] }) == [0, -15_000, 0, -4_000]
+  expect balances(adjust(Voyage { ..storm(), incidents: [] })) == [0, -15_000, 0, -4_000]
 }
 
 test "with no value left, allowing nothing gives a statement that returns the deposits" {
@@ -90,7 +86,7 @@ test "with no value left, allowing nothing gives a statement that returns the de
 
   expect adjust(voyage) fails NothingSaved { incident: "Storm in Biscay" }
   voyage.incidents[0].expenses[0].allowed = 0
-  expect balances(voyage) == [0, -15_000, 0, -4_000]
+  expect balances(adjust(voyage)) == [0, -15_000, 0, -4_000]
 }
 
 test "an invalid voyage gets no statement" {
@@ -151,7 +147,7 @@ test "whoever's goods are thrown overboard, everyone ends up the same" (cents: u
   var outcomes = List<List<Money>>()
   for (property, owner) in [("Petrel", 0), ("coffee", 1), ("timber", 2)] {
     voyage.incidents[0].sacrifices = [Sacrifice { property, amount, allowed: amount }]
-    var costs = balances(voyage)
+    var costs = balances(adjust(voyage))
     costs[owner] += amount
     outcomes.push(costs)
   }
