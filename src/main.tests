@@ -22,6 +22,38 @@ fn with_tool(scene: fn()) {
   })
 }
 
+fn refused(reason: Str) -> CommandResult {
+  CommandResult { exit_code: 1, stderr: "general-average: {reason}\n" }
+}
+
+fn stray_space(shown: Str) -> CommandResult {
+  refused("the name \"{shown}\" begins or ends with a space, a tab or a no-break space")
+}
+
+fn run_voyage(voyage: Voyage, options: Str = "") -> CommandResult {
+  run_command(options, input: json.encode(voyage))
+}
+
+// Changes the tow with parcels, and runs it.
+fn run_changed(change: fn(edit Voyage)) -> CommandResult {
+  var voyage = tow_with_parcels()
+  change(edit voyage)
+  run_voyage(voyage)
+}
+
+fn run_with_covers(covers: [Cover]) -> CommandResult { run_voyage(insured_tow(covers)) }
+
+// Runs the tow with parcels, with this text in place of its setting.
+fn run_with_exemption(setting: Str) -> CommandResult {
+  run_command("", input: json.encode(tow_with_parcels()).replace(`,"exempt_below":50.00`, setting))
+}
+
+// Runs the tow with parcels, with the coffee's value written this way.
+fn run_with_coffee_at(value: Str) -> CommandResult {
+  coffee = `"name":"coffee","owner":"Acme","value":`
+  run_command("", input: json.encode(tow_with_parcels()).replace(coffee + "500.00", coffee + value))
+}
+
 test "a voyage comes from a file or from standard input" with scenarios {
   with_tool(() => {
     expected = CommandResult { stdout: storm_statement }
@@ -58,8 +90,7 @@ test "the JSON lists the covers in the order that they were entered" with scenar
 
 test "malformed input exits with 1, and a missing file with 2" with scenarios {
   with_tool(() => {
-    expect run_command("", input: `{}`)
-      == CommandResult { exit_code: 1, stderr: "general-average: \"name\": is needed\n" }
+    expect run_command("", input: `{}`) == refused(`"name": is needed`)
     expect run_command("x")
       == CommandResult { exit_code: 2, stderr: "general-average: \"x\": no such file or folder\n" }
   })
@@ -77,10 +108,7 @@ test "a wrong option exits with 2, and points to the help" with scenarios {
 test "a voyage that contradicts itself exits with 1, and prints nothing" with scenarios {
   with_tool(() => {
     input = storm_json.replace(`"after": "Lisbon"`, `"after": "Oslo"`)
-    expect run_command("", input: input) == CommandResult {
-      exit_code: 1,
-      stderr: "general-average: \"Oslo\" isn't one of the ports\n",
-    }
+    expect run_command("", input: input) == refused(`"Oslo" isn't one of the ports`)
   })
 }
 
@@ -88,18 +116,9 @@ test "an incident that's entered twice exits with 1, and is named" with scenario
   with_tool(() => {
     var voyage = tow()
     voyage.incidents.push(voyage.incidents[0])
-    expect run_command("", input: json.encode(voyage)) == CommandResult {
-      exit_code: 1,
-      stderr: "general-average: the incident \"Tow\" is listed twice after \"A\"\n",
-    }
+    expect run_voyage(voyage) == refused(`the incident "Tow" is listed twice after "A"`)
   })
 }
-
-fn refused(reason: Str) -> CommandResult {
-  CommandResult { exit_code: 1, stderr: "general-average: {reason}\n" }
-}
-
-fn run_voyage(voyage: Voyage) -> CommandResult { run_command("", input: json.encode(voyage)) }
 
 test "an expense that's entered twice exits with 1, whatever its rulings" with scenarios {
   with_tool(() => {
@@ -110,17 +129,6 @@ test "an expense that's entered twice exits with 1, whatever its rulings" with s
       expect run_voyage(voyage) == refused(`the expense "tug" is listed twice in "Tow"`)
     }
   })
-}
-
-// Changes the tow with parcels, and runs it.
-fn run_changed(change: fn(edit Voyage)) -> CommandResult {
-  var voyage = tow_with_parcels()
-  change(edit voyage)
-  run_voyage(voyage)
-}
-
-fn stray_space(shown: Str) -> CommandResult {
-  refused("the name \"{shown}\" begins or ends with a space, a tab or a no-break space")
 }
 
 test "a name with a stray space exits with 1, and is quoted" with scenarios {
@@ -157,8 +165,6 @@ test "of several mistakes, the one that's checked for first is named" with scena
   })
 }
 
-fn run_with_covers(covers: [Cover]) -> CommandResult { run_voyage(insured_tow(covers)) }
-
 test "a cover that contradicts the voyage exits with 1, and is named" with scenarios {
   with_tool(() => {
     expect run_with_covers([cover("North", "tea", 400)])
@@ -184,11 +190,6 @@ test "a claim paid above the sum insured exits with 1" with scenarios {
   })
 }
 
-// Runs the tow with parcels, with this text in place of its setting.
-fn run_with_exemption(setting: Str) -> CommandResult {
-  run_command("", input: json.encode(tow_with_parcels()).replace(`,"exempt_below":50.00`, setting))
-}
-
 test "exempt_below is read like any other amount, and is 0 if it's left out" with scenarios {
   with_tool(() => {
     expect run_with_exemption("") == run_with_exemption(`,"exempt_below":0`)
@@ -197,12 +198,6 @@ test "exempt_below is read like any other amount, and is 0 if it's left out" wit
     expect run_with_exemption(`,"exempt_below":50.001`)
       == refused(`"exempt_below": must have at most 2 digits after the point`)
   })
-}
-
-// Runs the tow with parcels, with the coffee's value written this way.
-fn run_with_coffee_at(value: Str) -> CommandResult {
-  coffee = `"name":"coffee","owner":"Acme","value":`
-  run_command("", input: json.encode(tow_with_parcels()).replace(coffee + "500.00", coffee + value))
 }
 
 test "an amount with three digits after its point exits with 1, and is named" with scenarios {
@@ -237,7 +232,7 @@ test "an amount's other spellings are read by their value" with scenarios {
 
 test "the JSON lists an incident's exempt consignments" with scenarios {
   with_tool(() => {
-    output = run_command("--json", input: json.encode(tow_with_parcels())).stdout
+    output = run_voyage(tow_with_parcels(), "--json").stdout
     expect output.words()
       .list()
       .join("")
@@ -259,7 +254,7 @@ test "a voyage whose only value is exempt exits with 1" with scenarios {
     var voyage = tow_with_parcels()
     voyage.exempt_below = 2_000
     voyage.vessel.value = 0
-    expect run_command("", input: json.encode(voyage))
+    expect run_voyage(voyage)
       == refused(`no value is left to contribute to the losses allowed for "Tow"`)
   })
 }
@@ -270,11 +265,8 @@ test "a voyage with no value left exits with 1, and prints nothing" with scenari
     voyage.incidents[0].after = "Rotterdam"
     voyage.incidents[0].sacrifices.clear()
     voyage.incidents[0].accidents = [Accident { property: "Petrel", amount: 600_000 }]
-    expect run_command("", input: json.encode(voyage)) == CommandResult {
-      exit_code: 1,
-      stderr: "general-average: no value is left to contribute to the losses allowed for "
-        + "\"Storm in Biscay\"\n",
-    }
+    expect run_voyage(voyage)
+      == refused(`no value is left to contribute to the losses allowed for "Storm in Biscay"`)
   })
 }
 
@@ -283,7 +275,7 @@ test "an incident with nothing allowed shows only its losses" with scenarios {
     var voyage = tow()
     voyage.incidents[0].expenses[0].allowed = 0
     voyage.deposits.push(Deposit { party: "Acme", amount: 100 })
-    expect run_command("", input: json.encode(voyage)).stdout.lines() == [
+    expect run_voyage(voyage).stdout.lines() == [
       "General average statement: tow (EUR)",
       "",
       "Incident 1: Tow",
@@ -301,7 +293,7 @@ test "an incident with nothing allowed shows only its losses" with scenarios {
       "Total              -        -   100.00     -    100.00",
     ]
 
-    output = run_command("--json", input: json.encode(voyage)).stdout
+    output = run_voyage(voyage, "--json").stdout
     for field in [
       `"contributing_value": 0.00`,
       `"valuations": []`,
