@@ -1,42 +1,42 @@
 // Compares the library with a slow model on generated voyages. The model works on numbers, follows
-// the ship from port to port, and calls nothing of the library's.
-import json
+// the ship from port to port, and calls nothing of the library's. Other test files
+// use its stories too, as a source of voyages.
 import ../general_average {
-  Accident, Cargo, Cover, CoverAccount, Deposit, Expense, Incident, Invalid, Money, NothingSaved,
-  Property, Sacrifice, Statement, Voyage, adjust, statement_text,
+  Accident, Cargo, Cover, CoverAccount, Deposit, Expense, Incident, Money, NothingSaved, Property,
+  Sacrifice, Voyage, adjust, statement_text,
 }
 
 const party_count = 4
-const leg_count = 3
+pub const leg_count = 3
 
-type Party = Int where 0 <= it < party_count
-type Leg = Int where 0 <= it < leg_count
-type Call = Int where 0 <= it <= leg_count
-type Cents = Int where 0 <= it <= 1_000_000_000_000_000
-type Quarters = Int where 0 <= it <= 4
+pub type Party = Int where 0 <= it < party_count
+pub type Leg = Int where 0 <= it < leg_count
+pub type Call = Int where 0 <= it <= leg_count
+pub type Cents = Int where 0 <= it <= 1_000_000_000_000_000
+pub type Quarters = Int where 0 <= it <= 4
 
 // Cargo is aboard for two legs, which may be the same one, and for all those between them.
-data Goods { owner: Party, cents: Cents, legs: (Leg, Leg) }
+pub data Goods { owner: Party, cents: Cents, legs: (Leg, Leg) }
 
 // `pick` chooses among what's aboard. Damage takes a part of the value that's still intact.
-type Event =
+pub type Event =
   | sacrifice(pick: u8, lost: Quarters, allowed: Quarters)
   | accident(pick: u8, lost: Quarters)
   | expense(payer: Party, cents: Cents, allowed: Quarters)
 
 // A peril may also come after the last port, on a leg that no cargo travels.
-data Peril { leg: Call, events: List<Event> }
+pub data Peril { leg: Call, events: List<Event> }
 
 // A part of the value makes ties and exact cover likely, and a flat sum can be anything.
-type SumInsured = of_value(Quarters) | flat(Cents)
+pub type SumInsured = of_value(Quarters) | flat(Cents)
 
 // `pick` chooses among all of the goods, and `paid` is the claim, as a part of the sum insured.
-data Policy { pick: u8, insurer: Party, sum: SumInsured, paid: Quarters }
+pub data Policy { pick: u8, insurer: Party, sum: SumInsured, paid: Quarters }
 
 // `pick` chooses one of the goods, which is then right at the threshold or a cent below it.
-type Threshold = unset | value_of(pick: u8) | cent_above(pick: u8) | flat(Cents)
+pub type Threshold = unset | value_of(pick: u8) | cent_above(pick: u8) | flat(Cents)
 
-data Story {
+pub data Story {
   shipowner: Party,
   ship_cents: Cents,
   cargo: List<Goods>,
@@ -67,8 +67,8 @@ fn Round.deduct(edit self, property: Int, cents: Int, leg: Int) {
   if property != 0 or leg <= @last_leg { @values[property] -= cents }
 }
 
-fn Goods.first_leg(self) -> Int { min(@legs.0, @legs.1) }
-fn Goods.last_leg(self) -> Int { max(@legs.0, @legs.1) }
+pub fn Goods.first_leg(self) -> Int { min(@legs.0, @legs.1) }
+pub fn Goods.last_leg(self) -> Int { max(@legs.0, @legs.1) }
 
 // The vessel is property 0.
 fn Story.goods(self) -> List<Goods> {
@@ -210,6 +210,8 @@ fn Story.play(self) -> (Voyage, List<Round>) {
   (voyage, rounds)
 }
 
+pub fn Story.voyage(self) -> Voyage { @play().0 }
+
 fn Round.party_values(self, goods: [Goods]) -> List<Int> {
   List.filled_by(party_count, party => {
     @sharing.filter(i => goods[i].owner == party).sum(i => @values[i])
@@ -332,324 +334,4 @@ test "the statement matches the model's" (story: Story) {
   expect statement.accounts.map(account => account.receives.units)
     == owed.map(cents => max(-cents, 0))
   expect statement_text(statement).contains("Settlement")
-}
-
-test "insuring a property changes only the bills of its owner and its insurers" (
-  story: Story,
-  pick: u8,
-) {
-  voyage = story.play().0
-  insured = adjust(voyage) catch NothingSaved(_) { return }
-  if insured.covers.is_empty() { return }
-  property = insured.covers[Int(pick) % insured.covers.size].property
-  dropped = insured.covers.filter(cover => cover.property == property)
-  other = adjust(Voyage {
-    ..voyage,
-    insurance: voyage.insurance.filter(cover => cover.property != property),
-  })
-
-  expect other.incidents == insured.incidents
-  expect other.charged_above_value == insured.charged_above_value
-  for i, account in insured.accounts {
-    if dropped.any(cover => cover.owner == account.party or cover.insurer == account.party) {
-      continue
-    }
-
-    expect other.accounts[i] == account
-  }
-}
-
-test "an incident with no losses changes no account or warning" (story: Story, leg: Call) {
-  statement = adjust(story.play().0) catch NothingSaved(_) { return }
-  eventful = Story { ..story, perils: story.perils + [Peril { leg, events: [] }] }
-  other = adjust(eventful.play().0)
-  expect other.accounts == statement.accounts
-  expect other.charged_above_value == statement.charged_above_value
-}
-
-test "what happens after its cargo is ashore changes nothing in an incident" (story: Story) {
-  statement = adjust(story.play().0) catch NothingSaved(_) { return }
-  perils = story.perils.sorted_by(peril => peril.leg)
-  for at, peril in perils {
-    carried = story.cargo.filter(goods => goods.first_leg() <= peril.leg <= goods.last_leg())
-    before_delivery = perils.filter(
-      other => other.leg <= peril.leg or carried.any(goods => other.leg <= goods.last_leg())
-    )
-
-    quieter = adjust(Story { ..story, perils: before_delivery }.play().0)
-    expect quieter.incidents[at] == statement.incidents[at]
-  }
-}
-
-test "an incident is refused wherever it's pasted in again" (story: Story, pick: u8, place: u8) {
-  var voyage = story.play().0
-  if voyage.incidents.is_empty() { return }
-  pasted = voyage.incidents[Int(pick) % voyage.incidents.size]
-  voyage.incidents.insert(Int(place) % (voyage.incidents.size + 1), pasted)
-  expect adjust(voyage) fails Invalid.repeated_incident(pasted.name, pasted.after)
-}
-
-test "an expense is refused wherever it's pasted into its incident again" (
-  story: Story,
-  pick: u8,
-  place: u8,
-  ruling: Quarters,
-) {
-  voyage = story.play().0
-  for at, incident in voyage.incidents {
-    if incident.expenses.is_empty() { continue }
-    expense = incident.expenses[Int(pick) % incident.expenses.size]
-    pasted = Expense { ..expense, allowed: Money.units(expense.amount.units * ruling / 4) }
-    var doubled = copy voyage
-    doubled.incidents[at].expenses.insert(Int(place) % (incident.expenses.size + 1), pasted)
-    expect adjust(doubled) fails Invalid.repeated_expense(pasted.name, incident.name)
-  }
-}
-
-test "nothing is lost in reading a voyage or in writing its statement as JSON" (story: Story) {
-  (voyage, _) = story.play()
-  expect Voyage.from_json(json.encode(voyage)) == voyage
-  statement = adjust(voyage) catch NothingSaved(_) { return }
-  expect json.decode_strict<Statement>(statement.json()) == statement
-}
-
-// The path of every number in the JSON, in the order that they're written.
-fn number_paths(node: json.Node) -> List<Text> {
-  match node.value() {
-    :number(_) => [node.error("is a number").path]
-    :list(items) => items.list().flat_map(item => number_paths(item))
-    :object(members) => members.list().flat_map(member => number_paths(member.value))
-    else => []
-  }
-}
-
-// Every number in a voyage is an amount, and nothing else in a story has a point. So this finds any
-// amount that's added later, too.
-test "any amount is read by its value, unless it has just three digits after its point" (
-  story: Story,
-  pick: u8,
-  is_quoted: Bool,
-) {
-  voyage = story.play().0
-  source = json.encode(voyage)
-  paths = number_paths(json.parse(source).root())
-  points = List.filled_by(source.size, i => Int(i)).filter(i => source[i] == '.')
-  expect points.size == paths.size
-
-  at = Int(pick) % points.size
-  start = 1 + (source[..points[at]].find_last(':') else panic("an amount follows its name"))
-  end = points[at] + 3
-  quote = if is_quoted { `"` } else { "" }
-  before = "{source[..start]}{quote}{source[start..end]}"
-  after = "{quote}{source[end..]}"
-  for zeros in ["", "00", "000"] { expect Voyage.from_json(before + zeros + after) == voyage }
-
-  ambiguous = before + "0" + after
-  expect ("{Voyage.from_json(ambiguous).name} was accepted" catch e { e.path }) == paths[at]
-  expect ("{json.decode<Voyage>(ambiguous).name} was accepted" catch e { e.path }) == paths[at]
-}
-
-fn cents_entered(voyage: Voyage) -> Int {
-  var amounts: List<Money> = [voyage.vessel.value]
-  for cargo in voyage.cargo { amounts.push(cargo.value) }
-  for deposit in voyage.deposits { amounts.push(deposit.amount) }
-  for cover in voyage.insurance { amounts += [cover.insured_for, cover.claim_paid] }
-  for incident in voyage.incidents {
-    for loss in incident.sacrifices { amounts.push(loss.amount) }
-    for loss in incident.accidents { amounts.push(loss.amount) }
-    for loss in incident.expenses { amounts.push(loss.amount) }
-  }
-
-  amounts.sum().units
-}
-
-type Padding = value | deposit | expense | sacrifice | insured_sacrifice
-
-// Adds `cents` to the amounts that were entered, in a last incident before the last port if it
-// takes one.
-fn padded(take voyage: Voyage, padding: Padding, cents: Int) -> Voyage {
-  amount = Money.units(cents)
-  var last = Incident { name: "padding {voyage.incidents.size}", after: "port {leg_count - 1}" }
-  match padding {
-    :value => voyage.vessel.value += amount
-    :deposit => voyage.deposits.push(Deposit { party: "party 0", amount })
-    :expense =>
-      last.expenses.push(Expense { name: "tug", paid_by: "party 0", amount, allowed: amount })
-    :sacrifice => {
-      half = Money.units(cents / 2)
-      voyage.vessel.value += amount - half
-      last.sacrifices.push(Sacrifice { property: "goods 0", amount: half, allowed: half })
-    }
-    :insured_sacrifice => {
-      part = Money.units(cents / 4)
-      voyage.vessel.value += amount - part * 3
-      last.sacrifices.push(Sacrifice { property: "goods 0", amount: part, allowed: part })
-      voyage.parties.push("club")
-      voyage.insurance.push(Cover {
-        property: "goods 0",
-        insurer: "club",
-        insured_for: part,
-        claim_paid: part,
-      })
-    }
-  }
-
-  voyage.incidents.insert(voyage.incidents.count(each => each.after != "port {leg_count}"), last)
-  voyage
-}
-
-test "nothing overflows at the largest sum that's accepted" (story: Story, padding: Padding) {
-  // A cent of the vessel always arrives, so that there's a value to share the losses.
-  var voyage = story.play().0
-  voyage.vessel.value += 0.01
-  largest = padded(voyage, padding, Int.max_value() - cents_entered(voyage))
-
-  statement = adjust(largest)
-  expect unspaced_lines(statement_text(statement)) == printed_lines(statement)
-  expect json.decode_strict<Statement>(statement.json()) == statement
-  expect adjust(padded(largest, :deposit, 1)) fails Invalid.too_large
-}
-
-// The rest reads the printed tables against the statement's own figures, whatever their spacing.
-
-fn unspaced_lines(text: Str) -> List<Text> {
-  text.lines().filter(line => not line.is_empty()).map(line => line.words().list().join(" "))
-}
-
-fn figure(cents: Int) -> Text {
-  if cents == 0 { "-" } else { "{(cents / 100).with_commas()}.{(cents % 100).zero_pad(2)}" }
-}
-
-fn printed_row(label: Str, amounts: [Money]) -> Text {
-  "{label} " + amounts.map(amount => figure(amount.units)).join(" ")
-}
-
-fn printed_table(titles: Str, columns: Size, rows: [(Text, List<Money>)]) -> List<Text> {
-  totals = List.filled_by(columns, i => rows.sum(((_, amounts)) => amounts[i]))
-  var lines: List<Text> = [titles]
-  for (label, amounts) in rows { lines.push(printed_row(label, amounts)) }
-  lines.push(printed_row("Total", totals))
-  lines
-}
-
-fn printed_settlement(statement: Statement) -> List<Text> {
-  if statement.covers.is_empty() {
-    return printed_table(
-      "Party Contribution Allowed Deposit Pays Receives",
-      5,
-      statement.accounts.map(
-        account => (
-          account.party,
-          [account.contribution, account.allowed, account.deposit, account.pays, account.receives],
-        )
-      ),
-    )
-  }
-
-  printed_table(
-    "Party Contribution Allowed Insurance debit Insurance credit Deposit Pays Receives",
-    7,
-    statement.accounts.map(
-      account => (
-        account.party,
-        [
-          account.contribution,
-          account.allowed,
-          account.insurance_debit,
-          account.insurance_credit,
-          account.deposit,
-          account.pays,
-          account.receives,
-        ],
-      )
-    ),
-  )
-}
-
-fn printed_lines(statement: Statement) -> List<Text> {
-  var lines: List<Text> = ["General average statement: story (EUR)"]
-  for at, incident in statement.incidents {
-    lines.push("Incident {at + 1}: {incident.incident}")
-    lines += printed_table(
-      "Loss Amount Allowed Not shared",
-      3,
-      incident.losses.map(
-        loss => (
-          "{loss.name} ({loss.kind.name})",
-          [loss.amount, loss.allowed, loss.amount - loss.allowed],
-        )
-      ),
-    )
-
-    if incident.losses.all(loss => loss.allowed == 0) { continue }
-
-    titles = "Property Owner Sound value Damage Made good Contributes on Contribution"
-    lines += printed_table(
-      titles,
-      5,
-      incident.valuations.map(
-        line => (
-          "{line.property} {line.owner}",
-          [
-            line.sound_value,
-            line.damage,
-            line.made_good,
-            line.contributing_value,
-            line.contribution,
-          ],
-        )
-      ),
-    )
-
-    if not incident.exempt.is_empty() {
-      lines += printed_table(
-        "Exempt Owner Sound value",
-        1,
-        incident.exempt.map(line => ("{line.property} {line.owner}", [line.sound_value])),
-      )
-    }
-
-    // A party is left out only if its row would be blank.
-    lines.push("Party Contributes on Contribution Allowed")
-    for share in incident.shares {
-      amounts = [share.contributing_value, share.contribution, share.allowed]
-      if amounts.any(amount => amount != 0) { lines.push(printed_row(share.party, amounts)) }
-    }
-
-    lines.push(printed_row("Total", [
-      incident.contributing_value,
-      incident.allowed,
-      incident.allowed,
-    ]))
-  }
-
-  for account in statement.accounts {
-    covers = statement.covers.filter(cover => cover.insurer == account.party)
-    if covers.is_empty() { continue }
-    lines.push("Insurer: {account.party}")
-    lines += printed_table(
-      "Property Owner Insured for Bears Recovers",
-      3,
-      covers.map(
-        cover => (
-          "{cover.property} {cover.owner}",
-          [cover.insured_for, cover.bears, cover.recovers],
-        )
-      ),
-    )
-  }
-
-  lines.push("Settlement")
-  lines += printed_settlement(statement)
-  for party in statement.charged_above_value {
-    lines.push("Warning: {party} contributes more than its property is worth.")
-  }
-
-  lines
-}
-
-test "the tables show every figure of the statement, and their totals agree" (story: Story) {
-  (voyage, _) = story.play()
-  statement = adjust(voyage) catch NothingSaved(_) { return }
-  expect unspaced_lines(statement_text(statement)) == printed_lines(statement)
 }
