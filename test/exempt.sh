@@ -3,33 +3,22 @@
 # small, and half of those are exempt, since nothing is allowed for them. That should take no longer
 # than it would with nothing exempt.
 set -eu
+. "$(dirname "$0")/writer.sh"
 
-awk 'BEGIN {
-  printf "{\"name\": \"exempt\", \"currency\": \"USD\", \"ports\": [\"A\", \"B\"], "
-  printf "\"exempt_below\": 2500, \"parties\": [\"line\", \"club\""
-  for (i = 0; i < 3000; i++) printf ", \"owner %d\"", i
-  printf "], \"vessel\": {\"name\": \"ship\", \"owner\": \"line\", \"value\": 6000000}, \"cargo\": ["
+write_voyage '
+  port("A"); port("B")
+  party("club"); owners(3000)
+  vessel(6000000)
+  exempt_below(2500)
+  incident("storm", "A")
   for (i = 0; i < 20000; i++) {
-    printf "%s{\"name\": \"box %d\", \"owner\": \"owner %d\", ", (i ? "," : ""), i, i % 3000
-    printf "\"value\": %d, \"unloaded_at\": \"B\"}\n", (i % 2 ? 2500 : 400)
+    value = i % 2 ? 2500 : 400
+    box(i, i % 3000, value, "B")
+    cover(i, "club", value, 100)
+    sacrifice(i, 100, i % 4 ? 100 : 0)
   }
-  printf "], \"insurance\": ["
-  for (i = 0; i < 20000; i++) {
-    printf "%s{\"property\": \"box %d\", \"insurer\": \"club\", ", (i ? "," : ""), i
-    printf "\"insured_for\": %d, \"claim_paid\": 100}\n", (i % 2 ? 2500 : 400)
-  }
-  printf "], \"incidents\": [{\"name\": \"storm\", \"after\": \"A\", \"sacrifices\": ["
-  for (i = 0; i < 20000; i++) {
-    printf "%s{\"property\": \"box %d\", ", (i ? "," : ""), i
-    printf "\"amount\": 100, \"allowed\": %d}\n", (i % 4 ? 100 : 0)
-  }
-  printf "]}"
-  for (i = 0; i < 20000; i++) {
-    printf ", {\"name\": \"report %d\", \"after\": \"A\", ", i
-    printf "\"accidents\": [{\"property\": \"box %d\", \"amount\": 200}]}\n", i
-  }
-  print "]}"
-}' > exempt.json
+  for (i = 0; i < 20000; i++) report(i, "A", 200)
+' > exempt.json
 
 # The limit is on processor time, so a busy machine doesn't reach it.
 ulimit -t 3

@@ -2,35 +2,22 @@
 # Bills 200 insurers for 20,000 consignments of 3,000 owners, with two covers on each. That should
 # take about a second at most, even if each consignment also has a damage report.
 set -eu
+. "$(dirname "$0")/writer.sh"
 
-awk 'BEGIN {
-  printf "{\"name\": \"insured\", \"currency\": \"USD\", \"ports\": [\"A\", \"B\"], "
-  printf "\"parties\": [\"line\""
-  for (i = 0; i < 3000; i++) printf ", \"owner %d\"", i
-  for (i = 0; i < 200; i++) printf ", \"insurer %d\"", i
-  printf "], \"vessel\": {\"name\": \"ship\", \"owner\": \"line\", \"value\": 4000000}, \"cargo\": ["
+write_voyage '
+  port("A"); port("B")
+  owners(3000)
+  for (i = 0; i < 200; i++) party("insurer " i)
+  vessel(4000000)
+  incident("storm", "A")
   for (i = 0; i < 20000; i++) {
-    printf "%s{\"name\": \"box %d\", \"owner\": \"owner %d\", ", (i ? "," : ""), i, i % 3000
-    printf "\"value\": 1000, \"unloaded_at\": \"B\"}\n"
+    box(i, i % 3000, 1000, "B")
+    cover(i, "insurer " (i % 100), 500, 500)
+    cover(i, "insurer " (100 + i % 100), 250, 10)
+    sacrifice(i, 100, 100)
   }
-  printf "], \"insurance\": ["
-  for (i = 0; i < 20000; i++) {
-    printf "%s{\"property\": \"box %d\", \"insurer\": \"insurer %d\", ", (i ? "," : ""), i, i % 100
-    printf "\"insured_for\": 500, \"claim_paid\": 500},\n"
-    printf "{\"property\": \"box %d\", \"insurer\": \"insurer %d\", ", i, 100 + i % 100
-    printf "\"insured_for\": 250, \"claim_paid\": 10}\n"
-  }
-  printf "], \"incidents\": [{\"name\": \"storm\", \"after\": \"A\", \"sacrifices\": ["
-  for (i = 0; i < 20000; i++) {
-    printf "%s{\"property\": \"box %d\", \"amount\": 100, \"allowed\": 100}\n", (i ? "," : ""), i
-  }
-  printf "]}"
-  for (i = 0; i < 20000; i++) {
-    printf ", {\"name\": \"report %d\", \"after\": \"A\", ", i
-    printf "\"accidents\": [{\"property\": \"box %d\", \"amount\": 200}]}\n", i
-  }
-  print "]}"
-}' > insured.json
+  for (i = 0; i < 20000; i++) report(i, "A", 200)
+' > insured.json
 
 # The limit is on processor time, so a busy machine doesn't reach it.
 ulimit -t 3

@@ -2,28 +2,20 @@
 # Adjusts a voyage that's larger than any real one: 50,000 consignments of 10,000 owners, 20 ports,
 # and 10 incidents that each sacrifice 2,000 consignments in part.
 set -eu
+. "$(dirname "$0")/writer.sh"
 
-awk 'BEGIN {
-  printf "{\"name\": \"large\", \"currency\": \"USD\", \"ports\": [\"port 0\""
-  for (i = 1; i < 20; i++) printf ", \"port %d\"", i
-  printf "], \"parties\": [\"line\""
-  for (i = 0; i < 10000; i++) printf ", \"owner %d\"", i
-  printf "], \"vessel\": {\"name\": \"ship\", \"owner\": \"line\", \"value\": 200000000}, \"cargo\": ["
+write_voyage '
+  for (i = 0; i < 20; i++) port("port " i)
+  owners(10000)
+  vessel(200000000)
   for (i = 0; i < 50000; i++) {
-    printf "%s{\"name\": \"box %d\", \"owner\": \"owner %d\", ", (i ? "," : ""), i, i % 10000
-    printf "\"value\": %d.%02d, \"unloaded_at\": \"port %d\"}\n", 5000 + i, i % 100, 19 - int(i / 2700)
+    box(i, i % 10000, sprintf("%d.%02d", 5000 + i, i % 100), "port " (19 - int(i / 2700)))
   }
-  printf "], \"incidents\": ["
   for (k = 0; k < 10; k++) {
-    printf "%s{\"name\": \"storm %d\", \"after\": \"port %d\", \"sacrifices\": [", (k ? "," : ""), k, k
-    for (i = 0; i < 2000; i++) {
-      printf "%s{\"property\": \"box %d\", ", (i ? "," : ""), k * 2000 + i
-      printf "\"amount\": 2000, \"allowed\": 1000.01}\n"
-    }
-    printf "]}"
+    incident("storm " k, "port " k)
+    for (i = 0; i < 2000; i++) sacrifice(k * 2000 + i, 2000, "1000.01")
   }
-  print "]}"
-}' > large.json
+' > large.json
 
 "$PROGRAM" large.json > out
 

@@ -3,24 +3,19 @@
 # 50,000 consignments of as many owners. That takes under a second, where a pass over the cargo for
 # each report would take minutes.
 set -eu
+. "$(dirname "$0")/writer.sh"
 
-awk 'BEGIN {
-  printf "{\"name\": \"reports\", \"currency\": \"USD\", \"ports\": [\"A\", \"B\"], "
-  printf "\"parties\": [\"line\""
-  for (i = 0; i < 50000; i++) printf ", \"owner %d\"", i
-  printf "], \"vessel\": {\"name\": \"ship\", \"owner\": \"line\", \"value\": 1000000}, \"cargo\": ["
+write_voyage '
+  port("A"); port("B")
+  owners(50000)
+  vessel(1000000)
+  incident("tow", "A")
+  expense("tug", 50000, 50000)
   for (i = 0; i < 50000; i++) {
-    printf "%s{\"name\": \"box %d\", \"owner\": \"owner %d\", ", (i ? "," : ""), i, i
-    printf "\"value\": 100, \"unloaded_at\": \"B\"}\n"
+    box(i, i, 100, "B")
+    report(i, "A", 20)
   }
-  printf "], \"incidents\": [{\"name\": \"tow\", \"after\": \"A\", \"expenses\": ["
-  printf "{\"name\": \"tug\", \"paid_by\": \"line\", \"amount\": 50000, \"allowed\": 50000}]}"
-  for (i = 0; i < 50000; i++) {
-    printf ", {\"name\": \"report %d\", \"after\": \"A\", ", i
-    printf "\"accidents\": [{\"property\": \"box %d\", \"amount\": 20}]}\n", i
-  }
-  print "]}"
-}' > reports.json
+' > reports.json
 
 # The limit is on processor time, so a busy machine doesn't reach it.
 ulimit -t 10
