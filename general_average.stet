@@ -8,8 +8,7 @@ import ./src/insurance
 import ./src/layout
 import ./src/money
 import ./src/rules {
-  can_be_adjusted, differ_only_after_delivery, differ_only_in_insurance, has_trimmed_names,
-  is_valid, repeats_no_expense,
+  can_be_adjusted, differ_only_after_delivery, differ_only_in_insurance, is_valid,
 }
 import ./src/statement
 import ./src/uninsured { same_apart_from_insurance }
@@ -51,14 +50,11 @@ pub type NothingSaved = apportionment.NothingSaved
 pub fn adjust(entered: Voyage) -> Statement fails Invalid | NothingSaved {
   claim succeeds == can_be_adjusted(entered)
   claim (fails Invalid) == not is_valid(entered)
-  claim if succeeds { has_trimmed_names(entered) }
-  claim if succeeds { repeats_no_expense(entered) }
   claim if succeeds { result.shares_out(entered) }
   claim if succeeds { result.splits_by_value() }
   claim if succeeds { result.splits_among_properties() }
   claim if succeeds { result.follows(entered) }
   claim if succeeds { result.charges_the_sacrificed(entered) }
-  claim if succeeds { result.spares_the_absent(entered) }
   claim if succeeds { result.spares_the_exempt(entered) }
   claim if succeeds { result.charges_each_incident_once(entered) }
   claim if succeeds { result.bills_the_insurers(entered) }

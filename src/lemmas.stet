@@ -5,7 +5,7 @@ import ./insurance { CoverAccount, credit_of, debit_of, lists_every_cover }
 import ./parts { place_in_filter }
 import ./rules {
   allowed_losses, contributes, counted_damage, credit, deposited, expense_credit, has_sound_covers,
-  is_accounted_for, is_valid, made_good_from, total_damage, made_good_to, stake, sacrifice_credit,
+  is_accounted_for, is_valid, made_good_from, made_good_to, sacrifice_credit, stake, total_damage,
   was_aboard,
 }
 import ./statement { Account }

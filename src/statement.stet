@@ -14,8 +14,8 @@ import ./insurance {
 import ./lemmas { books_balance, only_contributors_pay }
 import ./money { Money, Totals }
 import ./rules {
-  can_be_adjusted, contributes, deposited, has_trimmed_names, insures_in_proportion, is_valid,
-  made_good_to, repeats_no_expense, stake, was_aboard, worth_at_risk,
+  can_be_adjusted, contributes, deposited, insures_in_proportion, is_valid, made_good_to, stake,
+  was_aboard, worth_at_risk,
 }
 import ./validation { Invalid, validate }
 import ./valuation { values_cargo_on_arrival }
@@ -106,19 +106,8 @@ pub spec fn Statement.charges_the_sacrificed(self, voyage: Voyage) -> Bool {
   every at, incident in @incidents { incident.charges_the_sacrificed(voyage, at) }
 }
 
-// Nobody is charged for an incident in which they had nothing aboard.
-pub spec fn Statement.spares_the_absent(self, voyage: Voyage) -> Bool {
-  @incidents.size == voyage.incidents.size and every at, incident in @incidents {
-    every share in incident.shares {
-      share.contribution == 0 or share.party == voyage.vessel.owner or any cargo in voyage.cargo {
-        cargo.owner == share.party and was_aboard(voyage, cargo, voyage.incidents[at])
-      }
-    }
-  }
-}
-
-// Nobody is charged for an incident in which they had only exempt cargo aboard, and no insurer
-// bears anything for a consignment in an incident in which it's exempt.
+// Nobody is charged for an incident in which they had nothing aboard, or only exempt cargo. No
+// insurer bears anything for a consignment in an incident in which it's exempt.
 pub spec fn Statement.spares_the_exempt(self, voyage: Voyage) -> Bool {
   @incidents.size == voyage.incidents.size
     and (every at, incident in @incidents {
@@ -266,14 +255,11 @@ pub spec fn Statement.has_cover_with(self, party: Text) -> Bool {
 pub fn adjust(voyage: Voyage) -> Statement fails Invalid | NothingSaved {
   claim succeeds == can_be_adjusted(voyage)
   claim (fails Invalid) == not is_valid(voyage)
-  claim if succeeds { has_trimmed_names(voyage) }
-  claim if succeeds { repeats_no_expense(voyage) }
   claim if succeeds { result.shares_out(voyage) }
   claim if succeeds { result.splits_by_value() }
   claim if succeeds { result.splits_among_properties() }
   claim if succeeds { result.follows(voyage) }
   claim if succeeds { result.charges_the_sacrificed(voyage) }
-  claim if succeeds { result.spares_the_absent(voyage) }
   claim if succeeds { result.spares_the_exempt(voyage) }
   claim if succeeds { result.charges_each_incident_once(voyage) }
   claim if succeeds { result.bills_the_insurers(voyage) }

@@ -17,7 +17,10 @@ pub data Voyage {
   incidents: List<Incident> = [],  // In the order that they happened.
   deposits: List<Deposit> = [],
   insurance: List<Cover> = [],
-  exempt_below: Amount = 0,  // A consignment whose undamaged value is less contributes nothing.
+
+  // A consignment whose undamaged value is less than this contributes nothing, except to an
+  // incident that allows something for its sacrifice.
+  exempt_below: Amount = 0,
 }
 
 // `value` is what it would be worth, undamaged, at the end of its journey.

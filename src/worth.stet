@@ -3,7 +3,7 @@
 import ./apportionment { Apportionment }
 import ./money { Totals }
 import ./rules {
-  allowed_losses, first_loss_shared, first_loss, is_valid, saved_value, contributes, worth_at_risk,
+  allowed_losses, contributes, first_loss, first_loss_shared, is_valid, saved_value, worth_at_risk,
 }
 import ./valuation { Valuation, lists_what_contributes }
 import ./voyage { Voyage }
