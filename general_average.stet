@@ -10,6 +10,7 @@ import ./src/money
 import ./src/rules {
   can_be_adjusted, differ_only_after_delivery, differ_only_in_insurance, is_valid,
 }
+import ./src/settlement
 import ./src/statement
 import ./src/uninsured { same_apart_from_insurance }
 import ./src/validation
@@ -32,7 +33,7 @@ pub type Cover = voyage.Cover
 
 // What comes back.
 pub type Statement = statement.Statement
-pub type Account = statement.Account
+pub type Account = settlement.Account
 pub type CoverAccount = insurance.CoverAccount
 pub type Apportionment = apportionment.Apportionment
 pub type Loss = apportionment.Loss

@@ -3,7 +3,8 @@ import unicode { Align }
 import ./apportionment { Apportionment }
 import ./insurance { CoverAccount }
 import ./money { Money }
-import ./statement { Account, Statement }
+import ./settlement { Account }
+import ./statement { Statement }
 
 pub fn statement_text(statement: Statement) -> Text {
   var blocks = List<Text>()

@@ -8,7 +8,7 @@ import ./rules {
   is_accounted_for, is_valid, made_good_from, made_good_to, sacrifice_credit, stake, total_damage,
   was_aboard,
 }
-import ./statement { Account }
+import ./settlement { Account }
 import ./valuation { Valuation, lists_what_contributes, values_every_sacrifice }
 import ./voyage { Incident, Sacrifice, Voyage }
 

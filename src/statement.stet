@@ -1,26 +1,25 @@
 // Turns a voyage into a statement of who pays and who receives.
 import json { Json }
-import ./apportionment { Apportionment, NothingSaved, Share, apportion }
+import ./apportionment { Apportionment, NothingSaved, apportion }
 import ./coverage {
   covers_are_within_limits, exempt_covers_bear_nothing, parts_are_proportional,
   recoveries_are_within_limits,
 }
 import ./delivery { no_cargo_damage_is_left_out }
 import ./insurance {
-  CoverAccount, bears_nothing_for_the_exempt, bills_every_cover, cover_accounts, credit_of,
-  debit_of, debits_and_credits, keeps_covers_within_limits, keeps_only_what_is_unpaid,
-  lists_every_cover, recovers_only_what_was_paid,
+  CoverAccount, bears_nothing_for_the_exempt, bills_every_cover, cover_accounts,
+  keeps_covers_within_limits, keeps_only_what_is_unpaid, lists_every_cover,
+  recovers_only_what_was_paid,
 }
 import ./lemmas { books_balance, only_contributors_pay }
-import ./money { Money, Totals }
 import ./rules {
-  can_be_adjusted, contributes, deposited, insures_in_proportion, is_valid, made_good_to, stake,
-  was_aboard, worth_at_risk,
+  can_be_adjusted, contributes, insures_in_proportion, is_valid, made_good_to, stake, was_aboard,
 }
+import ./settlement { Account, settle }
 import ./validation { Invalid, validate }
 import ./valuation { values_cargo_on_arrival }
 import ./voyage { Voyage }
-import ./worth { worth_by_owner }
+import ./warning { charged_above_value, names_the_overcharged, worth_by_owner }
 
 pub data Statement {
   voyage: Text,
@@ -34,50 +33,7 @@ pub data Statement {
   charged_above_value: List<Text>,
 }
 
-// A party's position over the whole voyage. Everyone settles with one fund, which starts out
-// holding the deposits.
-pub data Account {
-  party: Text,
-  contribution: Money,
-  allowed: Money,           // The party's own allowed sacrifices and expenses.
-  insurance_debit: Money,   // What its covers bear, and what its own insurers recover.
-  insurance_credit: Money,  // What its own insurers bear, and what its covers recover.
-  deposit: Money,
-  pays: Money,
-  receives: Money,
-}
-
 pub Statement is Json
-
-// The account adds up the party's shares, covers and deposits, and the party pays or receives the
-// difference.
-internal spec fn Account.settles(
-  self,
-  voyage: Voyage,
-  incidents: [Apportionment],
-  covers: [CoverAccount],
-  i: Int,
-) -> Bool {
-  0 <= i < voyage.parties.size
-    and @party == voyage.parties[i]
-    and @contribution.units
-      == incidents.sum(incident => incident.shares.get(i)?.contribution.units else 0)
-    and @allowed.units == incidents.sum(incident => incident.shares.get(i)?.allowed.units else 0)
-    and @insurance_debit.units == debit_of(covers, @party)
-    and @insurance_credit.units == credit_of(covers, @party)
-    and @deposit.units == deposited(voyage, @party)
-    and @adds_up()
-    and min(@pays, @receives) == 0
-}
-
-internal spec fn Account.adds_up(self) -> Bool {
-  @pays.units - @receives.units
-    == @contribution.units
-      + @insurance_debit.units
-      - @allowed.units
-      - @insurance_credit.units
-      - @deposit.units
-}
 
 // Each incident's allowed losses are shared to the cent, and in proportion.
 pub spec fn Statement.shares_out(self, voyage: Voyage) -> Bool {
@@ -185,22 +141,6 @@ pub spec fn Statement.counts_all_cargo_damage(self, voyage: Voyage) -> Bool {
 // whole voyage or in one incident.
 pub spec fn Statement.warns_the_overcharged(self, voyage: Voyage) -> Bool {
   names_the_overcharged(@charged_above_value, voyage, @incidents, @accounts)
-}
-
-spec fn names_the_overcharged(
-  names: [Text],
-  voyage: Voyage,
-  incidents: [Apportionment],
-  accounts: [Account],
-) -> Bool {
-  names
-    == accounts
-      .filter(
-        account => account.contribution.units
-            > worth_at_risk(voyage, voyage.incidents.size, account.party)
-          or incidents.any(incident => incident.overcharges(account.party))
-      )
-      .map(account => account.party)
 }
 
 // No incident charges a party more than what was saved for it without a warning, whatever else
@@ -332,122 +272,6 @@ pub fn adjust(voyage: Voyage) -> Statement fails Invalid | NothingSaved {
     accounts,
     charged_above_value: warned,
   }
-}
-
-fn settle(voyage: Voyage, incidents: [Apportionment], covers: [CoverAccount]) -> List<Account> {
-  claim result.size == voyage.parties.size
-  claim every i, account in result { account.settles(voyage, incidents, covers, i) }
-
-  contributions = add_up_shares(incidents, voyage.parties.size, share => share.contribution)
-  allowed = add_up_shares(incidents, voyage.parties.size, share => share.allowed)
-  (debits, credits) = debits_and_credits(covers)
-  deposits = deposits_by_party(voyage)
-  List.filled_by(
-    voyage.parties.size,
-    i => Account(
-      voyage.parties[i],
-      contributions[i],
-      allowed[i],
-      debits.total(voyage.parties[i]),
-      credits.total(voyage.parties[i]),
-      deposits.total(voyage.parties[i]),
-    ),
-  )
-}
-
-// Each party's total of one figure. It goes by incident, so one with no shares takes no time.
-fn add_up_shares(
-  incidents: [Apportionment],
-  party_count: Size,
-  figure: pure fn(Share) -> Money,
-) -> List<Money> {
-  claim result.size == party_count
-  claim every i, total in result { total.units == total_of(incidents, i, figure) }
-
-  var totals = List.filled(party_count, Money(0))
-  for incident in incidents {
-    for i, share in incident.shares { totals[i] += figure(share) }
-  }
-
-  totals
-}
-
-spec fn total_of(incidents: [Apportionment], i: Int, figure: fn(Share) -> Money) -> Int {
-  incidents.sum(incident => if incident.shares.get(i) is some(share) {
-    figure(share).units
-  } else {
-    0
-  })
-}
-
-fn deposits_by_party(voyage: Voyage) -> Totals {
-  claim every party: Text { result.total(party).units == deposited(voyage, party) }
-
-  var deposits = Totals()
-  for deposit in voyage.deposits { deposits.add(deposit.party, deposit.amount) }
-  deposits
-}
-
-fn Account.new(
-  party: Str,
-  contribution: Money,
-  allowed: Money,
-  insurance_debit: Money,
-  insurance_credit: Money,
-  deposit: Money,
-) -> Account {
-  // The credits are taken off one by one, since their sum may not fit.
-  owed = contribution + insurance_debit - allowed - insurance_credit - deposit
-  Account {
-    party,
-    contribution,
-    allowed,
-    insurance_debit,
-    insurance_credit,
-    deposit,
-    pays: max(owed, 0),
-    receives: max(-owed, 0),
-  }
-}
-
-// The voyage is only there for the proof.
-fn charged_above_value(
-  _voyage: Voyage,
-  worth: Totals,
-  incidents: [Apportionment],
-  accounts: [Account],
-) -> List<Text> {
-  proved require every party: Text {
-    worth.total(party).units == worth_at_risk(_voyage, _voyage.incidents.size, party)
-  }
-
-  claim names_the_overcharged(result, _voyage, incidents, accounts)
-  claim every account in accounts {
-    if incidents.any(incident => incident.overcharges(account.party)) { result.has(account.party) }
-  }
-
-  overcharged = overcharged_in_one(incidents)
-  accounts
-    .filter(
-      account => account.contribution > worth.total(account.party) or overcharged.has(account.party)
-    )
-    .map(account => account.party)
-}
-
-// A party's total worth can hide these, since it includes cargo that was ashore at the time.
-fn overcharged_in_one(incidents: [Apportionment]) -> Set<Text> {
-  claim every party: Text {
-    result.has(party) == incidents.any(incident => incident.overcharges(party))
-  }
-
-  var parties = Set<Text>()
-  for incident in incidents {
-    for share in incident.shares {
-      if share.contribution > share.contributing_value { parties.add(share.party) }
-    }
-  }
-
-  parties
 }
 
 pub fn Statement.json(self) -> Text { json.pretty(json.encode(self)) + "\n" }

@@ -4,7 +4,8 @@ import ./delivery { same_shares }
 import ./insurance { credit_of, debit_of }
 import ./parts { place_in_filter }
 import ./rules { counted_incidents, differ_only_in_insurance, is_valid, worth_at_risk }
-import ./statement { Account, Statement }
+import ./settlement { Account }
+import ./statement { Statement }
 import ./valuation { Valuation, lists_what_contributes }
 import ./voyage { Voyage }
 

@@ -1,12 +1,68 @@
-// Works out what each party's property is worth over the whole voyage, for the warning that it
-// contributes more than that.
+// Works out the warning, which names each party that contributes more than its property is worth.
 import ./apportionment { Apportionment }
 import ./money { Totals }
 import ./rules {
   allowed_losses, contributes, first_loss, first_loss_shared, is_valid, saved_value, worth_at_risk,
 }
+import ./settlement { Account }
 import ./valuation { Valuation, lists_what_contributes }
 import ./voyage { Voyage }
+
+pub spec fn names_the_overcharged(
+  names: [Text],
+  voyage: Voyage,
+  incidents: [Apportionment],
+  accounts: [Account],
+) -> Bool {
+  names
+    == accounts
+      .filter(
+        account => account.contribution.units
+            > worth_at_risk(voyage, voyage.incidents.size, account.party)
+          or incidents.any(incident => incident.overcharges(account.party))
+      )
+      .map(account => account.party)
+}
+
+// The voyage is only there for the proof.
+pub fn charged_above_value(
+  _voyage: Voyage,
+  worth: Totals,
+  incidents: [Apportionment],
+  accounts: [Account],
+) -> List<Text> {
+  proved require every party: Text {
+    worth.total(party).units == worth_at_risk(_voyage, _voyage.incidents.size, party)
+  }
+
+  claim names_the_overcharged(result, _voyage, incidents, accounts)
+  claim every account in accounts {
+    if incidents.any(incident => incident.overcharges(account.party)) { result.has(account.party) }
+  }
+
+  overcharged = overcharged_in_one(incidents)
+  accounts
+    .filter(
+      account => account.contribution > worth.total(account.party) or overcharged.has(account.party)
+    )
+    .map(account => account.party)
+}
+
+// A party's total worth can hide these, since it includes cargo that was ashore at the time.
+fn overcharged_in_one(incidents: [Apportionment]) -> Set<Text> {
+  claim every party: Text {
+    result.has(party) == incidents.any(incident => incident.overcharges(party))
+  }
+
+  var parties = Set<Text>()
+  for incident in incidents {
+    for share in incident.shares {
+      if share.contribution > share.contributing_value { parties.add(share.party) }
+    }
+  }
+
+  parties
+}
 
 // Only property that had a loss to share is counted, and just once, at its first value, which is
 // its highest. The voyage is only there for the proof.
