@@ -1,16 +1,15 @@
 // Shares one incident's allowed losses among the parties.
+part proofs/apportionment
+
 import ./groups { Member, split_in_groups }
-import ./lemmas {
-  no_credit_is_negative, no_stake_is_negative, sacrifices_are_valued, values_are_in_range,
-}
 import ./money { Money, Totals }
-import ./parts { lines_are_fair, own_lines_have_parts }
 import ./rules {
   allowed_losses, credit, expense_credit, is_proportional, is_valid, made_good_to, parts_of,
   sacrifice_credit, saved_nothing, stake,
 }
 import ./valuation {
-  Exemption, Valuation, exemptions, lists_what_contributes, lists_what_is_exempt, valuations,
+  Exemption, Valuation, exemptions, lists_what_contributes, lists_what_is_exempt,
+  no_stake_is_negative, sacrifices_are_valued, valuations, values_are_in_range,
   values_every_sacrifice,
 }
 import ./voyage { Incident, Property, Voyage }

@@ -2,13 +2,13 @@
 // there is.
 import ./apportionment { Apportionment }
 import ./excess { recovery_was_paid }
-import ./groups { Member, weights_in }
+import ./groups { Member, parts_are_fair, weights_in }
 import ./insurance {
   CoverAccount, bears_nothing_for_the_exempt, bills_every_cover, borne_in, contribution_of,
   keeps_covers_within_limits, keeps_only_what_is_unpaid, lists_covers_then_owners,
   lists_every_cover, recovered_on, recovers_only_what_was_paid,
 }
-import ./parts { parts_are_fair, place_in_filter }
+import ./proofs/lists { place_in_filter }
 import ./recovery { excess_part }
 import ./rules {
   contributes, cover_part, cover_weights, first_recovery, has_sound_covers, has_unique_names,

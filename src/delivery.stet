@@ -2,23 +2,10 @@
 // leaving that out hides no damage to the cargo.
 import ./apportionment { Apportionment }
 import ./rules {
-  contributes, counted_damage, counted_incidents, damage_to, differ_only_after_delivery,
-  has_delivered, is_past_adventure, is_valid, keeps_to_its_route, made_good_from, made_good_to,
-  saved_value, stake, total_damage, was_aboard,
+  counted_incidents, differ_only_after_delivery, has_delivered, is_past_adventure,
+  keeps_to_its_route, saved_value, stake,
 }
-import ./valuation { Valuation, lists_what_contributes, values_cargo_on_arrival }
-import ./voyage { Cargo, Incident, Voyage }
-
-// Each incident follows a call that's no earlier than those of the incidents before it.
-pub proof fn calls_are_in_order(voyage: Voyage, first: Int, later: Int) {
-  require keeps_to_its_route(voyage), 0 <= first <= later < voyage.incidents.size
-  claim voyage.ports.find(voyage.incidents[first].after) is some(a)
-    and voyage.ports.find(voyage.incidents[later].after) is some(b)
-    and a <= b
-  decreases later
-
-  if first < later { calls_are_in_order(voyage, first, later - 1) }
-}
+import ./voyage { Voyage, calls_are_in_order }
 
 // No incident counts toward the values once the cargo has been delivered.
 proof fn delivery_ends_the_adventure(voyage: Voyage, at: Int, count: Int) {
@@ -84,44 +71,4 @@ pub proof fn same_shares(
   prove first.allowed == second.allowed
   prove first.shares.map(share => share.contributing_value.units)
     == second.shares.map(share => share.contributing_value.units)
-}
-
-// A valid voyage damages only what's aboard, and no two properties share a name.
-proof fn is_unharmed_ashore(voyage: Voyage, cargo: Cargo, incident: Incident) {
-  require is_valid(voyage), voyage.cargo.has(cargo), voyage.incidents.has(incident)
-  require not was_aboard(voyage, cargo, incident)
-  claim damage_to(cargo.name, incident) == 0 and made_good_to(cargo.name, incident) == 0
-}
-
-// The cargo is ashore for every incident from the adventure's end on.
-proof fn is_unharmed_after_adventure(voyage: Voyage, cargo: Cargo, at: Int) {
-  require is_valid(voyage), voyage.cargo.has(cargo), 0 <= at < voyage.incidents.size
-  require was_aboard(voyage, cargo, voyage.incidents[at])
-  claim counted_damage(voyage, at, cargo.name) == total_damage(voyage, cargo.name)
-  claim made_good_from(voyage, at, cargo.name)
-    == voyage.incidents[at..].sum(later => made_good_to(cargo.name, later))
-
-  end = counted_incidents(voyage, at)
-  prove every i in end..voyage.incidents.size {
-    damage_to(cargo.name, voyage.incidents[i]) == 0
-      and made_good_to(cargo.name, voyage.incidents[i]) == 0
-  } by {
-    prove is_past_adventure(voyage, voyage.incidents[at], voyage.incidents[end])
-    calls_are_in_order(voyage, end, i)
-    is_unharmed_ashore(voyage, cargo, voyage.incidents[i])
-  }
-}
-
-pub proof fn no_cargo_damage_is_left_out(lines: [Valuation], voyage: Voyage, at: Int) {
-  require is_valid(voyage), lists_what_contributes(lines, voyage, at)
-  claim values_cargo_on_arrival(lines, voyage, at)
-
-  carried = voyage.cargo.filter(cargo => contributes(voyage, cargo, voyage.incidents[at]))
-  prove every i in 1..lines.size {
-    lines[i].damage.units == total_damage(voyage, lines[i].property)
-      and lines[i].made_good.units
-        == voyage.incidents[at..].sum(later => made_good_to(lines[i].property, later))
-  } by {
-    is_unharmed_after_adventure(voyage, carried[i - 1], at)
-  }
 }

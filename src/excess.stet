@@ -1,7 +1,7 @@
 // Why a property's covers can always take all of its excess, and none takes more than it paid.
-import ./groups { Member, weights_in }
+import ./groups { Member, parts_are_fair, weights_in }
 import ./money { Money }
-import ./parts { parts_are_fair, place_in_filter }
+import ./proofs/lists { place_in_filter }
 import ./recovery { are_recoveries, excess_part }
 import ./rules {
   excess_of, first_recovery, is_proportional, parts_of, sum_over_covers, total_claims_paid,

@@ -1,4 +1,6 @@
 // Splits several amounts at once, each among the members of its own group.
+part proofs/groups
+
 import ./money { Money, Totals }
 import ./rules { parts_of }
 

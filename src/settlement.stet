@@ -1,4 +1,6 @@
 // Sets each party's contributions against what it's owed, to find what it pays or receives.
+part proofs/settlement
+
 import ./apportionment { Apportionment, Share }
 import ./insurance { CoverAccount, credit_of, debit_of, debits_and_credits }
 import ./money { Money, Totals }

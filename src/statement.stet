@@ -1,23 +1,21 @@
 // Turns a voyage into a statement of who pays and who receives.
 import json { Json }
-import ./apportionment { Apportionment, NothingSaved, apportion }
+import ./apportionment { Apportionment, NothingSaved, apportion, only_contributors_pay }
 import ./coverage {
   covers_are_within_limits, exempt_covers_bear_nothing, parts_are_proportional,
   recoveries_are_within_limits,
 }
-import ./delivery { no_cargo_damage_is_left_out }
 import ./insurance {
   CoverAccount, bears_nothing_for_the_exempt, bills_every_cover, cover_accounts,
   keeps_covers_within_limits, keeps_only_what_is_unpaid, lists_every_cover,
   recovers_only_what_was_paid,
 }
-import ./lemmas { books_balance, only_contributors_pay }
 import ./rules {
   can_be_adjusted, contributes, insures_in_proportion, is_valid, made_good_to, stake, was_aboard,
 }
-import ./settlement { Account, settle }
+import ./settlement { Account, books_balance, settle }
 import ./validation { Invalid, validate }
-import ./valuation { values_cargo_on_arrival }
+import ./valuation { no_cargo_damage_is_left_out, values_cargo_on_arrival }
 import ./voyage { Voyage }
 import ./warning { charged_above_value, names_the_overcharged, worth_by_owner }
 

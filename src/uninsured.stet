@@ -2,7 +2,7 @@
 import ./apportionment { Share }
 import ./delivery { same_shares }
 import ./insurance { credit_of, debit_of }
-import ./parts { place_in_filter }
+import ./proofs/lists { place_in_filter }
 import ./rules { counted_incidents, differ_only_in_insurance, is_valid, worth_at_risk }
 import ./settlement { Account }
 import ./statement { Statement }

@@ -1,4 +1,6 @@
 // Works out the value on which each property contributes to an incident.
+part proofs/valuation
+
 import ./money { Money, Totals }
 import ./rules {
   contributes, counted_damage, is_exempt, keeps_to_its_route, made_good_from, made_good_to, owns,

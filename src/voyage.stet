@@ -1,6 +1,7 @@
 // What the shipping line enters about one voyage. Its parts refer to each other by name.
+part proofs/voyage
+
 import json { Json }
-import ./delivery { calls_are_in_order }
 import ./money { Amount, Totals }
 import ./rules {
   contributes, counted_incidents, damage_to, is_past_adventure, keeps_to_its_route, made_good_to,

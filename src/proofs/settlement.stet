@@ -1,144 +1,14 @@
-// Why no value is negative, and why the books balance: adding up by party counts each loss and each
-// deposit exactly once.
-import ./apportionment { Apportionment }
-import ./insurance { CoverAccount, credit_of, debit_of, lists_every_cover }
-import ./parts { place_in_filter }
-import ./rules {
-  allowed_losses, contributes, counted_damage, credit, deposited, expense_credit, has_sound_covers,
-  is_accounted_for, is_valid, made_good_from, made_good_to, sacrifice_credit, stake, total_damage,
-  was_aboard,
+// Why the books balance: adding up by party counts each loss and each deposit exactly once.
+part of settlement
+
+import ../apportionment { Apportionment }
+import ../insurance { CoverAccount, credit_of, debit_of, lists_every_cover }
+import ../rules {
+  allowed_losses, credit, deposited, expense_credit, has_sound_covers, is_accounted_for,
+  made_good_to, sacrifice_credit, was_aboard,
 }
-import ./settlement { Account }
-import ./valuation { Valuation, lists_what_contributes, values_every_sacrifice }
-import ./voyage { Incident, Sacrifice, Voyage }
-
-pub proof fn no_stake_is_negative(voyage: Voyage, at: Int, party: Text) {
-  require is_valid(voyage)
-  claim stake(voyage, at, party) >= 0
-
-  if 0 <= at < voyage.incidents.size {
-    prove every name: Text {
-      0
-        <= made_good_from(voyage, at, name)
-        <= counted_damage(voyage, at, name)
-        <= total_damage(voyage, name)
-    } by {
-      made_good_is_within_damage(voyage, at, name)
-    }
-  }
-}
-
-pub proof fn no_credit_is_negative(voyage: Voyage, incident: Incident, party: Text) {
-  claim credit(voyage, incident, party) >= 0
-}
-
-// No more is made good than was lost, and no more is lost than there was.
-pub proof fn values_are_in_range(lines: [Valuation], voyage: Voyage, at: Int) {
-  require is_valid(voyage), lists_what_contributes(lines, voyage, at)
-  claim every line in lines { 0 <= line.contributing_value <= line.sound_value }
-
-  prove every name: Text {
-    0
-      <= made_good_from(voyage, at, name)
-      <= counted_damage(voyage, at, name)
-      <= total_damage(voyage, name)
-  } by {
-    made_good_is_within_damage(voyage, at, name)
-  }
-}
-
-// A sacrifice is of something that was aboard, and what's allowed for it lifts any exemption.
-proof fn sacrifice_is_valued(lines: [Valuation], voyage: Voyage, at: Int, sacrifice: Sacrifice) {
-  require is_valid(voyage), lists_what_contributes(lines, voyage, at)
-  require voyage.incidents[at].sacrifices.has(sacrifice), sacrifice.allowed > 0
-  claim any line in lines { line.is_for(sacrifice, voyage, at) }
-
-  name = sacrifice.property
-  incident = voyage.incidents[at]
-  made_good_is_within_damage(voyage, at, name)
-  prove made_good_to(name, incident) >= sacrifice.allowed.units
-  prove made_good_from(voyage, at, name) >= made_good_to(name, incident)
-  if name != voyage.vessel.name {
-    cargo = voyage.cargo.find_where(cargo => cargo.name == name) else 0
-    prove contributes(voyage, voyage.cargo[cargo], incident)
-    place_in_filter(voyage.cargo, cargo, each => contributes(voyage, each, incident))
-    place = voyage.cargo[..cargo].count(each => contributes(voyage, each, incident))
-    prove lines[1 + place].is_for(sacrifice, voyage, at)
-  }
-}
-
-pub proof fn sacrifices_are_valued(lines: [Valuation], voyage: Voyage, at: Int) {
-  require is_valid(voyage), lists_what_contributes(lines, voyage, at)
-  claim values_every_sacrifice(lines, voyage, at)
-
-  prove every sacrifice in voyage.incidents[at].sacrifices {
-    if sacrifice.allowed > 0 {
-      any line in lines { line.is_for(sacrifice, voyage, at) }
-    }
-  } by {
-    sacrifice_is_valued(lines, voyage, at, sacrifice)
-  }
-}
-
-// A party with a contribution has some value, and so some property that contributes.
-pub proof fn only_contributors_pay(incident: Apportionment, voyage: Voyage, at: Int) {
-  require incident.follows(voyage, at), incident.shares_out(voyage.incidents[at])
-  claim every share in incident.shares {
-    share.contribution == 0 or share.party == voyage.vessel.owner or any cargo in voyage.cargo {
-      cargo.owner == share.party and contributes(voyage, cargo, voyage.incidents[at])
-    }
-  }
-}
-
-proof fn made_good_is_within_damage(voyage: Voyage, at: Int, name: Text) {
-  require 0 <= at < voyage.incidents.size
-  claim 0
-    <= made_good_from(voyage, at, name)
-    <= counted_damage(voyage, at, name)
-    <= total_damage(voyage, name)
-}
-
-// Among items with different keys, at most one matches.
-proof fn one_match<T: Exact>(items: [T], key: fn(T) -> Text, name: Text, amount: Int) {
-  require items.all_distinct(key)
-  claim items.sum(item => if key(item) == name { amount } else { 0 })
-    == if items.any(item => key(item) == name) { amount } else { 0 }
-
-  if items.size > 0 { one_match(items[..items.size - 1], key, name, amount) }
-}
-
-// Totals by name add up to the grand total, if each item has exactly one of the names.
-proof fn sum_by_name<T: Exact>(
-  names: [Text],
-  items: [T],
-  key: fn(T) -> Text,
-  amount: fn(T) -> Int,
-  total: fn(Text) -> Int,
-) {
-  require names.all_distinct(name => name)
-  require every item in items { names.has(key(item)) }
-  require every name in names {
-    total(name) == items.sum(item => if key(item) == name { amount(item) } else { 0 })
-  }
-
-  claim names.sum(total) == items.sum(amount)
-
-  // In a table of names by items, each item's amount appears in just one cell.
-  prove every item in items {
-    amount(item) == names.sum(name => if key(item) == name { amount(item) } else { 0 })
-  } by {
-    // The names differ, so only the item's own matches.
-    one_match(names, name => name, key(item), amount(item))
-  }
-
-  sum_by_rows_or_columns(
-    names,
-    items,
-    (name, item) => if key(item) == name { amount(item) } else { 0 },
-    total,
-    amount,
-  )
-}
+import ../voyage { Incident, Voyage }
+import ./lists { one_match, sum_by_name, sum_of_sums }
 
 proof fn deposits_add_up(voyage: Voyage) {
   require is_accounted_for(voyage)
@@ -245,16 +115,6 @@ proof fn insurance_cancels_out(voyage: Voyage, covers: [CoverAccount]) {
     party => covers.sum(cover => if cover.insurer == party { cover.recovers.units } else { 0 }),
   )
   prove voyage.parties.sum(party => credit_of(covers, party)) == moved
-}
-
-proof fn sum_of_sums(
-  names: [Text],
-  total: fn(Text) -> Int,
-  a: fn(Text) -> Int,
-  b: fn(Text) -> Int,
-) {
-  require every name in names { total(name) == a(name) + b(name) }
-  claim names.sum(total) == names.sum(a) + names.sum(b)
 }
 
 proof fn covers_add_up(

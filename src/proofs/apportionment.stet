@@ -1,50 +1,28 @@
-// Why the parts of a split add up, once they're spread over a list of several groups.
-import ./apportionment { Share }
-import ./groups { Member, weights_in }
-import ./rules { is_proportional, is_valid, parts_of }
-import ./valuation { Valuation, lists_what_contributes }
-import ./voyage { Voyage }
+// Why only those with something at stake contribute, and why each party's contribution is spread
+// fairly over its properties.
+part of apportionment
 
-// The parts add up, and each is in proportion, so long as there's some weight to split by.
-pub proof fn parts_are_fair(cents: Int, weights: [Int]) {
-  require 0 <= cents <= Int.max_value(),
-    weights.size <= 1 << 48,
-    every weight in weights { 0 <= weight <= Int.max_value() }
-  require cents == 0 or weights.sum() > 0
-  claim parts_of(cents, weights).sum() == cents
-  claim every i, part in parts_of(cents, weights) {
-    is_proportional(part, cents, weights[i], weights.sum())
+import ../groups { Member, parts_are_fair, weights_in }
+import ../rules { contributes, credit, is_valid, parts_of }
+import ../valuation { Valuation, lists_what_contributes }
+import ../voyage { Incident, Voyage }
+import ./lists { parts_are_in_order }
+
+proof fn no_credit_is_negative(voyage: Voyage, incident: Incident, party: Text) {
+  claim credit(voyage, incident, party) >= 0
+}
+
+// A party with a contribution has some value, and so some property that contributes.
+pub proof fn only_contributors_pay(incident: Apportionment, voyage: Voyage, at: Int) {
+  require incident.follows(voyage, at), incident.shares_out(voyage.incidents[at])
+  claim every share in incident.shares {
+    share.contribution == 0 or share.party == voyage.vessel.owner or any cargo in voyage.cargo {
+      cargo.owner == share.party and contributes(voyage, cargo, voyage.incidents[at])
+    }
   }
 }
 
-// A member's place in its group is where a filter puts it.
-pub proof fn place_in_filter<T: Exact>(items: [T], i: Int, is_member: fn(T) -> Bool) {
-  require 0 <= i < items.size, is_member(items[i])
-  claim items.filter(is_member).get(items[..i].count(is_member)) == items[i]
-
-  if i < items.size - 1 { place_in_filter(items[..items.size - 1], i, is_member) }
-}
-
-// If each member has the part for its place in the group, the group's figures are those parts.
-pub proof fn parts_are_in_order<T: Exact>(
-  items: [T],
-  is_member: fn(T) -> Bool,
-  figure: fn(T) -> Int,
-  parts: [Int],
-) {
-  require items.count(is_member) <= parts.size
-  require every i, item in items {
-    if is_member(item) { parts.get(items[..i].count(is_member)) == figure(item) }
-  }
-
-  claim items.filter(is_member).map(figure) == parts[..items.count(is_member)]
-
-  if items.size > 0 {
-    parts_are_in_order(items[..items.size - 1], is_member, figure, parts)
-  }
-}
-
-pub proof fn own_lines_have_parts(lines: [Valuation], members: [Member], share: Share) {
+proof fn own_lines_have_parts(lines: [Valuation], members: [Member], share: Share) {
   require members.size == lines.size
   require every i, member in members {
     member.group == lines[i].owner and member.weight == lines[i].contributing_value
@@ -106,7 +84,7 @@ proof fn share_is_spread_fairly(share: Share, lines: [Valuation]) {
   parts_are_fair(share.contribution.units, weights)
 }
 
-pub proof fn lines_are_fair(
+proof fn lines_are_fair(
   aboard: [Valuation],
   lines: [Valuation],
   shares: [Share],

@@ -1,0 +1,122 @@
+// Why no value is negative, why sacrificed goods are always valued, and why stopping at the
+// adventure's end hides no damage to the cargo.
+part of valuation
+
+import ../rules {
+  contributes, counted_damage, counted_incidents, damage_to, is_past_adventure, is_valid,
+  made_good_from, made_good_to, stake, total_damage, was_aboard,
+}
+import ../voyage { Cargo, Incident, Sacrifice, Voyage, calls_are_in_order }
+import ./lists { place_in_filter }
+
+proof fn made_good_is_within_damage(voyage: Voyage, at: Int, name: Text) {
+  require 0 <= at < voyage.incidents.size
+  claim 0
+    <= made_good_from(voyage, at, name)
+    <= counted_damage(voyage, at, name)
+    <= total_damage(voyage, name)
+}
+
+pub proof fn no_stake_is_negative(voyage: Voyage, at: Int, party: Text) {
+  require is_valid(voyage)
+  claim stake(voyage, at, party) >= 0
+
+  if 0 <= at < voyage.incidents.size {
+    prove every name: Text {
+      0
+        <= made_good_from(voyage, at, name)
+        <= counted_damage(voyage, at, name)
+        <= total_damage(voyage, name)
+    } by {
+      made_good_is_within_damage(voyage, at, name)
+    }
+  }
+}
+
+// No more is made good than was lost, and no more is lost than there was.
+pub proof fn values_are_in_range(lines: [Valuation], voyage: Voyage, at: Int) {
+  require is_valid(voyage), lists_what_contributes(lines, voyage, at)
+  claim every line in lines { 0 <= line.contributing_value <= line.sound_value }
+
+  prove every name: Text {
+    0
+      <= made_good_from(voyage, at, name)
+      <= counted_damage(voyage, at, name)
+      <= total_damage(voyage, name)
+  } by {
+    made_good_is_within_damage(voyage, at, name)
+  }
+}
+
+// A sacrifice is of something that was aboard, and what's allowed for it lifts any exemption.
+proof fn sacrifice_is_valued(lines: [Valuation], voyage: Voyage, at: Int, sacrifice: Sacrifice) {
+  require is_valid(voyage), lists_what_contributes(lines, voyage, at)
+  require voyage.incidents[at].sacrifices.has(sacrifice), sacrifice.allowed > 0
+  claim any line in lines { line.is_for(sacrifice, voyage, at) }
+
+  name = sacrifice.property
+  incident = voyage.incidents[at]
+  made_good_is_within_damage(voyage, at, name)
+  prove made_good_to(name, incident) >= sacrifice.allowed.units
+  prove made_good_from(voyage, at, name) >= made_good_to(name, incident)
+  if name != voyage.vessel.name {
+    cargo = voyage.cargo.find_where(cargo => cargo.name == name) else 0
+    prove contributes(voyage, voyage.cargo[cargo], incident)
+    place_in_filter(voyage.cargo, cargo, each => contributes(voyage, each, incident))
+    place = voyage.cargo[..cargo].count(each => contributes(voyage, each, incident))
+    prove lines[1 + place].is_for(sacrifice, voyage, at)
+  }
+}
+
+pub proof fn sacrifices_are_valued(lines: [Valuation], voyage: Voyage, at: Int) {
+  require is_valid(voyage), lists_what_contributes(lines, voyage, at)
+  claim values_every_sacrifice(lines, voyage, at)
+
+  prove every sacrifice in voyage.incidents[at].sacrifices {
+    if sacrifice.allowed > 0 {
+      any line in lines { line.is_for(sacrifice, voyage, at) }
+    }
+  } by {
+    sacrifice_is_valued(lines, voyage, at, sacrifice)
+  }
+}
+
+// A valid voyage damages only what's aboard, and no two properties share a name.
+proof fn is_unharmed_ashore(voyage: Voyage, cargo: Cargo, incident: Incident) {
+  require is_valid(voyage), voyage.cargo.has(cargo), voyage.incidents.has(incident)
+  require not was_aboard(voyage, cargo, incident)
+  claim damage_to(cargo.name, incident) == 0 and made_good_to(cargo.name, incident) == 0
+}
+
+// The cargo is ashore for every incident from the adventure's end on.
+proof fn is_unharmed_after_adventure(voyage: Voyage, cargo: Cargo, at: Int) {
+  require is_valid(voyage), voyage.cargo.has(cargo), 0 <= at < voyage.incidents.size
+  require was_aboard(voyage, cargo, voyage.incidents[at])
+  claim counted_damage(voyage, at, cargo.name) == total_damage(voyage, cargo.name)
+  claim made_good_from(voyage, at, cargo.name)
+    == voyage.incidents[at..].sum(later => made_good_to(cargo.name, later))
+
+  end = counted_incidents(voyage, at)
+  prove every i in end..voyage.incidents.size {
+    damage_to(cargo.name, voyage.incidents[i]) == 0
+      and made_good_to(cargo.name, voyage.incidents[i]) == 0
+  } by {
+    prove is_past_adventure(voyage, voyage.incidents[at], voyage.incidents[end])
+    calls_are_in_order(voyage, end, i)
+    is_unharmed_ashore(voyage, cargo, voyage.incidents[i])
+  }
+}
+
+pub proof fn no_cargo_damage_is_left_out(lines: [Valuation], voyage: Voyage, at: Int) {
+  require is_valid(voyage), lists_what_contributes(lines, voyage, at)
+  claim values_cargo_on_arrival(lines, voyage, at)
+
+  carried = voyage.cargo.filter(cargo => contributes(voyage, cargo, voyage.incidents[at]))
+  prove every i in 1..lines.size {
+    lines[i].damage.units == total_damage(voyage, lines[i].property)
+      and lines[i].made_good.units
+        == voyage.incidents[at..].sum(later => made_good_to(lines[i].property, later))
+  } by {
+    is_unharmed_after_adventure(voyage, carried[i - 1], at)
+  }
+}
