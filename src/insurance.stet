@@ -1,6 +1,7 @@
 // Works out what each cover bears of its property's contributions, and recovers of its sacrifices.
+part proofs/insurance
+
 import ./apportionment { Apportionment }
-import ./coverage { cover_is_in_its_group }
 import ./groups { Member, split_in_groups }
 import ./money { Money, Totals }
 import ./recovery { are_recoveries, recoveries }

@@ -1,5 +1,6 @@
 // Works out what each cover recovers of what's allowed for its property's sacrifices.
-import ./excess { excess_is_shared }
+part proofs/recovery
+
 import ./groups { Member, split_in_groups }
 import ./money { Money, Totals }
 import ./rules {

@@ -1,14 +1,11 @@
 // Turns a voyage into a statement of who pays and who receives.
 import json { Json }
 import ./apportionment { Apportionment, NothingSaved, apportion, only_contributors_pay }
-import ./coverage {
-  covers_are_within_limits, exempt_covers_bear_nothing, parts_are_proportional,
-  recoveries_are_within_limits,
-}
 import ./insurance {
   CoverAccount, bears_nothing_for_the_exempt, bills_every_cover, cover_accounts,
-  keeps_covers_within_limits, keeps_only_what_is_unpaid, lists_every_cover,
-  recovers_only_what_was_paid,
+  covers_are_within_limits, exempt_covers_bear_nothing, keeps_covers_within_limits,
+  keeps_only_what_is_unpaid, lists_every_cover, parts_are_proportional,
+  recoveries_are_within_limits, recovers_only_what_was_paid,
 }
 import ./rules {
   can_be_adjusted, contributes, insures_in_proportion, is_valid, made_good_to, stake, was_aboard,

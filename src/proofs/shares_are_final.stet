@@ -1,11 +1,10 @@
-// Why nothing that happens after an incident's cargo is ashore changes a share of it, and why
-// leaving that out hides no damage to the cargo.
-import ./apportionment { Apportionment }
-import ./rules {
+// Why nothing that happens after an incident's cargo is ashore changes a share of it.
+import ../apportionment { Apportionment }
+import ../rules {
   counted_incidents, differ_only_after_delivery, has_delivered, is_past_adventure,
   keeps_to_its_route, saved_value, stake,
 }
-import ./voyage { Voyage, calls_are_in_order }
+import ../voyage { Voyage, calls_are_in_order }
 
 // No incident counts toward the values once the cargo has been delivered.
 proof fn delivery_ends_the_adventure(voyage: Voyage, at: Int, count: Int) {

@@ -1,16 +1,17 @@
 // Why a property's covers can always take all of its excess, and none takes more than it paid.
-import ./groups { Member, parts_are_fair, weights_in }
-import ./money { Money }
-import ./proofs/lists { place_in_filter }
-import ./recovery { are_recoveries, excess_part }
-import ./rules {
+part of recovery
+
+import ../groups { Member, parts_are_fair, weights_in }
+import ../money { Money }
+import ../rules {
   excess_of, first_recovery, is_proportional, parts_of, sum_over_covers, total_claims_paid,
   total_made_good, total_sacrificed, unrecovered,
 }
-import ./voyage { Voyage }
+import ../voyage { Voyage }
+import ./lists { place_in_filter }
 
 // No more is made good than was sacrificed, so the excess is within what's still to be recovered.
-pub proof fn excess_was_paid(voyage: Voyage, property: Text) {
+proof fn excess_was_paid(voyage: Voyage, property: Text) {
   claim 0 <= total_made_good(voyage, property) <= total_sacrificed(voyage, property)
   claim excess_of(voyage, property)
     <= sum_over_covers(voyage, property, i => unrecovered(voyage, i))
@@ -104,7 +105,7 @@ proof fn one_excess_is_shared(amounts: [Money], members: [Member], voyage: Voyag
   )
 }
 
-pub proof fn excess_is_shared(amounts: [Money], members: [Member], voyage: Voyage) {
+proof fn excess_is_shared(amounts: [Money], members: [Member], voyage: Voyage) {
   require lists_the_unrecovered(members, voyage), amounts.size == members.size <= 1 << 48
   require every i, member in members {
     excess_of(voyage, member.group) <= Int.max_value()

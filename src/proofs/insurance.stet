@@ -1,25 +1,21 @@
 // Why each cover gets its own part of a split, and why a property's covers never take more than
 // there is.
-import ./apportionment { Apportionment }
-import ./excess { recovery_was_paid }
-import ./groups { Member, parts_are_fair, weights_in }
-import ./insurance {
-  CoverAccount, bears_nothing_for_the_exempt, bills_every_cover, borne_in, contribution_of,
-  keeps_covers_within_limits, keeps_only_what_is_unpaid, lists_covers_then_owners,
-  lists_every_cover, recovered_on, recovers_only_what_was_paid,
-}
-import ./proofs/lists { place_in_filter }
-import ./recovery { excess_part }
-import ./rules {
+part of insurance
+
+import ../apportionment { Apportionment }
+import ../groups { Member, parts_are_fair, weights_in }
+import ../recovery { excess_part, recovery_was_paid }
+import ../rules {
   contributes, cover_part, cover_weights, first_recovery, has_sound_covers, has_unique_names,
   insures_in_proportion, is_exempt, is_proportional, left_unpaid, parts_of, sum_over_covers,
   total_insured, total_made_good, value_of,
 }
-import ./voyage { Cargo, Cover, Voyage }
+import ../voyage { Cargo, Cover, Voyage }
+import ./lists { place_in_filter }
 
 // A cover's group is its property's covers and then just one owner, and it has the same place
 // there.
-pub proof fn cover_is_in_its_group(members: [Member], voyage: Voyage, i: Int) {
+proof fn cover_is_in_its_group(members: [Member], voyage: Voyage, i: Int) {
   require has_unique_names(voyage),
     has_sound_covers(voyage),
     lists_covers_then_owners(members, voyage)

@@ -1,13 +1,13 @@
 // Why a voyage's insurance changes no contribution, and no bill but those of owners and insurers.
-import ./apportionment { Share }
-import ./delivery { same_shares }
-import ./insurance { credit_of, debit_of }
-import ./proofs/lists { place_in_filter }
-import ./rules { counted_incidents, differ_only_in_insurance, is_valid, worth_at_risk }
-import ./settlement { Account }
-import ./statement { Statement }
-import ./valuation { Valuation, lists_what_contributes }
-import ./voyage { Voyage }
+import ../apportionment { Share }
+import ../insurance { credit_of, debit_of }
+import ../rules { counted_incidents, differ_only_in_insurance, is_valid, worth_at_risk }
+import ../settlement { Account }
+import ../statement { Statement }
+import ../valuation { Valuation, lists_what_contributes }
+import ../voyage { Voyage }
+import ./lists { place_in_filter }
+import ./shares_are_final { same_shares }
 
 // The claims of `adjust` that decide every figure before insurance.
 pub spec fn is_statement_of(statement: Statement, voyage: Voyage) -> Bool {
