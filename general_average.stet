@@ -8,11 +8,11 @@ import ./src/layout
 import ./src/money
 import ./src/proofs/insurance_is_separate { same_apart_from_insurance }
 import ./src/proofs/shares_are_final { same_shares }
-import ./src/rules {
-  can_be_adjusted, differ_only_after_delivery, differ_only_in_insurance, is_valid,
-}
 import ./src/settlement
 import ./src/statement
+import ./src/terms/rules {
+  can_be_adjusted, differ_only_after_delivery, differ_only_in_insurance, is_valid,
+}
 import ./src/validation
 import ./src/valuation
 import ./src/voyage

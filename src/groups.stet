@@ -2,7 +2,7 @@
 part proofs/groups
 
 import ./money { Money, Totals }
-import ./rules { parts_of }
+import ./terms/rules { parts_of }
 
 pub data Member { group: Text, weight: Money }
 

@@ -5,7 +5,7 @@ import ./apportionment { Apportionment }
 import ./groups { Member, split_in_groups }
 import ./money { Money, Totals }
 import ./recovery { are_recoveries, recoveries }
-import ./rules {
+import ./terms/rules {
   cover_part, has_sound_covers, has_unique_names, left_unpaid, made_good_to, owns, sum_over_covers,
   total_insured, total_made_good,
 }

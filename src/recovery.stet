@@ -3,7 +3,7 @@ part proofs/recovery
 
 import ./groups { Member, split_in_groups }
 import ./money { Money, Totals }
-import ./rules {
+import ./terms/rules {
   cover_part, excess_of, first_recovery, is_proportional, sum_over_covers, total_claims_paid,
   total_made_good, total_sacrificed, unrecovered,
 }

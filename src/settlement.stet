@@ -4,7 +4,7 @@ part proofs/settlement
 import ./apportionment { Apportionment, Share }
 import ./insurance { CoverAccount, credit_of, debit_of, debits_and_credits }
 import ./money { Money, Totals }
-import ./rules { deposited }
+import ./terms/rules { deposited }
 import ./voyage { Voyage }
 
 // A party's position over the whole voyage. Everyone settles with one fund, which starts out

@@ -3,7 +3,7 @@ part proofs/voyage
 
 import json { Json }
 import ./money { Amount, Totals }
-import ./rules {
+import ./terms/rules {
   contributes, counted_incidents, damage_to, is_past_adventure, keeps_to_its_route, made_good_to,
   owns, was_aboard,
 }

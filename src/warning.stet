@@ -1,10 +1,10 @@
 // Works out the warning, which names each party that contributes more than its property is worth.
 import ./apportionment { Apportionment }
 import ./money { Totals }
-import ./rules {
+import ./settlement { Account }
+import ./terms/rules {
   allowed_losses, contributes, first_loss, first_loss_shared, is_valid, saved_value, worth_at_risk,
 }
-import ./settlement { Account }
 import ./valuation { Valuation, lists_what_contributes }
 import ./voyage { Voyage }
 

@@ -3,7 +3,7 @@
 part of apportionment
 
 import ../groups { Member, parts_are_fair, weights_in }
-import ../rules { contributes, credit, is_valid, parts_of }
+import ../terms/rules { contributes, credit, is_valid, parts_of }
 import ../valuation { Valuation, lists_what_contributes }
 import ../voyage { Incident, Voyage }
 import ./lists { parts_are_in_order }

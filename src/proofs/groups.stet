@@ -1,7 +1,7 @@
 // Why the parts of a split add up.
 part of groups
 
-import ../rules { is_proportional, parts_of }
+import ../terms/rules { is_proportional, parts_of }
 
 // The parts add up, and each is in proportion, so long as there's some weight to split by.
 pub proof fn parts_are_fair(cents: Int, weights: [Int]) {

@@ -5,7 +5,7 @@ part of insurance
 import ../apportionment { Apportionment }
 import ../groups { Member, parts_are_fair, weights_in }
 import ../recovery { excess_part, recovery_was_paid }
-import ../rules {
+import ../terms/rules {
   contributes, cover_part, cover_weights, first_recovery, has_sound_covers, has_unique_names,
   insures_in_proportion, is_exempt, is_proportional, left_unpaid, parts_of, sum_over_covers,
   total_insured, total_made_good, value_of,

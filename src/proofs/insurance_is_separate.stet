@@ -1,9 +1,9 @@
 // Why a voyage's insurance changes no contribution, and no bill but those of owners and insurers.
 import ../apportionment { Share }
 import ../insurance { credit_of, debit_of }
-import ../rules { counted_incidents, differ_only_in_insurance, is_valid, worth_at_risk }
 import ../settlement { Account }
 import ../statement { Statement }
+import ../terms/rules { counted_incidents, differ_only_in_insurance, is_valid, worth_at_risk }
 import ../valuation { Valuation, lists_what_contributes }
 import ../voyage { Voyage }
 import ./lists { place_in_filter }

@@ -3,7 +3,7 @@ part of recovery
 
 import ../groups { Member, parts_are_fair, weights_in }
 import ../money { Money }
-import ../rules {
+import ../terms/rules {
   excess_of, first_recovery, is_proportional, parts_of, sum_over_covers, total_claims_paid,
   total_made_good, total_sacrificed, unrecovered,
 }

@@ -3,7 +3,7 @@ part of settlement
 
 import ../apportionment { Apportionment }
 import ../insurance { CoverAccount, credit_of, debit_of, lists_every_cover }
-import ../rules {
+import ../terms/rules {
   allowed_losses, credit, deposited, expense_credit, has_sound_covers, is_accounted_for,
   made_good_to, sacrifice_credit, was_aboard,
 }

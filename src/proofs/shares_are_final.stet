@@ -1,6 +1,6 @@
 // Why nothing that happens after an incident's cargo is ashore changes a share of it.
 import ../apportionment { Apportionment }
-import ../rules {
+import ../terms/rules {
   counted_incidents, differ_only_after_delivery, has_delivered, is_past_adventure,
   keeps_to_its_route, saved_value, stake,
 }

@@ -2,7 +2,7 @@
 // adventure's end hides no damage to the cargo.
 part of valuation
 
-import ../rules {
+import ../terms/rules {
   contributes, counted_damage, counted_incidents, damage_to, is_past_adventure, is_valid,
   made_good_from, made_good_to, stake, total_damage, was_aboard,
 }

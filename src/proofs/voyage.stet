@@ -1,7 +1,7 @@
 // Why the incidents can be searched in the order of the route.
 part of voyage
 
-import ../rules { keeps_to_its_route }
+import ../terms/rules { keeps_to_its_route }
 
 // Each incident follows a call that's no earlier than those of the incidents before it.
 pub proof fn calls_are_in_order(voyage: Voyage, first: Int, later: Int) {

@@ -1,7 +1,7 @@
 // The terms that the claims are stated in. They're written from the voyage as it's entered, and
 // call none of the code that they judge. Amounts are in cents.
-import ./money { Money }
-import ./voyage { Cargo, Cover, Expense, Incident, Voyage }
+import ../money { Money }
+import ../voyage { Cargo, Cover, Expense, Incident, Voyage }
 
 // What the adjuster allowed. Accidents are no part of it.
 pub spec fn allowed_losses(incident: Incident) -> Int {
