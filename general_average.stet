@@ -46,8 +46,8 @@ pub type Exemption = valuation.Exemption
 pub type Invalid = validation.Invalid
 pub type NothingSaved = apportionment.NothingSaved
 
-// Works out who pays and who receives. The claims' terms are explained in src/statement.stet and
-// src/rules.stet.
+// Works out who pays and who receives. The claims' terms are defined in src/terms/, starting from
+// statement.stet there.
 pub fn adjust(entered: Voyage) -> Statement fails Invalid | NothingSaved {
   claim succeeds == can_be_adjusted(entered)
   claim (fails Invalid) == not is_valid(entered)

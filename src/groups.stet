@@ -1,14 +1,10 @@
 // Splits several amounts at once, each among the members of its own group.
-part proofs/groups
+part terms/groups, proofs/groups
 
 import ./money { Money, Totals }
 import ./terms/rules { parts_of }
 
 pub data Member { group: Text, weight: Money }
-
-pub spec fn weights_in(members: [Member], group: Text) -> List<Int> {
-  members.filter(member => member.group == group).map(member => member.weight.units)
-}
 
 // Returns each member's part of its group's amount, in the members' order. Odd cents go to the
 // parts that rounding cut most, and in a tie to the member that's listed first.

@@ -1,28 +1,12 @@
 // Works out the warning, which names each party that contributes more than its property is worth.
+part terms/warning, proofs/warning
+
 import ./apportionment { Apportionment }
 import ./money { Totals }
 import ./settlement { Account }
-import ./terms/rules {
-  allowed_losses, contributes, first_loss, first_loss_shared, is_valid, saved_value, worth_at_risk,
-}
+import ./terms/rules { allowed_losses, is_valid, worth_at_risk }
 import ./valuation { Valuation, lists_what_contributes }
 import ./voyage { Voyage }
-
-pub spec fn names_the_overcharged(
-  names: [Text],
-  voyage: Voyage,
-  incidents: [Apportionment],
-  accounts: [Account],
-) -> Bool {
-  names
-    == accounts
-      .filter(
-        account => account.contribution.units
-            > worth_at_risk(voyage, voyage.incidents.size, account.party)
-          or incidents.any(incident => incident.overcharges(account.party))
-      )
-      .map(account => account.party)
-}
 
 // The voyage is only there for the proof.
 pub fn charged_above_value(
@@ -129,87 +113,5 @@ fn count_once(lines: [Valuation], edit counted: Set<Text>, edit worth: Totals) {
     }
 
     if counted.add(line.property) { worth.add(line.owner, line.contributing_value) }
-  }
-}
-
-spec fn uncounted_worth(lines: [Valuation], counted: Set<Text>, party: Text) -> Int {
-  lines.sum(line => if line.owner == party and not counted.has(line.property) {
-    line.contributing_value.units
-  } else {
-    0
-  })
-}
-
-// A property's name is in the set if it shared an allowed loss in the first `count` incidents.
-spec fn holds_those_at_risk(names: Set<Text>, voyage: Voyage, count: Int) -> Bool {
-  names.has(voyage.vessel.name) == (first_loss(voyage) < count) and every cargo in voyage.cargo {
-    names.has(cargo.name) == (first_loss_shared(voyage, cargo) < count)
-  }
-}
-
-proof fn names_differ(lines: [Valuation], voyage: Voyage, at: Int) {
-  require is_valid(voyage), lists_what_contributes(lines, voyage, at)
-  claim lines.all_distinct(line => line.property)
-
-  carried = voyage.cargo.filter(cargo => contributes(voyage, cargo, voyage.incidents[at]))
-  prove carried.all_distinct(cargo => cargo.name)
-}
-
-// An incident adds the worth of just the property for which it's the first.
-proof fn worth_grows(lines: [Valuation], counted: Set<Text>, voyage: Voyage, at: Int, party: Text) {
-  require lists_what_contributes(lines, voyage, at), holds_those_at_risk(counted, voyage, at)
-  require allowed_losses(voyage.incidents[at]) > 0
-  claim worth_at_risk(voyage, at + 1, party)
-    == worth_at_risk(voyage, at, party) + uncounted_worth(lines, counted, party)
-
-  carried = voyage.cargo.filter(cargo => contributes(voyage, cargo, voyage.incidents[at]))
-  prove uncounted_worth(lines[1..], counted, party) == carried.sum(cargo => {
-    if cargo.owner == party and not counted.has(cargo.name) {
-      saved_value(voyage, at, cargo.name, cargo.value.units)
-    } else {
-      0
-    }
-  })
-
-  prove every cargo in voyage.cargo {
-    (first_loss_shared(voyage, cargo) == at)
-      == (contributes(voyage, cargo, voyage.incidents[at]) and not counted.has(cargo.name))
-  }
-
-  prove uncounted_worth(lines[1..], counted, party) == voyage.cargo.sum(cargo => {
-    if cargo.owner == party and first_loss_shared(voyage, cargo) == at {
-      saved_value(voyage, at, cargo.name, cargo.value.units)
-    } else {
-      0
-    }
-  })
-
-  prove uncounted_worth(lines, counted, party)
-    == uncounted_worth(lines[..1], counted, party) + uncounted_worth(lines[1..], counted, party)
-}
-
-// No two properties share a name, so counting one never hides another.
-proof fn counted_after(
-  lines: [Valuation],
-  before: Set<Text>,
-  after: Set<Text>,
-  voyage: Voyage,
-  at: Int,
-) {
-  require is_valid(voyage),
-    lists_what_contributes(lines, voyage, at),
-    holds_those_at_risk(before, voyage, at),
-    allowed_losses(voyage.incidents[at]) > 0
-  require every name: Text {
-    after.has(name) == (before.has(name) or lines.any(line => line.property == name))
-  }
-
-  claim holds_those_at_risk(after, voyage, at + 1)
-
-  carried = voyage.cargo.filter(cargo => contributes(voyage, cargo, voyage.incidents[at]))
-  prove every cargo in carried { lines.any(line => line.property == cargo.name) }
-  prove every cargo in voyage.cargo {
-    lines.any(line => line.property == cargo.name)
-      == contributes(voyage, cargo, voyage.incidents[at])
   }
 }

@@ -1,0 +1,6 @@
+// The term in which the claims describe a group.
+part of groups
+
+pub spec fn weights_in(members: [Member], group: Text) -> List<Int> {
+  members.filter(member => member.group == group).map(member => member.weight.units)
+}
