@@ -2,20 +2,21 @@
 // needs: build a Voyage or read one with `Voyage.from_json`, and pass it to `adjust`.
 pub module
 
-import ./src/apportionment
-import ./src/insurance
+import ./src/apportionment { apportion_all }
+import ./src/insurance { cover_accounts }
 import ./src/layout
 import ./src/money
 import ./src/proofs/insurance_is_separate { same_apart_from_insurance }
 import ./src/proofs/shares_are_final { same_shares }
-import ./src/settlement
-import ./src/statement
+import ./src/settlement { settle }
+import ./src/statement { does_no_harm }
 import ./src/terms/rules {
   can_be_adjusted, differ_only_after_delivery, differ_only_in_insurance, is_valid,
 }
-import ./src/validation
+import ./src/validation { validate }
 import ./src/valuation
 import ./src/voyage
+import ./src/warning { charged_above_value }
 
 pub type Money = money.Money
 pub type Amount = money.Amount
@@ -70,7 +71,22 @@ pub fn adjust(entered: Voyage) -> Statement fails Invalid | NothingSaved {
   claim if succeeds { result.hides_no_overcharge(entered) }
   claim if succeeds { result.has_nothing_negative() }
 
-  statement.adjust(entered)
+  validate(entered)
+  incidents = apportion_all(entered)
+  covers = cover_accounts(entered, incidents)
+  accounts = settle(entered, incidents, covers)
+  warned = charged_above_value(entered, incidents, accounts)
+  adjusted = Statement {
+    voyage: entered.name,
+    currency: entered.currency,
+    incidents,
+    covers,
+    accounts,
+    charged_above_value: warned,
+  }
+
+  proof does_no_harm(adjusted, entered)
+  adjusted
 }
 
 // Nothing that happens after all of an incident's cargo is ashore changes anyone's share of it.

@@ -1,9 +1,9 @@
 // An incident's values are taken where its common adventure ends.
+import ../general_average { adjust }
 import ./apportionment { Apportionment, Loss, NothingSaved }
 import ./figures { party_contributions }
 import ./money { Amount, Money }
 import ./samples { tow }
-import ./statement { adjust }
 import ./validation { Invalid }
 import ./voyage { Accident, Cargo, Incident, Sacrifice, Voyage }
 

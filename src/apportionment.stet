@@ -1,4 +1,4 @@
-// Shares one incident's allowed losses among the parties.
+// Shares each incident's allowed losses among the parties.
 part terms/apportionment, proofs/apportionment
 
 import ./groups { Member, split_in_groups }
@@ -46,8 +46,17 @@ pub NothingSaved is Shown {
   }
 }
 
+// Apportions each of a valid voyage's incidents, in their order.
+pub fn apportion_all(voyage: Voyage) -> List<Apportionment> fails NothingSaved {
+  proved require is_valid(voyage)
+
+  var incidents = List<Apportionment>()
+  for at in 0..voyage.incidents.size { incidents.push(apportion(voyage, at)) }
+  incidents
+}
+
 // Apportions the incident at index `at` of a valid voyage.
-pub fn apportion(voyage: Voyage, at: Size) -> Apportionment fails NothingSaved {
+fn apportion(voyage: Voyage, at: Size) -> Apportionment fails NothingSaved {
   require at < voyage.incidents.size
   proved require is_valid(voyage)
   claim fails == saved_nothing(voyage, at)

@@ -1,10 +1,10 @@
 // A consignment that's worth less than `exempt_below` contributes nothing, except to an incident
 // that allows something for its sacrifice.
+import ../general_average { adjust }
 import ./apportionment { Apportionment, Loss, NothingSaved }
 import ./figures { balances, values }
 import ./money { Amount }
 import ./samples { cover, parcels_with, tow_with_parcels, towed_for, tug }
-import ./statement { adjust }
 import ./valuation { Exemption }
 import ./voyage { Accident, Deposit, Expense, Incident, Sacrifice, Voyage }
 

@@ -1,6 +1,6 @@
+import ../general_average { adjust }
 import ./figures { balances, bears, property_contributions }
 import ./samples { cover, insured_tow, towed_for, tug }
-import ./statement { adjust }
 import ./voyage { Accident, Cargo, Deposit, Incident }
 
 test "with no covers, the owners pay for their own property" {

@@ -1,5 +1,5 @@
+import ../general_average { adjust }
 import ./samples { cover, insured_tow, storm, tow_with_parcels }
-import ./statement { adjust }
 import ./voyage { Accident, Incident, Voyage }
 
 test "a name can't forge a line or control the terminal" {

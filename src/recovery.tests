@@ -1,8 +1,8 @@
 // A cover recovers its part of what's allowed for a sacrifice, and then any excess.
+import ../general_average { Statement, adjust }
 import ./figures { balances, bears, property_contributions, recovers }
 import ./money { Amount }
 import ./samples { cover, insured_tow, jettison, parcels_with }
-import ./statement { Statement, adjust }
 import ./voyage { Accident, Cover, Incident, Sacrifice, Voyage }
 
 // In place of the tug, 400 of the timber is sacrificed, and North covers it for 400.

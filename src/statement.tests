@@ -1,7 +1,10 @@
+import ../general_average { adjust }
+import ./apportionment { NothingSaved }
 import ./figures { balances }
 import ./money { Money }
 import ./samples { parcels_with, storm, tow, tow_with_parcels }
 import ./settlement { Account }
+import ./validation { Invalid }
 import ./voyage { Accident, Deposit, Expense, Incident, Sacrifice }
 
 test "allowed losses and deposits are set against each contribution" {

@@ -4,26 +4,21 @@ part terms/warning, proofs/warning
 import ./apportionment { Apportionment }
 import ./money { Totals }
 import ./settlement { Account }
-import ./terms/rules { allowed_losses, is_valid, worth_at_risk }
-import ./valuation { Valuation, lists_what_contributes }
+import ./terms/rules { is_valid, worth_at_risk }
+import ./valuation { Valuation }
 import ./voyage { Voyage }
 
-// The voyage is only there for the proof.
+// Names the parties who contribute more than their property is worth, in one incident or over the
+// whole voyage.
 pub fn charged_above_value(
-  _voyage: Voyage,
-  worth: Totals,
+  voyage: Voyage,
   incidents: [Apportionment],
   accounts: [Account],
 ) -> List<Text> {
-  proved require every party: Text {
-    worth.total(party).units == worth_at_risk(_voyage, _voyage.incidents.size, party)
-  }
+  proved require is_valid(voyage), has_all_valuations(incidents, voyage)
+  claim names_the_overcharged(result, voyage, incidents, accounts)
 
-  claim names_the_overcharged(result, _voyage, incidents, accounts)
-  claim every account in accounts {
-    if incidents.any(incident => incident.overcharges(account.party)) { result.has(account.party) }
-  }
-
+  worth = worth_by_owner(voyage, incidents)
   overcharged = overcharged_in_one(incidents)
   accounts
     .filter(
@@ -50,13 +45,8 @@ fn overcharged_in_one(incidents: [Apportionment]) -> Set<Text> {
 
 // Only property that had a loss to share is counted, and just once, at its first value, which is
 // its highest. The voyage is only there for the proof.
-pub fn worth_by_owner(_voyage: Voyage, incidents: [Apportionment]) -> Totals {
-  proved require is_valid(_voyage), incidents.size == _voyage.incidents.size
-  proved require every at, incident in incidents {
-    incident.allowed.units == allowed_losses(_voyage.incidents[at])
-      and (incident.allowed == 0 or lists_what_contributes(incident.valuations, _voyage, at))
-  }
-
+fn worth_by_owner(_voyage: Voyage, incidents: [Apportionment]) -> Totals {
+  proved require is_valid(_voyage), has_all_valuations(incidents, _voyage)
   claim every party: Text {
     result.total(party).units == worth_at_risk(_voyage, incidents.size, party)
   }

@@ -1,6 +1,6 @@
+import ../general_average { adjust }
 import ./money { Amount }
 import ./samples { storm }
-import ./statement { adjust }
 import ./voyage { Expense, Incident }
 
 fn storm_then_salvage(award: Amount) -> Voyage {

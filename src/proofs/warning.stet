@@ -1,6 +1,9 @@
-// Why counting each property once gives its owner's worth over the whole voyage.
+// Why counting each property once gives its owner's worth over the whole voyage, and why the
+// warning leaves nobody out.
 part of warning
 
+import ../apportionment { Apportionment }
+import ../settlement { Account }
 import ../terms/rules {
   allowed_losses, contributes, first_loss_shared, is_valid, saved_value, worth_at_risk,
 }
@@ -71,5 +74,17 @@ proof fn counted_after(
   prove every cargo in voyage.cargo {
     lines.any(line => line.property == cargo.name)
       == contributes(voyage, cargo, voyage.incidents[at])
+  }
+}
+
+pub proof fn overcharged_are_named(
+  names: [Text],
+  voyage: Voyage,
+  incidents: [Apportionment],
+  accounts: [Account],
+) {
+  require names_the_overcharged(names, voyage, incidents, accounts)
+  claim every account in accounts {
+    if incidents.any(incident => incident.overcharges(account.party)) { names.has(account.party) }
   }
 }

@@ -3,9 +3,9 @@ part of warning
 
 import ../apportionment { Apportionment }
 import ../settlement { Account }
-import ../valuation { Valuation }
+import ../valuation { Valuation, lists_what_contributes }
 import ../voyage { Voyage }
-import ./rules { first_loss, first_loss_shared, worth_at_risk }
+import ./rules { allowed_losses, first_loss, first_loss_shared, worth_at_risk }
 
 pub spec fn names_the_overcharged(
   names: [Text],
@@ -35,5 +35,13 @@ spec fn uncounted_worth(lines: [Valuation], counted: Set<Text>, party: Text) -> 
 spec fn holds_those_at_risk(names: Set<Text>, voyage: Voyage, count: Int) -> Bool {
   names.has(voyage.vessel.name) == (first_loss(voyage) < count) and every cargo in voyage.cargo {
     names.has(cargo.name) == (first_loss_shared(voyage, cargo) < count)
+  }
+}
+
+// Each incident that has an allowed loss values all of the property that shares it.
+pub spec fn has_all_valuations(incidents: [Apportionment], voyage: Voyage) -> Bool {
+  incidents.size == voyage.incidents.size and every at, incident in incidents {
+    incident.allowed.units == allowed_losses(voyage.incidents[at])
+      and (incident.allowed == 0 or lists_what_contributes(incident.valuations, voyage, at))
   }
 }
