@@ -1,6 +1,7 @@
 // Shares each incident's allowed losses among the parties.
 part terms/apportionment, proofs/apportionment
 
+import ./damage { made_good_in }
 import ./groups { Member, split_in_groups }
 import ./money { Money, Totals }
 import ./terms/rules {
@@ -212,7 +213,7 @@ fn made_good_by_owner(aboard: [Property], incident: Incident) -> Totals {
       == aboard.sum(each => if each.owner == party { made_good_to(each.name, incident) } else { 0 })
   }
 
-  by_property = incident.made_good()
+  by_property = made_good_in([incident])
   var by_owner = Totals()
   for property in aboard {
     by_owner.add(property.owner, by_property.total(property.name))

@@ -2,11 +2,11 @@
 part terms/insurance, proofs/insurance
 
 import ./apportionment { Apportionment }
+import ./damage { made_good_in }
 import ./groups { Member, split_in_groups }
 import ./money { Money, Totals }
 import ./recovery { recoveries }
 import ./terms/rules { cover_part, has_sound_covers, has_unique_names, total_insured }
-import ./valuation { made_good_in }
 import ./voyage { Voyage }
 
 // A cover's position over the whole voyage, which is one line of its insurer's bill.

@@ -1,11 +1,10 @@
 // Works out what each cover recovers of what's allowed for its property's sacrifices.
 part terms/recovery, proofs/recovery
 
+import ./damage { sacrificed_in }
 import ./groups { Member, split_in_groups }
 import ./money { Money, Totals }
-import ./terms/rules {
-  cover_part, excess_of, first_recovery, total_claims_paid, total_made_good, total_sacrificed,
-}
+import ./terms/rules { cover_part, excess_of, first_recovery, total_claims_paid, total_made_good }
 import ./voyage { Voyage }
 
 // `parts` starts with each cover's part of what's made good, before any limit.
@@ -59,7 +58,7 @@ fn excess_by_property(voyage: Voyage, made_good: Totals, first: [Money]) -> Tota
     recovered.add(cover.property, first[at])
   }
 
-  sacrificed = sacrificed_on(voyage)
+  sacrificed = sacrificed_in(voyage.incidents)
   var excess = Totals()
   for cover in voyage.insurance {
     kept = made_good.total(cover.property) - recovered.total(cover.property)
@@ -68,16 +67,4 @@ fn excess_by_property(voyage: Voyage, made_good: Totals, first: [Money]) -> Tota
   }
 
   excess
-}
-
-// The full amount of each property's sacrifices, whatever their rulings.
-fn sacrificed_on(voyage: Voyage) -> Totals {
-  claim every name: Text { result.total(name).units == total_sacrificed(voyage, name) }
-
-  var sacrificed = Totals()
-  for incident in voyage.incidents {
-    for sacrifice in incident.sacrifices { sacrificed.add(sacrifice.property, sacrifice.amount) }
-  }
-
-  sacrificed
 }

@@ -1,11 +1,12 @@
 // Checks that a voyage's entries agree with each other, before anything is worked out from them.
+import ./damage { damage_in }
 import ./money { Money }
 import ./terms/rules {
   covers_another_party, has_accidents_only_aboard, has_no_damage_above_value, has_sound_covers,
   has_trimmed_names, has_unique_names, is_trimmed, is_valid, keeps_to_its_route, lists_its_parties,
   repeats_no_expense, sacrifices_what_was_aboard, sum_of_amounts,
 }
-import ./voyage { Cargo, Incident, Voyage, damage_in }
+import ./voyage { Cargo, Incident, Voyage }
 
 pub type Invalid =
   | stray_space(name: Text)

@@ -1,9 +1,10 @@
 // Works out the value on which each property contributes to an incident.
 part terms/valuation, proofs/valuation
 
-import ./money { Money, Totals }
-import ./terms/rules { keeps_to_its_route, made_good_to, saved_value, stake }
-import ./voyage { Incident, Voyage, damage_in }
+import ./damage { damage_in, made_good_in }
+import ./money { Money }
+import ./terms/rules { keeps_to_its_route, saved_value, stake }
+import ./voyage { Incident, Voyage }
 
 // The figures are taken where the incident's common adventure ends, and leave out anything later.
 pub data Valuation {
@@ -75,22 +76,8 @@ pub fn valuations(voyage: Voyage, at: Size) -> List<Valuation> {
 pub fn exemptions(voyage: Voyage, incident: Incident) -> List<Exemption> {
   claim lists_what_is_exempt(result, voyage, incident)
 
-  made_good = incident.made_good()
+  made_good = made_good_in([incident])
   voyage.cargo
     .filter(cargo => voyage.exempts(cargo, made_good) and voyage.is_aboard(cargo, incident))
     .map(cargo => Exemption { property: cargo.name, owner: cargo.owner, sound_value: cargo.value })
-}
-
-// What's allowed for each property's sacrifices in the incidents.
-pub fn made_good_in(incidents: [Incident]) -> Totals {
-  claim every name: Text {
-    result.total(name).units == incidents.sum(incident => made_good_to(name, incident))
-  }
-
-  var made_good = Totals()
-  for incident in incidents {
-    for sacrifice in incident.sacrifices { made_good.add(sacrifice.property, sacrifice.allowed) }
-  }
-
-  made_good
 }

@@ -2,10 +2,10 @@
 part proofs/voyage
 
 import json { Json }
+import ./damage { made_good_in }
 import ./money { Amount, Totals }
 import ./terms/rules {
-  contributes, counted_incidents, damage_to, is_past_adventure, keeps_to_its_route, made_good_to,
-  owns, was_aboard,
+  contributes, counted_incidents, is_past_adventure, keeps_to_its_route, owns, was_aboard,
 }
 
 pub data Voyage {
@@ -90,15 +90,6 @@ internal fn Voyage.exempts(self, cargo: Cargo, made_good: Totals) -> Bool {
   cargo.value < @exempt_below and made_good.total(cargo.name) == 0
 }
 
-// What's allowed for each property's sacrifices in the incident.
-internal fn Incident.made_good(self) -> Totals {
-  claim every name: Text { result.total(name).units == made_good_to(name, self) }
-
-  var made_good = Totals()
-  for sacrifice in @sacrifices { made_good.add(sacrifice.property, sacrifice.allowed) }
-  made_good
-}
-
 fn Cargo.property(self) -> Property { Property { name: @name, owner: @owner, value: @value } }
 
 // The vessel, and then all of the cargo.
@@ -127,7 +118,7 @@ internal fn Voyage.contributors(self, incident: Incident) -> List<Property> {
   spec sharing = @cargo.filter(cargo => contributes(self, cargo, incident))
   claim result == [@vessel] + sharing.map(cargo => cargo.property())
 
-  made_good = incident.made_good()
+  made_good = made_good_in([incident])
   liable = @cargo.filter(cargo => not @exempts(cargo, made_good) and @is_aboard(cargo, incident))
   [@vessel] + liable.map(cargo => cargo.property())
 }
@@ -166,19 +157,4 @@ internal fn Voyage.incidents_by_adventure_end(self, at: Size) -> Size {
   }
 
   at + count
-}
-
-// All the damage to each property in the incidents, whatever its cause or its ruling.
-internal fn damage_in(incidents: [Incident]) -> Totals {
-  claim every name: Text {
-    result.total(name).units == incidents.sum(incident => damage_to(name, incident))
-  }
-
-  var damage = Totals()
-  for incident in incidents {
-    for sacrifice in incident.sacrifices { damage.add(sacrifice.property, sacrifice.amount) }
-    for accident in incident.accidents { damage.add(accident.property, accident.amount) }
-  }
-
-  damage
 }

@@ -53,6 +53,10 @@ pub spec fn damage_to(name: Text, incident: Incident) -> Int {
     + incident.accidents.sum(loss => if loss.property == name { loss.amount.units } else { 0 })
 }
 
+pub spec fn sacrificed_of(name: Text, incident: Incident) -> Int {
+  incident.sacrifices.sum(loss => if loss.property == name { loss.amount.units } else { 0 })
+}
+
 pub spec fn made_good_to(name: Text, incident: Incident) -> Int {
   incident.sacrifices.sum(loss => if loss.property == name { loss.allowed.units } else { 0 })
 }
@@ -260,9 +264,7 @@ pub spec fn total_made_good(voyage: Voyage, property: Text) -> Int {
 
 // The full amount of a property's sacrifices over the whole voyage, allowed or not.
 pub spec fn total_sacrificed(voyage: Voyage, property: Text) -> Int {
-  voyage.incidents.sum(incident => {
-    incident.sacrifices.sum(loss => if loss.property == property { loss.amount.units } else { 0 })
-  })
+  voyage.incidents.sum(incident => sacrificed_of(property, incident))
 }
 
 pub spec fn total_claims_paid(voyage: Voyage, property: Text) -> Int {
