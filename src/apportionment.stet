@@ -9,8 +9,8 @@ import ./terms/rules {
   stake,
 }
 import ./valuation {
-  Exemption, Valuation, exemptions, no_stake_is_negative, sacrifices_are_valued, valuations,
-  values_are_in_range,
+  Exemption, Valuation, contributors_among, no_stake_is_negative, sacrifices_are_valued,
+  sort_aboard, valuations, values_are_in_range,
 }
 import ./voyage { Incident, Property, Voyage }
 
@@ -84,10 +84,11 @@ fn apportion(voyage: Voyage, at: Size) -> Apportionment fails NothingSaved {
     }
   }
 
-  aboard = valuations(voyage, at)
+  (contributors, exempt) = sort_aboard(voyage, at)
+  aboard = valuations(contributors, voyage, at)
   proof values_are_in_range(aboard, voyage, at)
   values = values_by_owner(aboard)
-  credits = allowed_by_party(voyage, incident)
+  credits = allowed_by_party(contributors, voyage, at)
   party_values = voyage.parties.map(party => values.total(party))
 
   // No value is negative, so the split fails only if they're all 0.
@@ -120,7 +121,7 @@ fn apportion(voyage: Voyage, at: Size) -> Apportionment fails NothingSaved {
     contributing_value: party_values.sum(),
     losses: losses(incident),
     valuations: lines,
-    exempt: exemptions(voyage, incident),
+    exempt,
     shares,
   }
 }
@@ -189,37 +190,40 @@ fn values_by_owner(aboard: [Valuation]) -> Totals {
   values
 }
 
-// A sacrifice is credited to the property's owner, and an expense to whoever paid it.
-fn allowed_by_party(voyage: Voyage, incident: Incident) -> Totals {
-  claim every party: Text { result.total(party).units == credit(voyage, incident, party) }
+// A sacrifice is credited to the property's owner, and an expense to whoever paid it. Whatever has
+// an allowed sacrifice is among the contributors.
+fn allowed_by_party(contributors: [Property], voyage: Voyage, at: Size) -> Totals {
+  require at < voyage.incidents.size
+  proved require contributors == contributors_among(voyage.cargo, voyage, voyage.incidents[at])
+  claim every party: Text {
+    result.total(party).units == credit(voyage, voyage.incidents[at], party)
+  }
 
-  var allowed = made_good_by_owner(voyage.at_risk(incident), incident)
-  for at, expense in incident.expenses {
+  incident = voyage.incidents[at]
+  made_good = made_good_in(voyage.incidents[at..at + 1])
+  prove every name: Text { made_good.total(name).units == made_good_to(name, incident) }
+
+  var allowed = Totals()
+  for property in contributors { allowed.add(property.owner, made_good.total(property.name)) }
+  prove every party: Text {
+    allowed.total(party).units == contributors.sum(each => if each.owner == party {
+      made_good_to(each.name, incident)
+    } else {
+      0
+    })
+  }
+
+  for done, expense in incident.expenses {
     invariant every party: Text {
       allowed.total(party).units
         == sacrifice_credit(voyage, incident, party)
-          + expense_credit(incident.expenses[..at], party)
+          + expense_credit(incident.expenses[..done], party)
     }
 
     allowed.add(expense.paid_by, expense.allowed)
   }
 
   allowed
-}
-
-fn made_good_by_owner(aboard: [Property], incident: Incident) -> Totals {
-  claim every party: Text {
-    result.total(party).units
-      == aboard.sum(each => if each.owner == party { made_good_to(each.name, incident) } else { 0 })
-  }
-
-  by_property = made_good_in([incident])
-  var by_owner = Totals()
-  for property in aboard {
-    by_owner.add(property.owner, by_property.total(property.name))
-  }
-
-  by_owner
 }
 
 fn losses(incident: Incident) -> List<Loss> {

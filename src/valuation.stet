@@ -3,8 +3,8 @@ part terms/valuation, proofs/valuation
 
 import ./damage { damage_in, made_good_in }
 import ./money { Money }
-import ./terms/rules { keeps_to_its_route, saved_value, stake }
-import ./voyage { Incident, Voyage }
+import ./terms/rules { keeps_to_its_route, made_good_to, saved_value, stake }
+import ./voyage { Property, Voyage }
 
 // The figures are taken where the incident's common adventure ends, and leave out anything later.
 pub data Valuation {
@@ -27,9 +27,10 @@ pub data Exemption { property: Text, owner: Text, sound_value: Money }
 // Property contributes on what arrives at the end of the common adventure. What's made good is
 // added back, or the owner of sacrificed goods would be paid in full and be the only one to lose
 // nothing.
-pub fn valuations(voyage: Voyage, at: Size) -> List<Valuation> {
+pub fn valuations(properties: [Property], voyage: Voyage, at: Size) -> List<Valuation> {
   require at < voyage.incidents.size
   proved require keeps_to_its_route(voyage)
+  proved require properties == contributors_among(voyage.cargo, voyage, voyage.incidents[at])
   claim lists_what_contributes(result, voyage, at)
   claim every party: Text {
     result.sum(each => if each.owner == party { each.contributing_value.units } else { 0 })
@@ -42,7 +43,6 @@ pub fn valuations(voyage: Voyage, at: Size) -> List<Valuation> {
 
   // Earlier sacrifices are left out, since those goods were already gone and weren't at risk.
   made_good = made_good_in(voyage.incidents[at..end])
-  properties = voyage.contributors(voyage.incidents[at])
   prove every party: Text {
     properties.sum(each => if each.owner == party {
       saved_value(voyage, at, each.name, each.value.units)
@@ -72,12 +72,29 @@ pub fn valuations(voyage: Voyage, at: Size) -> List<Valuation> {
   valued
 }
 
-// The exempt consignments that were aboard for the incident, in the order that they were entered.
-pub fn exemptions(voyage: Voyage, incident: Incident) -> List<Exemption> {
-  claim lists_what_is_exempt(result, voyage, incident)
+// Sorts the property that was aboard for the incident at `at` into what contributes and what's
+// exempt. Both are in the order entered, and the vessel is the first that contributes.
+pub fn sort_aboard(voyage: Voyage, at: Size) -> (List<Property>, List<Exemption>) {
+  require at < voyage.incidents.size
+  claim result.0 == contributors_among(voyage.cargo, voyage, voyage.incidents[at])
+  claim lists_what_is_exempt(result.1, voyage, voyage.incidents[at])
 
-  made_good = made_good_in([incident])
-  voyage.cargo
-    .filter(cargo => voyage.exempts(cargo, made_good) and voyage.is_aboard(cargo, incident))
-    .map(cargo => Exemption { property: cargo.name, owner: cargo.owner, sound_value: cargo.value })
+  incident = voyage.incidents[at]
+  made_good = made_good_in(voyage.incidents[at..at + 1])
+  prove every name: Text { made_good.total(name).units == made_good_to(name, incident) }
+
+  var contributors: List<Property> = [voyage.vessel], exempt = List<Exemption>()
+  for done, cargo in voyage.cargo {
+    invariant contributors == contributors_among(voyage.cargo[..done], voyage, incident)
+    invariant exempt == exemptions_among(voyage.cargo[..done], voyage, incident)
+
+    if not voyage.is_aboard(cargo, incident) { continue }
+    if cargo.value < voyage.exempt_below and made_good.total(cargo.name) == 0 {
+      exempt.push(Exemption { property: cargo.name, owner: cargo.owner, sound_value: cargo.value })
+    } else {
+      contributors.push(cargo.property())
+    }
+  }
+
+  (contributors, exempt)
 }

@@ -2,11 +2,8 @@
 part proofs/voyage
 
 import json { Json }
-import ./damage { made_good_in }
-import ./money { Amount, Totals }
-import ./terms/rules {
-  contributes, counted_incidents, is_past_adventure, keeps_to_its_route, owns, was_aboard,
-}
+import ./money { Amount }
+import ./terms/rules { counted_incidents, is_past_adventure, keeps_to_its_route, owns, was_aboard }
 
 pub data Voyage {
   name: Text,
@@ -85,12 +82,9 @@ internal fn Voyage.is_aboard(self, cargo: Cargo, incident: Incident) -> Bool {
   @loading_position(cargo) <= @position(incident.after) < @position(cargo.unloaded_at)
 }
 
-// Whether the cargo is exempt in an incident, given what's made good in that incident.
-internal fn Voyage.exempts(self, cargo: Cargo, made_good: Totals) -> Bool {
-  cargo.value < @exempt_below and made_good.total(cargo.name) == 0
+internal fn Cargo.property(self) -> Property {
+  Property { name: @name, owner: @owner, value: @value }
 }
-
-fn Cargo.property(self) -> Property { Property { name: @name, owner: @owner, value: @value } }
 
 // The vessel, and then all of the cargo.
 internal fn Voyage.properties(self) -> List<Property> {
@@ -103,24 +97,6 @@ internal fn Voyage.owners(self) -> Map<Text, Text> {
   claim result.has(@vessel.name) and every cargo in @cargo { result.has(cargo.name) }
 
   Map.of(@properties(), property => (property.name, property.owner))
-}
-
-// The vessel, and then the cargo that was aboard during the incident, even if it's exempt.
-internal fn Voyage.at_risk(self, incident: Incident) -> List<Property> {
-  spec carried = @cargo.filter(cargo => was_aboard(self, cargo, incident))
-  claim result == [@vessel] + carried.map(cargo => cargo.property())
-
-  [@vessel] + @cargo.filter(cargo => @is_aboard(cargo, incident)).map(cargo => cargo.property())
-}
-
-// The same without the exempt cargo, which leaves the property that shares the incident's losses.
-internal fn Voyage.contributors(self, incident: Incident) -> List<Property> {
-  spec sharing = @cargo.filter(cargo => contributes(self, cargo, incident))
-  claim result == [@vessel] + sharing.map(cargo => cargo.property())
-
-  made_good = made_good_in([incident])
-  liable = @cargo.filter(cargo => not @exempts(cargo, made_good) and @is_aboard(cargo, incident))
-  [@vessel] + liable.map(cargo => cargo.property())
 }
 
 // The position of the port at which the incident's common adventure ends. That's where the last of

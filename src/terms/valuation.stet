@@ -2,7 +2,7 @@
 part of valuation
 
 import ../money { Money }
-import ../voyage { Incident, Sacrifice, Voyage }
+import ../voyage { Cargo, Incident, Property, Sacrifice, Voyage }
 import ./rules {
   contributes, counted_damage, is_exempt, made_good_from, made_good_to, owns, saved_value,
   total_damage, value_of, was_aboard,
@@ -74,4 +74,20 @@ pub spec fn values_cargo_on_arrival(lines: [Valuation], voyage: Voyage, at: Int)
       and lines[i].made_good.units
         == voyage.incidents[at..].sum(later => made_good_to(lines[i].property, later))
   }
+}
+
+// The vessel, and then those of the consignments that contribute.
+pub spec fn contributors_among(
+  cargo: [Cargo],
+  voyage: Voyage,
+  incident: Incident,
+) -> List<Property> {
+  sharing = cargo.filter(each => contributes(voyage, each, incident))
+  [voyage.vessel] + sharing.map(each => each.property())
+}
+
+spec fn exemptions_among(cargo: [Cargo], voyage: Voyage, incident: Incident) -> List<Exemption> {
+  cargo
+    .filter(each => was_aboard(voyage, each, incident) and is_exempt(voyage, each, incident))
+    .map(each => Exemption { property: each.name, owner: each.owner, sound_value: each.value })
 }
