@@ -2,11 +2,10 @@
 part terms/apportionment, proofs/apportionment
 
 import ./damage { made_good_in }
-import ./groups { Member, split_in_groups }
 import ./money { Money, Totals }
+import ./splits { Member, parts_are_fair, split, split_in_groups }
 import ./terms/rules {
-  credit, expense_credit, is_proportional, is_valid, made_good_to, sacrifice_credit, saved_nothing,
-  stake,
+  credit, expense_credit, is_valid, made_good_to, sacrifice_credit, saved_nothing, stake,
 }
 import ./valuation {
   Exemption, Valuation, contributors_among, no_stake_is_negative, sacrifices_are_valued,
@@ -89,7 +88,7 @@ fn apportion(voyage: Voyage, at: Size) -> Apportionment fails NothingSaved {
   proof values_are_in_range(aboard, voyage, at)
   values = values_by_owner(aboard)
   credits = allowed_by_party(contributors, voyage, at)
-  party_values = voyage.parties.map(party => values.total(party))
+  weights = voyage.parties.map(party => values.total(party).units)
 
   // No value is negative, so the split fails only if they're all 0.
   prove every party in voyage.parties { stake(voyage, at, party) >= 0 } by {
@@ -101,16 +100,16 @@ fn apportion(voyage: Voyage, at: Size) -> Apportionment fails NothingSaved {
     no_credit_is_negative(voyage, incident, party)
   }
 
-  contributions = split(allowed, party_values) else fail NothingSaved { incident: incident.name }
+  contributions = split(allowed, weights) else fail NothingSaved { incident: incident.name }
+  proof parts_are_fair(allowed.units, weights)
   shares = List.filled_by(voyage.parties.size, i => Share {
     party: voyage.parties[i],
-    contributing_value: party_values[i],
+    contributing_value: Money.units(weights[i]),
     contribution: contributions[i],
     allowed: credits.total(voyage.parties[i]),
   })
 
-  prove shares.map(share => share.contributing_value.units)
-    == party_values.map(value => value.units)
+  prove shares.map(share => share.contributing_value.units) == weights
   prove shares.map(share => share.contribution) == contributions
   lines = with_contributions(aboard, shares)
   proof lines_are_fair(aboard, lines, shares, voyage, at)
@@ -118,34 +117,12 @@ fn apportion(voyage: Voyage, at: Size) -> Apportionment fails NothingSaved {
   Apportionment {
     incident: incident.name,
     allowed,
-    contributing_value: party_values.sum(),
+    contributing_value: Money.units(weights.sum()),
     losses: losses(incident),
     valuations: lines,
     exempt,
     shares,
   }
-}
-
-// Splits a loss in proportion to the values. Returns none if they're all 0.
-fn split(loss: Money, values: [Money]) -> List<Money>? {
-  proved require loss > 0, every value in values { value >= 0 }
-  claim result == loss.split_by_weights(values.map(value => value.units))
-  claim (result is none) == every value in values { value == 0 }
-  claim if result is some(shares) {
-    every share in shares { share >= 0 }
-  }
-
-  claim if result is some(shares) {
-    shares.size == values.size and shares.sum(share => share.units) == loss.units
-  }
-
-  claim if result is some(shares) {
-    every i, share in shares {
-      is_proportional(share.units, loss.units, values[i].units, values.sum(value => value.units))
-    }
-  }
-
-  loss.split_by_weights(values.map(value => value.units))
 }
 
 // Splits each party's contribution among its properties, by their contributing values.

@@ -3,9 +3,9 @@ part terms/insurance, proofs/insurance
 
 import ./apportionment { Apportionment }
 import ./damage { made_good_in }
-import ./groups { Member, split_in_groups }
 import ./money { Money, Totals }
 import ./recovery { recoveries }
+import ./splits { Member, split_in_groups }
 import ./terms/rules { cover_part, has_sound_covers, has_unique_names, total_insured }
 import ./voyage { Voyage }
 

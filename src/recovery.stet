@@ -2,8 +2,8 @@
 part terms/recovery, proofs/recovery
 
 import ./damage { sacrificed_in }
-import ./groups { Member, split_in_groups }
 import ./money { Money, Totals }
+import ./splits { Member, split_in_groups }
 import ./terms/rules { cover_part, excess_of, first_recovery, total_claims_paid, total_made_good }
 import ./voyage { Voyage }
 

@@ -2,7 +2,7 @@
 // fairly over its properties.
 part of apportionment
 
-import ../groups { Member, parts_are_fair, weights_in }
+import ../splits { Member, parts_are_fair, weights_in }
 import ../terms/rules { contributes, credit, is_valid, parts_of }
 import ../valuation { Valuation, lists_what_contributes }
 import ../voyage { Incident, Voyage }

@@ -3,8 +3,8 @@
 part of insurance
 
 import ../apportionment { Apportionment }
-import ../groups { Member, parts_are_fair, weights_in }
 import ../recovery { excess_part, recovery_was_paid }
+import ../splits { Member, parts_are_fair, weights_in }
 import ../terms/rules {
   contributes, cover_part, cover_weights, first_recovery, has_sound_covers, has_unique_names,
   insures_in_proportion, is_exempt, is_proportional, left_unpaid, parts_of, sum_over_covers,

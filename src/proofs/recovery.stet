@@ -1,8 +1,8 @@
 // Why a property's covers can always take all of its excess, and none takes more than it paid.
 part of recovery
 
-import ../groups { Member, parts_are_fair, weights_in }
 import ../money { Money }
+import ../splits { Member, parts_are_fair, weights_in }
 import ../terms/rules {
   excess_of, first_recovery, is_proportional, parts_of, sum_over_covers, total_claims_paid,
   total_made_good, total_sacrificed, unrecovered,

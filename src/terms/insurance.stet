@@ -2,9 +2,9 @@
 part of insurance
 
 import ../apportionment { Apportionment }
-import ../groups { Member }
 import ../money { Money }
 import ../recovery { are_recoveries }
+import ../splits { Member }
 import ../voyage { Voyage }
 import ./rules {
   cover_part, left_unpaid, made_good_to, owns, sum_over_covers, total_insured, total_made_good,

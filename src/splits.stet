@@ -1,13 +1,24 @@
-// Splits several amounts at once, each among the members of its own group.
-part terms/groups, proofs/groups
+// Splits amounts in proportion, and to the cent.
+part terms/splits, proofs/splits
 
 import ./money { Money, Totals }
 import ./terms/rules { parts_of }
 
+// Returns a part for each weight, or none if there's something to split and no weight to split it
+// by. Odd cents go to the parts that rounding cut most, and in a tie to the one that's first.
+pub fn split(amount: Money, weights: [Int]) -> List<Money>? {
+  claim amount == 0 or result == amount.split_by_weights(weights)
+  claim if result is some(parts) {
+    parts.map(part => part.units) == parts_of(amount.units, weights)
+  }
+
+  if amount == 0 { return List.filled(weights.size, Money(0)) }
+  amount.split_by_weights(weights)
+}
+
 pub data Member { group: Text, weight: Money }
 
-// Returns each member's part of its group's amount, in the members' order. Odd cents go to the
-// parts that rounding cut most, and in a tie to the member that's listed first.
+// Splits each group's amount among its members, and returns their parts in the members' order.
 pub fn split_in_groups(amounts: Totals, members: [Member]) -> List<Money> {
   claim result.size == members.size
   claim every i, member in members {
@@ -39,15 +50,9 @@ pub fn split_in_groups(amounts: Totals, members: [Member]) -> List<Money> {
     }
 
     prove group == weights_in(members, name)
-    parts[name] = split(amounts.total(name), group)
+    parts[name] =
+      split(amounts.total(name), group) else panic("a group with no weight has nothing to split")
   }
 
   List.filled_by(members.size, i => parts[members[i].group][places[i]])
-}
-
-fn split(amount: Money, weights: [Int]) -> List<Money> {
-  claim result.map(part => part.units) == parts_of(amount.units, weights)
-
-  if amount == 0 { return List.filled(weights.size, Money(0)) }
-  amount.split_by_weights(weights) else panic("a group with no weight has nothing to split")
 }

@@ -1,5 +1,5 @@
 // Why the parts of a split add up.
-part of groups
+part of splits
 
 import ../terms/rules { is_proportional, parts_of }
 

@@ -1,5 +1,5 @@
 // The term in which the claims describe a group.
-part of groups
+part of splits
 
 pub spec fn weights_in(members: [Member], group: Text) -> List<Int> {
   members.filter(member => member.group == group).map(member => member.weight.units)
