@@ -5,11 +5,12 @@ import ./damage { made_good_in }
 import ./money { Money, Totals }
 import ./splits { Member, parts_are_fair, split, split_in_groups }
 import ./terms/rules {
-  credit, expense_credit, is_valid, made_good_to, sacrifice_credit, saved_nothing, stake,
+  credit, expense_credit, is_valid, made_good_to, sacrifice_credit, saved_nothing,
 }
 import ./valuation {
-  Exemption, Valuation, contributors_among, no_stake_is_negative, sacrifices_are_valued,
-  sort_aboard, valuations, values_are_in_range,
+  Appraisal, Exemption, Valuation, appraisals_are_stakes, appraise, appraised_for,
+  contributors_among, lines_show_stakes, no_stake_is_negative, sacrifices_are_valued,
+  show_appraisals, sort_aboard, values_are_in_range,
 }
 import ./voyage { Incident, Property, Voyage }
 
@@ -84,40 +85,25 @@ fn apportion(voyage: Voyage, at: Size) -> Apportionment fails NothingSaved {
   }
 
   (contributors, exempt) = sort_aboard(voyage, at)
-  aboard = valuations(contributors, voyage, at)
-  proof values_are_in_range(aboard, voyage, at)
-  values = values_by_owner(aboard)
+  appraisals = appraise(contributors, voyage, at)
+  proof appraisals_are_stakes(appraisals, voyage, at)
+  proof no_stake_is_negative(voyage, at)
+  proof no_credit_is_negative(voyage, incident)
+
+  values = values_by_owner(appraisals)
   credits = allowed_by_party(contributors, voyage, at)
-  weights = voyage.parties.map(party => values.total(party).units)
+  shares = share_out(allowed, voyage.parties, values, credits)
+    else fail NothingSaved { incident: incident.name }
 
-  // No value is negative, so the split fails only if they're all 0.
-  prove every party in voyage.parties { stake(voyage, at, party) >= 0 } by {
-    // Validation keeps each property's damage within its value.
-    no_stake_is_negative(voyage, at, party)
-  }
-
-  prove every party in voyage.parties { credit(voyage, incident, party) >= 0 } by {
-    no_credit_is_negative(voyage, incident, party)
-  }
-
-  contributions = split(allowed, weights) else fail NothingSaved { incident: incident.name }
-  proof parts_are_fair(allowed.units, weights)
-  shares = List.filled_by(voyage.parties.size, i => Share {
-    party: voyage.parties[i],
-    contributing_value: Money.units(weights[i]),
-    contribution: contributions[i],
-    allowed: credits.total(voyage.parties[i]),
-  })
-
-  prove shares.map(share => share.contributing_value.units) == weights
-  prove shares.map(share => share.contribution) == contributions
-  lines = with_contributions(aboard, shares)
-  proof lines_are_fair(aboard, lines, shares, voyage, at)
+  lines = spread_over_properties(shares, appraisals)
+  proof lines_show_stakes(lines, appraisals, voyage, at)
+  proof values_are_in_range(lines, voyage, at)
+  proof lines_are_fair(lines, shares, voyage, at)
   proof sacrifices_are_valued(lines, voyage, at)
   Apportionment {
     incident: incident.name,
     allowed,
-    contributing_value: Money.units(weights.sum()),
+    contributing_value: shares.sum(share => share.contributing_value),
     losses: losses(incident),
     valuations: lines,
     exempt,
@@ -125,14 +111,38 @@ fn apportion(voyage: Voyage, at: Size) -> Apportionment fails NothingSaved {
   }
 }
 
-// Splits each party's contribution among its properties, by their contributing values.
-fn with_contributions(aboard: [Valuation], shares: [Share]) -> List<Valuation> {
-  proved require shares.all_distinct(share => share.party)
-  claim result.size == aboard.size
-  claim every i, line in result {
-    line == Valuation { ..aboard[i], contribution: line.contribution }
+// Splits the allowed losses among the parties by their values. Returns none if they're all 0.
+fn share_out(allowed: Money, parties: [Text], values: Totals, credits: Totals) -> List<Share>? {
+  proved require allowed > 0, every party in parties { values.total(party) >= 0 }
+  claim (result is none) == every party in parties { values.total(party) == 0 }
+  claim if result is some(shares) { are_fair_shares(shares, allowed) }
+  claim if result is some(shares) {
+    shares.size == parties.size and every i, share in shares {
+      share.party == parties[i]
+        and share.contributing_value == values.total(share.party)
+        and share.allowed == credits.total(share.party)
+    }
   }
 
+  weights = parties.map(party => values.total(party).units)
+  contributions = try split(allowed, weights)
+  proof parts_are_fair(allowed.units, weights)
+  shares = List.filled_by(parties.size, i => Share {
+    party: parties[i],
+    contributing_value: Money.units(weights[i]),
+    contribution: contributions[i],
+    allowed: credits.total(parties[i]),
+  })
+
+  prove shares.map(share => share.contributing_value.units) == weights
+  prove shares.map(share => share.contribution) == contributions
+  shares
+}
+
+// Splits each party's contribution among its properties, by their contributing values.
+fn spread_over_properties(shares: [Share], appraisals: [Appraisal]) -> List<Valuation> {
+  proved require shares.all_distinct(share => share.party)
+  claim show_appraisals(result, appraisals)
   claim every share in shares { share.is_split_among(result) }
 
   var contributions = Totals()
@@ -146,9 +156,10 @@ fn with_contributions(aboard: [Valuation], shares: [Share]) -> List<Valuation> {
     contributions.add(share.party, share.contribution)
   }
 
-  members = aboard.map(line => Member { group: line.owner, weight: line.contributing_value })
+  members =
+    appraisals.map(each => Member { group: each.property.owner, weight: each.contributing_value })
   parts = split_in_groups(contributions, members)
-  lines = List.filled_by(aboard.size, i => Valuation { ..aboard[i], contribution: parts[i] })
+  lines = List.filled_by(appraisals.size, i => appraisals[i].with_contribution(parts[i]))
   prove every share in shares { share.is_split_among(lines) } by {
     own_lines_have_parts(lines, members, share)
   }
@@ -156,14 +167,13 @@ fn with_contributions(aboard: [Valuation], shares: [Share]) -> List<Valuation> {
   lines
 }
 
-fn values_by_owner(aboard: [Valuation]) -> Totals {
+fn values_by_owner(appraisals: [Appraisal]) -> Totals {
   claim every party: Text {
-    result.total(party).units
-      == aboard.sum(each => if each.owner == party { each.contributing_value.units } else { 0 })
+    result.total(party).units == appraised_for(appraisals, party)
   }
 
   var values = Totals()
-  for valuation in aboard { values.add(valuation.owner, valuation.contributing_value) }
+  for each in appraisals { values.add(each.property.owner, each.contributing_value) }
   values
 }
 

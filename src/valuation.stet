@@ -3,7 +3,7 @@ part terms/valuation, proofs/valuation
 
 import ./damage { damage_in, made_good_in }
 import ./money { Money }
-import ./terms/rules { keeps_to_its_route, made_good_to, saved_value, stake }
+import ./terms/rules { keeps_to_its_route, made_good_to }
 import ./voyage { Property, Voyage }
 
 // The figures are taken where the incident's common adventure ends, and leave out anything later.
@@ -21,55 +21,24 @@ pub data Valuation {
 // sacrifice in the incident.
 pub data Exemption { property: Text, owner: Text, sound_value: Money }
 
-// Values everything that contributes to the incident at index `at` of a valid voyage. The
-// contributions are left at 0, since they're worked out from these values.
-//
-// Property contributes on what arrives at the end of the common adventure. What's made good is
-// added back, or the owner of sacrificed goods would be paid in full and be the only one to lose
-// nothing.
-pub fn valuations(properties: [Property], voyage: Voyage, at: Size) -> List<Valuation> {
-  require at < voyage.incidents.size
-  proved require keeps_to_its_route(voyage)
-  proved require properties == contributors_among(voyage.cargo, voyage, voyage.incidents[at])
-  claim lists_what_contributes(result, voyage, at)
-  claim every party: Text {
-    result.sum(each => if each.owner == party { each.contributing_value.units } else { 0 })
-      == stake(voyage, at, party)
+// What a property contributes on. It becomes a Valuation once its contribution is known.
+pub data Appraisal {
+  property: Property,
+  damage: Money,
+  made_good: Money,
+  contributing_value: Money,
+}
+
+pub fn Appraisal.with_contribution(self, contribution: Money) -> Valuation {
+  Valuation {
+    property: @property.name,
+    owner: @property.owner,
+    sound_value: @property.value,
+    damage: @damage,
+    made_good: @made_good,
+    contributing_value: @contributing_value,
+    contribution,
   }
-
-  // The cargo is all ashore by then, so this leaves out only what happens to the vessel.
-  end = voyage.incidents_by_adventure_end(at)
-  damage = damage_in(voyage.incidents[..end])
-
-  // Earlier sacrifices are left out, since those goods were already gone and weren't at risk.
-  made_good = made_good_in(voyage.incidents[at..end])
-  prove every party: Text {
-    properties.sum(each => if each.owner == party {
-      saved_value(voyage, at, each.name, each.value.units)
-    } else {
-      0
-    }) == stake(voyage, at, party)
-  }
-
-  valued = properties.map(property => Valuation {
-    property: property.name,
-    owner: property.owner,
-    sound_value: property.value,
-    damage: damage.total(property.name),
-    made_good: made_good.total(property.name),
-    contributing_value: property.value
-      - damage.total(property.name)
-      + made_good.total(property.name),
-    contribution: 0,
-  })
-
-  prove every i, each in valued {
-    each.owner == properties[i].owner
-      and each.contributing_value.units
-        == saved_value(voyage, at, properties[i].name, properties[i].value.units)
-  }
-
-  valued
 }
 
 // Sorts the property that was aboard for the incident at `at` into what contributes and what's
@@ -97,4 +66,32 @@ pub fn sort_aboard(voyage: Voyage, at: Size) -> (List<Property>, List<Exemption>
   }
 
   (contributors, exempt)
+}
+
+// Values the properties that contribute to the incident at `at` of a valid voyage.
+//
+// Property contributes on what arrives at the end of the common adventure. What's made good is
+// added back, or the owner of sacrificed goods would be paid in full and be the only one to lose
+// nothing.
+pub fn appraise(contributors: [Property], voyage: Voyage, at: Size) -> List<Appraisal> {
+  require at < voyage.incidents.size
+  proved require keeps_to_its_route(voyage)
+  claim are_appraisals(result, contributors, voyage, at)
+
+  // The cargo is all ashore by then, so this leaves out only what happens to the vessel.
+  end = voyage.incidents_by_adventure_end(at)
+  damage = damage_in(voyage.incidents[..end])
+
+  // Earlier sacrifices are left out, since those goods were already gone and weren't at risk.
+  made_good = made_good_in(voyage.incidents[at..end])
+  contributors.map(property => {
+    lost = damage.total(property.name)
+    restored = made_good.total(property.name)
+    Appraisal {
+      property,
+      damage: lost,
+      made_good: restored,
+      contributing_value: property.value - lost + restored,
+    }
+  })
 }

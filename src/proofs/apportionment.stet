@@ -8,8 +8,8 @@ import ../valuation { Valuation, lists_what_contributes }
 import ../voyage { Incident, Voyage }
 import ./lists { parts_are_in_order }
 
-proof fn no_credit_is_negative(voyage: Voyage, incident: Incident, party: Text) {
-  claim credit(voyage, incident, party) >= 0
+proof fn no_credit_is_negative(voyage: Voyage, incident: Incident) {
+  claim every party: Text { credit(voyage, incident, party) >= 0 }
 }
 
 // A party with a contribution has some value, and so some property that contributes.
@@ -84,24 +84,14 @@ proof fn share_is_spread_fairly(share: Share, lines: [Valuation]) {
   parts_are_fair(share.contribution.units, weights)
 }
 
-proof fn lines_are_fair(
-  aboard: [Valuation],
-  lines: [Valuation],
-  shares: [Share],
-  voyage: Voyage,
-  at: Int,
-) {
-  require is_valid(voyage), lists_what_contributes(aboard, voyage, at)
-  require lines.size == aboard.size <= 1 << 48, shares.size == voyage.parties.size
-  require every i, line in lines {
-    line == Valuation { ..aboard[i], contribution: line.contribution }
-  }
-
-  require every line in aboard { line.contributing_value >= 0 }
+proof fn lines_are_fair(lines: [Valuation], shares: [Share], voyage: Voyage, at: Int) {
+  require is_valid(voyage), lists_what_contributes(lines, voyage, at)
+  require lines.size <= 1 << 48, shares.size == voyage.parties.size
+  require every line in lines { line.contributing_value >= 0 }
   require every i, share in shares {
     share.party == voyage.parties[i]
       and share.is_split_among(lines)
-      and share.contributing_value.units == aboard.sum(line => if line.owner == share.party {
+      and share.contributing_value.units == lines.sum(line => if line.owner == share.party {
         line.contributing_value.units
       } else {
         0
@@ -109,7 +99,6 @@ proof fn lines_are_fair(
       and (share.contribution == 0 or (share.contribution > 0 and share.contributing_value > 0))
   }
 
-  claim lists_what_contributes(lines, voyage, at)
   claim every share in shares { share.is_spread_fairly(lines) }
   claim every line in lines {
     line.contribution >= 0 and (line.contribution == 0 or line.contributing_value > 0)
@@ -125,5 +114,5 @@ proof fn lines_are_fair(
     share_is_spread_fairly(share, lines)
   }
 
-  prove every line in aboard { voyage.parties.has(line.owner) }
+  prove every line in lines { voyage.parties.has(line.owner) }
 }

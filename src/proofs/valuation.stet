@@ -4,48 +4,35 @@ part of valuation
 
 import ../terms/rules {
   contributes, counted_damage, counted_incidents, damage_to, is_past_adventure, is_valid,
-  made_good_from, made_good_to, stake, total_damage, was_aboard,
+  made_good_from, made_good_to, saved_value, stake, total_damage, was_aboard,
 }
 import ../voyage { Cargo, Incident, Sacrifice, Voyage, calls_are_in_order }
 import ./lists { place_in_filter }
 
-proof fn made_good_is_within_damage(voyage: Voyage, at: Int, name: Text) {
+// No more is made good than was lost, and no more is counted than was lost on the whole voyage.
+proof fn made_good_is_within_damage(voyage: Voyage, at: Int) {
   require 0 <= at < voyage.incidents.size
-  claim 0
-    <= made_good_from(voyage, at, name)
-    <= counted_damage(voyage, at, name)
-    <= total_damage(voyage, name)
-}
-
-pub proof fn no_stake_is_negative(voyage: Voyage, at: Int, party: Text) {
-  require is_valid(voyage)
-  claim stake(voyage, at, party) >= 0
-
-  if 0 <= at < voyage.incidents.size {
-    prove every name: Text {
-      0
-        <= made_good_from(voyage, at, name)
-        <= counted_damage(voyage, at, name)
-        <= total_damage(voyage, name)
-    } by {
-      made_good_is_within_damage(voyage, at, name)
-    }
-  }
-}
-
-// No more is made good than was lost, and no more is lost than there was.
-pub proof fn values_are_in_range(lines: [Valuation], voyage: Voyage, at: Int) {
-  require is_valid(voyage), lists_what_contributes(lines, voyage, at)
-  claim every line in lines { 0 <= line.contributing_value <= line.sound_value }
-
-  prove every name: Text {
+  claim every name: Text {
     0
       <= made_good_from(voyage, at, name)
       <= counted_damage(voyage, at, name)
       <= total_damage(voyage, name)
-  } by {
-    made_good_is_within_damage(voyage, at, name)
   }
+}
+
+// Validation keeps each property's damage within its value.
+pub proof fn no_stake_is_negative(voyage: Voyage, at: Int) {
+  require is_valid(voyage), 0 <= at < voyage.incidents.size
+  claim every party: Text { stake(voyage, at, party) >= 0 }
+
+  made_good_is_within_damage(voyage, at)
+}
+
+pub proof fn values_are_in_range(lines: [Valuation], voyage: Voyage, at: Int) {
+  require is_valid(voyage), lists_what_contributes(lines, voyage, at)
+  claim every line in lines { 0 <= line.contributing_value <= line.sound_value }
+
+  made_good_is_within_damage(voyage, at)
 }
 
 // A sacrifice is of something that was aboard, and what's allowed for it lifts any exemption.
@@ -56,7 +43,7 @@ proof fn sacrifice_is_valued(lines: [Valuation], voyage: Voyage, at: Int, sacrif
 
   name = sacrifice.property
   incident = voyage.incidents[at]
-  made_good_is_within_damage(voyage, at, name)
+  made_good_is_within_damage(voyage, at)
   prove made_good_to(name, incident) >= sacrifice.allowed.units
   prove made_good_from(voyage, at, name) >= made_good_to(name, incident)
   if name != voyage.vessel.name {
@@ -118,5 +105,50 @@ pub proof fn no_cargo_damage_is_left_out(lines: [Valuation], voyage: Voyage, at:
         == voyage.incidents[at..].sum(later => made_good_to(lines[i].property, later))
   } by {
     is_unharmed_after_adventure(voyage, carried[i - 1], at)
+  }
+}
+
+// A party's appraisals add up to its contributing value.
+pub proof fn appraisals_are_stakes(appraisals: [Appraisal], voyage: Voyage, at: Int) {
+  require 0 <= at < voyage.incidents.size
+
+  spec properties = contributors_among(voyage.cargo, voyage, voyage.incidents[at])
+
+  require are_appraisals(appraisals, properties, voyage, at)
+
+  claim every party: Text { appraised_for(appraisals, party) == stake(voyage, at, party) }
+
+  prove every party: Text {
+    properties.sum(each => if each.owner == party {
+      saved_value(voyage, at, each.name, each.value.units)
+    } else {
+      0
+    }) == stake(voyage, at, party)
+  }
+
+  prove every i, each in appraisals {
+    each.property.owner == properties[i].owner
+      and each.contributing_value.units
+        == saved_value(voyage, at, properties[i].name, properties[i].value.units)
+  }
+}
+
+// So do the lines that show them, and those are the lines that the incident should have.
+pub proof fn lines_show_stakes(
+  lines: [Valuation],
+  appraisals: [Appraisal],
+  voyage: Voyage,
+  at: Int,
+) {
+  require 0 <= at < voyage.incidents.size, show_appraisals(lines, appraisals)
+
+  spec properties = contributors_among(voyage.cargo, voyage, voyage.incidents[at])
+
+  require are_appraisals(appraisals, properties, voyage, at)
+
+  claim lists_what_contributes(lines, voyage, at)
+  claim every party: Text {
+    lines.sum(line => if line.owner == party { line.contributing_value.units } else { 0 })
+      == appraised_for(appraisals, party)
   }
 }

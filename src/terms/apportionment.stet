@@ -128,3 +128,18 @@ pub spec fn Apportionment.has_nothing_negative(self) -> Bool {
       share.contributing_value >= 0 and share.contribution >= 0 and share.allowed >= 0
     }
 }
+
+// The contributions are the standard library's split of the loss by the values. They add up to it,
+// and each is in proportion.
+spec fn are_fair_shares(shares: [Share], loss: Money) -> Bool {
+  whole = shares.sum(share => share.contributing_value.units)
+  loss.split_by_weights(shares.map(share => share.contributing_value.units))
+      == shares.map(share => share.contribution)
+    and shares.sum(share => share.contribution.units) == loss.units
+    and every share in shares {
+      share.contribution >= 0
+        and is_proportional(
+          share.contribution.units, loss.units, share.contributing_value.units, whole,
+        )
+    }
+}

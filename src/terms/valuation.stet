@@ -91,3 +91,39 @@ spec fn exemptions_among(cargo: [Cargo], voyage: Voyage, incident: Incident) -> 
     .filter(each => was_aboard(voyage, each, incident) and is_exempt(voyage, each, incident))
     .map(each => Exemption { property: each.name, owner: each.owner, sound_value: each.value })
 }
+
+// Each property has an appraisal for the incident at `at`, and its figures add up.
+pub spec fn are_appraisals(
+  appraisals: [Appraisal],
+  properties: [Property],
+  voyage: Voyage,
+  at: Int,
+) -> Bool {
+  appraisals.size == properties.size and every i, each in appraisals {
+    each.property == properties[i]
+      and each.damage.units == counted_damage(voyage, at, each.property.name)
+      and each.made_good.units == made_good_from(voyage, at, each.property.name)
+      and each.contributing_value.units
+        == each.property.value.units - each.damage.units + each.made_good.units
+  }
+}
+
+// Each line has the property and the figures of its appraisal.
+pub spec fn show_appraisals(lines: [Valuation], appraisals: [Appraisal]) -> Bool {
+  lines.size == appraisals.size and every i, line in lines {
+    line.property == appraisals[i].property.name
+      and line.owner == appraisals[i].property.owner
+      and line.sound_value == appraisals[i].property.value
+      and line.damage == appraisals[i].damage
+      and line.made_good == appraisals[i].made_good
+      and line.contributing_value == appraisals[i].contributing_value
+  }
+}
+
+pub spec fn appraised_for(appraisals: [Appraisal], party: Text) -> Int {
+  appraisals.sum(each => if each.property.owner == party {
+    each.contributing_value.units
+  } else {
+    0
+  })
+}
