@@ -80,7 +80,7 @@ fn split_among_covers(_voyage: Voyage, members: [Member], amounts: Totals) -> Li
   prove every i, cover in _voyage.insurance {
     parts[i].units == cover_part(_voyage, i, amounts.total(cover.property).units)
   } by {
-    cover_is_in_its_group(members, _voyage, i)
+    cover_is_in_its_group(members, _voyage, i, cover.property)
   }
 
   parts

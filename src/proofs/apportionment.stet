@@ -6,7 +6,7 @@ import ../splits { Member, parts_are_fair, weights_in }
 import ../terms/rules { contributes, credit, is_valid, parts_of }
 import ../valuation { Valuation, lists_what_contributes }
 import ../voyage { Incident, Voyage }
-import ./lists { parts_are_in_order }
+import ./lists { parts_are_in_order, same_selection }
 
 proof fn no_credit_is_negative(voyage: Voyage, incident: Incident) {
   claim every party: Text { credit(voyage, incident, party) >= 0 }
@@ -38,29 +38,20 @@ proof fn own_lines_have_parts(lines: [Valuation], members: [Member], share: Shar
 
   claim share.is_split_among(lines)
 
-  same_group(lines, members, share.party)
-
+  same_selection(
+    members,
+    member => member.group == share.party,
+    member => member.weight.units,
+    lines,
+    line => line.owner == share.party,
+    line => line.contributing_value.units,
+  )
   parts_are_in_order(
     lines,
     line => line.owner == share.party,
     line => line.contribution.units,
     parts_of(share.contribution.units, weights_in(members, share.party)),
   )
-}
-
-proof fn same_group(lines: [Valuation], members: [Member], party: Text) {
-  require members.size == lines.size
-  require every i, member in members {
-    member.group == lines[i].owner and member.weight == lines[i].contributing_value
-  }
-
-  claim weights_in(members, party)
-    == lines.filter(line => line.owner == party).map(line => line.contributing_value.units)
-  claim members.count(each => each.group == party) == lines.count(line => line.owner == party)
-
-  if lines.size > 0 {
-    same_group(lines[..lines.size - 1], members[..lines.size - 1], party)
-  }
 }
 
 // A party with no value contributes nothing, so there's always some weight to split by.

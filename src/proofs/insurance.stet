@@ -10,24 +10,29 @@ import ../terms/rules {
   insures_in_proportion, is_exempt, is_proportional, left_unpaid, parts_of, sum_over_covers,
   total_insured, total_made_good, value_of,
 }
-import ../voyage { Cargo, Cover, Voyage }
-import ./lists { place_in_filter }
+import ../voyage { Cargo, Voyage }
+import ./lists { parts_add_up, place_in_filter, same_selection }
 
 // A cover's group is its property's covers and then just one owner, and it has the same place
 // there.
-proof fn cover_is_in_its_group(members: [Member], voyage: Voyage, i: Int) {
+proof fn cover_is_in_its_group(members: [Member], voyage: Voyage, i: Int, property: Text) {
   require has_unique_names(voyage),
     has_sound_covers(voyage),
     lists_covers_then_owners(members, voyage)
-  require 0 <= i < voyage.insurance.size
-
-  spec property = voyage.insurance[i].property
+  require 0 <= i < voyage.insurance.size, voyage.insurance[i].property == property
   claim weights_in(members, property) == cover_weights(voyage, property)
   claim members[..i].count(each => each.group == property)
     == voyage.insurance[..i].count(each => each.property == property)
 
   count = voyage.insurance.size
-  same_covers(members[..count], voyage.insurance, property)
+  same_selection(
+    members[..count],
+    member => member.group == property,
+    member => member.weight.units,
+    voyage.insurance,
+    cover => cover.property == property,
+    cover => cover.insured_for.units,
+  )
   owners = members[count..]
   place = if voyage.vessel.name == property {
     0
@@ -36,22 +41,6 @@ proof fn cover_is_in_its_group(members: [Member], voyage: Voyage, i: Int) {
   }
 
   only_member(owners, place, property)
-}
-
-proof fn same_covers(members: [Member], covers: [Cover], property: Text) {
-  require members.size == covers.size
-  require every i, cover in covers {
-    members[i].group == cover.property and members[i].weight == cover.insured_for
-  }
-
-  claim weights_in(members, property)
-    == covers.filter(cover => cover.property == property).map(cover => cover.insured_for.units)
-  claim members.count(each => each.group == property)
-    == covers.count(each => each.property == property)
-
-  if covers.size > 0 {
-    same_covers(members[..covers.size - 1], covers[..covers.size - 1], property)
-  }
 }
 
 proof fn only_member(members: [Member], place: Int, group: Text) {
@@ -101,36 +90,6 @@ pub proof fn parts_are_proportional(voyage: Voyage) {
   }
 }
 
-// Each of the first `count` covers takes at most the part for its own place, so no part is taken
-// twice.
-proof fn within_first_parts(
-  covers: [Cover],
-  count: Int,
-  property: Text,
-  figure: fn(Int) -> Int,
-  parts: [Int],
-) {
-  require 0 <= count <= covers.size, covers.count(cover => cover.property == property) <= parts.size
-  require every i, cover in covers {
-    if cover.property == property {
-      figure(i) <= (parts.get(covers[..i].count(earlier => earlier.property == property)) else 0)
-    }
-  }
-
-  claim range_list(0, count)
-      .sum(i => if covers.get(i) is some(cover) and cover.property == property {
-        figure(i)
-      } else {
-        0
-      })
-    <= parts[..covers[..count].count(cover => cover.property == property)].sum()
-  decreases count
-
-  if count > 0 {
-    within_first_parts(covers, count - 1, property, figure, parts)
-  }
-}
-
 // If no cover takes more than its part of an amount, they don't together take more than the amount.
 proof fn within_the_amount(voyage: Voyage, property: Text, cents: Int, figure: fn(Int) -> Int) {
   require voyage.insurance.size < 1 << 48, cents >= 0
@@ -141,7 +100,14 @@ proof fn within_the_amount(voyage: Voyage, property: Text, cents: Int, figure: f
   claim sum_over_covers(voyage, property, figure) <= cents
 
   parts = parts_of(cents, cover_weights(voyage, property))
-  within_first_parts(voyage.insurance, voyage.insurance.size, property, figure, parts)
+  parts_add_up(
+    voyage.insurance,
+    cover => cover.property == property,
+    i => cover_part(voyage, i, cents),
+    parts,
+  )
+  prove sum_over_covers(voyage, property, figure)
+    <= sum_over_covers(voyage, property, i => cover_part(voyage, i, cents))
   prove parts.sum() <= cents
 }
 

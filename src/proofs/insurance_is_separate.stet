@@ -1,12 +1,11 @@
 // Why a voyage's insurance changes no contribution, and no bill but those of owners and insurers.
 import ../apportionment { Share }
 import ../insurance { credit_of, debit_of }
-import ../settlement { Account }
 import ../statement { Statement }
 import ../terms/rules { counted_incidents, differ_only_in_insurance, is_valid, worth_at_risk }
 import ../valuation { Valuation, lists_what_contributes }
 import ../voyage { Voyage }
-import ./lists { place_in_filter }
+import ./lists { place_in_filter, same_selection }
 import ./shares_are_final { same_shares }
 
 // The claims of `adjust` that decide every figure before insurance.
@@ -36,24 +35,16 @@ proof fn same_parts(first: [Valuation], second: [Valuation], share: Share, i: In
   require 0 <= i < first.size, first[i].owner == share.party
   claim first[i].contribution == second[i].contribution
 
-  same_weights(first, second, share.party)
+  same_selection(
+    first,
+    line => line.owner == share.party,
+    line => line.contributing_value.units,
+    second,
+    line => line.owner == share.party,
+    line => line.contributing_value.units,
+  )
   place_in_filter(first, i, line => line.owner == share.party)
   place_in_filter(second, i, line => line.owner == share.party)
-}
-
-proof fn same_weights(first: [Valuation], second: [Valuation], party: Text) {
-  require first.size == second.size
-  require every k, line in first {
-    line.owner == second[k].owner and line.contributing_value == second[k].contributing_value
-  }
-
-  claim first.filter(line => line.owner == party).map(line => line.contributing_value.units)
-    == second.filter(line => line.owner == party).map(line => line.contributing_value.units)
-  claim first.count(line => line.owner == party) == second.count(line => line.owner == party)
-
-  if first.size > 0 {
-    same_weights(first[..first.size - 1], second[..first.size - 1], party)
-  }
 }
 
 proof fn same_lines(one: Voyage, other: Voyage, first: [Valuation], second: [Valuation], at: Int) {
@@ -97,25 +88,6 @@ proof fn same_worth(one: Voyage, other: Voyage, party: Text) {
   prove every at: Int { counted_incidents(one, at) == counted_incidents(other, at) }
 }
 
-proof fn same_names(
-  first: [Account],
-  second: [Account],
-  in_first: fn(Account) -> Bool,
-  in_second: fn(Account) -> Bool,
-) {
-  require first.size == second.size
-  require every i, account in first {
-    account.party == second[i].party and in_first(account) == in_second(second[i])
-  }
-
-  claim first.filter(in_first).map(account => account.party)
-    == second.filter(in_second).map(account => account.party)
-
-  if first.size > 0 {
-    same_names(first[..first.size - 1], second[..first.size - 1], in_first, in_second)
-  }
-}
-
 proof fn nothing_without_a_cover(statement: Statement, party: Text) {
   claim statement.has_cover_with(party)
     or (debit_of(statement.covers, party) == 0 and credit_of(statement.covers, party) == 0)
@@ -153,14 +125,16 @@ pub proof fn same_apart_from_insurance(
     same_worth(one, other, party)
   }
 
-  same_names(
+  same_selection(
     first.accounts,
-    second.accounts,
     account => account.contribution.units > worth_at_risk(one, one.incidents.size, account.party)
       or first.incidents.any(incident => incident.overcharges(account.party)),
+    account => account.party,
+    second.accounts,
     account => account.contribution.units
         > worth_at_risk(other, other.incidents.size, account.party)
       or second.incidents.any(incident => incident.overcharges(account.party)),
+    account => account.party,
   )
   prove every i, account in first.accounts {
     account == second.accounts[i]

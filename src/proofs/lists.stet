@@ -60,6 +60,31 @@ pub proof fn place_in_filter<T: Exact>(items: [T], i: Int, is_member: fn(T) -> B
   if i < items.size - 1 { place_in_filter(items[..items.size - 1], i, is_member) }
 }
 
+// If two lists agree item by item on what's a member and on its figure, they have the same group,
+// and each member has the same place in it.
+pub proof fn same_selection<A: Exact, B: Exact, Figure: Exact>(
+  first: [A],
+  in_first: fn(A) -> Bool,
+  of_first: fn(A) -> Figure,
+  second: [B],
+  in_second: fn(B) -> Bool,
+  of_second: fn(B) -> Figure,
+) {
+  require first.size == second.size
+  require every i, item in first {
+    in_first(item) == in_second(second[i]) and identical(of_first(item), of_second(second[i]))
+  }
+
+  claim identical(first.filter(in_first).map(of_first), second.filter(in_second).map(of_second))
+  claim first.count(in_first) == second.count(in_second)
+  claim every i in 0..first.size { first[..i].count(in_first) == second[..i].count(in_second) }
+
+  if first.size > 0 {
+    last = first.size - 1
+    same_selection(first[..last], in_first, of_first, second[..last], in_second, of_second)
+  }
+}
+
 // If each member has the part for its place in the group, the group's figures are those parts.
 pub proof fn parts_are_in_order<T: Exact>(
   items: [T],
@@ -77,4 +102,33 @@ pub proof fn parts_are_in_order<T: Exact>(
   if items.size > 0 {
     parts_are_in_order(items[..items.size - 1], is_member, figure, parts)
   }
+}
+
+// So the members' figures, by index, add up to those parts.
+pub proof fn parts_add_up<T: Exact>(
+  items: [T],
+  is_member: fn(T) -> Bool,
+  figure: fn(Int) -> Int,
+  parts: [Int],
+) {
+  require items.count(is_member) <= parts.size
+  require every i, item in items {
+    if is_member(item) { parts.get(items[..i].count(is_member)) == figure(i) }
+  }
+
+  claim range_list(0, items.size)
+      .sum(i => if items.get(i) is some(item) and is_member(item) { figure(i) } else { 0 })
+    == parts[..items.count(is_member)].sum()
+
+  indexes = range_list(0, items.size)
+  same_selection(
+    items,
+    is_member,
+    _ => 0,
+    indexes,
+    i => items.get(i) is some(item) and is_member(item),
+    _ => 0,
+  )
+  parts_are_in_order(indexes, i => items.get(i) is some(item) and is_member(item), figure, parts)
+  filter_sum(indexes, i => items.get(i) is some(item) and is_member(item), figure)
 }

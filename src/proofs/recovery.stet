@@ -8,7 +8,7 @@ import ../terms/rules {
   total_made_good, total_sacrificed, unrecovered,
 }
 import ../voyage { Voyage }
-import ./lists { place_in_filter }
+import ./lists { parts_add_up, place_in_filter }
 
 // No more is made good than was sacrificed, so the excess is within what's still to be recovered.
 proof fn excess_was_paid(voyage: Voyage, property: Text) {
@@ -26,39 +26,6 @@ proof fn excess_was_paid(voyage: Voyage, property: Text) {
 spec fn lists_the_unrecovered(members: [Member], voyage: Voyage) -> Bool {
   members.size == voyage.insurance.size and every i, member in members {
     member.group == voyage.insurance[i].property and member.weight.units == unrecovered(voyage, i)
-  }
-}
-
-// Each of the first `count` covers has the part for its own place, so each part is taken once.
-proof fn first_parts_add_up(
-  members: [Member],
-  voyage: Voyage,
-  count: Int,
-  property: Text,
-  figure: fn(Int) -> Int,
-  parts: [Int],
-) {
-  require lists_the_unrecovered(members, voyage), 0 <= count <= members.size
-  require every i, member in members {
-    if member.group == property {
-      parts.get(members[..i].count(each => each.group == property)) == figure(i)
-    }
-  }
-
-  spec taken = members[..count].count(each => each.group == property)
-  claim taken <= parts.size
-  claim range_list(0, count)
-      .sum(i => if voyage.insurance.get(i) is some(cover) and cover.property == property {
-        figure(i)
-      } else {
-        0
-      })
-    == parts[..taken].sum()
-
-  decreases count
-
-  if count > 0 {
-    first_parts_add_up(members, voyage, count - 1, property, figure, parts)
   }
 }
 
@@ -92,14 +59,12 @@ proof fn one_excess_is_shared(amounts: [Money], members: [Member], voyage: Voyag
     place_in_filter(members, i, each => each.group == property)
   }
 
-  first_parts_add_up(members, voyage, members.size, property, k => unrecovered(voyage, k), weights)
+  parts_add_up(members, each => each.group == property, k => unrecovered(voyage, k), weights)
   excess_was_paid(voyage, property)
   parts_are_fair(excess, weights)
-  first_parts_add_up(
+  parts_add_up(
     members,
-    voyage,
-    members.size,
-    property,
+    each => each.group == property,
     i => excess_part(amounts, voyage, i),
     parts_of(excess, weights),
   )
