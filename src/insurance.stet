@@ -6,7 +6,9 @@ import ./damage { made_good_in }
 import ./money { Money, Totals }
 import ./recovery { recoveries }
 import ./splits { Member, split_in_groups }
-import ./terms/rules { cover_part, has_sound_covers, has_unique_names, total_insured }
+import ./terms/rules {
+  cover_part, has_room_for_owners, has_sound_covers, has_unique_names, total_insured,
+}
 import ./voyage { Voyage }
 
 // A cover's position over the whole voyage, which is one line of its insurer's bill.
@@ -24,7 +26,7 @@ pub fn cover_accounts(voyage: Voyage, incidents: [Apportionment]) -> List<CoverA
   proved require has_unique_names(voyage), has_sound_covers(voyage)
   claim lists_every_cover(result, voyage)
   claim bills_every_cover(result, voyage, incidents)
-  claim voyage.insurance.size < 1 << 48  // So a list of weights has room for the owner's too.
+  claim has_room_for_owners(voyage)
 
   if voyage.insurance.is_empty() { return [] }
 

@@ -3,7 +3,7 @@
 part of apportionment
 
 import ../splits { Member, parts_are_fair, weights_in }
-import ../terms/rules { contributes, credit, is_valid, parts_of }
+import ../terms/rules { contributes, credit, is_valid, max_list_size, parts_of }
 import ../valuation { Valuation, lists_what_contributes }
 import ../voyage { Incident, Voyage }
 import ./lists { parts_are_in_order, same_selection }
@@ -57,7 +57,7 @@ proof fn own_lines_have_parts(lines: [Valuation], members: [Member], share: Shar
 // A party with no value contributes nothing, so there's always some weight to split by.
 proof fn share_is_spread_fairly(share: Share, lines: [Valuation]) {
   require share.is_split_among(lines),
-    lines.size <= 1 << 48,
+    lines.size <= max_list_size,
     every line in lines { line.contributing_value >= 0 }
   require share.contributing_value.units
     == lines.sum(line => if line.owner == share.party { line.contributing_value.units } else { 0 })
@@ -77,7 +77,7 @@ proof fn share_is_spread_fairly(share: Share, lines: [Valuation]) {
 
 proof fn lines_are_fair(lines: [Valuation], shares: [Share], voyage: Voyage, at: Int) {
   require is_valid(voyage), lists_what_contributes(lines, voyage, at)
-  require lines.size <= 1 << 48, shares.size == voyage.parties.size
+  require lines.size <= max_list_size, shares.size == voyage.parties.size
   require every line in lines { line.contributing_value >= 0 }
   require every i, share in shares {
     share.party == voyage.parties[i]

@@ -6,9 +6,9 @@ import ../apportionment { Apportionment }
 import ../recovery { excess_part, recovery_was_paid }
 import ../splits { Member, parts_are_fair, weights_in }
 import ../terms/rules {
-  contributes, cover_part, cover_weights, first_recovery, has_sound_covers, has_unique_names,
-  insures_in_proportion, is_exempt, is_proportional, left_unpaid, parts_of, sum_over_covers,
-  total_insured, total_made_good, value_of,
+  contributes, cover_part, cover_weights, first_recovery, has_room_for_owners, has_sound_covers,
+  has_unique_names, insures_in_proportion, is_exempt, is_proportional, left_unpaid, parts_of,
+  sum_over_covers, total_insured, total_made_good, value_of,
 }
 import ../voyage { Cargo, Voyage }
 import ./lists { parts_add_up, place_in_filter, same_selection }
@@ -52,7 +52,7 @@ proof fn only_member(members: [Member], place: Int, group: Text) {
 }
 
 proof fn part_is_proportional(voyage: Voyage, i: Int, cents: Int) {
-  require 0 <= i < voyage.insurance.size < 1 << 48, 0 <= cents <= Int.max_value()
+  require has_room_for_owners(voyage), 0 <= i < voyage.insurance.size, 0 <= cents <= Int.max_value()
 
   spec cover = voyage.insurance[i]
   spec whole = max(value_of(voyage, cover.property), total_insured(voyage, cover.property))
@@ -68,7 +68,7 @@ proof fn part_is_proportional(voyage: Voyage, i: Int, cents: Int) {
 }
 
 pub proof fn parts_are_proportional(voyage: Voyage) {
-  require voyage.insurance.size < 1 << 48
+  require has_room_for_owners(voyage)
   claim insures_in_proportion(voyage)
 
   prove every i, cover in voyage.insurance {
@@ -92,7 +92,7 @@ pub proof fn parts_are_proportional(voyage: Voyage) {
 
 // If no cover takes more than its part of an amount, they don't together take more than the amount.
 proof fn within_the_amount(voyage: Voyage, property: Text, cents: Int, figure: fn(Int) -> Int) {
-  require voyage.insurance.size < 1 << 48, cents >= 0
+  require has_room_for_owners(voyage), cents >= 0
   require every i, cover in voyage.insurance {
     if cover.property == property { figure(i) <= cover_part(voyage, i, cents) }
   }
@@ -112,8 +112,7 @@ proof fn within_the_amount(voyage: Voyage, property: Text, cents: Int, figure: f
 }
 
 pub proof fn covers_are_within_limits(incident: Apportionment, voyage: Voyage) {
-  require voyage.insurance.size < 1 << 48,
-    every line in incident.valuations { line.contribution >= 0 }
+  require has_room_for_owners(voyage), every line in incident.valuations { line.contribution >= 0 }
   claim keeps_covers_within_limits(incident, voyage)
 
   prove every property: Text {
@@ -134,7 +133,7 @@ pub proof fn recoveries_are_within_limits(
   voyage: Voyage,
   incidents: [Apportionment],
 ) {
-  require voyage.insurance.size < 1 << 48,
+  require has_room_for_owners(voyage),
     lists_every_cover(accounts, voyage),
     bills_every_cover(accounts, voyage, incidents)
   claim recovers_only_what_was_paid(accounts, voyage)
@@ -182,7 +181,7 @@ proof fn exempt_cargo_contributes_nothing(
 pub proof fn exempt_covers_bear_nothing(voyage: Voyage, incidents: [Apportionment]) {
   require has_unique_names(voyage),
     every at, incident in incidents { incident.itemizes(voyage, at) }
-  require voyage.insurance.size < 1 << 48, incidents.size == voyage.incidents.size
+  require has_room_for_owners(voyage), incidents.size == voyage.incidents.size
   claim bears_nothing_for_the_exempt(voyage, incidents)
 
   prove every i, cover in voyage.insurance {

@@ -4,8 +4,8 @@ part of recovery
 import ../money { Money }
 import ../splits { Member, parts_are_fair, weights_in }
 import ../terms/rules {
-  excess_of, first_recovery, is_proportional, parts_of, sum_over_covers, total_claims_paid,
-  total_made_good, total_sacrificed, unrecovered,
+  excess_of, first_recovery, is_proportional, max_list_size, parts_of, sum_over_covers,
+  total_claims_paid, total_made_good, total_sacrificed, unrecovered,
 }
 import ../voyage { Voyage }
 import ./lists { parts_add_up, place_in_filter }
@@ -30,7 +30,7 @@ spec fn lists_the_unrecovered(members: [Member], voyage: Voyage) -> Bool {
 }
 
 proof fn one_excess_is_shared(amounts: [Money], members: [Member], voyage: Voyage, property: Text) {
-  require lists_the_unrecovered(members, voyage), members.size <= 1 << 48
+  require lists_the_unrecovered(members, voyage), members.size <= max_list_size
   require every i, member in members {
     if member.group == property {
       parts_of(excess_of(voyage, property), weights_in(members, property))
@@ -71,7 +71,7 @@ proof fn one_excess_is_shared(amounts: [Money], members: [Member], voyage: Voyag
 }
 
 proof fn excess_is_shared(amounts: [Money], members: [Member], voyage: Voyage) {
-  require lists_the_unrecovered(members, voyage), amounts.size == members.size <= 1 << 48
+  require lists_the_unrecovered(members, voyage), amounts.size == members.size <= max_list_size
   require every i, member in members {
     excess_of(voyage, member.group) <= Int.max_value()
       and parts_of(excess_of(voyage, member.group), weights_in(members, member.group))

@@ -7,14 +7,14 @@ import ../insurance {
   keeps_covers_within_limits, parts_are_proportional, recoveries_are_within_limits,
 }
 import ../settlement { books_balance }
-import ../terms/rules { contributes, is_valid }
+import ../terms/rules { contributes, has_room_for_owners, is_valid }
 import ../valuation { no_cargo_damage_is_left_out, values_cargo_on_arrival }
 import ../voyage { Voyage }
 import ../warning { overcharged_are_named }
 
 // What it requires is what each step claims of its own figures.
 pub proof fn does_no_harm(statement: Statement, voyage: Voyage) {
-  require is_valid(voyage), voyage.insurance.size < 1 << 48
+  require is_valid(voyage), has_room_for_owners(voyage)
   require statement.shares_out(voyage),
     statement.follows(voyage),
     statement.splits_among_properties(),

@@ -3,6 +3,10 @@
 import ../money { Money }
 import ../voyage { Cargo, Cover, Expense, Incident, Voyage }
 
+// The most items that a list can hold in running code. A proof's lists have no such limit, so it
+// has to show that one fits before it can use the standard library's split. It refuses no voyage.
+pub const max_list_size = 1 << 48
+
 // What the adjuster allowed. Accidents are no part of it.
 pub spec fn allowed_losses(incident: Incident) -> Int {
   incident.sacrifices.sum(sacrifice => sacrifice.allowed.units)
@@ -219,6 +223,9 @@ pub spec fn cover_weights(voyage: Voyage, property: Text) -> List<Int> {
   covers.map(cover => cover.insured_for.units) + [uninsured]
 }
 
+// Those weights fit in a list, even if every cover is on one property and its owner adds one more.
+pub spec fn has_room_for_owners(voyage: Voyage) -> Bool { voyage.insurance.size < max_list_size }
+
 // What the cover at index `i` gets when `cents` are split for its property, before any limit.
 pub spec fn cover_part(voyage: Voyage, i: Int, cents: Int) -> Int {
   claim cents < 0 or result >= 0
@@ -228,7 +235,8 @@ pub spec fn cover_part(voyage: Voyage, i: Int, cents: Int) -> Int {
   weights = cover_weights(voyage, cover.property)
 
   // The split is ordinary code, and can't be given more than code can hold.
-  if weights.size > 1 << 48 or not every weight in weights { 0 <= weight <= Int.max_value() } {
+  if weights.size > max_list_size
+      or not every weight in weights { 0 <= weight <= Int.max_value() } {
     return 0
   }
 
