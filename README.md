@@ -1,18 +1,22 @@
 # Shared Losses at Sea
 
-A library, with a small command, that works out a *general average*: how the cost of saving a ship
-is shared among the vessel and its cargo. Given a voyage and the adjuster's rulings, it values each
-party's property, shares the allowed losses, bills the insurers, offsets deposits, and states who
-pays and who receives.
+When cargo is thrown overboard or a tug is hired to save a ship, everyone whose property was at risk
+shares the cost. That practice is called *general average*, and this library works it out. You give
+it a voyage, with its values, its losses and the adjuster's rulings on them. It values each party's
+property, shares the losses, bills the insurers, offsets deposits, and states who pays and who
+receives. A small command does the same for a voyage in a JSON file.
 
-## The command
+## Running it
+
+From this folder, build the command and give it a voyage:
 
     stet build
-    tmp/main examples/storm.json          # prints examples/storm.txt
-    tmp/main --json examples/storm.json   # the same figures as JSON
+    tmp/main examples/storm.json
 
-With no file, it reads standard input. It exits with 1 if the voyage is refused, with 2 for a wrong
-option or an unreadable file, and with 3 if output was lost. The example's statement ends:
+In that voyage, Baltic Timber loses 70,000 of its timber overboard, and Blue Line is allowed 30,000
+for a tug. The property that was saved is worth 1,000,000, so each owner contributes a tenth of its
+value. Costa's sugar was already ashore, so Costa just gets its deposit back. The command prints
+[examples/storm.txt](examples/storm.txt), which ends:
 
     Party          Contribution     Allowed    Deposit       Pays   Receives
     Blue Line         60,000.00   30,000.00          -  30,000.00          -
@@ -25,6 +29,54 @@ Everyone settles with one fund, which already holds the deposits: 35,000 and 19,
 [examples/salvage.json](examples/salvage.json) has two incidents and a salvor, and beside it is its
 statement in both forms. [examples/insured.json](examples/insured.json) has two insurers, and
 [its statement](examples/insured.txt) has their bills.
+
+With `--json`, the command prints the same figures as JSON. With no file, it reads standard input.
+It exits with 1 if the voyage is refused, with 2 for a wrong option or an unreadable file, and with
+3 if output was lost.
+
+## The words in a statement
+
+- A *property* is the vessel, or one consignment of cargo.
+- A *sacrifice* is damage that was done on purpose to save the voyage, and an *expense* is money
+  that was spent to save it. An *accident* is damage that nobody chose, and it stays with its owner.
+- The adjuster rules how much of each sacrifice and expense is *allowed*. Only that is shared.
+- A property's *sound value* is what it would be worth, undamaged, at the end of its journey.
+- What's allowed for a property's sacrifices is *made good*, which means that it's paid back to the
+  owner out of everyone's contributions.
+- A property's *contributing value* is what its share is based on. The tables call it "Contributes
+  on". Its *contribution* is that share.
+
+## How a loss is shared
+
+An incident's allowed losses are shared by the vessel and the cargo that was aboard, unless it's
+[exempt](#exempting-small-consignments), in proportion to their contributing values:
+
+    contributing value = sound value - damage + made good
+
+What's made good is added back so that the owner of sacrificed goods bears a share too. Otherwise it
+would be paid in full, and be the only one to lose nothing. The timber above contributes on 200,000,
+which is 200,000 less 70,000 plus 70,000. The coffee is worth 250,000 and had an accident of 50,000,
+so it contributes on 200,000 too.
+
+The figures are taken where the incident's *common adventure* ends. That's on arrival at the last
+port at which any cargo that was aboard is unloaded, whatever it's worth by then. With no cargo
+aboard, it ends with the incident's own passage, and everything after the last port is one passage.
+
+The damage is all that the property suffered up to that end. What's made good is counted from the
+incident itself to that end. So later damage raises the others' shares only while some of the
+incident's cargo is still aboard. What happens to the vessel after that is neither deducted nor made
+good in that incident.
+
+Shares aren't capped at the property's value, but the statement warns of a party that contributes
+more. If an incident has allowed losses and no value is left to share them, the voyage is refused.
+Allowing nothing for that incident then gives a statement that returns the deposits, less whatever
+is owed for other incidents.
+
+An incident whose allowed losses total zero shares nothing, so the statement shows only its heading
+and its losses. For a caller and in JSON, its `valuations`, `exempt` and `shares` are empty, and
+its `contributing_value` is 0. Its damage still counts in the other incidents.
+
+[NOTES.md](NOTES.md) has the finer rules, such as who gets an odd cent.
 
 ## Entering a voyage
 
@@ -49,8 +101,22 @@ read by their value, so `500.0000` and `5.000e2` are both 500. A list marked * m
 | `exempt_below` | A consignment whose `value` is less than this [contributes nothing](#exempting-small-consignments), except where its sacrifice is allowed. If it's left out, nothing is exempt, not even cargo that's worth 0. |
 
 `allowed` is the adjuster's ruling, from 0 up to the amount, and is required. Damage on an otherwise
-quiet passage is an incident that has only accidents. A voyage that contradicts itself is refused,
-as when cargo is damaged while it's ashore, or for more than its value over the whole voyage.
+quiet passage is an incident that has only accidents.
+
+Each incident is shared separately, so all of the acts that meet one peril belong in one incident.
+If a jettison and the tug that followed it are entered as two, the jettisoned goods bear none of the
+tug.
+
+### What's refused
+
+A voyage that contradicts itself is refused. That's one that:
+
+- repeats the name of a port, a party or a property, or names one that isn't listed
+- has two incidents of the same name after the same port
+- unloads cargo no later than it's loaded, or lists incidents out of the route's order
+- damages what isn't aboard, or damages anything for more than its value over the whole voyage
+- has an owner cover its own property, or an insurer cover one property twice
+- has amounts too large to add up
 
 The name of a port, party, property, incident or expense can't begin or end with a space, a tab or a
 no-break space (U+00A0). The voyage's own `name` and `currency` can. Otherwise names match exactly,
@@ -60,29 +126,6 @@ A voyage is also refused if one incident has two expenses with the same `name`, 
 `amount`, whatever their rulings. If both are real, give them different names. A repeat that differs
 in any of the three, or is in another incident, is charged again. Repeated deposits, sacrifices and
 accidents can be real, so they add up.
-
-An incident whose allowed losses total zero shares nothing, so the statement shows only its heading
-and its losses. For a caller and in JSON, its `valuations`, `exempt` and `shares` are empty, and
-its `contributing_value` is 0. Its damage still counts in the other incidents.
-
-Each incident is shared separately, so all of the acts that meet one peril belong in one incident.
-If a jettison and the tug that followed it are entered as two, the jettisoned goods bear none of the
-tug.
-
-An incident is shared by the vessel and the cargo that was aboard, unless it's exempt. They're
-valued where its *common adventure* ends. That's on arrival at the last port at which any cargo that
-was aboard is unloaded, whatever it's worth by then. With no cargo aboard, it ends with the
-incident's own passage, and everything after the last port is one passage.
-
-A property's contributing value is its value, less all its damage up to that end, plus what's
-allowed for its sacrifice from that incident to that end. So later damage raises the others' shares
-only while some of the incident's cargo is still aboard. What happens to the vessel after that is
-neither deducted nor made good in that incident.
-
-Shares aren't capped at the property's value, but the statement warns of a party that contributes
-more. If an incident has allowed losses and no value is left to share them, the voyage is refused.
-Allowing nothing for that incident then gives a statement that returns the deposits, less whatever
-is owed for other incidents. [NOTES.md](NOTES.md) has the finer rules.
 
 ## Exempting small consignments
 
@@ -124,7 +167,8 @@ A cover also *recovers* the same part of what's allowed for the property's sacri
 than its `claim_paid`. The owner keeps the rest, up to what its insurers have *left unpaid*. That's
 the full amount of those sacrifices over the voyage, allowed or not, less all the claims paid on the
 property, or 0 if that's negative. The covers recover any *excess*, in proportion to what each has
-paid and not yet recovered. So an owner whose claim was paid isn't paid again.
+paid and not yet recovered. So an owner whose claim was paid isn't paid again. A cover recovers
+nothing of an expense, which is credited to whoever paid it.
 
 The statement's `covers` have both figures, and the text gives each insurer a bill before the
 settlement. What a cover bears is in its insurer's `insurance_debit` and its owner's
@@ -141,129 +185,110 @@ neither the bills nor those two columns.
 - A shipment that's entered as many small consignments can be wholly exempt, since each is judged
   alone.
 - The warning goes by party, and not by consignment. If two incidents each take 60% of one
-  consignment, its owner isn't named so long as its other cargo covers the difference.
+  consignment, its owner isn't named so long as its other cargo, which shared some allowed loss,
+  covers the difference.
 - Freight, interest and commission aren't worked out. An adjuster can enter interest as an expense.
 
 ## The library
 
 Add it to your project with `stet add PATH_TO_THIS_FOLDER sea/general_average`.
 [general_average.stet](general_average.stet) lists what it offers, and
-[its tests](general_average.tests) build a voyage in code.
+[its tests](general_average.tests) build a voyage in code. With a copy of examples/storm.json beside
+it, this program prints "Blue Line pays 30000.00" and "Acme Coffee pays 5000.00":
 
 ```stet
 import sea/general_average { Voyage, adjust }
 
-fn print_payers(source: [u8]) {
-  statement = adjust(Voyage.from_json(source))
+const storm: [u8] = embed "storm.json"
+
+fn main() {
+  statement = adjust(Voyage.from_json(storm))
   for account in statement.accounts {
     if account.pays > 0 { Console.print("{account.party} pays {account.pays}") }
   }
 }
 ```
 
-## What's proved, and what's tested
+## What's proved
 
-These are proved of the `adjust` that you import, against the voyage that it was given. The claims
-are in [general_average.stet](general_average.stet). Their terms are in src/statement.stet,
-src/apportionment.stet, src/valuation.stet, src/insurance.stet, src/recovery.stet and
-src/rules.stet.
+`stet prove` shows that the following holds for every voyage. It's claimed of the `adjust` that you
+import, and the exact claims are in [general_average.stet](general_average.stet).
 
-Sharing an incident:
+**The shares are fair.** Each incident's contributions add up to its allowed losses, to the cent.
+Each party contributes on the value that's described above, and is less than a cent from its exact
+share. That share is split among its properties in the same way. Sacrificed goods bear their part,
+however small they are, and cargo that was ashore or is exempt bears none. Once all of an incident's
+cargo is ashore, no later incident changes a share of it.
 
-- Each incident's contributions add up to its allowed losses, to the cent.
-- In each incident, a party's contribution is less than a cent from its exact proportional share.
-- In each incident with an allowed loss, each party's contributing value is as described above.
-- Goods with an allowed sacrifice bear their proportional share of that incident, however small they
-  are. They have a valuation, and contribute on at least what's allowed.
-- A consignment's valuation counts all of its damage, and all that's allowed for its sacrifices from
-  that incident on.
-- Cargo that wasn't aboard, or is exempt, adds nothing to its owner's contributing value. A party
-  with no other property contributes nothing to that incident.
-- Once all of an incident's cargo is ashore, including any that's exempt, no later incident changes
-  anyone's share of it, so long as the voyage still gets a statement.
-- In each incident, a party's contribution is split among its properties to the cent. Each part is
-  less than a cent from its exact proportion.
+**Insurance only moves money between owners and insurers.** Each cover bears and recovers the parts
+that are described above, each to less than a cent. No cover bears more of an incident than it's
+insured for, no insurer recovers more than it paid, and no owner keeps more for a property's
+sacrifices than its insurers have left unpaid. Changing the insurance changes no contribution, no
+warning, and no account of a party that has no part in any cover, before or after.
 
-Insurance:
+**The books balance.** A party pays or receives its contributions and its insurance debit, less its
+own allowed losses, its insurance credit and its deposits. The payments and the deposits add up to
+exactly what's received. No contributing value, contribution or payment is negative.
 
-- In each incident, a cover bears its part of its property's contribution, up to its sum insured. A
-  cover bears nothing of an incident in which its consignment is exempt.
-- A cover first recovers its part of what's allowed for its property's sacrifices, up to its claim
-  paid.
-- Before those two limits, each part is less than a cent from its exact proportion.
-- A property's covers then recover exactly its excess. Each part is less than a cent from its exact
-  proportion of what they've paid and not yet recovered.
-- An owner keeps no more of what's allowed for a property's sacrifices than its insurers have left
-  unpaid, and no insurer recovers more than it paid.
-- A property's covers together bear no more than it contributes to each incident, and recover no
-  more than was allowed for its sacrifices. The rest of both stays with its owner.
-- A party's insurance debit and credit come only from the covers that it gave, and those on its own
-  property.
-- Changing the insurance changes no contribution and no warning, so long as the voyage still gets a
-  statement. Nor does it change the account of a party that neither gives nor has any cover, before
-  or after.
+**The statement is complete.** Each loss and each cover has its line, and so does each property that
+was aboard for an allowed loss. The warning names exactly the parties who contribute more than their
+property is worth, in one incident or over the whole voyage.
 
-"Less than a cent" is true of each single split. A total over several incidents, or a cover's part
-of a contribution that was already rounded, can be further from the exact figure.
+**Only a faulty voyage is refused.** `adjust` fails with `Invalid` exactly for the mistakes under
+[What's refused](#whats-refused). Any other voyage gets a statement, unless an incident has allowed
+losses and no value to share them, which is `NothingSaved`.
 
-The statement:
+**The command changes nothing between its steps.** It adjusts the voyage that it read, and prints
+only that statement or the help, by a write that can report a failure. Those claims are in
+src/main.stet.
 
-- A party's `allowed` is exactly its own allowed sacrifices and expenses, and so never an accident
-  or what was disallowed.
-- A party pays or receives its contributions and its debit, less its allowed losses, its credit and
-  its deposits, and never does both.
-- The payments and the deposits add up to exactly what's received.
-- No contributing value, contribution, debit, credit or payment is negative, and no property
-  contributes on more than its undamaged value.
-- Each loss has a line with its full amount and its ruling, and each cover has one that names its
-  property's owner.
-- If an incident has an allowed loss, each property that was aboard has just one line in it. That's
-  in `exempt` if it's exempt, and otherwise is a valuation whose figures add up. An incident with
-  nothing allowed has no valuations, exempt consignments or shares.
-- The warning names exactly the parties who contribute more than their property is worth, either in
-  one incident or over the whole voyage. It takes a party's property together, so one consignment
-  can contribute more than its value with no warning. [NOTES.md](NOTES.md) has the details.
+The proofs have limits. Those about `adjust` start at a `Voyage` and stop at a `Statement`, cover
+the calls that don't panic, and rely on the standard library's own claims. Where two voyages are
+compared, both have to get a statement. "Less than a cent" is true of each single split, so a total
+of several, or a part of a figure that was already rounded, can be further from the exact one.
 
-Refusals:
+## What's only tested
 
-- A voyage is refused as `Invalid` exactly if it does one of these:
-  - repeats the name of a port, a party or a property, or names one that isn't listed
-  - has a name that begins or ends with a space, a tab or a no-break space, other than its own
-    `name` and `currency`
-  - has two incidents of exactly the same name after the same port
-  - has two expenses of the same name, payer and amount in one incident
-  - unloads cargo no later than it's loaded, or lists incidents out of the route's order
-  - damages what isn't aboard, or damages anything for more than its value
-  - has an owner cover its own property, or an insurer cover one property twice
-  - has amounts too large to add up
-- Any other voyage gets a statement, unless an incident has allowed losses and no value to share
-  them. That's refused as `NothingSaved`.
+`stet test --scripts` tests the rest, much of it on generated voyages:
 
-The command is proved to change nothing between its steps: the voyage goes from `Voyage.from_json`
-to `adjust`, the statement to `statement_text` or `Statement.json`, and their text to the output.
-Only that text or the help goes to standard output, and only by a write that can report a failure.
-Those claims are in src/main.stet. That it takes those steps at all is only tested.
+- JSON is read and written correctly, an amount such as `500.000` is refused, and the printed tables
+  show the statement's figures. Three examples pin the exact output.
+- Each odd cent goes to the right party. Whole statements are compared with an independent model.
+- One property's covers change only the accounts of its owner and its insurers, and an incident with
+  no losses changes no account and no warning.
+- A refusal names the right mistake, and the command takes its steps and gives the right exit code.
+- No voyage causes a panic, even at the largest sum that's accepted.
+- Large voyages are quick. The scripts run 50,000 consignments, and 50,000 damage reports. They
+  allow three seconds for 20,000 insured consignments, with or without exempt ones.
 
-The proofs start at a `Voyage` and stop at a `Statement`, and they cover the calls that don't panic.
-They rely on the standard library's own claims, such as those for splitting an amount.
+A few things are checked as the program runs: that no amount is negative, no more is allowed than
+was lost, no claim paid is above its sum insured, and no arithmetic overflows.
 
-These are checked at run time: that no amount is negative or allowed for more than itself, and no
-claim paid is above its sum insured, whenever one is read or built, and that no arithmetic
-overflows.
+## Finding your way in the code
 
-These are only tested:
+Start at `adjust` in [general_average.stet](general_average.stet). It takes five steps, and each
+figure is worked out in one file of src/:
 
-- Reading and writing JSON, and the printed tables. On generated voyages, JSON is read back, and
-  every printed row and total is compared with the statement. Three examples pin the exact output.
-- That an amount with three digits after its point is refused, and named. It's tried on amounts
-  picked from all over generated voyages.
-- Who gets an odd cent, which is left to the standard library. Statements are compared with an
-  independent model on generated voyages.
-- That one property's covers change no account but those of that property's owner and insurers.
-- That adding an incident with no losses changes no account and no warning.
-- Which mistake a refusal names, its wording, and the command's exit codes.
-- That no voyage causes a panic. Generated voyages are adjusted and printed at the largest sum
-  that's accepted, and a voyage of 50,000 consignments is run through the command.
-- That a damage report costs only its own lines. 50,000 of them are run through the command.
-- That 20,000 consignments with two covers each take about a second at most. They're run through the
-  command, with a limit of three seconds. So are 20,000 of which a quarter are exempt.
+| File | What it does |
+|-|-|
+| voyage.stet, money.stet | Hold what's entered, and find what's aboard and where an adventure ends. |
+| validation.stet | Step 1 refuses a faulty voyage. |
+| apportionment.stet | Step 2 shares each incident among the parties and their properties. |
+| valuation.stet | Finds what's exempt, and the contributing values. |
+| insurance.stet | Step 3 works out what each cover bears. |
+| recovery.stet | Works out what each cover recovers, including the excess. |
+| settlement.stet | Step 4 works out what each party pays or receives. |
+| warning.stet | Step 5 finds who contributes more than its property is worth. |
+| damage.stet, splits.stet | Add up damage by property, and split an amount to the cent. |
+| statement.stet, layout.stet, main.stet | Hold the result, lay it out as text, and run the command. |
+
+Nothing in these two folders runs:
+
+- src/terms/ defines the words that the claims use. terms/x.stet has those for x.stet, and
+  terms/rules.stet states the rules from the voyage alone, without the code that they judge.
+- src/proofs/ says why the claims hold. proofs/x.stet has the proofs for x.stet. Of the others,
+  lists.stet has general facts, and two files each compare two voyages.
+
+The tests are the .tests files. They share the voyages in src/samples.tests and the helpers in
+src/figures.tests, and src/model.tests has the slow model. The scripts in test/ try the built
+command.
