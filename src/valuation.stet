@@ -3,7 +3,7 @@ part terms/valuation, proofs/valuation
 
 import ./damage { damage_in, made_good_in }
 import ./money { Money }
-import ./terms/rules { keeps_to_its_route, made_good_to }
+import ./terms/rules { keeps_to_its_route }
 import ./voyage { Property, Voyage }
 
 // The figures are taken where the incident's common adventure ends, and leave out anything later.
@@ -50,12 +50,10 @@ pub fn sort_aboard(voyage: Voyage, at: Size) -> (List<Property>, List<Exemption>
 
   incident = voyage.incidents[at]
   made_good = made_good_in(voyage.incidents[at..at + 1])
-  prove every name: Text { made_good.total(name).units == made_good_to(name, incident) }
 
   var contributors: List<Property> = [voyage.vessel], exempt = List<Exemption>()
   for done, cargo in voyage.cargo {
     invariant contributors == contributors_among(voyage.cargo[..done], voyage, incident)
-    invariant exempt == exemptions_among(voyage.cargo[..done], voyage, incident)
 
     if not voyage.is_aboard(cargo, incident) { continue }
     if cargo.value < voyage.exempt_below and made_good.total(cargo.name) == 0 {

@@ -106,8 +106,6 @@ proof fn within_the_amount(voyage: Voyage, property: Text, cents: Int, figure: f
     i => cover_part(voyage, i, cents),
     parts,
   )
-  prove sum_over_covers(voyage, property, figure)
-    <= sum_over_covers(voyage, property, i => cover_part(voyage, i, cents))
   prove parts.sum() <= cents
 }
 

@@ -44,7 +44,6 @@ proof fn same_parts(first: [Valuation], second: [Valuation], share: Share, i: In
     line => line.contributing_value.units,
   )
   place_in_filter(first, i, line => line.owner == share.party)
-  place_in_filter(second, i, line => line.owner == share.party)
 }
 
 proof fn same_lines(one: Voyage, other: Voyage, first: [Valuation], second: [Valuation], at: Int) {

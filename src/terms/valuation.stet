@@ -86,12 +86,6 @@ pub spec fn contributors_among(
   [voyage.vessel] + sharing.map(each => each.property())
 }
 
-spec fn exemptions_among(cargo: [Cargo], voyage: Voyage, incident: Incident) -> List<Exemption> {
-  cargo
-    .filter(each => was_aboard(voyage, each, incident) and is_exempt(voyage, each, incident))
-    .map(each => Exemption { property: each.name, owner: each.owner, sound_value: each.value })
-}
-
 // Each property has an appraisal for the incident at `at`, and its figures add up.
 pub spec fn are_appraisals(
   appraisals: [Appraisal],
